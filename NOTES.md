@@ -1,0 +1,14 @@
+# Notes
+
+## Open questions about the spec
+- Can the indicators of one panel have different numbers of states? SPEC.md says "a prime number of states", so they all share one prime.
+- Is a switch's cost paid once, or for each press? It's paid for each press, so that with the default cost of 1 the cheapest answer has the fewest presses.
+- Does "a switch that every solution needs" mean one that every *cheapest* solution presses? It's taken as written: no solution at any cost leaves it alone.
+
+## Rules that must always hold
+1. If I make the presses that I'm given, the panel shows exactly my target.
+2. If I'm told that my target is impossible, it is, and I get a weighted sum of indicators that no switch changes and that differs between my start and my target.
+3. An answer is only called cheapest if the search finished, and then no way to reach my target costs less.
+4. The cost that I'm told is what those presses cost.
+5. The number of solutions is exact, and a switch is listed as needed exactly when every solution presses it, even if the search was cut short.
+6. A description that makes no sense is refused with the reason, and never gets an answer.
