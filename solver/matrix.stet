@@ -1,0 +1,28 @@
+// A panel's equations, as a sparse matrix with a column for each switch and a row for each
+// indicator.
+
+import ./modular { Modulus, Residue }
+
+// One entry of a sparse vector. Entries that have the same index add up.
+pub data Term { index: Size, amount: Residue }
+
+pub data Matrix { modulus: Modulus, height: Size, columns: List<List<Term>> }
+
+// Returns the readings after each switch has been pressed as often as `presses` says.
+pub fn Matrix.apply(self, start: [Residue], presses: [Residue]) -> List<Residue> {
+  require start.size == @height, presses.size == @columns.size
+
+  var readings = copy start
+  for switch, column in @columns {
+    add_multiple(edit readings, column, presses[switch], @modulus)
+  }
+
+  readings
+}
+
+// Adds a sparse vector to a dense one, a number of times.
+pub fn add_multiple(edit values: [Residue], terms: [Term], times: Residue, modulus: Modulus) {
+  for term in terms {
+    values[term.index] = (values[term.index] + times * term.amount) % modulus
+  }
+}

@@ -1,0 +1,83 @@
+// Describing a panel, and pressing its switches.
+
+import toggles { Effect, OutOfRange, Panel, Switch, UnknownIndicator, WrongSize }
+
+test "presses advance the indicators, which wrap around" {
+  panel = Panel.new(3, 3, [Switch.advancing([0, 1]), Switch.advancing([1, 2])])
+  expect panel.press([0, 0, 0], [0, 0]) == [0, 0, 0]
+  expect panel.press([0, 0, 0], [1, 0]) == [1, 1, 0]
+  expect panel.press([2, 0, 1], [2, 2]) == [1, 1, 0]
+}
+
+test "steps may be any number, and effects on one indicator add up" {
+  effects: List<Effect> = [
+    Effect { indicator: 0, steps: -1 },
+    Effect { indicator: 1, steps: 4 },
+    Effect { indicator: 1, steps: 13 },
+    Effect { indicator: 2, steps: Int.min_value() },
+  ]
+
+  expect Panel.new(5, 3, [Switch { effects }]).press([0, 0, 0], [1]) == [4, 2, 2]
+}
+
+test "the largest prime doesn't overflow" {
+  last = toggles.max_states - 1
+  panel = Panel.new(last + 1, 1, [Switch { effects: [Effect { indicator: 0, steps: last }] }])
+  expect panel.press([last], [last]) == [0]
+}
+
+test "the number of states has to be a prime that's in range" {
+  states = each(Int.min_value(), -3, 0, 1, 4, 9, 91)
+  expect Panel.new(states, 1, []) fails :not_prime(states)
+  expect Panel.new(2_147_483_659, 1, []) fails :too_many_states(2_147_483_659)
+}
+
+test "an effect has to name an indicator" {
+  indicator = each(-1, 2)
+  expect Panel.new(2, 2, [
+    Switch.advancing([0]),
+    Switch.advancing([1, indicator]),
+  ]) fails :unknown_indicator(UnknownIndicator { switch: 1, indicator })
+}
+
+test "costs can't be negative, or too large to add up" {
+  free = Switch.advancing([0], cost: 0)
+  half = Switch.advancing([0], cost: Int.max_value() / 2)
+  expect Panel.new(2, 1, [free, Switch.advancing([0], cost: -1)]) fails :negative_cost(1)
+  expect Panel.new(2, 1, [half, half, free]).press([0], [1, 0, 0]) == [1]
+  expect Panel.new(2, 1, [half, half, half]) fails :costs_too_large
+  expect Panel.new(5, 1, [half]) fails :costs_too_large
+}
+
+test "readings and presses have to suit the panel" {
+  panel = Panel.new(3, 2, [Switch.advancing([0])])
+  expect panel.press([0], [0]) fails :wrong_size(WrongSize { input: :start, size: 1, expected: 2 })
+  expect panel.press([0, 0], []) fails :wrong_size(WrongSize {
+    input: :presses,
+    size: 0,
+    expected: 1,
+  })
+
+  expect panel.press([0, 3], [0]) fails :out_of_range(OutOfRange {
+    input: :start,
+    index: 1,
+    value: 3,
+  })
+
+  expect panel.press([0, 0], [-1]) fails :out_of_range(OutOfRange {
+    input: :presses,
+    index: 0,
+    value: -1,
+  })
+}
+
+test "a refusal says what's wrong" {
+  message = {
+    _ = Panel.new(2, 1, [Switch.advancing([7])])
+    ""
+  } catch e {
+    "{e}"
+  }
+
+  expect message == "switch 0 affects indicator 7, which doesn't exist"
+}
