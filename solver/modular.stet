@@ -22,3 +22,22 @@ pub fn distance(from: Residue, to: Residue, modulus: Modulus) -> Residue {
 
   if from <= to { to - from } else { to - from + modulus }
 }
+
+pub fn product(a: Residue, b: Residue, modulus: Modulus) -> Residue { a * b % modulus }
+
+// Returns the residue whose product with this one is 1, by Euclid's algorithm.
+pub fn inverse(value: Residue, prime: Modulus) -> Residue {
+  require 0 < value < prime
+
+  // Each remainder is `value` times its factor, modulo the prime.
+  var larger: Int = prime, larger_factor: Residue = 0
+  var smaller: Int = value, smaller_factor: Residue = 1
+  while smaller > 1 {
+    factor = distance(larger / smaller * smaller_factor % prime, larger_factor, prime)
+    (larger, smaller) = (smaller, larger % smaller)
+    (larger_factor, smaller_factor) = (smaller_factor, factor)
+  }
+
+  if smaller == 0 { panic("the modulus isn't prime") }
+  smaller_factor
+}

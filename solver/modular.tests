@@ -11,3 +11,9 @@ expect is_prime(max_modulus)
 expect not is_prime(46_337 * 46_337)  // This is the largest square of a prime that's in range.
 
 expect distance(1, 4, 5) == 3 and distance(4, 1, 5) == 2 and distance(4, 4, 5) == 0
+
+test "a residue times its inverse is 1" (number: Residue) {
+  prime: Modulus = each(2, 3, 5, 7, 65_537, max_modulus)
+  value = number % (prime - 1) + 1
+  expect value * inverse(value, prime) % prime == 1
+}
