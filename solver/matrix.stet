@@ -26,3 +26,15 @@ pub fn add_multiple(edit values: [Residue], terms: [Term], times: Residue, modul
     values[term.index] = (values[term.index] + times * term.amount) % modulus
   }
 }
+
+// Returns a sparse vector's weighted sum.
+pub fn weigh(terms: [Term], weights: [Residue], modulus: Modulus) -> Residue {
+  var sum: Residue = 0
+  for term in terms { sum = (sum + weights[term.index] * term.amount) % modulus }
+  sum
+}
+
+// Returns a dense vector as a sparse one.
+pub fn terms_of(values: [Residue]) -> List<Term> {
+  List.filled_by(values.size, index => Term { index, amount: values[index] })
+}

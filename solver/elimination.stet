@@ -1,0 +1,126 @@
+// Gaussian elimination, one switch at a time.
+//
+// Each switch's column is reduced by the pivots so far. If something is left, that becomes a new
+// pivot. Otherwise earlier switches can undo this one, so it's *spare*, and gives a combination of
+// presses that cancels out. A pivot never spans more indicators than the widest switch does, so a
+// grid stays sparse in whatever order its switches come.
+
+import ./accumulator { Accumulator }
+import ./matrix { Matrix, Term }
+import ./modular { Modulus, Residue }
+
+// Presses that change no indicator. They press `spare` once, and no other spare switch.
+pub data Move { spare: Size, presses: List<Term> }
+
+// What's left of a switch's column, which is `lead` and then `tail`, in order of their indexes.
+type Pivot {
+  switch: Size,
+  lead: Term,
+  tail: List<Term>,
+  minus_inverse: Residue,  // This times the lead's amount is -1.
+  recipe: List<Term>,      // The multiples of earlier pivots that were added to the column.
+}
+
+type Spare { switch: Size, recipe: List<Term> }
+
+// A column plus the multiples of pivots in `recipe` equals `rest`.
+type Reduced { recipe: List<Term>, rest: List<Term> }
+
+pub type Echelon {
+  modulus: Modulus,
+  pivots: List<Pivot>,
+  pivot_at: List<Size?>,  // For each indicator, the pivot that it leads.
+  spares: List<Spare>,
+}
+
+// Presses that undo a change, or else a weight for each indicator that shows that none do.
+pub type Undoing = presses(List<Term>) | weights(List<Residue>)
+
+// Takes the switches in the given order, so that a switch is only spare if earlier ones can undo
+// it.
+pub fn Echelon.new(matrix: Matrix, order: [Size]) -> Echelon {
+  pivot_at = List<Size?>.filled(matrix.height, none)
+  var echelon = Echelon { modulus: matrix.modulus, pivots: [], pivot_at, spares: [] }
+  var scratch = Accumulator.new(matrix.height, matrix.modulus)
+  for switch in order {
+    Reduced { recipe, rest } = echelon.reduce(matrix.columns[switch], edit scratch)
+    if rest.is_empty() {
+      echelon.spares.push(Spare { switch, recipe })
+    } else {
+      echelon.add_pivot(switch, rest, recipe)
+    }
+  }
+
+  echelon
+}
+
+fn Echelon.add_pivot(edit self, switch: Size, rest: [Term], take recipe: List<Term>) {
+  lead = rest[0]
+  minus_inverse = @modulus - modular.inverse(lead.amount, @modulus)
+  @pivot_at[lead.index] = @pivots.size
+  @pivots.push(Pivot { switch, lead, tail: copy rest[1..], minus_inverse, recipe })
+}
+
+// Clears a column's first entry again and again, until it's one that leads no pivot.
+fn Echelon.reduce(self, column: [Term], edit scratch: Accumulator) -> Reduced {
+  var recipe = List<Term>()
+  scratch.add(column, 1)
+  while scratch.pop_first() is some(first) {
+    number = @pivot_at[first.index] else return Reduced { recipe, rest: [first] + scratch.drain() }
+    pivot = @pivots[number]
+    times = modular.product(first.amount, pivot.minus_inverse, @modulus)
+    scratch.add(pivot.tail, times)
+    recipe.push(Term { index: number, amount: times })
+  }
+
+  Reduced { recipe, rest: [] }
+}
+
+// Returns presses that undo a change to the indicators, using no spare switch.
+pub fn Echelon.undo(self, change: [Term]) -> Undoing {
+  var indicators = Accumulator.new(@pivot_at.size, @modulus)
+  Reduced { recipe, rest } = @reduce(change, edit indicators)
+  if rest.first() is some(stuck) { return :weights(@weights_ending_at(stuck.index)) }
+
+  var scratch = Accumulator.new(@pivots.size, @modulus)
+  :presses(@presses_for(recipe, edit scratch))
+}
+
+// Returns a move for each spare switch. Every set of presses that cancels out is a sum of these.
+pub fn Echelon.moves(self) -> List<Move> {
+  var scratch = Accumulator.new(@pivots.size, @modulus), moves = List<Move>()
+  for spare in @spares {
+    var presses = @presses_for(spare.recipe, edit scratch)
+    presses.push(Term { index: spare.switch, amount: 1 })
+    moves.push(Move { spare: spare.switch, presses })
+  }
+
+  moves
+}
+
+// Turns a sum of pivots into the presses that have the same effect.
+fn Echelon.presses_for(self, recipe: [Term], edit scratch: Accumulator) -> List<Term> {
+  var presses = List<Term>()
+  scratch.add(recipe, 1)
+  while scratch.pop_last() is some(last) {
+    pivot = @pivots[last.index]
+    presses.push(Term { index: pivot.switch, amount: last.amount })
+    scratch.add(pivot.recipe, last.amount)
+  }
+
+  presses
+}
+
+// Returns weights that give every pivot a sum of 0. They're 1 for `last`, which leads no pivot, and
+// 0 for the indicators after it.
+fn Echelon.weights_ending_at(self, last: Size) -> List<Residue> {
+  var weights = List.filled(@pivot_at.size, Residue(0))
+  weights[last] = 1
+  for indicator in reverse 0..last {
+    pivot = @pivots[@pivot_at[indicator] else continue]
+    tail_sum = matrix.weigh(pivot.tail, weights, @modulus)
+    weights[indicator] = modular.product(tail_sum, pivot.minus_inverse, @modulus)
+  }
+
+  weights
+}
