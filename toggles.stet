@@ -3,113 +3,88 @@
 
 pub module
 
+part panel
+
+import big
+import ./solver/elimination { Echelon, Move }
 import ./solver/matrix { Matrix, Term }
 import ./solver/modular { Modulus, Residue }
 
-// The most states that an indicator can have, which is 2^31 - 1.
-pub const max_states = modular.max_modulus
+pub type Outcome =
+  | cheapest(Solution)    // The search finished, so no solution costs less.
+  | best_found(Solution)  // The search was cut short, so a cheaper one may exist.
+  | impossible(Obstacle)
 
-// One press advances this indicator by `steps`. A negative number turns it backward.
-pub data Effect { indicator: Int, steps: Int = 1 }
-
-// The cost is paid for each press. Effects on the same indicator add up.
-pub data Switch { effects: List<Effect>, cost: Int = 1 }
-
-// Returns a switch that advances each of these indicators by one step.
-pub fn Switch.advancing(indicators: [Int], cost: Int = 1) -> Switch {
-  Switch { effects: indicators.map(indicator => Effect { indicator }), cost }
+// Only the presses and their cost depend on how far the search got.
+pub data Solution {
+  presses: List<Int>,  // How often to press each switch, from 0 to `states - 1` times.
+  cost: Int,
+  solution_count: big.Nat,  // How many such lists of presses reach the target, at any cost.
+  needed: List<Int>,        // The switches that all of those press, in ascending order.
 }
 
-// Some switches, and the indicators that they affect. Each indicator shows a reading from 0 to
-// `states - 1`, and then wraps around to 0.
-pub type Panel { matrix: Matrix, costs: List<Int> }
+// Why a target can't be reached. Multiply each reading by its weight, and add them up modulo the
+// number of states. No switch changes that sum, but it differs between the start and the target.
+pub data Obstacle { weights: List<Int>, start_sum: Int, target_sum: Int }
 
-// Why a description isn't a panel.
-pub type PanelError =
-  | not_prime(Int)
-  | too_many_states(Int)
-  | unknown_indicator(UnknownIndicator)
-  | negative_cost(Size)  // This holds the switch's number.
-  | costs_too_large
+// Finds presses that turn the starting readings into the target, or shows that there are none.
+pub fn Panel.solve(self, start: [Int], target: [Int]) -> Outcome fails InputError {
+  from = @residues(:start, start, @matrix.height)
+  to = @residues(:target, target, @matrix.height)
+  excess = List.filled_by(from.size, i => modular.distance(to[i], from[i], @matrix.modulus))
 
-pub data UnknownIndicator { switch: Size, indicator: Int }
-
-PanelError is Shown {
-  fn text(self) -> Text {
-    match self {
-      :not_prime(states) => "the number of states has to be prime, and {states} isn't"
-      :too_many_states(states) => "{states} states is more than the limit of {max_states}"
-      :unknown_indicator(unknown) =>
-        "switch {unknown.switch} affects indicator {unknown.indicator}, which doesn't exist"
-      :negative_cost(switch) => "switch {switch} has a negative cost"
-      :costs_too_large => "the costs are so large that an answer's total might not fit in an Int"
+  // With the cheap switches first, the first answer and the moves prefer them.
+  order = List.filled_by(@costs.size, switch => Size(switch)).sorted_by(switch => @costs[switch])
+  echelon = Echelon.new(@matrix, order)
+  match echelon.undo(matrix.terms_of(excess)) {
+    :weights(weights) => :impossible(@checked_obstacle(from, to, weights))
+    :presses(terms) => {
+      var presses = List.filled(@costs.size, Residue(0))
+      matrix.add_multiple(edit presses, terms, 1, @matrix.modulus)
+      moves = echelon.moves()
+      solution = @checked_solution(from, to, presses, moves)
+      if moves.is_empty() { :cheapest(solution) } else { :best_found(solution) }
     }
   }
 }
 
-// Names an argument that has a number for each indicator, or for each switch.
-pub type Input = start | target | presses
-
-// Why such an argument doesn't suit the panel.
-pub type InputError = wrong_size(WrongSize) | out_of_range(OutOfRange)
-
-pub data WrongSize { input: Input, size: Size, expected: Size }
-pub data OutOfRange { input: Input, index: Size, value: Int }
-
-InputError is Shown {
-  fn text(self) -> Text {
-    match self {
-      :wrong_size(wrong) =>
-        "the size of {wrong.input.name} is {wrong.size}, and should be {wrong.expected}"
-      :out_of_range(bad) =>
-        "{bad.input.name}[{bad.index}] is {bad.value}, which isn't one of the panel's states"
-    }
-  }
-}
-
-// Checks a description. `states` has to be prime, each effect has to name one of the indicators,
-// and no cost can be negative. The cost of pressing every switch `states - 1` times has to fit in
-// an Int.
-pub fn Panel.new(states: Int, indicators: Size, switches: [Switch]) -> Panel fails PanelError {
-  if states > max_states { fail :too_many_states(states) }
-  if states < 2 or not modular.is_prime(states) { fail :not_prime(states) }
-
-  var columns = List<List<Term>>(), costs = List<Int>(), dearest = 0
-  for number, switch in switches {
-    if switch.effects.first_where(effect => not (0 <= effect.indicator < indicators)) is some(bad) {
-      fail :unknown_indicator(UnknownIndicator { switch: number, indicator: bad.indicator })
-    }
-
-    if switch.cost < 0 { fail :negative_cost(number) }
-    most = switch.cost.checked_mul(states - 1) else fail :costs_too_large
-    dearest = dearest.checked_add(most) else fail :costs_too_large
-    columns.push(column_of(switch.effects, states))
-    costs.push(switch.cost)
+fn Panel.checked_obstacle(
+  self,
+  start: [Residue],
+  target: [Residue],
+  weights: [Residue],
+) -> Obstacle {
+  start_sum = matrix.weigh(matrix.terms_of(start), weights, @matrix.modulus)
+  target_sum = matrix.weigh(matrix.terms_of(target), weights, @matrix.modulus)
+  if start_sum == target_sum or not @matrix.conserves(weights) {
+    panic("the weights don't rule out the target")
   }
 
-  Panel { matrix: Matrix { modulus: states, height: indicators, columns }, costs }
+  Obstacle { weights: copy weights, start_sum, target_sum }
 }
 
-fn column_of(effects: [Effect], states: Modulus) -> List<Term> {
-  effects.map(effect => Term { index: effect.indicator, amount: effect.steps.floor_mod(states) })
+fn Panel.checked_solution(
+  self,
+  start: [Residue],
+  target: [Residue],
+  presses: [Residue],
+  moves: [Move],
+) -> Solution {
+  if @matrix.apply(start, presses) != target { panic("the presses don't reach the target") }
+
+  var cost = 0
+  for switch, count in presses { cost += @costs[switch] * count }
+  solution_count = big.Nat.from_u64(u64(@matrix.modulus)).pow(moves.size)
+  Solution { presses: copy presses, cost, solution_count, needed: needed_switches(presses, moves) }
 }
 
-// Returns the readings after each switch has been pressed as often as `presses` says, which is from
-// 0 to `states - 1` times. The order of the presses makes no difference.
-pub fn Panel.press(self, start: [Int], presses: [Int]) -> List<Int> fails InputError {
-  readings = @residues(:start, start, @matrix.height)
-  counts = @residues(:presses, presses, @costs.size)
-  @matrix.apply(readings, counts)
-}
-
-fn Panel.residues(self, input: Input, values: [Int], size: Size) -> List<Residue> fails InputError {
-  if values.size != size {
-    fail :wrong_size(WrongSize { input, size: values.size, expected: size })
+// The number of states is prime, so if a move presses a switch, some multiple of it takes that
+// switch's count to 0. The other switches have the same count in every solution.
+fn needed_switches(presses: [Residue], moves: [Move]) -> List<Int> {
+  var is_needed = presses.map(count => count != 0)
+  for move in moves {
+    for term in move.presses { is_needed[term.index] = false }
   }
 
-  if values.find_where(value => not (0 <= value < @matrix.modulus)) is some(index) {
-    fail :out_of_range(OutOfRange { input, index, value: values[index] })
-  }
-
-  values.map(value => Residue(value))
+  List.filled_by(presses.size, switch => Int(switch)).filter(switch => is_needed[switch])
 }

@@ -38,3 +38,8 @@ pub fn weigh(terms: [Term], weights: [Residue], modulus: Modulus) -> Residue {
 pub fn terms_of(values: [Residue]) -> List<Term> {
   List.filled_by(values.size, index => Term { index, amount: values[index] })
 }
+
+// Whether no switch changes this weighted sum of the indicators.
+pub fn Matrix.conserves(self, weights: [Residue]) -> Bool {
+  @columns.all(column => weigh(column, weights, @modulus) == 0)
+}

@@ -1,0 +1,111 @@
+// Describing a panel, and pressing its switches.
+
+part of toggles
+
+// The most states that an indicator can have, which is 2^31 - 1.
+pub const max_states = modular.max_modulus
+
+// One press advances this indicator by `steps`. A negative number turns it backward.
+pub data Effect { indicator: Int, steps: Int = 1 }
+
+// The cost is paid for each press. Effects on the same indicator add up.
+pub data Switch { effects: List<Effect>, cost: Int = 1 }
+
+// Returns a switch that advances each of these indicators by one step.
+pub fn Switch.advancing(indicators: [Int], cost: Int = 1) -> Switch {
+  Switch { effects: indicators.map(indicator => Effect { indicator }), cost }
+}
+
+// Some switches, and the indicators that they affect. Each indicator shows a reading from 0 to
+// `states - 1`, and then wraps around to 0.
+pub type Panel { matrix: Matrix, costs: List<Int> }
+
+// Why a description isn't a panel.
+pub type PanelError =
+  | not_prime(Int)
+  | too_many_states(Int)
+  | unknown_indicator(UnknownIndicator)
+  | negative_cost(Size)  // This holds the switch's number.
+  | costs_too_large
+
+pub data UnknownIndicator { switch: Size, indicator: Int }
+
+PanelError is Shown {
+  fn text(self) -> Text {
+    match self {
+      :not_prime(states) => "the number of states has to be prime, and {states} isn't"
+      :too_many_states(states) => "{states} states is more than the limit of {max_states}"
+      :unknown_indicator(unknown) =>
+        "switch {unknown.switch} affects indicator {unknown.indicator}, which doesn't exist"
+      :negative_cost(switch) => "switch {switch} has a negative cost"
+      :costs_too_large => "the costs are so large that an answer's total might not fit in an Int"
+    }
+  }
+}
+
+// Names an argument that has a number for each indicator, or for each switch.
+pub type Input = start | target | presses
+
+// Why such an argument doesn't suit the panel.
+pub type InputError = wrong_size(WrongSize) | out_of_range(OutOfRange)
+
+pub data WrongSize { input: Input, size: Size, expected: Size }
+pub data OutOfRange { input: Input, index: Size, value: Int }
+
+InputError is Shown {
+  fn text(self) -> Text {
+    match self {
+      :wrong_size(wrong) =>
+        "the size of {wrong.input.name} is {wrong.size}, and should be {wrong.expected}"
+      :out_of_range(bad) =>
+        "{bad.input.name}[{bad.index}] is {bad.value}, which isn't one of the panel's states"
+    }
+  }
+}
+
+// Checks a description. `states` has to be prime, each effect has to name one of the indicators,
+// and no cost can be negative. The cost of pressing every switch `states - 1` times has to fit in
+// an Int.
+pub fn Panel.new(states: Int, indicators: Size, switches: [Switch]) -> Panel fails PanelError {
+  if states > max_states { fail :too_many_states(states) }
+  if states < 2 or not modular.is_prime(states) { fail :not_prime(states) }
+
+  var columns = List<List<Term>>(), costs = List<Int>(), dearest = 0
+  for number, switch in switches {
+    if switch.effects.first_where(effect => not (0 <= effect.indicator < indicators)) is some(bad) {
+      fail :unknown_indicator(UnknownIndicator { switch: number, indicator: bad.indicator })
+    }
+
+    if switch.cost < 0 { fail :negative_cost(number) }
+    most = switch.cost.checked_mul(states - 1) else fail :costs_too_large
+    dearest = dearest.checked_add(most) else fail :costs_too_large
+    columns.push(column_of(switch.effects, states))
+    costs.push(switch.cost)
+  }
+
+  Panel { matrix: Matrix { modulus: states, height: indicators, columns }, costs }
+}
+
+fn column_of(effects: [Effect], states: Modulus) -> List<Term> {
+  effects.map(effect => Term { index: effect.indicator, amount: effect.steps.floor_mod(states) })
+}
+
+// Returns the readings after each switch has been pressed as often as `presses` says, which is from
+// 0 to `states - 1` times. The order of the presses makes no difference.
+pub fn Panel.press(self, start: [Int], presses: [Int]) -> List<Int> fails InputError {
+  readings = @residues(:start, start, @matrix.height)
+  counts = @residues(:presses, presses, @costs.size)
+  @matrix.apply(readings, counts)
+}
+
+fn Panel.residues(self, input: Input, values: [Int], size: Size) -> List<Residue> fails InputError {
+  if values.size != size {
+    fail :wrong_size(WrongSize { input, size: values.size, expected: size })
+  }
+
+  if values.find_where(value => not (0 <= value < @matrix.modulus)) is some(index) {
+    fail :out_of_range(OutOfRange { input, index, value: values[index] })
+  }
+
+  values.map(value => Residue(value))
+}

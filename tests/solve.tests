@@ -1,0 +1,76 @@
+// Solving small puzzles, by hand and against the model.
+
+import toggles { Obstacle, OutOfRange, Outcome, Panel, Solution, Switch, WrongSize }
+import ./model { Puzzle }
+
+fn cheapest(outcome: Outcome) -> Solution {
+  :cheapest(solution) = outcome else panic("there's no cheapest solution")
+  solution
+}
+
+test "a puzzle with one solution needs all the switches that it presses" {
+  switches = [Switch.advancing([0, 1], cost: 4), Switch.advancing([1]), Switch.advancing([2])]
+  solution = cheapest(Panel.new(3, 3, switches).solve([0, 1, 2], [2, 1, 2]))
+  expect solution.presses == [2, 1, 0] and solution.cost == 9
+  expect "{solution.solution_count}" == "1" and solution.needed == [0, 1]
+}
+
+test "switches that flip two lights can't change whether an odd number are on" {
+  panel = Panel.new(2, 3, [Switch.advancing([0, 1]), Switch.advancing([1, 2])])
+  expect panel.solve([0, 0, 0], [0, 1, 0])
+    == :impossible(Obstacle { weights: [1, 1, 1], start_sum: 0, target_sum: 1 })
+}
+
+test "a panel may have no switches, or no indicators" {
+  expect cheapest(Panel.new(2, 0, []).solve([], [])).presses == []
+  expect cheapest(Panel.new(7, 1, []).solve([3], [3])).cost == 0
+  expect Panel.new(7, 1, []).solve([3], [4])
+    == :impossible(Obstacle { weights: [1], start_sum: 3, target_sum: 4 })
+}
+
+test "the start and the target have to suit the panel" {
+  panel = Panel.new(3, 2, [Switch.advancing([0])])
+  expect panel.solve([0, 0], [0]) fails :wrong_size(WrongSize {
+    input: :target,
+    size: 1,
+    expected: 2,
+  })
+
+  expect panel.solve([-1, 0], [0, 0]) fails :out_of_range(OutOfRange {
+    input: :start,
+    index: 0,
+    value: -1,
+  })
+
+  expect panel.solve([0, 0], [0, 3]) fails :out_of_range(OutOfRange {
+    input: :target,
+    index: 1,
+    value: 3,
+  })
+}
+
+fn expect_agrees(puzzle: Puzzle, all: [List<Int>], outcome: Outcome) {
+  match outcome {
+    :impossible(obstacle) => expect all.is_empty() and puzzle.is_ruled_out_by(obstacle)
+    :cheapest(solution) | :best_found(solution) => {
+      expect all.has(solution.presses)
+      expect solution.cost == puzzle.cost_of(solution.presses)
+      expect solution.solution_count.to_u64() == u64(all.size)
+      switches = List.filled_by(puzzle.switches.size, switch => Int(switch))
+      expect solution.needed == switches.filter(switch => all.all(presses => presses[switch] > 0))
+    }
+  }
+
+  if outcome is :cheapest(solution) {
+    expect all.all(presses => puzzle.cost_of(presses) >= solution.cost)
+  }
+}
+
+test "random puzzles agree with the model" {
+  for seed in 0..2000 {
+    puzzle = model.random_puzzle(seed)
+    all = puzzle.all_solutions()
+    panel = Panel.new(puzzle.states, puzzle.start.size, puzzle.switches)
+    expect_agrees(puzzle, all, panel.solve(puzzle.start, puzzle.target))
+  }
+}
