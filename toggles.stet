@@ -6,9 +6,14 @@ pub module
 part panel
 
 import big
-import ./solver/elimination { Echelon, Move }
+import ./solver/elimination { Echelon }
 import ./solver/matrix { Matrix, Term }
 import ./solver/modular { Modulus, Residue }
+import ./solver/plan { Plan }
+import ./solver/search
+
+// This many steps take a second or two.
+pub const default_max_steps = 1_000_000_000
 
 pub type Outcome =
   | cheapest(Solution)    // The search finished, so no solution costs less.
@@ -28,7 +33,15 @@ pub data Solution {
 pub data Obstacle { weights: List<Int>, start_sum: Int, target_sum: Int }
 
 // Finds presses that turn the starting readings into the target, or shows that there are none.
-pub fn Panel.solve(self, start: [Int], target: [Int]) -> Outcome fails InputError {
+//
+// Finding the cheapest can take time that's exponential in the number of switches, so that search
+// stops after about `max_steps`. A step is one look at a switch's count, or one change to it.
+pub fn Panel.solve(
+  self,
+  start: [Int],
+  target: [Int],
+  max_steps: Size = default_max_steps,
+) -> Outcome fails InputError {
   from = @residues(:start, start, @matrix.height)
   to = @residues(:target, target, @matrix.height)
   excess = List.filled_by(from.size, i => modular.distance(to[i], from[i], @matrix.modulus))
@@ -41,9 +54,10 @@ pub fn Panel.solve(self, start: [Int], target: [Int]) -> Outcome fails InputErro
     :presses(terms) => {
       var presses = List.filled(@costs.size, Residue(0))
       matrix.add_multiple(edit presses, terms, 1, @matrix.modulus)
-      moves = echelon.moves()
-      solution = @checked_solution(from, to, presses, moves)
-      if moves.is_empty() { :cheapest(solution) } else { :best_found(solution) }
+      plan = Plan.new(echelon.moves(), @costs.size)
+      found = search.cheapest(plan, @matrix.modulus, @costs, presses, max_steps)
+      solution = @checked_solution(from, to, found.presses, plan)
+      if found.is_finished { :cheapest(solution) } else { :best_found(solution) }
     }
   }
 }
@@ -68,22 +82,22 @@ fn Panel.checked_solution(
   start: [Residue],
   target: [Residue],
   presses: [Residue],
-  moves: [Move],
+  plan: Plan,
 ) -> Solution {
   if @matrix.apply(start, presses) != target { panic("the presses don't reach the target") }
 
   var cost = 0
   for switch, count in presses { cost += @costs[switch] * count }
-  solution_count = big.Nat.from_u64(u64(@matrix.modulus)).pow(moves.size)
-  Solution { presses: copy presses, cost, solution_count, needed: needed_switches(presses, moves) }
+  solution_count = big.Nat.from_u64(u64(@matrix.modulus)).pow(plan.levels.size)
+  Solution { presses: copy presses, cost, solution_count, needed: needed_switches(presses, plan) }
 }
 
 // The number of states is prime, so if a move presses a switch, some multiple of it takes that
 // switch's count to 0. The other switches have the same count in every solution.
-fn needed_switches(presses: [Residue], moves: [Move]) -> List<Int> {
+fn needed_switches(presses: [Residue], plan: Plan) -> List<Int> {
   var is_needed = presses.map(count => count != 0)
-  for move in moves {
-    for term in move.presses { is_needed[term.index] = false }
+  for level in plan.levels {
+    for term in level.move.presses { is_needed[term.index] = false }
   }
 
   List.filled_by(presses.size, switch => Int(switch)).filter(switch => is_needed[switch])

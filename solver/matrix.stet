@@ -22,6 +22,16 @@ pub fn Matrix.apply(self, start: [Residue], presses: [Residue]) -> List<Residue>
 
 // Adds a sparse vector to a dense one, a number of times.
 pub fn add_multiple(edit values: [Residue], terms: [Term], times: Residue, modulus: Modulus) {
+  // The search spends most of its time here, nearly always adding once, which needs no division.
+  if times == 1 {
+    for term in terms {
+      sum = values[term.index] + term.amount
+      values[term.index] = sum - modulus * Int(sum >= modulus)
+    }
+
+    return
+  }
+
   for term in terms {
     values[term.index] = (values[term.index] + times * term.amount) % modulus
   }

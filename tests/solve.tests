@@ -21,6 +21,33 @@ test "switches that flip two lights can't change whether an odd number are on" {
     == :impossible(Obstacle { weights: [1, 1, 1], start_sum: 0, target_sum: 1 })
 }
 
+// Three switches have a light each, and a master switch flips them all.
+fn with_master(cost: Int) -> Panel {
+  singles = [0, 1, 2].map(light => Switch.advancing([light], cost: 2))
+  Panel.new(2, 3, singles + [Switch.advancing([0, 1, 2], cost)])
+}
+
+test "a dear switch is used exactly when it saves money" {
+  expect cheapest(with_master(5).solve([0, 0, 0], [1, 1, 1])).presses == [0, 0, 0, 1]
+  expect cheapest(with_master(7).solve([0, 0, 0], [1, 1, 1])).presses == [1, 1, 1, 0]
+}
+
+test "an answer isn't called cheapest if the search was cut short, even if it is" {
+  outcome = with_master(each(5, 7)).solve([0, 0, 0], [1, 1, 1], max_steps: 0)
+  expect outcome is :best_found(solution) and solution.presses == [1, 1, 1, 0]
+}
+
+test "a large prime is no trouble if the answer is small" {
+  panel = Panel.new(
+    toggles.max_states,
+    2,
+    [[0, 0, 1], [0, 1, 1]].map(lights => Switch.advancing(lights)) + [Switch.advancing([0])],
+  )
+  solution = cheapest(panel.solve([0, 0], [3, 1]))
+  expect solution.presses == [1, 0, 1]
+  expect solution.solution_count.to_u64() == u64(toggles.max_states)
+}
+
 test "a panel may have no switches, or no indicators" {
   expect cheapest(Panel.new(2, 0, []).solve([], [])).presses == []
   expect cheapest(Panel.new(7, 1, []).solve([3], [3])).cost == 0
@@ -71,6 +98,13 @@ test "random puzzles agree with the model" {
     puzzle = model.random_puzzle(seed)
     all = puzzle.all_solutions()
     panel = Panel.new(puzzle.states, puzzle.start.size, puzzle.switches)
-    expect_agrees(puzzle, all, panel.solve(puzzle.start, puzzle.target))
+    outcome = panel.solve(puzzle.start, puzzle.target)
+    expect outcome is not :best_found(_)
+    expect_agrees(puzzle, all, outcome)
+
+    // Wherever the search is cut short, all that it says is still true.
+    for max_steps in [0, 1, 3, 10, 30, 100, 300] {
+      expect_agrees(puzzle, all, panel.solve(puzzle.start, puzzle.target, max_steps))
+    }
   }
 }

@@ -1,0 +1,84 @@
+// Searches the sums of moves for the cheapest solution, by branch and bound.
+
+import ./elimination { Move }
+import ./matrix
+import ./modular { Modulus, Residue }
+import ./plan { Level, Plan }
+
+pub data Found { presses: List<Residue>, is_finished: Bool }
+
+// `trial` and `best` are both solutions.
+type Search {
+  modulus: Modulus,
+  costs: [Int],
+  trial: List<Residue>,
+  best: List<Residue>,
+  steps_left: Int,
+}
+
+// Starts from any solution. A step is one look at a switch's count, or one change to it.
+pub fn cheapest(
+  plan: Plan,
+  modulus: Modulus,
+  costs: [Int],
+  first: [Residue],
+  max_steps: Size,
+) -> Found {
+  var search = Search { modulus, costs, trial: copy first, best: copy first, steps_left: max_steps }
+  is_finished = plan.levels.is_empty() or search.explore(plan.levels)
+  Found { presses: take search.best, is_finished }
+}
+
+// Tries the counts of each level's spare switch in ascending order, like an odometer, and skips
+// those that already cost as much as the best. Returns false if it ran out of steps.
+//
+// It doesn't recurse, since there can be more levels than a stack holds.
+fn Search.explore(edit self, levels: [Level]) -> Bool {
+  var bound = levels.sum(level => cost_of(level.settles, @costs, @best))
+  var spent = List.filled(levels.size, 0)  // The cost of what the levels above each one settle.
+  var depth: Size = 0, count = 0
+  loop {
+    level = levels[depth]
+    if count == @modulus or spent[depth] + count * @costs[level.move.spare] >= bound {
+      if depth == 0 { return true }
+      depth -= 1
+      count = @trial[levels[depth].move.spare] + 1
+      continue
+    }
+
+    if @steps_left <= 0 { return false }
+    @set_spare(level.move, count)
+    @steps_left -= level.settles.size
+    cost = spent[depth] + cost_of(level.settles, @costs, @trial)
+    if cost >= bound {
+      count += 1
+    } else if depth + 1 < levels.size {
+      depth += 1
+      spent[depth] = cost
+      count = 0
+    } else {
+      @keep_trial(levels)
+      bound = cost
+      count += 1
+    }
+  }
+}
+
+// Makes a move as often as it takes to bring its spare switch to this count.
+fn Search.set_spare(edit self, move: Move, count: Residue) {
+  times = modular.distance(@trial[move.spare], count, @modulus)
+  if times == 0 { return }
+  matrix.add_multiple(edit @trial, move.presses, times, @modulus)
+  @steps_left -= move.presses.size
+}
+
+fn Search.keep_trial(edit self, levels: [Level]) {
+  for level in levels {
+    for switch in level.settles { @best[switch] = @trial[switch] }
+    @steps_left -= level.settles.size
+  }
+}
+
+fn cost_of(switches: [Size], costs: [Int], presses: [Residue]) -> Int {
+  switches.sum(switch => costs[switch] * presses[switch])
+}
