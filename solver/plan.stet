@@ -1,14 +1,18 @@
 // Arranges the moves for the search, which decides on them one at a time.
 
 import ./elimination { Move }
+import ./ordering
 
 // Once the search has decided on this move, no later one changes the switches that it `settles`.
 pub data Level { move: Move, settles: List<Size> }
 
-pub data Plan { levels: List<Level> }
+// The levels are split into groups that have no switch in common, so each can be searched alone.
+pub data Plan { levels: List<Level>, group_ends: List<Size> }
 
 pub fn Plan.new(take moves: List<Move>, switch_count: Size) -> Plan {
+  ordering.arrange(edit moves, switch_count)
   last_move = last_moves(moves, switch_count)
+  group_ends = ends_of_groups(moves, last_move)
   var settles = List.filled(moves.size, List<Size>())
   for switch, last in last_move {
     if last is some(number) { settles[number].push(switch) }
@@ -16,7 +20,7 @@ pub fn Plan.new(take moves: List<Move>, switch_count: Size) -> Plan {
 
   var levels = List<Level>()
   for number, move in take moves { levels.push(Level { move, settles: settles[number] }) }
-  Plan { levels }
+  Plan { levels, group_ends }
 }
 
 // Returns the last move that presses each switch.
@@ -27,4 +31,18 @@ fn last_moves(moves: [Move], switch_count: Size) -> List<Size?> {
   }
 
   last_move
+}
+
+// A group ends wherever no later move presses a switch that the moves so far do.
+fn ends_of_groups(moves: [Move], last_move: [Size?]) -> List<Size> {
+  var ends = List<Size>(), reach: Size = 0
+  for number, move in moves {
+    for term in move.presses {
+      if last_move[term.index] is some(last) { reach = max(reach, last) }
+    }
+
+    if reach <= number { ends.push(number + 1) }
+  }
+
+  ends
 }

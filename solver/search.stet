@@ -25,7 +25,14 @@ pub fn cheapest(
   max_steps: Size,
 ) -> Found {
   var search = Search { modulus, costs, trial: copy first, best: copy first, steps_left: max_steps }
-  is_finished = plan.levels.is_empty() or search.explore(plan.levels)
+  var is_finished = true, from: Size = 0
+  for number, to in plan.group_ends {
+    // Each group gets a share of the steps, so that a hard one doesn't starve those after it.
+    share = search.steps_left / (plan.group_ends.size - number)
+    if not search.explore(plan.levels[from..to], share) { is_finished = false }
+    from = to
+  }
+
   Found { presses: take search.best, is_finished }
 }
 
@@ -33,7 +40,8 @@ pub fn cheapest(
 // those that already cost as much as the best. Returns false if it ran out of steps.
 //
 // It doesn't recurse, since there can be more levels than a stack holds.
-fn Search.explore(edit self, levels: [Level]) -> Bool {
+fn Search.explore(edit self, levels: [Level], max_steps: Int) -> Bool {
+  reserve = @steps_left - max_steps
   var bound = levels.sum(level => cost_of(level.settles, @costs, @best))
   var spent = List.filled(levels.size, 0)  // The cost of what the levels above each one settle.
   var depth: Size = 0, count = 0
@@ -46,7 +54,7 @@ fn Search.explore(edit self, levels: [Level]) -> Bool {
       continue
     }
 
-    if @steps_left <= 0 { return false }
+    if @steps_left <= reserve { return false }
     @set_spare(level.move, count)
     @steps_left -= level.settles.size
     cost = spent[depth] + cost_of(level.settles, @costs, @trial)

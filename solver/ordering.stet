@@ -1,0 +1,42 @@
+// Puts the moves in an order that makes the search quick. Any order gives the right answer.
+
+import ./elimination { Move }
+
+// Moves that are linked by the switches that they share stay together, so that they can be searched
+// apart from the rest. The smallest such sets come first, and leave their unused steps to the
+// larger ones. Within a set, neighbors are close, so that switches are settled early.
+pub fn arrange(edit moves: [Move], switch_count: Size) {
+  var rank = List.filled(switch_count, 0)
+  for place, number in linked_sets(moves, switch_count).sorted_by(set => set.size).join([]) {
+    rank[moves[number].spare] = place
+  }
+
+  moves.sort_by(move => rank[move.spare])
+}
+
+// Returns the numbers of the moves in each set, breadth first.
+fn linked_sets(moves: [Move], switch_count: Size) -> List<List<Size>> {
+  var pressed_by = List.filled(switch_count, List<Size>())
+  for number, move in moves {
+    for term in move.presses { pressed_by[term.index].push(number) }
+  }
+
+  var sets = List<List<Size>>(), is_seen = List.filled(moves.size, false)
+  for first in 0..moves.size {
+    if replace(edit is_seen[first], true) { continue }
+    var set: List<Size> = [first], visited = 0
+    while set.get(visited) is some(number) {
+      for term in moves[number].presses {
+        for neighbor in replace(edit pressed_by[term.index], []) {
+          if not replace(edit is_seen[neighbor], true) { set.push(neighbor) }
+        }
+      }
+
+      visited += 1
+    }
+
+    sets.push(set)
+  }
+
+  sets
+}

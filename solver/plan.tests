@@ -1,0 +1,12 @@
+import ./matrix { Term }
+
+fn move(spare: Size, others: [Size]) -> Move {
+  Move { spare, presses: (others + [spare]).map(index => Term { index, amount: 1 }) }
+}
+
+test "linked moves are put together, and each switch is settled by the last that presses it" {
+  plan = Plan.new([move(4, [0]), move(5, [1]), move(6, [2]), move(7, [0, 2])], 8)
+  expect plan.levels.map(level => level.move.spare) == [5, 4, 7, 6]
+  expect plan.levels.map(level => level.settles) == [[1, 5], [4], [0, 7], [2, 6]]
+  expect plan.group_ends == [1, 4]
+}
