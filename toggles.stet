@@ -12,7 +12,10 @@ import ./solver/modular { Modulus, Residue }
 import ./solver/plan { Plan }
 import ./solver/search
 
-// This many steps take a second or two.
+// A limit on the search. One step is a look at a switch's count, or a change to it.
+pub type Steps = Int where it >= 0
+
+// This many steps take about a second.
 pub const default_max_steps = 1_000_000_000
 
 pub type Outcome =
@@ -35,20 +38,18 @@ pub data Obstacle { weights: List<Int>, start_sum: Int, target_sum: Int }
 // Finds presses that turn the starting readings into the target, or shows that there are none.
 //
 // Finding the cheapest can take time that's exponential in the number of switches, so that search
-// stops after about `max_steps`. A step is one look at a switch's count, or one change to it.
+// stops after about `max_steps`. The elimination that comes before it always runs to its end.
 pub fn Panel.solve(
   self,
   start: [Int],
   target: [Int],
-  max_steps: Size = default_max_steps,
+  max_steps: Steps = default_max_steps,
 ) -> Outcome fails InputError {
   from = @residues(:start, start, @matrix.height)
   to = @residues(:target, target, @matrix.height)
   excess = List.filled_by(from.size, i => modular.distance(to[i], from[i], @matrix.modulus))
 
-  // With the cheap switches first, the first answer and the moves prefer them.
-  order = List.filled_by(@costs.size, switch => Size(switch)).sorted_by(switch => @costs[switch])
-  echelon = Echelon.new(@matrix, order)
+  echelon = Echelon.new(@matrix, @preferred_order())
   match echelon.undo(matrix.terms_of(excess)) {
     :weights(weights) => :impossible(@checked_obstacle(from, to, weights))
     :presses(terms) => {
@@ -60,6 +61,14 @@ pub fn Panel.solve(
       if found.is_finished { :cheapest(solution) } else { :best_found(solution) }
     }
   }
+}
+
+// The first answer and the moves are made from the switches that come early. Cheap ones give a
+// cheaper start, and among equals, those with few effects keep the moves short.
+fn Panel.preferred_order(self) -> List<Size> {
+  List
+    .filled_by(@costs.size, switch => Size(switch))
+    .sorted_by(switch => (@costs[switch], @matrix.columns[switch].size))
 }
 
 fn Panel.checked_obstacle(

@@ -1,5 +1,6 @@
 // Puzzles that are too large for the model, but whose answers are known.
 
+import random
 import toggles { Outcome, Panel, Solution, Switch }
 
 fn cheapest(outcome: Outcome) -> Solution {
@@ -51,4 +52,25 @@ test "unrelated parts of a panel are searched apart" {
 test "a search that's cut short in one part isn't finished" {
   outcome = lights_out(19).solve(all_on(361), all_off(361), max_steps: 100_000)
   expect outcome is :best_found(solution) and solution.solution_count.to_u64() == 65_536
+}
+
+test "two presses are found among hundreds of switches" {
+  var rng = random.new(1)
+  lights = List.filled_by(100, light => Int(light))
+  switches = List.filled_by(300, _ => Switch.advancing(lights.filter(_ => rng.below(2) == 0)))
+  panel = Panel.new(2, 100, switches)
+
+  // The switches with the most effects are spare, so the first answer doesn't press them.
+  widest = List.filled_by(300, number => Int(number)).sorted_by(n => -switches[n].effects.size)
+  presses = List.filled_by(300, number => Int(widest[..2].has(number)))
+  target = panel.press(all_off(100), presses)
+  expect cheapest(panel.solve(all_off(100), target, max_steps: 20_000_000)).presses == presses
+}
+
+test "a search that can't finish still takes the easy savings" {
+  // Each light has a switch, and so does each pair of neighbors.
+  switches = List.filled_by(1000, light => Switch.advancing([light]))
+    + List.filled_by(999, light => Switch.advancing([light, light + 1]))
+  outcome = Panel.new(2, 1000, switches).solve(all_off(1000), all_on(1000), max_steps: 100_000)
+  expect outcome is :best_found(solution) and solution.cost == 500
 }

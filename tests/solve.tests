@@ -103,7 +103,7 @@ test "random puzzles agree with the model" {
     expect_agrees(puzzle, all, outcome)
 
     // Wherever the search is cut short, all that it says is still true.
-    for max_steps in [0, 1, 3, 10, 30, 100, 300] {
+    for max_steps in [0, 1, 3, 10, 30, 100, 300, Int.max_value()] {
       expect_agrees(puzzle, all, panel.solve(puzzle.start, puzzle.target, max_steps))
     }
   }
