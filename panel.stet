@@ -19,6 +19,8 @@ pub fn Switch.advancing(indicators: [Int], cost: Int = 1) -> Switch {
 // Some switches, and the indicators that they affect. Each indicator shows a reading from 0 to
 // `states - 1`, and then wraps around to 0.
 pub type Panel { matrix: Matrix, costs: List<Int> }
+  claim @matrix.is_valid() and @costs.size == @matrix.columns.size
+  claim every cost in @costs { cost >= 0 }
 
 // Why a description isn't a panel.
 pub type PanelError =
@@ -67,11 +69,20 @@ InputError is Shown {
 // and no cost can be negative. The cost of pressing every switch `states - 1` times has to fit in
 // an Int.
 pub fn Panel.new(states: Int, indicators: Size, switches: [Switch]) -> Panel fails PanelError {
+  claim succeeds == is_description(states, indicators, switches)
+  claim if succeeds { result.is_described_by(states, indicators, switches) }
+
   if states > max_states { fail :too_many_states(states) }
   if states < 2 or not modular.is_prime(states) { fail :not_prime(states) }
 
   var columns = List<List<Term>>(), costs = List<Int>(), dearest = 0
   for number, switch in switches {
+    invariant columns.size == number and costs == switches[..number].map(each => each.cost)
+    invariant dearest == (states - 1) * switches[..number].sum(each => each.cost)
+    invariant every each in switches[..number] { each.suits(indicators) }
+    invariant every column in columns { matrix.fits(column, indicators, states) }
+    invariant every at, column in columns { is_column_of(column, switches[at].effects, states) }
+
     if switch.effects.first_where(effect => not (0 <= effect.indicator < indicators)) is some(bad) {
       fail :unknown_indicator(UnknownIndicator { switch: number, indicator: bad.indicator })
     }
@@ -87,18 +98,35 @@ pub fn Panel.new(states: Int, indicators: Size, switches: [Switch]) -> Panel fai
 }
 
 fn column_of(effects: [Effect], states: Modulus) -> List<Term> {
-  effects.map(effect => Term { index: effect.indicator, amount: effect.steps.floor_mod(states) })
+  claim is_column_of(result, effects, states) and result.size == effects.size
+  claim every at, term in result { term.index == effects[at].indicator and term.amount < states }
+
+  var column = List<Term>()
+  for at, effect in effects {
+    invariant is_column_of(column, effects[..at], states)
+
+    column.push(Term { index: effect.indicator, amount: effect.steps.floor_mod(states) })
+  }
+
+  column
 }
 
 // Returns the readings after each switch has been pressed as often as `presses` says, which is from
 // 0 to `states - 1` times. The order of the presses makes no difference.
 pub fn Panel.press(self, start: [Int], presses: [Int]) -> List<Int> fails InputError {
+  claim succeeds
+    == (@accepts(start) and presses.size == @costs.size and are_below(presses, @matrix.modulus))
+  claim if succeeds { @accepts(result) and @reaches(start, presses, result) }
+
   readings = @residues(:start, start, @matrix.height)
   counts = @residues(:presses, presses, @costs.size)
   @matrix.apply(readings, counts)
 }
 
 fn Panel.residues(self, input: Input, values: [Int], size: Size) -> List<Residue> fails InputError {
+  claim succeeds == (values.size == size and are_below(values, @matrix.modulus))
+  claim if succeeds { result == values }
+
   if values.size != size {
     fail :wrong_size(WrongSize { input, size: values.size, expected: size })
   }
@@ -109,3 +137,48 @@ fn Panel.residues(self, input: Input, values: [Int], size: Size) -> List<Residue
 
   values.map(value => Residue(value))
 }
+
+// The claims are written in terms of these definitions, which are never compiled.
+
+spec fn Switch.suits(self, indicators: Int) -> Bool {
+  @cost >= 0 and every effect in @effects { 0 <= effect.indicator < indicators }
+}
+
+pub spec fn is_description(states: Int, indicators: Int, switches: [Switch]) -> Bool {
+  2 <= states <= max_states
+    and (every divisor in 2..states { states % divisor != 0 })
+    and (every switch in switches { switch.suits(indicators) })
+    and (states - 1) * switches.sum(switch => switch.cost) <= Int.max_value()
+}
+
+spec fn steps_on(effects: [Effect], indicator: Int) -> Int {
+  effects.sum(effect => if effect.indicator == indicator { effect.steps } else { 0 })
+}
+
+spec fn is_column_of(column: [Term], effects: [Effect], states: Int) -> Bool {
+  every indicator: Int {
+    vanishes(steps_on(effects, indicator) - matrix.amount_at(column, indicator), states)
+  }
+}
+
+// Whether each of the panel's switches costs and does what the description says.
+pub spec fn Panel.is_described_by(self, states: Int, indicators: Int, switches: [Switch]) -> Bool {
+  @matrix.modulus == states
+    and @matrix.height == indicators
+    and @costs == switches.map(switch => switch.cost)
+    and every number, column in @matrix.columns {
+      is_column_of(column, switches[number].effects, states)
+    }
+}
+
+// Whether there's a reading for each indicator, and each is one of the states.
+pub spec fn Panel.accepts(self, readings: [Int]) -> Bool {
+  readings.size == @matrix.height and are_below(readings, @matrix.modulus)
+}
+
+// Whether these presses, of 0 to `states - 1` for each switch, turn the start into the target.
+pub spec fn Panel.reaches(self, start: [Int], presses: [Int], target: [Int]) -> Bool {
+  @matrix.reaches(start, presses, target)
+}
+
+pub spec fn Panel.cost_of(self, presses: [Int]) -> Int { inner(presses, @costs, @costs.size) }

@@ -7,8 +7,8 @@ part panel
 
 import big
 import ./solver/elimination { Echelon }
-import ./solver/matrix { Matrix, Term }
-import ./solver/modular { Modulus, Residue }
+import ./solver/matrix { Matrix, Term, are_below, inner }
+import ./solver/modular { Modulus, Residue, vanishes }
 import ./solver/plan { Plan }
 import ./solver/search
 
@@ -45,6 +45,19 @@ pub fn Panel.solve(
   target: [Int],
   max_steps: Steps = default_max_steps,
 ) -> Outcome fails InputError {
+  claim succeeds == (@accepts(start) and @accepts(target))
+
+  // The presses give exactly the target, at the cost that's stated.
+  claim if succeeds and result is :cheapest(solution) | :best_found(solution) {
+    @reaches(start, solution.presses, target) and solution.cost == @cost_of(solution.presses)
+  }
+
+  // An obstacle is what it says it is, and no presses get past it.
+  claim if succeeds and result is :impossible(obstacle) {
+    @is_obstacle(obstacle, start, target)
+      and every presses: List<Int> { not @reaches(start, presses, target) }
+  }
+
   from = @residues(:start, start, @matrix.height)
   to = @residues(:target, target, @matrix.height)
   excess = List.filled_by(from.size, i => modular.distance(to[i], from[i], @matrix.modulus))
@@ -77,10 +90,18 @@ fn Panel.checked_obstacle(
   target: [Residue],
   weights: [Residue],
 ) -> Obstacle {
-  start_sum = matrix.weigh(matrix.terms_of(start), weights, @matrix.modulus)
-  target_sum = matrix.weigh(matrix.terms_of(target), weights, @matrix.modulus)
+  proved require @accepts(start), @accepts(target)
+  claim @is_obstacle(result, start, target)
+  claim every presses: List<Int> { not @reaches(start, presses, target) }
+
+  start_sum = matrix.weigh_all(start, weights, @matrix.modulus)
+  target_sum = matrix.weigh_all(target, weights, @matrix.modulus)
   if start_sum == target_sum or not @matrix.conserves(weights) {
     panic("the weights don't rule out the target")
+  }
+
+  prove every presses: List<Int> { not @reaches(start, presses, target) } by {
+    matrix.conserved_sum_is_kept(@matrix, start, presses, target, weights)
   }
 
   Obstacle { weights: copy weights, start_sum, target_sum }
@@ -93,10 +114,21 @@ fn Panel.checked_solution(
   presses: [Residue],
   plan: Plan,
 ) -> Solution {
-  if @matrix.apply(start, presses) != target { panic("the presses don't reach the target") }
+  proved require @accepts(start), @accepts(target)
+  claim result.presses == presses and result.cost == @cost_of(presses)
+  claim @reaches(start, presses, target)
+
+  if presses.any(count => count >= @matrix.modulus) or @matrix.apply(start, presses) != target {
+    panic("the presses don't reach the target")
+  }
 
   var cost = 0
-  for switch, count in presses { cost += @costs[switch] * count }
+  for switch, count in presses {
+    invariant cost == inner(presses, @costs, switch)
+
+    cost += count * @costs[switch]
+  }
+
   solution_count = big.Nat.from_u64(u64(@matrix.modulus)).pow(plan.levels.size)
   Solution { presses: copy presses, cost, solution_count, needed: needed_switches(presses, plan) }
 }
@@ -110,4 +142,14 @@ fn needed_switches(presses: [Residue], plan: Plan) -> List<Int> {
   }
 
   List.filled_by(presses.size, switch => Int(switch)).filter(switch => is_needed[switch])
+}
+
+pub spec fn Panel.is_obstacle(self, obstacle: Obstacle, start: [Int], target: [Int]) -> Bool {
+  states = @matrix.modulus
+  weights = obstacle.weights
+  weights.size == @matrix.height
+    and (every column in @matrix.columns { vanishes(matrix.dot(column, weights), states) })
+    and obstacle.start_sum == inner(start, weights, start.size) % states
+    and obstacle.target_sum == inner(target, weights, target.size) % states
+    and obstacle.start_sum != obstacle.target_sum
 }

@@ -1,7 +1,9 @@
 // A panel's equations, as a sparse matrix with a column for each switch and a row for each
 // indicator.
 
-import ./modular { Modulus, Residue }
+part proofs/matrix
+
+import ./modular { Modulus, Residue, vanishes }
 
 // One entry of a sparse vector. Entries that have the same index add up.
 pub data Term { index: Size, amount: Residue }
@@ -11,9 +13,19 @@ pub data Matrix { modulus: Modulus, height: Size, columns: List<List<Term>> }
 // Returns the readings after each switch has been pressed as often as `presses` says.
 pub fn Matrix.apply(self, start: [Residue], presses: [Residue]) -> List<Residue> {
   require start.size == @height, presses.size == @columns.size
+  proved require @is_valid(), are_below(start, @modulus)
+  claim result.size == @height and are_below(result, @modulus)
+  claim every i in 0..@height {
+    vanishes(start[i] + @effect(presses, i) - result[i], @modulus)
+  }
 
   var readings = copy start
   for switch, column in @columns {
+    invariant readings.size == @height and are_below(readings, @modulus)
+    invariant every i in 0..@height {
+      vanishes(start[i] + inner(presses, @row(i), switch) - readings[i], @modulus)
+    }
+
     add_multiple(edit readings, column, presses[switch], @modulus)
   }
 
@@ -22,9 +34,17 @@ pub fn Matrix.apply(self, start: [Residue], presses: [Residue]) -> List<Residue>
 
 // Adds a sparse vector to a dense one, a number of times.
 pub fn add_multiple(edit values: [Residue], terms: [Term], times: Residue, modulus: Modulus) {
+  spec are_reduced = are_below(old values, modulus) and fits(terms, values.size, modulus)
+
+  claim if are_reduced { are_below(values, modulus) }
+  claim is_added(old values, values, terms, times, modulus)
+
   // The search spends most of its time here, nearly always adding once, which needs no division.
   if times == 1 {
-    for term in terms {
+    for at, term in terms {
+      invariant if are_reduced { are_below(values, modulus) }
+      invariant is_added(old values, values, terms[..at], 1, modulus)
+
       sum = values[term.index] + term.amount
       values[term.index] = sum - modulus * Int(sum >= modulus)
     }
@@ -32,15 +52,40 @@ pub fn add_multiple(edit values: [Residue], terms: [Term], times: Residue, modul
     return
   }
 
-  for term in terms {
+  for at, term in terms {
+    invariant if are_reduced { are_below(values, modulus) }
+    invariant is_added(old values, values, terms[..at], times, modulus)
+
     values[term.index] = (values[term.index] + times * term.amount) % modulus
   }
 }
 
 // Returns a sparse vector's weighted sum.
 pub fn weigh(terms: [Term], weights: [Residue], modulus: Modulus) -> Residue {
+  claim result < modulus and vanishes(dot(terms, weights) - result, modulus)
+
   var sum: Residue = 0
-  for term in terms { sum = (sum + weights[term.index] * term.amount) % modulus }
+  for at, term in terms {
+    invariant sum < modulus and vanishes(dot(terms[..at], weights) - sum, modulus)
+
+    sum = (sum + term.amount * weights[term.index]) % modulus
+  }
+
+  sum
+}
+
+// Returns a dense vector's weighted sum.
+pub fn weigh_all(values: [Residue], weights: [Residue], modulus: Modulus) -> Residue {
+  require weights.size == values.size
+  claim result == inner(values, weights, values.size) % modulus
+
+  var sum: Residue = 0
+  for at, value in values {
+    invariant inner(values, weights, at) >= 0 and sum == inner(values, weights, at) % modulus
+
+    sum = (sum + value * weights[at]) % modulus
+  }
+
   sum
 }
 
@@ -51,5 +96,66 @@ pub fn terms_of(values: [Residue]) -> List<Term> {
 
 // Whether no switch changes this weighted sum of the indicators.
 pub fn Matrix.conserves(self, weights: [Residue]) -> Bool {
+  claim result == every column in @columns { vanishes(dot(column, weights), @modulus) }
+
   @columns.all(column => weigh(column, weights, @modulus) == 0)
+}
+
+// The claims are written in terms of these definitions, which are never compiled.
+
+pub spec fn are_below(values: [Int], limit: Int) -> Bool {
+  every value in values { 0 <= value < limit }
+}
+
+pub spec fn fits(terms: [Term], size: Int, modulus: Int) -> Bool {
+  every term in terms { term.index < size and term.amount < modulus }
+}
+
+pub spec fn Matrix.is_valid(self) -> Bool {
+  every column in @columns { fits(column, @height, @modulus) }
+}
+
+// A dense vector's entry, which is 0 past its end.
+pub spec fn entry(values: [Int], index: Int) -> Int {
+  if 0 <= index < values.size { values[index] } else { 0 }
+}
+
+// A sparse vector's entry.
+pub spec fn amount_at(terms: [Term], index: Int) -> Int {
+  terms.sum(term => if term.index == index { term.amount } else { 0 })
+}
+
+// A sparse vector's weighted sum.
+pub spec fn dot(terms: [Term], weights: [Int]) -> Int {
+  terms.sum(term => term.amount * entry(weights, term.index))
+}
+
+// The weighted sum of a dense vector's first `size` entries.
+pub spec fn inner(values: [Int], weights: [Int], size: Int) -> Int {
+  if size <= 0 { return 0 }
+  inner(values, weights, size - 1) + entry(values, size - 1) * entry(weights, size - 1)
+}
+
+// How far one press of each switch advances this indicator.
+pub spec fn Matrix.row(self, indicator: Int) -> [Int] {
+  @columns.map(column => amount_at(column, indicator))
+}
+
+// How far these presses advance an indicator, before it wraps around.
+pub spec fn Matrix.effect(self, presses: [Int], indicator: Int) -> Int {
+  inner(presses, @row(indicator), @columns.size)
+}
+
+// Whether these presses turn the starting readings into the target.
+pub spec fn Matrix.reaches(self, start: [Int], presses: [Int], target: [Int]) -> Bool {
+  presses.size == @columns.size and are_below(presses, @modulus) and every i in 0..@height {
+    vanishes(entry(start, i) + @effect(presses, i) - entry(target, i), @modulus)
+  }
+}
+
+// Whether `after` is `before` plus a multiple of a sparse vector.
+pub spec fn is_added(before: [Int], after: [Int], terms: [Term], times: Int, modulus: Int) -> Bool {
+  after.size == before.size and every i in 0..before.size {
+    vanishes(before[i] + times * amount_at(terms, i) - after[i], modulus)
+  }
 }

@@ -1,5 +1,7 @@
 // Arithmetic on numbers that wrap around after a prime.
 
+part proofs/modular
+
 // The largest prime for which two products of residues can be added in an Int.
 pub const max_modulus = (1 << 31) - 1
 
@@ -8,9 +10,22 @@ pub type Modulus = Int where 2 <= it <= max_modulus
 // A number that's below some modulus.
 pub type Residue = Int where 0 <= it < max_modulus
 
+// Whether a number is a multiple of the modulus, and so wraps around to 0.
+pub spec fn vanishes(number: Int, modulus: Int) -> Bool {
+  opaque
+  modulus > 0 and number % modulus == 0
+}
+
 pub fn is_prime(number: Modulus) -> Bool {
-  for divisor in 2..=number.isqrt() {
+  claim result == every divisor in 2..number { number % divisor != 0 }
+
+  root = number.isqrt()
+  for divisor in 2..root + 1 {
     if number % divisor == 0 { return false }
+  }
+
+  prove every divisor in root + 1..number { number % divisor != 0 } by {
+    cofactor_is_small(number, divisor, root)
   }
 
   true
@@ -19,11 +34,16 @@ pub fn is_prime(number: Modulus) -> Bool {
 // Returns what has to be added to `from` to get `to`.
 pub fn distance(from: Residue, to: Residue, modulus: Modulus) -> Residue {
   require from < modulus, to < modulus
+  claim result < modulus and vanishes(from + result - to, modulus)
 
   if from <= to { to - from } else { to - from + modulus }
 }
 
-pub fn product(a: Residue, b: Residue, modulus: Modulus) -> Residue { a * b % modulus }
+pub fn product(a: Residue, b: Residue, modulus: Modulus) -> Residue {
+  claim result < modulus and vanishes(a * b - result, modulus)
+
+  a * b % modulus
+}
 
 // Returns the residue whose product with this one is 1, by Euclid's algorithm.
 pub fn inverse(value: Residue, prime: Modulus) -> Residue {

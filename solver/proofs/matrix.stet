@@ -1,0 +1,197 @@
+part of matrix
+
+// A sparse vector's weighted sum, over just its first `size` entries.
+spec fn partial_dot(terms: [Term], weights: [Int], size: Int) -> Int {
+  terms.sum(term => if term.index < size { term.amount * entry(weights, term.index) } else { 0 })
+}
+
+proof fn partial_dot_grows(terms: [Term], weights: [Int], size: Int) {
+  claim partial_dot(terms, weights, size + 1)
+    == partial_dot(terms, weights, size) + amount_at(terms, size) * entry(weights, size)
+
+  if terms.size > 0 { partial_dot_grows(terms[..terms.size - 1], weights, size) }
+}
+
+proof fn partial_inner_of_added(
+  before: [Int],
+  after: [Int],
+  terms: [Term],
+  times: Int,
+  weights: [Int],
+  size: Int,
+  modulus: Int,
+) {
+  require is_added(before, after, terms, times, modulus), 0 <= size <= before.size, modulus > 1
+  claim vanishes(
+    inner(before, weights, size)
+      + times * partial_dot(terms, weights, size)
+      - inner(after, weights, size),
+    modulus,
+  )
+
+  if size > 0 {
+    last = size - 1
+    partial_inner_of_added(before, after, terms, times, weights, last, modulus)
+    partial_dot_grows(terms, weights, last)
+    modular.combination_vanishes(
+      inner(before, weights, size)
+        + times * partial_dot(terms, weights, size)
+        - inner(after, weights, size),
+      inner(before, weights, last)
+        + times * partial_dot(terms, weights, last)
+        - inner(after, weights, last),
+      entry(weights, last),
+      before[last] + times * amount_at(terms, last) - after[last],
+      modulus,
+    )
+  }
+}
+
+// Adding a sparse vector to a dense one adds their weighted sums.
+pub proof fn inner_of_added(
+  before: [Int],
+  after: [Int],
+  terms: [Term],
+  times: Int,
+  weights: [Int],
+  modulus: Int,
+) {
+  require is_added(before, after, terms, times, modulus), modulus > 1
+  require every term in terms { term.index < before.size }
+  claim vanishes(
+    inner(before, weights, before.size)
+      + times * dot(terms, weights)
+      - inner(after, weights, before.size),
+    modulus,
+  )
+
+  partial_inner_of_added(before, after, terms, times, weights, before.size, modulus)
+  prove partial_dot(terms, weights, before.size) == dot(terms, weights)
+}
+
+// How much one press of each switch adds to a weighted sum of the indicators.
+pub spec fn Matrix.gains(self, weights: [Int]) -> [Int] {
+  @columns.map(column => dot(column, weights))
+}
+
+// The weighted sum of how far the first `switches` advance the first `indicators`.
+spec fn Matrix.weighted_effect(
+  self,
+  presses: [Int],
+  weights: [Int],
+  switches: Int,
+  indicators: Int,
+) -> Int {
+  if indicators <= 0 { return 0 }
+  @weighted_effect(presses, weights, switches, indicators - 1)
+    + inner(presses, @row(indicators - 1), switches) * entry(weights, indicators - 1)
+}
+
+proof fn weighted_effect_grows(
+  matrix: Matrix,
+  presses: [Int],
+  weights: [Int],
+  switch: Int,
+  indicators: Int,
+) {
+  require 0 <= switch < matrix.columns.size, indicators >= 0
+  claim matrix.weighted_effect(presses, weights, switch + 1, indicators)
+    == matrix.weighted_effect(presses, weights, switch, indicators)
+      + entry(presses, switch) * partial_dot(matrix.columns[switch], weights, indicators)
+
+  if indicators > 0 {
+    weighted_effect_grows(matrix, presses, weights, switch, indicators - 1)
+    partial_dot_grows(matrix.columns[switch], weights, indicators - 1)
+  }
+}
+
+// The effect on a weighted sum can be added up by indicators, or by switches.
+proof fn weighted_effect_by_switches(
+  matrix: Matrix,
+  presses: [Int],
+  weights: [Int],
+  switches: Int,
+) {
+  require matrix.is_valid(), 0 <= switches <= matrix.columns.size
+  claim matrix.weighted_effect(presses, weights, switches, matrix.height)
+    == inner(presses, matrix.gains(weights), switches)
+
+  if switches > 0 {
+    column = matrix.columns[switches - 1]
+    weighted_effect_by_switches(matrix, presses, weights, switches - 1)
+    weighted_effect_grows(matrix, presses, weights, switches - 1, matrix.height)
+    prove partial_dot(column, weights, matrix.height) == dot(column, weights)
+  }
+}
+
+proof fn weighted_sum_after(
+  matrix: Matrix,
+  start: [Int],
+  presses: [Int],
+  target: [Int],
+  weights: [Int],
+  size: Int,
+) {
+  require matrix.reaches(start, presses, target), 0 <= size <= matrix.height
+
+  spec switches = matrix.columns.size
+  claim vanishes(
+    inner(start, weights, size)
+      + matrix.weighted_effect(presses, weights, switches, size)
+      - inner(target, weights, size),
+    matrix.modulus,
+  )
+
+  if size > 0 {
+    last = size - 1
+    weighted_sum_after(matrix, start, presses, target, weights, last)
+    modular.combination_vanishes(
+      inner(start, weights, size)
+        + matrix.weighted_effect(presses, weights, switches, size)
+        - inner(target, weights, size),
+      inner(start, weights, last)
+        + matrix.weighted_effect(presses, weights, switches, last)
+        - inner(target, weights, last),
+      entry(weights, last),
+      entry(start, last) + matrix.effect(presses, last) - entry(target, last),
+      matrix.modulus,
+    )
+  }
+}
+
+proof fn inner_vanishes(values: [Int], weights: [Int], size: Int, modulus: Int) {
+  require modulus > 1, every i in 0..size { vanishes(entry(weights, i), modulus) }
+  claim vanishes(inner(values, weights, size), modulus)
+
+  if size > 0 {
+    inner_vanishes(values, weights, size - 1, modulus)
+    modular.combination_vanishes(
+      inner(values, weights, size),
+      inner(values, weights, size - 1),
+      entry(values, size - 1),
+      entry(weights, size - 1),
+      modulus,
+    )
+  }
+}
+
+// If no switch changes a weighted sum, then it's the same at the start and at any target that can
+// be reached.
+pub proof fn conserved_sum_is_kept(
+  matrix: Matrix,
+  start: [Int],
+  presses: [Int],
+  target: [Int],
+  weights: [Int],
+) {
+  require matrix.is_valid(), matrix.reaches(start, presses, target)
+  require every column in matrix.columns { vanishes(dot(column, weights), matrix.modulus) }
+  claim vanishes(
+    inner(start, weights, matrix.height) - inner(target, weights, matrix.height),
+    matrix.modulus,
+  )
+
+  weighted_sum_after(matrix, start, presses, target, weights, matrix.height)
+  weighted_effect_by_switches(matrix, presses, weights, matrix.columns.size)
+  inner_vanishes(presses, matrix.gains(weights), matrix.columns.size, matrix.modulus)
+}
