@@ -1,24 +1,52 @@
 // Scratch space for adding up sparse vectors. It's read by removing entries from either end, so one
 // sum takes time for the range that it touches, and leaves the space ready for the next.
 
-import ./matrix { Term }
-import ./modular { Modulus, Residue }
+import ./matrix { Term, is_added }
+import ./modular { Modulus, Residue, vanishes }
 
 // The totals are only kept below the square of the modulus, so that adding needs no division.
 type Total = Int where 0 <= it < 1 << 62
 
-// Every total that's outside `low..high` is 0.
-pub type Accumulator { modulus: Modulus, totals: List<Total>, low: Size, high: Size }
+pub type Accumulator {
+  pub readonly modulus: Modulus,
+  pub readonly totals: List<Total>,
+  low: Size,
+  high: Size,
+}
+  claim every i, total in @totals { total == 0 or @low <= i < @high }
+  claim every pub method {
+    @modulus == old @modulus and @totals.size == old @totals.size
+  }
+
+// Whether every entry before this index is 0.
+pub spec fn Accumulator.is_clear_before(self, index: Int) -> Bool {
+  every i, total in @totals { total == 0 or i >= index }
+}
+
+pub spec fn Accumulator.is_clear(self) -> Bool { @is_clear_before(@totals.size) }
 
 pub fn Accumulator.new(size: Size, modulus: Modulus) -> Accumulator {
+  claim result.modulus == modulus and result.totals.size == size and result.is_clear()
+
   Accumulator { modulus, totals: List.filled(size, Total(0)), low: size, high: 0 }
 }
 
 // Adds a vector, a number of times.
 pub fn Accumulator.add(edit self, terms: [Term], times: Residue) {
+  claim is_added(old @totals, @totals, terms, times, @modulus)
+  claim every i, total in @totals {
+    total == (old @totals)[i] or any term in terms { term.index == i }
+  }
+
   square = @modulus * @modulus
   var low = @low, high = @high
-  for term in terms {
+  for at, term in terms {
+    invariant is_added(old @totals, @totals, terms[..at], times, @modulus)
+    invariant every i, total in @totals { total == 0 or low <= i < high }
+    invariant every i, total in @totals {
+      total == (old @totals)[i] or any done in terms[..at] { done.index == i }
+    }
+
     total = @totals[term.index] + times * term.amount
     @totals[term.index] = total - square * Int(total >= square)
     low = min(low, term.index)
@@ -30,7 +58,22 @@ pub fn Accumulator.add(edit self, terms: [Term], times: Residue) {
 
 // Removes the first entry that isn't 0.
 pub fn Accumulator.pop_first(edit self) -> Term? {
+  claim if result is some(term) {
+    is_added(@totals, old @totals, [term], 1, @modulus)
+      and 0 < term.amount < @modulus
+      and term.index < @totals.size
+      and (old @totals)[term.index] != 0
+      and @is_clear_before(term.index + 1)
+  } else {
+    is_added(@totals, old @totals, [], 1, @modulus) and @is_clear()
+  }
+
   while @low < @high {
+    invariant is_added(@totals, old @totals, [], 1, @modulus)
+    invariant every i, total in @totals {
+      total == 0 or (@low <= i < @high and total == (old @totals)[i])
+    }
+
     index = @low
     @low += 1
     amount = take_total(edit @totals, index, @modulus)
@@ -55,9 +98,22 @@ pub fn Accumulator.pop_last(edit self) -> Term? {
 
 // Removes all the entries that aren't 0, and returns them in order.
 pub fn Accumulator.drain(edit self) -> List<Term> {
+  claim @is_clear() and is_added(@totals, old @totals, result, 1, @modulus)
+  claim every term in result {
+    term.index < @totals.size and not (old self).is_clear_before(term.index + 1)
+  }
+
   var terms = List<Term>()
-  while @pop_first() is some(term) { terms.push(term) }
-  terms
+  loop {
+    invariant @modulus == old @modulus and is_added(@totals, old @totals, terms, 1, @modulus)
+    invariant every term in terms {
+      term.index < @totals.size and not (old self).is_clear_before(term.index + 1)
+    }
+
+    invariant every i, total in @totals { total == 0 or not (old self).is_clear_before(i + 1) }
+
+    terms.push(@pop_first() else return terms)
+  }
 }
 
 inline fn take_total(edit totals: [Total], index: Size, modulus: Modulus) -> Residue {

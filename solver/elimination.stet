@@ -5,9 +5,14 @@
 // presses that cancels out. A pivot never spans more indicators than the widest switch does, so a
 // grid stays sparse in whatever order its switches come.
 
+part proofs/elimination
+
 import ./accumulator { Accumulator }
-import ./matrix { Matrix, Term }
-import ./modular { Modulus, Residue }
+import ./matrix {
+  Matrix, Term, agree_on, are_below, dot, entry, inner, inner_of_added, is_added,
+  lone_difference_vanishes,
+}
+import ./modular { Modulus, Residue, vanishes }
 
 // Presses that change no indicator. They press `spare` once, and no other spare switch.
 pub data Move { spare: Size, presses: List<Term> }
@@ -32,6 +37,12 @@ pub type Echelon {
   pivot_at: List<Size?>,  // For each indicator, the pivot that it leads.
   spares: List<Spare>,
 }
+  claim every indicator, number in @pivot_at {
+    if number is some(at) { at < @pivots.size and @pivots[at].lead.index == indicator }
+  }
+  claim every number, pivot in @pivots {
+    is_pivot(pivot, @pivot_at.size, @modulus) and @pivot_at[pivot.lead.index] == number
+  }
 
 // Presses that undo a change, or else a weight for each indicator that shows that none do.
 pub type Undoing = presses(List<Term>) | weights(List<Residue>)
@@ -39,15 +50,26 @@ pub type Undoing = presses(List<Term>) | weights(List<Residue>)
 // Takes the switches in the given order, so that a switch is only spare if earlier ones can undo
 // it.
 pub fn Echelon.new(matrix: Matrix, order: [Size]) -> Echelon {
+  proved require matrix.is_valid(), every switch in 0..matrix.columns.size { order.has(switch) }
+  claim matrix.is_decided_by(result.spare_switches())
+
   pivot_at = List<Size?>.filled(matrix.height, none)
   var echelon = Echelon { modulus: matrix.modulus, pivots: [], pivot_at, spares: [] }
   var scratch = Accumulator.new(matrix.height, matrix.modulus)
-  for switch in order {
+  for done, switch in order {
+    invariant echelon.modulus == matrix.modulus and echelon.pivot_at.size == matrix.height
+    invariant echelon.can_use(scratch)
+    invariant covers(matrix, echelon.pivots, order[..done])
+    invariant decide(matrix, echelon.spare_switches(), order[..done])
+
+    spec before = echelon
     Reduced { recipe, rest } = echelon.reduce(matrix.columns[switch], edit scratch)
     if rest.is_empty() {
       echelon.spares.push(Spare { switch, recipe })
+      proof spare_is_added(matrix, before, echelon, order[..done], switch)
     } else {
       echelon.add_pivot(switch, rest, recipe)
+      proof pivot_is_added(matrix, before, echelon, order[..done], switch, rest)
     }
   }
 
@@ -55,6 +77,9 @@ pub fn Echelon.new(matrix: Matrix, order: [Size]) -> Echelon {
 }
 
 fn Echelon.add_pivot(edit self, switch: Size, rest: [Term], take recipe: List<Term>) {
+  proved require rest.size > 0, @is_rest(rest)
+  claim @extends(old self, rest)
+
   lead = rest[0]
   minus_inverse = @modulus - modular.inverse(lead.amount, @modulus)
   @pivot_at[lead.index] = @pivots.size
@@ -63,21 +88,42 @@ fn Echelon.add_pivot(edit self, switch: Size, rest: [Term], take recipe: List<Te
 
 // Clears a column's first entry again and again, until it's one that leads no pivot.
 fn Echelon.reduce(self, column: [Term], edit scratch: Accumulator) -> Reduced {
+  proved require @can_use(scratch), every term in column { term.index < @pivot_at.size }
+  claim @can_use(scratch) and @is_rest(result.rest)
+  claim differ_by_pivots(column, result.rest, @pivots, @modulus)
+
   var recipe = List<Term>()
   scratch.add(column, 1)
-  while scratch.pop_first() is some(first) {
-    number = @pivot_at[first.index] else return Reduced { recipe, rest: [first] + scratch.drain() }
+  proof column_is_loaded(self, column, old scratch.totals, scratch.totals)
+  loop {
+    invariant scratch.modulus == @modulus and scratch.totals.size == @pivot_at.size
+    invariant @is_left_of(column, scratch.totals)
+
+    spec whole = scratch.totals
+    first = scratch.pop_first() else {
+      proof rest_is_unloaded(self, column, whole, scratch.totals, [])
+      return Reduced { recipe, rest: [] }
+    }
+
+    spec others = scratch.totals
+    number = @pivot_at[first.index] else {
+      rest = [first] + scratch.drain()
+      proof rest_is_unloaded(self, column, whole, scratch.totals, rest)
+      return Reduced { recipe, rest }
+    }
+
     pivot = @pivots[number]
     times = modular.product(first.amount, pivot.minus_inverse, @modulus)
     scratch.add(pivot.tail, times)
     recipe.push(Term { index: number, amount: times })
+    proof first_is_cleared(self, column, whole, others, scratch.totals, first, number, times)
   }
-
-  Reduced { recipe, rest: [] }
 }
 
 // Returns presses that undo a change to the indicators, using no spare switch.
 pub fn Echelon.undo(self, change: [Term]) -> Undoing {
+  require change.all(term => term.index < @pivot_at.size)
+
   var indicators = Accumulator.new(@pivot_at.size, @modulus)
   Reduced { recipe, rest } = @reduce(change, edit indicators)
   if rest.first() is some(stuck) { return :weights(@weights_ending_at(stuck.index)) }
@@ -88,6 +134,8 @@ pub fn Echelon.undo(self, change: [Term]) -> Undoing {
 
 // Returns a move for each spare switch. Every set of presses that cancels out is a sum of these.
 pub fn Echelon.moves(self) -> List<Move> {
+  claim result.map(move => move.spare) == @spare_switches()
+
   var scratch = Accumulator.new(@pivots.size, @modulus), moves = List<Move>()
   for spare in @spares {
     var presses = @presses_for(spare.recipe, edit scratch)
@@ -124,3 +172,5 @@ fn Echelon.weights_ending_at(self, last: Size) -> List<Residue> {
 
   weights
 }
+
+pub spec fn Echelon.spare_switches(self) -> [Size] { @spares.map(spare => spare.switch) }

@@ -148,7 +148,7 @@ pub spec fn Matrix.effect(self, presses: [Int], indicator: Int) -> Int {
 
 // Whether these presses turn the starting readings into the target.
 pub spec fn Matrix.reaches(self, start: [Int], presses: [Int], target: [Int]) -> Bool {
-  presses.size == @columns.size and are_below(presses, @modulus) and every i in 0..@height {
+  @allows(presses) and every i in 0..@height {
     vanishes(entry(start, i) + @effect(presses, i) - entry(target, i), @modulus)
   }
 }
@@ -157,5 +157,31 @@ pub spec fn Matrix.reaches(self, start: [Int], presses: [Int], target: [Int]) ->
 pub spec fn is_added(before: [Int], after: [Int], terms: [Term], times: Int, modulus: Int) -> Bool {
   after.size == before.size and every i in 0..before.size {
     vanishes(before[i] + times * amount_at(terms, i) - after[i], modulus)
+  }
+}
+
+// Whether this is a count for each switch, from 0 to `modulus - 1`.
+pub spec fn Matrix.allows(self, presses: [Int]) -> Bool {
+  presses.size == @columns.size and are_below(presses, @modulus)
+}
+
+// Whether two lists of presses do the same to every indicator.
+pub spec fn Matrix.are_alike(self, a: [Int], b: [Int]) -> Bool {
+  @allows(a)
+    and @allows(b)
+    and every i in 0..@height { vanishes(@effect(a, i) - @effect(b, i), @modulus) }
+}
+
+pub spec fn agree_on(a: [Int], b: [Int], switches: [Size]) -> Bool {
+  every switch in switches { entry(a, switch) == entry(b, switch) }
+}
+
+// Whether no target has two solutions that press each of these switches equally often.
+pub spec fn Matrix.is_decided_by(self, switches: [Size]) -> Bool {
+  opaque
+  every a: List<Int> {
+    every b: List<Int> {
+      if @are_alike(a, b) and agree_on(a, b, switches) { a == b }
+    }
   }
 }

@@ -195,3 +195,87 @@ pub proof fn conserved_sum_is_kept(
   weighted_effect_by_switches(matrix, presses, weights, matrix.columns.size)
   inner_vanishes(presses, matrix.gains(weights), matrix.columns.size, matrix.modulus)
 }
+
+proof fn weighted_effects_match(matrix: Matrix, a: [Int], b: [Int], weights: [Int], size: Int) {
+  require matrix.are_alike(a, b), 0 <= size <= matrix.height
+
+  spec switches = matrix.columns.size
+  claim vanishes(
+    matrix.weighted_effect(a, weights, switches, size)
+      - matrix.weighted_effect(b, weights, switches, size),
+    matrix.modulus,
+  )
+
+  if size > 0 {
+    last = size - 1
+    weighted_effects_match(matrix, a, b, weights, last)
+    modular.combination_vanishes(
+      matrix.weighted_effect(a, weights, switches, size)
+        - matrix.weighted_effect(b, weights, switches, size),
+      matrix.weighted_effect(a, weights, switches, last)
+        - matrix.weighted_effect(b, weights, switches, last),
+      entry(weights, last),
+      matrix.effect(a, last) - matrix.effect(b, last),
+      matrix.modulus,
+    )
+  }
+}
+
+proof fn one_difference_counts(
+  a: [Int],
+  b: [Int],
+  gains: [Int],
+  switch: Int,
+  size: Int,
+  modulus: Int,
+) {
+  require modulus > 1, switch >= 0
+  require every i in 0..size {
+    i == switch or entry(a, i) == entry(b, i) or vanishes(entry(gains, i), modulus)
+  }
+
+  spec own = if switch < size {
+    (entry(a, switch) - entry(b, switch)) * entry(gains, switch)
+  } else {
+    0
+  }
+
+  claim vanishes(inner(a, gains, size) - inner(b, gains, size) - own, modulus)
+
+  if size > 0 {
+    last = size - 1
+    one_difference_counts(a, b, gains, switch, last, modulus)
+    if last != switch and entry(a, last) != entry(b, last) {
+      modular.combination_vanishes(
+        inner(a, gains, size) - inner(b, gains, size) - own,
+        inner(a, gains, last) - inner(b, gains, last) - own,
+        entry(a, last) - entry(b, last),
+        entry(gains, last),
+        modulus,
+      )
+    }
+  }
+}
+
+// If two solutions differ at a switch, and some weighted sum isn't changed by any of their other
+// differences, then it isn't changed by that one either.
+pub proof fn lone_difference_vanishes(
+  matrix: Matrix,
+  a: [Int],
+  b: [Int],
+  weights: [Int],
+  switch: Int,
+) {
+  require matrix.is_valid(), matrix.are_alike(a, b), 0 <= switch < matrix.columns.size
+  require every i, column in matrix.columns {
+    i == switch or a[i] == b[i] or vanishes(dot(column, weights), matrix.modulus)
+  }
+
+  claim vanishes((a[switch] - b[switch]) * dot(matrix.columns[switch], weights), matrix.modulus)
+
+  switches = matrix.columns.size
+  weighted_effects_match(matrix, a, b, weights, matrix.height)
+  weighted_effect_by_switches(matrix, a, weights, switches)
+  weighted_effect_by_switches(matrix, b, weights, switches)
+  one_difference_counts(a, b, matrix.gains(weights), switch, switches, matrix.modulus)
+}

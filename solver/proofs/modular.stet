@@ -32,3 +32,13 @@ proof fn cofactor_is_small(number: Int, divisor: Int, root: Int) {
     2 <= number / divisor <= root and number % (number / divisor) == 0
   }
 }
+
+// The residue that a number wraps around to.
+pub spec fn wrapped(number: Int, modulus: Int) -> Int {
+  opaque
+
+  require modulus > 0
+  claim 0 <= result < modulus and vanishes(number - result, modulus)
+
+  if number % modulus < 0 { number % modulus + modulus } else { number % modulus }
+}
