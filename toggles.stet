@@ -68,7 +68,7 @@ pub fn Panel.solve(
     :presses(terms) => {
       var presses = List.filled(@costs.size, Residue(0))
       matrix.add_multiple(edit presses, terms, 1, @matrix.modulus)
-      plan = Plan.new(echelon.moves(), @costs.size)
+      plan = Plan.new(@matrix, echelon.moves())
       found = search.cheapest(plan, @matrix.modulus, @costs, presses, max_steps)
       solution = @checked_solution(from, to, found.presses, plan)
       if found.is_finished { :cheapest(solution) } else { :best_found(solution) }

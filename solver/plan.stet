@@ -1,6 +1,8 @@
 // Arranges the moves for the search, which decides on them one at a time.
 
+import ./basis
 import ./elimination { Move }
+import ./matrix { Matrix }
 import ./ordering
 
 // Once the search has decided on this move, no later one changes the switches that it `settles`.
@@ -9,8 +11,10 @@ pub data Level { move: Move, settles: List<Size> }
 // The levels are split into groups that have no switch in common, so each can be searched alone.
 pub data Plan { levels: List<Level>, group_ends: List<Size> }
 
-pub fn Plan.new(take moves: List<Move>, switch_count: Size) -> Plan {
+pub fn Plan.new(matrix: Matrix, take moves: List<Move>) -> Plan {
+  switch_count = matrix.columns.size
   ordering.arrange(edit moves, switch_count)
+  if not basis.are_sound(matrix, moves) { panic("the elimination gave a bad move") }
   last_move = last_moves(moves, switch_count)
   group_ends = ends_of_groups(moves, last_move)
   var settles = List.filled(moves.size, List<Size>())

@@ -5,7 +5,8 @@ fn move(spare: Size, others: [Size]) -> Move {
 }
 
 test "linked moves are put together, and each switch is settled by the last that presses it" {
-  plan = Plan.new([move(4, [0]), move(5, [1]), move(6, [2]), move(7, [0, 2])], 8)
+  idle = Matrix { modulus: 2, height: 0, columns: List.filled(8, List<Term>()) }
+  plan = Plan.new(idle, [move(4, [0]), move(5, [1]), move(6, [2]), move(7, [0, 2])])
   expect plan.levels.map(level => level.move.spare) == [5, 4, 7, 6]
   expect plan.levels.map(level => level.settles) == [[1, 5], [4], [0, 7], [2, 6]]
   expect plan.group_ends == [1, 4]

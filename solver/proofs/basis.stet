@@ -1,0 +1,96 @@
+part of basis
+
+spec fn owns(owner: [Size?], number: Int, move: Move) -> Bool {
+  move.spare < owner.size
+    and owner[move.spare] is some(own)
+    and own == number
+    and touches(move, move.spare)
+    and every term in move.presses {
+      term.index == move.spare or (term.index < owner.size and owner[term.index] is none)
+    }
+}
+
+pub proof fn untouched_amount_is_zero(move: Move, switch: Int) {
+  require not touches(move, switch)
+  claim amount_at(move.presses, switch) == 0
+}
+
+// Making a move turns a solution into a solution.
+pub proof fn move_keeps_effect(
+  matrix: Matrix,
+  before: [Int],
+  after: [Int],
+  presses: [Term],
+  times: Int,
+) {
+  require matrix.allows(before), matrix.allows(after), changes_nothing(matrix, presses)
+  require is_added(before, after, presses, times, matrix.modulus)
+  claim matrix.are_alike(before, after)
+
+  prove every i in 0..matrix.height {
+    vanishes(matrix.effect(before, i) - matrix.effect(after, i), matrix.modulus)
+  } by {
+    inner_of_added(before, after, presses, times, matrix.row(i), matrix.modulus)
+    modular.combination_vanishes(
+      matrix.effect(before, i) - matrix.effect(after, i),
+      matrix.effect(before, i) + times * dot(presses, matrix.row(i)) - matrix.effect(after, i),
+      -times,
+      dot(presses, matrix.row(i)),
+      matrix.modulus,
+    )
+  }
+}
+
+pub proof fn alike_is_transitive(matrix: Matrix, a: [Int], b: [Int], c: [Int]) {
+  require matrix.are_alike(a, b), matrix.are_alike(b, c)
+  claim matrix.are_alike(a, c) and matrix.are_alike(c, a)
+}
+
+spec fn moved(values: [Int], presses: [Term], times: Int, modulus: Int) -> [Int] {
+  opaque
+
+  require modulus > 0
+  claim is_added(values, result, presses, times, modulus) and are_below(result, modulus)
+
+  range_list(0, values.size)
+    .map(i => modular.wrapped(values[i] + times * amount_at(presses, i), modulus))
+}
+
+// Two solutions press a switch equally often if they agree on the spares of all the moves that
+// touch it. To see why, make moves until they agree on the other spares too. They already agree on
+// the first `done`.
+pub proof fn spares_decide_switch(
+  matrix: Matrix,
+  moves: [Move],
+  a: [Int],
+  b: [Int],
+  switch: Int,
+  done: Int,
+) {
+  require is_basis(matrix, moves), matrix.are_alike(a, b), 0 <= done <= moves.size
+  require every number, move in moves {
+    if number < done or touches(move, switch) { entry(a, move.spare) == entry(b, move.spare) }
+  }
+
+  decreases moves.size - done
+  claim entry(a, switch) == entry(b, switch)
+
+  if done == moves.size {
+    prove agree_on(a, b, moves.map(move => move.spare))
+    prove a == b by { unfold matrix.is_decided_by(moves.map(move => move.spare)) }
+  } else if entry(a, moves[done].spare) == entry(b, moves[done].spare) {
+    spares_decide_switch(matrix, moves, a, b, switch, done + 1)
+  } else {
+    move = moves[done]
+    times = a[move.spare] - b[move.spare]
+    closer = moved(b, move.presses, times, matrix.modulus)
+    move_keeps_effect(matrix, b, closer, move.presses, times)
+    alike_is_transitive(matrix, a, b, closer)
+    prove closer[move.spare] == a[move.spare]
+    prove every i in 0..b.size { touches(move, i) or closer[i] == b[i] } by {
+      untouched_amount_is_zero(move, i)
+    }
+
+    spares_decide_switch(matrix, moves, a, closer, switch, done + 1)
+  }
+}
