@@ -9,7 +9,7 @@ import big
 import ./solver/elimination { Echelon }
 import ./solver/matrix { Matrix, Term, are_below, inner }
 import ./solver/modular { Modulus, Residue, vanishes }
-import ./solver/plan { Plan }
+import ./solver/plan { Plan, unsettled_is_fixed }
 import ./solver/search
 
 // A limit on the search. One step is a look at a switch's count, or a change to it.
@@ -52,6 +52,11 @@ pub fn Panel.solve(
     @reaches(start, solution.presses, target) and solution.cost == @cost_of(solution.presses)
   }
 
+  // Every solution presses each switch that's listed as needed.
+  claim if succeeds and result is :cheapest(solution) | :best_found(solution) {
+    @needs(solution.needed, start, target)
+  }
+
   // An obstacle is what it says it is, and no presses get past it.
   claim if succeeds and result is :impossible(obstacle) {
     @is_obstacle(obstacle, start, target)
@@ -79,6 +84,8 @@ pub fn Panel.solve(
 // The first answer and the moves are made from the switches that come early. Cheap ones give a
 // cheaper start, and among equals, those with few effects keep the moves short.
 fn Panel.preferred_order(self) -> List<Size> {
+  claim every switch in 0..@costs.size { result.has(switch) }
+
   List
     .filled_by(@costs.size, switch => Size(switch))
     .sorted_by(switch => (@costs[switch], @matrix.columns[switch].size))
@@ -114,7 +121,8 @@ fn Panel.checked_solution(
   presses: [Residue],
   plan: Plan,
 ) -> Solution {
-  proved require @accepts(start), @accepts(target)
+  proved require @accepts(start), @accepts(target), plan.suits(@matrix)
+  claim @needs(result.needed, start, target)
   claim result.presses == presses and result.cost == @cost_of(presses)
   claim @reaches(start, presses, target)
 
@@ -129,6 +137,16 @@ fn Panel.checked_solution(
     cost += count * @costs[switch]
   }
 
+  prove every other: List<Int> {
+    if @reaches(start, other, target) {
+      every switch, level in plan.settled_by {
+        level is not none or other[switch] == presses[switch]
+      }
+    }
+  } by {
+    unsettled_is_fixed(plan, @matrix, other, presses)
+  }
+
   solution_count = big.Nat.from_u64(u64(@matrix.modulus)).pow(plan.levels.size)
   Solution { presses: copy presses, cost, solution_count, needed: needed_switches(presses, plan) }
 }
@@ -136,12 +154,14 @@ fn Panel.checked_solution(
 // The number of states is prime, so if a move presses a switch, some multiple of it takes that
 // switch's count to 0. The other switches have the same count in every solution.
 fn needed_switches(presses: [Residue], plan: Plan) -> List<Int> {
-  var is_needed = presses.map(count => count != 0)
-  for level in plan.levels {
-    for term in level.move.presses { is_needed[term.index] = false }
+  require plan.settled_by.size == presses.size
+  claim every switch in result {
+    0 <= switch < presses.size and presses[switch] != 0 and plan.settled_by[switch] is none
   }
 
-  List.filled_by(presses.size, switch => Int(switch)).filter(switch => is_needed[switch])
+  List
+    .filled_by(presses.size, switch => Int(switch))
+    .filter(switch => presses[switch] != 0 and plan.settled_by[switch] is none)
 }
 
 pub spec fn Panel.is_obstacle(self, obstacle: Obstacle, start: [Int], target: [Int]) -> Bool {
@@ -152,4 +172,12 @@ pub spec fn Panel.is_obstacle(self, obstacle: Obstacle, start: [Int], target: [I
     and obstacle.start_sum == inner(start, weights, start.size) % states
     and obstacle.target_sum == inner(target, weights, target.size) % states
     and obstacle.start_sum != obstacle.target_sum
+}
+
+pub spec fn Panel.needs(self, switches: [Int], start: [Int], target: [Int]) -> Bool {
+  every presses: List<Int> {
+    if @reaches(start, presses, target) {
+      every switch in switches { matrix.entry(presses, switch) > 0 }
+    }
+  }
 }

@@ -6,6 +6,8 @@ import ./elimination { Move }
 // apart from the rest. The smallest such sets come first, and leave their unused steps to the
 // larger ones. Within a set, neighbors are close, so that switches are settled early.
 pub fn arrange(edit moves: [Move], switch_count: Size) {
+  claim is_permutation(moves, old moves)
+
   var rank = List.filled(switch_count, 0)
   for place, number in linked_sets(moves, switch_count).sorted_by(set => set.size).join([]) {
     rank[moves[number].spare] = place

@@ -1,37 +1,77 @@
 // Arranges the moves for the search, which decides on them one at a time.
 
-import ./basis
+part proofs/plan
+
+import ./basis { is_basis, is_move, touches }
 import ./elimination { Move }
-import ./matrix { Matrix }
+import ./matrix { Matrix, agree_on, entry, inner }
 import ./ordering
 
 // Once the search has decided on this move, no later one changes the switches that it `settles`.
 pub data Level { move: Move, settles: List<Size> }
 
 // The levels are split into groups that have no switch in common, so each can be searched alone.
-pub data Plan { levels: List<Level>, group_ends: List<Size> }
+pub data Plan {
+  levels: List<Level>,
+  group_ends: List<Size>,
+  settled_by: List<Size?>,  // Each switch's level, or none if no move presses it.
+}
 
 pub fn Plan.new(matrix: Matrix, take moves: List<Move>) -> Plan {
+  proved require matrix.is_decided_by(moves.map(move => move.spare))
+  claim result.suits(matrix)
+
   switch_count = matrix.columns.size
   ordering.arrange(edit moves, switch_count)
   if not basis.are_sound(matrix, moves) { panic("the elimination gave a bad move") }
+  proof order_is_ignored(matrix, old moves, moves)
   last_move = last_moves(moves, switch_count)
   group_ends = ends_of_groups(moves, last_move)
-  var settles = List.filled(moves.size, List<Size>())
-  for switch, last in last_move {
-    if last is some(number) { settles[number].push(switch) }
+  Plan { levels: levels_of(moves, last_move), group_ends, settled_by: last_move }
+}
+
+fn levels_of(take moves: List<Move>, last_move: [Size?]) -> List<Level> {
+  claim result.map(level => level.move) == old moves
+  claim every number, level in result {
+    level.settles == settled_at(last_move, number, last_move.size)
   }
 
   var levels = List<Level>()
-  for number, move in take moves { levels.push(Level { move, settles: settles[number] }) }
-  Plan { levels, group_ends }
+  for move in take moves { levels.push(Level { move, settles: [] }) }
+  for switch, last in last_move {
+    invariant levels.map(level => level.move) == old moves
+    invariant every number, level in levels {
+      level.settles == settled_at(last_move, number, switch)
+    }
+
+    if last is some(number) { levels[number].settles.push(switch) }
+  }
+
+  levels
 }
 
 // Returns the last move that presses each switch.
 fn last_moves(moves: [Move], switch_count: Size) -> List<Size?> {
+  claim result.size == switch_count and are_last(result, moves)
+
   var last_move = List<Size?>.filled(switch_count, none)
   for number, move in moves {
-    for term in move.presses { last_move[term.index] = number }
+    invariant last_move.size == switch_count and are_last(last_move, moves[..number])
+
+    spec before = last_move
+    for at, term in move.presses {
+      invariant last_move.size == switch_count
+      invariant every done in move.presses[..at] { done.index < switch_count }
+      invariant every switch, last in last_move {
+        if any done in move.presses[..at] { done.index == switch } {
+          last == number
+        } else {
+          last == before[switch]
+        }
+      }
+
+      last_move[term.index] = number
+    }
   }
 
   last_move
@@ -39,9 +79,26 @@ fn last_moves(moves: [Move], switch_count: Size) -> List<Size?> {
 
 // A group ends wherever no later move presses a switch that the moves so far do.
 fn ends_of_groups(moves: [Move], last_move: [Size?]) -> List<Size> {
+  proved require are_last(last_move, moves)
+  claim are_ends(result, moves, last_move)
+
   var ends = List<Size>(), reach: Size = 0
   for number, move in moves {
-    for term in move.presses {
+    invariant (reach == 0 or reach < moves.size)
+      and are_settled_before(reach + 1, moves[..number], last_move)
+    invariant every at, end in ends {
+      (if at == 0 { 0 } else { ends[at - 1] }) < end <= number
+        and are_settled_before(end, moves[..end], last_move)
+    }
+
+    invariant if number == moves.size { (ends.last() else 0) == number }
+
+    for at, term in move.presses {
+      invariant reach < moves.size and are_settled_before(reach + 1, moves[..number], last_move)
+      invariant every done in move.presses[..at] {
+        last_move[done.index] is some(last) and last <= reach
+      }
+
       if last_move[term.index] is some(last) { reach = max(reach, last) }
     }
 
@@ -49,4 +106,62 @@ fn ends_of_groups(moves: [Move], last_move: [Size?]) -> List<Size> {
   }
 
   ends
+}
+
+// The claims are written in terms of these definitions, which are never compiled.
+
+pub spec fn Plan.moves(self) -> [Move] { @levels.map(level => level.move) }
+
+pub spec fn Plan.suits(self, matrix: Matrix) -> Bool {
+  is_basis(matrix, @moves())
+    and @settled_by.size == matrix.columns.size
+    and are_last(@settled_by, @moves())
+    and are_ends(@group_ends, @moves(), @settled_by)
+    and every number, level in @levels {
+      level.settles == settled_at(@settled_by, number, @settled_by.size)
+    }
+}
+
+// Whether these are the last moves that press each switch.
+spec fn are_last(last_move: [Size?], moves: [Move]) -> Bool {
+  (every switch, last in last_move {
+    if last is some(number) { number < moves.size and touches(moves[number], switch) }
+  })
+    and every number, move in moves {
+      every term in move.presses {
+        term.index < last_move.size and last_move[term.index] is some(last) and last >= number
+      }
+    }
+}
+
+// The switches below `limit` that a level settles.
+spec fn settled_at(last_move: [Size?], level: Int, limit: Int) -> [Int] {
+  require limit <= last_move.size
+  claim every switch in result {
+    0 <= switch < limit and last_move[switch] is some(last) and last == level
+  }
+
+  claim every switch in 0..limit {
+    if last_move[switch] is some(last) and last == level { result.has(switch) }
+  }
+
+  if limit <= 0 { return [] }
+  earlier = settled_at(last_move, level, limit - 1)
+  if last_move[limit - 1] is some(last) and last == level { earlier + [limit - 1] } else { earlier }
+}
+
+spec fn are_settled_before(end: Int, moves: [Move], last_move: [Size?]) -> Bool {
+  every move in moves {
+    every term in move.presses {
+      term.index < last_move.size and last_move[term.index] is some(last) and last < end
+    }
+  }
+}
+
+// Whether these split all the moves into groups that have no switch in common.
+spec fn are_ends(ends: [Size], moves: [Move], last_move: [Size?]) -> Bool {
+  (ends.last() else 0) == moves.size and every at, end in ends {
+    (if at == 0 { 0 } else { ends[at - 1] }) < end <= moves.size
+      and are_settled_before(end, moves[..end], last_move)
+  }
 }
