@@ -52,6 +52,13 @@ pub fn Panel.solve(
     @reaches(start, solution.presses, target) and solution.cost == @cost_of(solution.presses)
   }
 
+  // No solution costs less than one that's called cheapest.
+  claim if succeeds and result is :cheapest(solution) {
+    every presses: List<Int> {
+      if @reaches(start, presses, target) { @cost_of(presses) >= solution.cost }
+    }
+  }
+
   // Every solution presses each switch that's listed as needed.
   claim if succeeds and result is :cheapest(solution) | :best_found(solution) {
     @needs(solution.needed, start, target)
@@ -73,8 +80,13 @@ pub fn Panel.solve(
     :presses(terms) => {
       var presses = List.filled(@costs.size, Residue(0))
       matrix.add_multiple(edit presses, terms, 1, @matrix.modulus)
+      @check_presses(from, to, presses)
       plan = Plan.new(@matrix, echelon.moves())
-      found = search.cheapest(plan, @matrix.modulus, @costs, presses, max_steps)
+      prove every other: List<Int> {
+        if @reaches(start, other, target) { @matrix.are_alike(other, presses) }
+      }
+
+      found = search.cheapest(plan, @matrix, @costs, presses, max_steps)
       solution = @checked_solution(from, to, found.presses, plan)
       if found.is_finished { :cheapest(solution) } else { :best_found(solution) }
     }
@@ -114,6 +126,15 @@ fn Panel.checked_obstacle(
   Obstacle { weights: copy weights, start_sum, target_sum }
 }
 
+fn Panel.check_presses(self, start: [Residue], target: [Residue], presses: [Residue]) {
+  proved require @accepts(start), @accepts(target)
+  claim @reaches(start, presses, target)
+
+  if presses.any(count => count >= @matrix.modulus) or @matrix.apply(start, presses) != target {
+    panic("the presses don't reach the target")
+  }
+}
+
 fn Panel.checked_solution(
   self,
   start: [Residue],
@@ -126,10 +147,7 @@ fn Panel.checked_solution(
   claim result.presses == presses and result.cost == @cost_of(presses)
   claim @reaches(start, presses, target)
 
-  if presses.any(count => count >= @matrix.modulus) or @matrix.apply(start, presses) != target {
-    panic("the presses don't reach the target")
-  }
-
+  @check_presses(start, target, presses)
   var cost = 0
   for switch, count in presses {
     invariant cost == inner(presses, @costs, switch)

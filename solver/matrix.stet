@@ -38,6 +38,9 @@ pub fn add_multiple(edit values: [Residue], terms: [Term], times: Residue, modul
 
   claim if are_reduced { are_below(values, modulus) }
   claim is_added(old values, values, terms, times, modulus)
+  claim every i, value in values {
+    value == (old values)[i] or any term in terms { term.index == i }
+  }
 
   // The search spends most of its time here, nearly always adding once, which needs no division.
   if times == 1 {

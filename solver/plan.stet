@@ -165,3 +165,44 @@ spec fn are_ends(ends: [Size], moves: [Move], last_move: [Size?]) -> Bool {
       and are_settled_before(end, moves[..end], last_move)
   }
 }
+
+// Whether these levels can be searched alone, from the first to the last.
+pub spec fn is_group(matrix: Matrix, levels: [Level]) -> Bool {
+  levels.size > 0 and are_settled_in_order(matrix, levels) and every depth, level in levels {
+    is_move(matrix, level.move)
+      and level.settles.has(level.move.spare)
+      and (every switch in level.settles { touches(level.move, switch) })
+      and every earlier in 0..depth {
+        every switch in levels[earlier].settles { not touches(level.move, switch) }
+      }
+  }
+}
+
+pub spec fn agree_above(a: [Int], b: [Int], levels: [Level], depth: Int) -> Bool {
+  every at, level in levels {
+    at >= depth or entry(a, level.move.spare) == entry(b, level.move.spare)
+  }
+}
+
+// Whether the spares down to each level decide the switches that it settles.
+pub spec fn are_settled_in_order(matrix: Matrix, levels: [Level]) -> Bool {
+  opaque
+  every a: List<Int> {
+    every b: List<Int> {
+      every depth, level in levels {
+        if matrix.are_alike(a, b) and agree_above(a, b, levels, depth + 1) {
+          agree_on(a, b, level.settles)
+        }
+      }
+    }
+  }
+}
+
+pub spec fn switch_costs(switches: [Int], costs: [Int], presses: [Int]) -> Int {
+  switches.sum(switch => entry(costs, switch) * entry(presses, switch))
+}
+
+// The cost of the switches that these levels settle.
+pub spec fn level_costs(levels: [Level], costs: [Int], presses: [Int]) -> Int {
+  levels.sum(level => switch_costs(level.settles, costs, presses))
+}

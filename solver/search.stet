@@ -1,38 +1,71 @@
 // Searches the sums of moves for the cheapest solution, by branch and bound.
 
+part proofs/search
+
+import ./basis { is_move, touches }
 import ./elimination { Move }
-import ./matrix { Term }
-import ./modular { Modulus, Residue }
-import ./plan { Level, Plan }
+import ./matrix { Matrix, Term, agree_on, entry, inner }
+import ./modular { Residue }
+import ./plan {
+  Level, Plan, agree_above, are_settled_in_order, ends_make_groups, is_group, level_costs,
+  levels_make_the_difference, switch_costs, unsettled_is_fixed,
+}
 
 pub data Found { presses: List<Residue>, is_finished: Bool }
 
-// `trial` and `best` are both solutions.
 type Search {
-  modulus: Modulus,
+  matrix: read Matrix,
   costs: [Int],
   trial: List<Residue>,
   best: List<Residue>,
   steps_left: Int,
 }
+  claim @matrix.allows(@trial) and @best.size == @trial.size
+  claim every cost in @costs { cost >= 0 }
 
 // Starts from any solution. A step is one look at a switch's count, or one change to it.
 pub fn cheapest(
   plan: Plan,
-  modulus: Modulus,
+  matrix: Matrix,
   costs: [Int],
   first: [Residue],
   max_steps: Int,
 ) -> Found {
-  var search = Search { modulus, costs, trial: copy first, best: copy first, steps_left: max_steps }
+  proved require plan.suits(matrix), matrix.allows(first), every cost in costs { cost >= 0 }
+  claim if result.is_finished {
+    every rival: List<Int> {
+      if matrix.are_alike(rival, first) {
+        inner(rival, costs, first.size) >= inner(result.presses, costs, first.size)
+      }
+    }
+  }
+
+  var search = Search { matrix, costs, trial: copy first, best: copy first, steps_left: max_steps }
   var is_finished = true, from: Size = 0
   for number, to in plan.group_ends {
+    invariant search.matrix == matrix
+      and search.costs == costs
+      and matrix.are_alike(search.trial, first)
+    invariant from == if number == 0 { 0 } else { plan.group_ends[number - 1] }
+    invariant every switch, level in plan.settled_by {
+      level is not none or search.best[switch] == first[switch]
+    }
+
+    invariant if is_finished {
+      is_cheapest(matrix, costs, plan.levels[..from], first, search.best)
+    }
+
+    spec before = search
+    proof ends_make_groups(plan, matrix, number, from, to)
+
     // Each group gets a share of the steps, so that a hard one doesn't starve those after it.
     share = search.steps_left / (plan.group_ends.size - number)
     if not search.improve(plan.levels[from..to], share) { is_finished = false }
+    proof group_is_added(plan, before, search, first, from, to)
     from = to
   }
 
+  proof if is_finished { all_groups_are_done(plan, matrix, costs, first, search.best) }
   Found { presses: take search.best, is_finished }
 }
 
@@ -41,6 +74,10 @@ pub fn cheapest(
 // The full search starts with its last few levels, and in a large group it never gets further. So
 // two quicker ones go first, with an eighth of the steps and a quarter.
 fn Search.improve(edit self, levels: [Level], max_steps: Int) -> Bool {
+  proved require is_group(@matrix, levels)
+  claim @follows(old self, levels)
+  claim if result { is_cheapest(@matrix, @costs, levels, @trial, @best) }
+
   reserve = @steps_left - max_steps
   @descend(levels, @steps_left - max_steps / 8)
   @look_for_bargain(levels, @steps_left - max_steps / 4)
@@ -49,15 +86,23 @@ fn Search.improve(edit self, levels: [Level], max_steps: Int) -> Bool {
 
 // Makes or undoes one move at a time, for as long as that saves anything.
 fn Search.descend(edit self, levels: [Level], reserve: Int) {
+  claim @trial == old @trial and keeps_others(levels, old @best, @best)
+
   var has_improved = true
   while replace(edit has_improved, false) {
+    invariant keeps_others(levels, old @best, @best)
+
     for level in levels {
-      for times in [1, @modulus - 1][..min(2, @modulus - 1)] {
+      invariant keeps_others(levels, old @best, @best)
+
+      for times in [1, @matrix.modulus - 1][..min(2, @matrix.modulus - 1)] {
+        invariant keeps_others(levels, old @best, @best)
+
         if @steps_left <= reserve { return }
         presses = level.move.presses
         @steps_left -= presses.size
         if @change_in_cost(presses, times) < 0 {
-          matrix.add_multiple(edit @best, presses, times, @modulus)
+          matrix.add_multiple(edit @best, presses, times, @matrix.modulus)
           has_improved = true
         }
       }
@@ -68,15 +113,22 @@ fn Search.descend(edit self, levels: [Level], reserve: Int) {
 fn Search.change_in_cost(self, presses: [Term], times: Residue) -> Int {
   presses.sum(term => {
     count = @best[term.index]
-    @costs[term.index] * ((count + times * term.amount) % @modulus - count)
+    @costs[term.index] * ((count + times * term.amount) % @matrix.modulus - count)
   })
 }
 
 // Searches under a low ceiling, which is quick, and raises it by half each time. Returns true if a
 // search finished with a solution under its ceiling, since that one is then the cheapest.
 fn Search.look_for_bargain(edit self, levels: [Level], reserve: Int) -> Bool {
+  proved require is_group(@matrix, levels)
+  claim @follows(old self, levels)
+  claim if result { is_cheapest(@matrix, @costs, levels, @trial, @best) }
+
   var ceiling = 1
-  while ceiling < @best_cost(levels) / 2 and @explore(levels, ceiling, reserve) {
+  while ceiling < @best_cost(levels) / 2 {
+    invariant @follows(old self, levels)
+
+    if not @explore(levels, ceiling, reserve) { break }
     if @best_cost(levels) <= ceiling { return true }
     ceiling += max(ceiling / 2, 1)
   }
@@ -85,7 +137,16 @@ fn Search.look_for_bargain(edit self, levels: [Level], reserve: Int) -> Bool {
 }
 
 fn Search.best_cost(self, levels: [Level]) -> Int {
-  levels.sum(level => cost_of(level.settles, @costs, @best))
+  claim result == level_costs(levels, @costs, @best)
+
+  var cost = 0
+  for at, level in levels {
+    invariant cost == level_costs(levels[..at], @costs, @best)
+
+    cost += cost_of(level.settles, @costs, @best)
+  }
+
+  cost
 }
 
 // Tries the counts of each level's spare switch in ascending order, like an odometer, and skips
@@ -94,12 +155,28 @@ fn Search.best_cost(self, levels: [Level]) -> Int {
 //
 // It doesn't recurse, since there can be more levels than a stack holds.
 fn Search.explore(edit self, levels: [Level], ceiling: Int, reserve: Int) -> Bool {
+  proved require is_group(@matrix, levels)
+  claim @follows(old self, levels)
+  claim if result {
+    is_floor(@matrix, @costs, levels, @trial, min(ceiling, level_costs(levels, @costs, @best)))
+  }
+
+  claim level_costs(levels, @costs, @best) <= Int.max_value()
+
   var bound = min(@best_cost(levels), ceiling)
   var spent = List.filled(levels.size, 0)  // The cost of what the levels above each one settle.
   var depth: Size = 0, count = 0
   loop {
+    invariant @follows(old self, levels)
+      and bound == min(ceiling, level_costs(levels, @costs, @best))
+    invariant level_costs(levels, @costs, @best) <= Int.max_value()
+    invariant depth < levels.size and 0 <= count <= @matrix.modulus and spent.size == levels.size
+    invariant are_spent(spent, levels, @costs, @trial, depth)
+    invariant has_reached(@matrix, @costs, levels, @trial, depth, count, bound)
+
     level = levels[depth]
-    if count == @modulus or spent[depth] + count * @costs[level.move.spare] >= bound {
+    if count == @matrix.modulus or spent[depth] + count * @costs[level.move.spare] >= bound {
+      proof level_is_exhausted(@matrix, @costs, levels, @trial, depth, count, bound)
       if depth == 0 { return true }
       depth -= 1
       count = @trial[levels[depth].move.spare] + 1
@@ -107,17 +184,22 @@ fn Search.explore(edit self, levels: [Level], ceiling: Int, reserve: Int) -> Boo
     }
 
     if @steps_left <= reserve { return false }
+    spec earlier = @trial
     @set_spare(level.move, count)
+    proof trial_is_moved(@matrix, @costs, levels, earlier, @trial, spent, depth, count, bound)
     @steps_left -= level.settles.size
     cost = spent[depth] + cost_of(level.settles, @costs, @trial)
     if cost >= bound {
+      proof count_is_ruled_out(@matrix, @costs, levels, @trial, depth, bound, bound)
       count += 1
     } else if depth + 1 < levels.size {
       depth += 1
       spent[depth] = cost
       count = 0
     } else {
+      proof count_is_ruled_out(@matrix, @costs, levels, @trial, depth, bound, cost)
       @keep_trial(levels)
+      proof same_level_costs(levels, @costs, @best, @trial)
       bound = cost
       count += 1
     }
@@ -126,19 +208,42 @@ fn Search.explore(edit self, levels: [Level], ceiling: Int, reserve: Int) -> Boo
 
 // Makes a move as often as it takes to bring its spare switch to this count.
 fn Search.set_spare(edit self, move: Move, count: Residue) {
-  times = modular.distance(@trial[move.spare], count, @modulus)
+  proved require is_move(@matrix, move), count < @matrix.modulus
+  claim @matrix.are_alike(old @trial, @trial) and @trial[move.spare] == count
+  claim every switch in 0..@trial.size {
+    touches(move, switch) or @trial[switch] == (old @trial)[switch]
+  }
+
+  times = modular.distance(@trial[move.spare], count, @matrix.modulus)
   if times == 0 { return }
-  matrix.add_multiple(edit @trial, move.presses, times, @modulus)
+  matrix.add_multiple(edit @trial, move.presses, times, @matrix.modulus)
+  proof basis.move_keeps_effect(@matrix, old @trial, @trial, move.presses, times)
   @steps_left -= move.presses.size
 }
 
 fn Search.keep_trial(edit self, levels: [Level]) {
-  for level in levels {
-    for switch in level.settles { @best[switch] = @trial[switch] }
+  proved require is_group(@matrix, levels)
+  claim keeps_others(levels, old @best, @best)
+  claim every level in levels { agree_on(@best, @trial, level.settles) }
+
+  for depth, level in levels {
+    invariant keeps_others(levels, old @best, @best)
+    invariant every done in levels[..depth] { agree_on(@best, @trial, done.settles) }
+
+    for at, switch in level.settles {
+      invariant keeps_others(levels, old @best, @best)
+      invariant every done in levels[..depth] { agree_on(@best, @trial, done.settles) }
+      invariant agree_on(@best, @trial, level.settles[..at])
+
+      @best[switch] = @trial[switch]
+    }
+
     @steps_left -= level.settles.size
   }
 }
 
 fn cost_of(switches: [Size], costs: [Int], presses: [Residue]) -> Int {
+  claim result == switch_costs(switches, costs, presses)
+
   switches.sum(switch => costs[switch] * presses[switch])
 }

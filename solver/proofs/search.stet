@@ -1,0 +1,305 @@
+// Why a search that finishes has missed nothing. A *rival* is any other solution, and the counts of
+// its spare switches are a reading of the odometer. No rival that the odometer has passed costs
+// less than the bound.
+
+part of search
+
+// Whether the levels' moves press every switch where two lists differ.
+spec fn keeps_others(levels: [Level], before: [Int], after: [Int]) -> Bool {
+  after.size == before.size and every switch in 0..before.size {
+    after[switch] == before[switch] or any level in levels { touches(level.move, switch) }
+  }
+}
+
+// What each stage of the search leaves alone.
+spec fn Search.follows(self, before: Search, levels: [Level]) -> Bool {
+  @matrix == before.matrix
+    and @costs == before.costs
+    and @matrix.are_alike(@trial, before.trial)
+    and keeps_others(levels, before.best, @best)
+}
+
+spec fn is_floor(
+  matrix: Matrix,
+  costs: [Int],
+  levels: [Level],
+  solution: [Int],
+  bound: Int,
+) -> Bool {
+  every rival: List<Int> {
+    if matrix.are_alike(rival, solution) { level_costs(levels, costs, rival) >= bound }
+  }
+}
+
+spec fn is_cheapest(
+  matrix: Matrix,
+  costs: [Int],
+  levels: [Level],
+  solution: [Int],
+  best: [Int],
+) -> Bool {
+  is_floor(matrix, costs, levels, solution, level_costs(levels, costs, best))
+}
+
+spec fn are_spent(spent: [Int], levels: [Level], costs: [Int], trial: [Int], depth: Int) -> Bool {
+  depth < spent.size
+    and depth < levels.size
+    and every at in 0..depth + 1 { spent[at] == level_costs(levels[..at], costs, trial) }
+}
+
+// Whether the bound holds for the rivals that part from the trial at this level, below `count`.
+spec fn is_covered(
+  matrix: Matrix,
+  costs: [Int],
+  levels: [Level],
+  trial: [Int],
+  depth: Int,
+  count: Int,
+  bound: Int,
+) -> Bool {
+  0 <= depth < levels.size and every rival: List<Int> {
+    if matrix.are_alike(rival, trial)
+        and agree_above(rival, trial, levels, depth)
+        and entry(rival, levels[depth].move.spare) < count {
+      level_costs(levels, costs, rival) >= bound
+    }
+  }
+}
+
+spec fn has_reached(
+  matrix: Matrix,
+  costs: [Int],
+  levels: [Level],
+  trial: [Int],
+  depth: Int,
+  count: Int,
+  bound: Int,
+) -> Bool {
+  is_covered(matrix, costs, levels, trial, depth, count, bound) and every above in 0..depth {
+    is_covered(matrix, costs, levels, trial, above, entry(trial, levels[above].move.spare), bound)
+  }
+}
+
+proof fn same_switch_costs(switches: [Size], costs: [Int], a: [Int], b: [Int]) {
+  require agree_on(a, b, switches)
+  claim switch_costs(switches, costs, a) == switch_costs(switches, costs, b)
+}
+
+proof fn same_level_costs(levels: [Level], costs: [Int], a: [Int], b: [Int]) {
+  require every level in levels { agree_on(a, b, level.settles) }
+  claim level_costs(levels, costs, a) == level_costs(levels, costs, b)
+
+  if levels.size > 0 {
+    same_level_costs(levels[..levels.size - 1], costs, a, b)
+    same_switch_costs(levels[levels.size - 1].settles, costs, a, b)
+  }
+}
+
+spec fn are_natural(values: [Int]) -> Bool {
+  every value in values { value >= 0 }
+}
+
+proof fn switches_cost_at_least(switches: [Size], costs: [Int], presses: [Int]) {
+  require are_natural(costs), are_natural(presses)
+  claim switch_costs(switches, costs, presses) >= 0
+  claim every switch in switches {
+    switch_costs(switches, costs, presses) >= entry(costs, switch) * entry(presses, switch)
+  }
+
+  if switches.size > 0 {
+    switches_cost_at_least(switches[..switches.size - 1], costs, presses)
+  }
+}
+
+proof fn levels_cost_at_least(levels: [Level], costs: [Int], presses: [Int], depth: Int) {
+  require are_natural(costs), are_natural(presses), 0 <= depth <= levels.size
+  decreases levels.size - depth
+  claim level_costs(levels, costs, presses) >= level_costs(levels[..depth], costs, presses)
+
+  if depth < levels.size {
+    levels_cost_at_least(levels, costs, presses, depth + 1)
+    switches_cost_at_least(levels[depth].settles, costs, presses)
+  }
+}
+
+proof fn same_costs_above(
+  matrix: Matrix,
+  costs: [Int],
+  levels: [Level],
+  a: [Int],
+  b: [Int],
+  depth: Int,
+) {
+  require is_group(matrix, levels), matrix.are_alike(a, b), agree_above(a, b, levels, depth)
+  require 0 <= depth <= levels.size
+  claim level_costs(levels[..depth], costs, a) == level_costs(levels[..depth], costs, b)
+
+  unfold are_settled_in_order(matrix, levels)
+  prove every at in 0..depth { agree_on(a, b, levels[at].settles) } by {
+    prove agree_above(a, b, levels, at + 1)
+  }
+
+  same_level_costs(levels[..depth], costs, a, b)
+}
+
+// If the spare switch alone would reach the bound, so would any higher count of it.
+proof fn level_is_exhausted(
+  matrix: Matrix,
+  costs: [Int],
+  levels: [Level],
+  trial: [Int],
+  depth: Int,
+  count: Int,
+  bound: Int,
+) {
+  require is_group(matrix, levels), are_natural(costs)
+  require has_reached(matrix, costs, levels, trial, depth, count, bound)
+
+  spec spare = levels[depth].move.spare
+
+  require count == matrix.modulus
+    or level_costs(levels[..depth], costs, trial) + count * entry(costs, spare) >= bound
+
+  claim if depth == 0 {
+    is_floor(matrix, costs, levels, trial, bound)
+  } else {
+    has_reached(
+      matrix,
+      costs,
+      levels,
+      trial,
+      depth - 1,
+      entry(trial, levels[depth - 1].move.spare) + 1,
+      bound,
+    )
+  }
+
+  prove every rival: List<Int> {
+    if matrix.are_alike(rival, trial) and agree_above(rival, trial, levels, depth) {
+      level_costs(levels, costs, rival) >= bound
+    }
+  } by {
+    same_costs_above(matrix, costs, levels, rival, trial, depth)
+    levels_cost_at_least(levels, costs, rival, depth + 1)
+    switches_cost_at_least(levels[depth].settles, costs, rival)
+  }
+}
+
+// If what's settled so far reaches the bound, no later move can help.
+proof fn count_is_ruled_out(
+  matrix: Matrix,
+  costs: [Int],
+  levels: [Level],
+  trial: [Int],
+  depth: Int,
+  bound: Int,
+  new_bound: Int,
+) {
+  require is_group(matrix, levels), are_natural(costs), 0 <= depth < levels.size
+
+  spec count = entry(trial, levels[depth].move.spare)
+
+  require has_reached(matrix, costs, levels, trial, depth, count, bound)
+  require new_bound <= bound, new_bound <= level_costs(levels[..depth + 1], costs, trial)
+
+  claim has_reached(matrix, costs, levels, trial, depth, count + 1, new_bound)
+
+  prove every rival: List<Int> {
+    if matrix.are_alike(rival, trial) and agree_above(rival, trial, levels, depth + 1) {
+      level_costs(levels, costs, rival) >= new_bound
+    }
+  } by {
+    same_costs_above(matrix, costs, levels, rival, trial, depth + 1)
+    levels_cost_at_least(levels, costs, rival, depth + 1)
+  }
+}
+
+// A level's move changes nothing that the levels above it have settled.
+proof fn trial_is_moved(
+  matrix: Matrix,
+  costs: [Int],
+  levels: [Level],
+  before: [Int],
+  after: [Int],
+  spent: [Int],
+  depth: Int,
+  count: Int,
+  bound: Int,
+) {
+  require is_group(matrix, levels), matrix.are_alike(before, after)
+  require has_reached(matrix, costs, levels, before, depth, count, bound)
+  require are_spent(spent, levels, costs, before, depth)
+  require every switch in 0..after.size {
+    touches(levels[depth].move, switch) or after[switch] == before[switch]
+  }
+
+  claim has_reached(matrix, costs, levels, after, depth, count, bound)
+  claim are_spent(spent, levels, costs, after, depth)
+
+  prove agree_above(before, after, levels, depth)
+  prove every at in 0..depth + 1 {
+    level_costs(levels[..at], costs, before) == level_costs(levels[..at], costs, after)
+  } by {
+    same_costs_above(matrix, costs, levels, before, after, at)
+  }
+
+  prove every rival: List<Int> {
+    if matrix.are_alike(rival, after) { matrix.are_alike(rival, before) }
+  }
+}
+
+// Groups have no switch in common, so the cheapest of each add up to the cheapest of them all.
+proof fn group_is_added(
+  plan: Plan,
+  before: Search,
+  after: Search,
+  first: [Int],
+  from: Int,
+  to: Int,
+) {
+  spec matrix = before.matrix
+  spec costs = before.costs
+
+  require plan.suits(matrix),
+    0 <= from <= to <= plan.levels.size,
+    matrix.are_alike(before.trial, first)
+
+  spec group = plan.levels[from..to]
+
+  require after.follows(before, group)
+
+  claim every switch, level in plan.settled_by {
+    level is not none or after.best[switch] == before.best[switch]
+  }
+
+  claim if is_cheapest(matrix, costs, plan.levels[..from], first, before.best)
+      and is_cheapest(matrix, costs, group, after.trial, after.best) {
+    is_cheapest(matrix, costs, plan.levels[..to], first, after.best)
+  }
+
+  prove every switch in 0..first.size {
+    if after.best[switch] != before.best[switch] {
+      plan.settled_by[switch] is some(level) and level >= from
+    }
+  }
+
+  same_level_costs(plan.levels[..from], costs, before.best, after.best)
+  prove plan.levels[..to] == plan.levels[..from] + group
+  basis.alike_is_transitive(matrix, after.trial, before.trial, first)
+}
+
+proof fn all_groups_are_done(plan: Plan, matrix: Matrix, costs: [Int], first: [Int], best: [Int]) {
+  require plan.suits(matrix), is_cheapest(matrix, costs, plan.levels, first, best)
+  require every switch, level in plan.settled_by {
+    level is not none or entry(best, switch) == entry(first, switch)
+  }
+
+  claim every rival: List<Int> {
+    if matrix.are_alike(rival, first) {
+      inner(rival, costs, first.size) >= inner(best, costs, first.size)
+    }
+  } by {
+    unsettled_is_fixed(plan, matrix, rival, first)
+    levels_make_the_difference(plan, matrix, costs, rival, best)
+  }
+}
