@@ -1,7 +1,8 @@
 // Puzzles that are too large for the model, but whose answers are known.
 
 import random
-import toggles { Outcome, Panel, Solution, Switch }
+import toggles { Effect, Outcome, Panel, Solution, Switch }
+import ./model { Puzzle }
 
 fn cheapest(outcome: Outcome) -> Solution {
   :cheapest(solution) = outcome else panic("there's no cheapest solution")
@@ -73,4 +74,51 @@ test "a search that can't finish still takes the easy savings" {
     + List.filled_by(999, light => Switch.advancing([light, light + 1]))
   outcome = Panel.new(2, 1000, switches).solve(all_off(1000), all_on(1000), max_steps: 100_000)
   expect outcome is :best_found(solution) and solution.cost == 500
+}
+
+fn wired_at_random(
+  edit rng: random.Rng,
+  count: Size,
+  indicators: Size,
+  states: Int,
+) -> List<Switch> {
+  List.filled_by(count, _ => Switch {
+    effects: List.filled_by(indicators, indicator => Effect {
+      indicator,
+      steps: rng.below(states),
+    }),
+  })
+}
+
+test "the largest prime gives exact presses and counts" {
+  var rng = random.new(u64(each(0..5)))
+  states = toggles.max_states
+  switches = wired_at_random(edit rng, 23, 20, states)
+  target = List.filled_by(20, _ => Int(rng.below(states)))
+  puzzle = Puzzle { states, switches, start: all_on(20), target }
+  outcome = Panel.new(states, 20, switches).solve(puzzle.start, target, max_steps: 10_000)
+  :best_found(solution) = outcome else panic("there's no solution, or the search finished")
+  expect puzzle.readings_after(solution.presses) == target
+  expect solution.cost == puzzle.cost_of(solution.presses)
+  expect "{solution.solution_count}" == "9903520300447984150353281023"  // This is the prime, cubed.
+}
+
+test "the largest prime gives exact obstacles" {
+  // Each switch advances one indicator by two steps, and turns the next back by one.
+  switches = List.filled_by(31, first => Switch {
+    effects: [Effect { indicator: first, steps: 2 }, Effect { indicator: first + 1, steps: -1 }],
+  })
+
+  // Any sum that's conserved has weights that double, and 2^31 wraps around to 1.
+  outcome = Panel.new(toggles.max_states, 32, switches).solve(all_off(32), all_on(32))
+  weights = List.filled_by(32, place => 1 << (place % 31))
+  expect outcome == :impossible(toggles.Obstacle { weights, start_sum: 0, target_sum: 1 })
+}
+
+test "one lit corner of Lights Out can't be turned off" {
+  start = [1] + all_off(24)
+  expect lights_out(5).solve(start, all_off(25)) is :impossible(obstacle)
+    and obstacle.weights[0] == 1
+    and obstacle.start_sum == 1
+    and obstacle.target_sum == 0
 }

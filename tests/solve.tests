@@ -108,3 +108,18 @@ test "random puzzles agree with the model" {
     }
   }
 }
+
+// The costs are as large as a panel may have, so any sum that the search gets wrong overflows.
+test "the largest costs give the same answers as small ones" {
+  for seed in 0..300 {
+    small = model.random_puzzle(seed)
+    dearest = (small.states - 1) * small.switches.sum(switch => switch.cost)
+    scale = Int.max_value() / max(dearest, 1)
+    switches = small.switches.map(switch => Switch { ..switch, cost: switch.cost * scale })
+    puzzle = Puzzle { ..small, switches }
+    outcome =
+      Panel.new(puzzle.states, puzzle.start.size, switches).solve(puzzle.start, puzzle.target)
+    expect outcome is not :best_found(_)
+    expect_agrees(puzzle, puzzle.all_solutions(), outcome)
+  }
+}
