@@ -19,7 +19,7 @@ fn time(name: Str, states: Int, indicators: Size, switches: [Switch], presses: [
   }
 
   seconds = (Clock.monotonic() - began).float_seconds().to_fixed(2)
-  Console.print("{name.pad_end(44)} {seconds.pad_start(6)} s  {verdict}, made with {known}")
+  Console.print("{name.pad_end(46)} {seconds.pad_start(6)} s  {verdict}, made with {known}")
   _ = Stdout.flush()
 }
 
@@ -81,6 +81,9 @@ fn main() {
   dense = wired_at_random(1000, 1000, 1000, largest)
   time_scrambled("1,000 on 1,000, dense, the largest prime", largest, 1000, dense, 1000)
   time_scrambled("a strip of 100,000 lights", 2, 100_000, strip(100_000), 20_000)
+  rooms = List.filled_by(200_000, light => Switch.advancing([light], cost: 2))
+    + List.filled_by(100_000, room => Switch.advancing([room, 100_000 + room], cost: 3))
+  time_scrambled("100,000 rooms, with lights numbered far apart", 2, 200_000, rooms, 150_000)
   twins = List.filled_by(200_000, number => Switch.advancing([number / 2]))
   time_scrambled("100,000 pairs of twins", 5, 100_000, priced(twins), 100_000)
 }

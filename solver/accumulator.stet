@@ -1,5 +1,5 @@
 // Scratch space for adding up sparse vectors. It's read by removing entries from either end, so one
-// sum takes time for the range that it touches, and leaves the space ready for the next.
+// sum takes time for the blocks that it touches, and leaves the space ready for the next.
 
 import ./matrix { Term, is_added }
 import ./modular { Modulus, Residue, vanishes }
@@ -7,16 +7,26 @@ import ./modular { Modulus, Residue, vanishes }
 // The totals are only kept below the square of the modulus, so that adding needs no division.
 type Total = Int where 0 <= it < 1 << 62
 
+// Reading skips the blocks that nothing was added to, since a sum's entries may be far apart.
+const block_size = 256
+
 pub type Accumulator {
   pub readonly modulus: Modulus,
   pub readonly totals: List<Total>,
+  is_used: List<Bool>,  // For each block, whether it may have a total that isn't 0.
   low: Size,
   high: Size,
 }
   claim every i, total in @totals { total == 0 or @low <= i < @high }
+  claim are_marked(@totals, @is_used)
   claim every pub method {
     @modulus == old @modulus and @totals.size == old @totals.size
   }
+
+spec fn are_marked(totals: [Total], is_used: [Bool]) -> Bool {
+  is_used.size == totals.size / block_size + 1
+    and every i, total in totals { total == 0 or is_used[i / block_size] }
+}
 
 // Whether every entry before this index is 0.
 pub spec fn Accumulator.is_clear_before(self, index: Int) -> Bool {
@@ -28,7 +38,8 @@ pub spec fn Accumulator.is_clear(self) -> Bool { @is_clear_before(@totals.size) 
 pub fn Accumulator.new(size: Size, modulus: Modulus) -> Accumulator {
   claim result.modulus == modulus and result.totals.size == size and result.is_clear()
 
-  Accumulator { modulus, totals: List.filled(size, Total(0)), low: size, high: 0 }
+  is_used = List.filled(size / block_size + 1, false)
+  Accumulator { modulus, totals: List.filled(size, Total(0)), is_used, low: size, high: 0 }
 }
 
 // Adds a vector, a number of times.
@@ -49,6 +60,7 @@ pub fn Accumulator.add(edit self, terms: [Term], times: Residue) {
 
     total = @totals[term.index] + times * term.amount
     @totals[term.index] = total - square * Int(total >= square)
+    @is_used[term.index / block_size] = true
     low = min(low, term.index)
     high = max(high, term.index + 1)
   }
@@ -75,7 +87,14 @@ pub fn Accumulator.pop_first(edit self) -> Term? {
     }
 
     index = @low
+    block = index / block_size
+    if not @is_used[block] {
+      @low = (block + 1) * block_size
+      continue
+    }
+
     @low += 1
+    if @low % block_size == 0 { @is_used[block] = false }
     amount = take_total(edit @totals, index, @modulus)
     if amount != 0 { return Term { index, amount } }
   }
@@ -87,7 +106,14 @@ pub fn Accumulator.pop_first(edit self) -> Term? {
 // Removes the last entry that isn't 0.
 pub fn Accumulator.pop_last(edit self) -> Term? {
   while @low < @high {
+    block = (@high - 1) / block_size
+    if not @is_used[block] {
+      @high = block * block_size
+      continue
+    }
+
     @high -= 1
+    if @high % block_size == 0 { @is_used[block] = false }
     amount = take_total(edit @totals, @high, @modulus)
     if amount != 0 { return Term { index: @high, amount } }
   }

@@ -1,16 +1,19 @@
 import ./modular
 
-type Index = Int where 0 <= it < 4
-type Step = add(Index, Residue, Residue) | pop_first | pop_last
+// These are at the edges of blocks, and one block has none of them.
+const places: [Size] = [0, block_size - 1, block_size, 3 * block_size - 1, 4 * block_size]
+
+type Place = Int where 0 <= it < 5
+type Step = add(Place, Residue, Residue) | pop_first | pop_last
 
 test "it agrees with a plain list" (steps: List<Step>) {
   modulus: Modulus = each(2, 5, modular.max_modulus)
-  var sum = Accumulator.new(4, modulus), model = [0; 4]
+  var sum = Accumulator.new(4 * block_size + 1, modulus), model = [0; 5]
   for step in steps {
     match step {
-      :add(index, amount, times) => {
-        sum.add([Term { index, amount: amount % modulus }], times % modulus)
-        model[index] = (model[index] + amount * times) % modulus
+      :add(place, amount, times) => {
+        sum.add([Term { index: places[place], amount: amount % modulus }], times % modulus)
+        model[place] = (model[place] + amount * times) % modulus
       }
       :pop_first => expect sum.pop_first() == removed(edit model, model.find_where(n => n != 0))
       :pop_last => expect sum.pop_last() == removed(edit model, model.find_last_where(n => n != 0))
@@ -21,10 +24,10 @@ test "it agrees with a plain list" (steps: List<Step>) {
     expect term == removed(edit model, model.find_where(n => n != 0))
   }
 
-  expect model == [0; 4]
+  expect model == [0; 5]
 }
 
-fn removed(edit model: [Int; 4], place: Size?) -> Term? {
-  index = try place
-  Term { index, amount: replace(edit model[index], 0) }
+fn removed(edit model: [Int; 5], found: Size?) -> Term? {
+  place = try found
+  Term { index: places[place], amount: replace(edit model[place], 0) }
 }
