@@ -77,11 +77,8 @@ pub fn Panel.new(states: Int, indicators: Size, switches: [Switch]) -> Panel fai
 
   var columns = List<List<Term>>(), costs = List<Int>(), dearest = 0
   for number, switch in switches {
-    invariant columns.size == number and costs == switches[..number].map(each => each.cost)
     invariant dearest == (states - 1) * switches[..number].sum(each => each.cost)
     invariant every each in switches[..number] { each.suits(indicators) }
-    invariant every column in columns { matrix.fits(column, indicators, states) }
-    invariant every at, column in columns { is_column_of(column, switches[at].effects, states) }
 
     if switch.effects.first_where(effect => not (0 <= effect.indicator < indicators)) is some(bad) {
       fail :unknown_indicator(UnknownIndicator { switch: number, indicator: bad.indicator })

@@ -149,11 +149,7 @@ fn Panel.checked_solution(
 
   @check_presses(start, target, presses)
   var cost = 0
-  for switch, count in presses {
-    invariant cost == inner(presses, @costs, switch)
-
-    cost += count * @costs[switch]
-  }
+  for switch, count in presses { cost += count * @costs[switch] }
 
   prove every other: List<Int> {
     if @reaches(start, other, target) {

@@ -53,10 +53,6 @@ pub fn Accumulator.add(edit self, terms: [Term], times: Residue) {
   var low = @low, high = @high
   for at, term in terms {
     invariant is_added(old @totals, @totals, terms[..at], times, @modulus)
-    invariant every i, total in @totals { total == 0 or low <= i < high }
-    invariant every i, total in @totals {
-      total == (old @totals)[i] or any done in terms[..at] { done.index == i }
-    }
 
     total = @totals[term.index] + times * term.amount
     @totals[term.index] = total - square * Int(total >= square)
@@ -81,11 +77,6 @@ pub fn Accumulator.pop_first(edit self) -> Term? {
   }
 
   while @low < @high {
-    invariant is_added(@totals, old @totals, [], 1, @modulus)
-    invariant every i, total in @totals {
-      total == 0 or (@low <= i < @high and total == (old @totals)[i])
-    }
-
     index = @low
     block = index / block_size
     if not @is_used[block] {
@@ -132,9 +123,6 @@ pub fn Accumulator.drain(edit self) -> List<Term> {
   var terms = List<Term>()
   loop {
     invariant @modulus == old @modulus and is_added(@totals, old @totals, terms, 1, @modulus)
-    invariant every term in terms {
-      term.index < @totals.size and not (old self).is_clear_before(term.index + 1)
-    }
 
     invariant every i, total in @totals { total == 0 or not (old self).is_clear_before(i + 1) }
 

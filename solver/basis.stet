@@ -18,8 +18,6 @@ pub fn are_sound(matrix: Matrix, moves: [Move]) -> Bool {
 
   var scratch = Accumulator.new(matrix.height, matrix.modulus)
   for number, move in moves {
-    invariant scratch.modulus == matrix.modulus and scratch.totals.size == matrix.height
-    invariant scratch.is_clear()
     invariant every done in 0..number {
       is_move(matrix, moves[done]) and owns(owner, done, moves[done])
     }
@@ -50,7 +48,6 @@ fn cancels(matrix: Matrix, presses: [Term], edit scratch: Accumulator) -> Bool {
   claim if result { scratch.is_clear() and changes_nothing(matrix, presses) }
 
   for at, term in presses {
-    invariant scratch.modulus == matrix.modulus and scratch.totals.size == matrix.height
     invariant fits(presses[..at], matrix.columns.size, matrix.modulus)
     invariant every i in 0..matrix.height {
       vanishes(dot(presses[..at], matrix.row(i)) - scratch.totals[i], matrix.modulus)

@@ -57,8 +57,7 @@ pub fn Echelon.new(matrix: Matrix, order: [Size]) -> Echelon {
   var echelon = Echelon { modulus: matrix.modulus, pivots: [], pivot_at, spares: [] }
   var scratch = Accumulator.new(matrix.height, matrix.modulus)
   for done, switch in order {
-    invariant echelon.modulus == matrix.modulus and echelon.pivot_at.size == matrix.height
-    invariant echelon.can_use(scratch)
+    // The columns so far are all sums of pivots.
     invariant covers(matrix, echelon.pivots, order[..done])
     invariant decide(matrix, echelon.spare_switches(), order[..done])
 

@@ -44,10 +44,7 @@ pub fn add_multiple(edit values: [Residue], terms: [Term], times: Residue, modul
 
   // The search spends most of its time here, nearly always adding once, which needs no division.
   if times == 1 {
-    for at, term in terms {
-      invariant if are_reduced { are_below(values, modulus) }
-      invariant is_added(old values, values, terms[..at], 1, modulus)
-
+    for term in terms {
       sum = values[term.index] + term.amount
       values[term.index] = sum - modulus * Int(sum >= modulus)
     }
@@ -56,7 +53,6 @@ pub fn add_multiple(edit values: [Residue], terms: [Term], times: Residue, modul
   }
 
   for at, term in terms {
-    invariant if are_reduced { are_below(values, modulus) }
     invariant is_added(old values, values, terms[..at], times, modulus)
 
     values[term.index] = (values[term.index] + times * term.amount) % modulus
@@ -83,11 +79,7 @@ pub fn weigh_all(values: [Residue], weights: [Residue], modulus: Modulus) -> Res
   claim result == inner(values, weights, values.size) % modulus
 
   var sum: Residue = 0
-  for at, value in values {
-    invariant inner(values, weights, at) >= 0 and sum == inner(values, weights, at) % modulus
-
-    sum = (sum + value * weights[at]) % modulus
-  }
+  for at, value in values { sum = (sum + value * weights[at]) % modulus }
 
   sum
 }

@@ -2,7 +2,7 @@
 
 part proofs/modular
 
-// The largest prime for which two products of residues can be added in an Int.
+// This prime is small enough that two products of residues can be added in an Int.
 pub const max_modulus = (1 << 31) - 1
 
 pub type Modulus = Int where 2 <= it <= max_modulus

@@ -39,7 +39,6 @@ fn levels_of(take moves: List<Move>, last_move: [Size?]) -> List<Level> {
   var levels = List<Level>()
   for move in take moves { levels.push(Level { move, settles: [] }) }
   for switch, last in last_move {
-    invariant levels.map(level => level.move) == old moves
     invariant every number, level in levels {
       level.settles == settled_at(last_move, number, switch)
     }
@@ -56,22 +55,7 @@ fn last_moves(moves: [Move], switch_count: Size) -> List<Size?> {
 
   var last_move = List<Size?>.filled(switch_count, none)
   for number, move in moves {
-    invariant last_move.size == switch_count and are_last(last_move, moves[..number])
-
-    spec before = last_move
-    for at, term in move.presses {
-      invariant last_move.size == switch_count
-      invariant every done in move.presses[..at] { done.index < switch_count }
-      invariant every switch, last in last_move {
-        if any done in move.presses[..at] { done.index == switch } {
-          last == number
-        } else {
-          last == before[switch]
-        }
-      }
-
-      last_move[term.index] = number
-    }
+    for term in move.presses { last_move[term.index] = number }
   }
 
   last_move
@@ -86,19 +70,8 @@ fn ends_of_groups(moves: [Move], last_move: [Size?]) -> List<Size> {
   for number, move in moves {
     invariant (reach == 0 or reach < moves.size)
       and are_settled_before(reach + 1, moves[..number], last_move)
-    invariant every at, end in ends {
-      (if at == 0 { 0 } else { ends[at - 1] }) < end <= number
-        and are_settled_before(end, moves[..end], last_move)
-    }
 
-    invariant if number == moves.size { (ends.last() else 0) == number }
-
-    for at, term in move.presses {
-      invariant reach < moves.size and are_settled_before(reach + 1, moves[..number], last_move)
-      invariant every done in move.presses[..at] {
-        last_move[done.index] is some(last) and last <= reach
-      }
-
+    for term in move.presses {
       if last_move[term.index] is some(last) { reach = max(reach, last) }
     }
 

@@ -7,12 +7,13 @@ import ./elimination { Move }
 import ./matrix { Matrix, Term, agree_on, entry, inner }
 import ./modular { Residue }
 import ./plan {
-  Level, Plan, agree_above, are_settled_in_order, ends_make_groups, is_group, level_costs,
-  levels_make_the_difference, switch_costs, unsettled_is_fixed,
+  Level, Plan, agree_above, ends_make_groups, is_group, level_costs, levels_make_the_difference,
+  switch_costs, unsettled_is_fixed,
 }
 
 pub data Found { presses: List<Residue>, is_finished: Bool }
 
+// The odometer turns `trial`, and `best` is the cheapest solution so far.
 type Search {
   matrix: read Matrix,
   costs: [Int],
@@ -43,14 +44,6 @@ pub fn cheapest(
   var search = Search { matrix, costs, trial: copy first, best: copy first, steps_left: max_steps }
   var is_finished = true, from: Size = 0
   for number, to in plan.group_ends {
-    invariant search.matrix == matrix
-      and search.costs == costs
-      and matrix.are_alike(search.trial, first)
-    invariant from == if number == 0 { 0 } else { plan.group_ends[number - 1] }
-    invariant every switch, level in plan.settled_by {
-      level is not none or search.best[switch] == first[switch]
-    }
-
     invariant if is_finished {
       is_cheapest(matrix, costs, plan.levels[..from], first, search.best)
     }
@@ -90,14 +83,8 @@ fn Search.descend(edit self, levels: [Level], reserve: Int) {
 
   var has_improved = true
   while replace(edit has_improved, false) {
-    invariant keeps_others(levels, old @best, @best)
-
     for level in levels {
-      invariant keeps_others(levels, old @best, @best)
-
       for times in [1, @matrix.modulus - 1][..min(2, @matrix.modulus - 1)] {
-        invariant keeps_others(levels, old @best, @best)
-
         if @steps_left <= reserve { return }
         presses = level.move.presses
         @steps_left -= presses.size
@@ -126,8 +113,6 @@ fn Search.look_for_bargain(edit self, levels: [Level], reserve: Int) -> Bool {
 
   var ceiling = 1
   while ceiling < @best_cost(levels) / 2 {
-    invariant @follows(old self, levels)
-
     if not @explore(levels, ceiling, reserve) { break }
     if @best_cost(levels) <= ceiling { return true }
     ceiling += max(ceiling / 2, 1)
@@ -140,11 +125,7 @@ fn Search.best_cost(self, levels: [Level]) -> Int {
   claim result == level_costs(levels, @costs, @best)
 
   var cost = 0
-  for at, level in levels {
-    invariant cost == level_costs(levels[..at], @costs, @best)
-
-    cost += cost_of(level.settles, @costs, @best)
-  }
+  for level in levels { cost += cost_of(level.settles, @costs, @best) }
 
   cost
 }
@@ -170,8 +151,9 @@ fn Search.explore(edit self, levels: [Level], ceiling: Int, reserve: Int) -> Boo
     invariant @follows(old self, levels)
       and bound == min(ceiling, level_costs(levels, @costs, @best))
     invariant level_costs(levels, @costs, @best) <= Int.max_value()
-    invariant depth < levels.size and 0 <= count <= @matrix.modulus and spent.size == levels.size
     invariant are_spent(spent, levels, @costs, @trial, depth)
+
+    // No solution that the odometer has passed costs less than the bound.
     invariant has_reached(@matrix, @costs, levels, @trial, depth, count, bound)
 
     level = levels[depth]
@@ -227,11 +209,7 @@ fn Search.keep_trial(edit self, levels: [Level]) {
   claim every level in levels { agree_on(@best, @trial, level.settles) }
 
   for depth, level in levels {
-    invariant keeps_others(levels, old @best, @best)
-    invariant every done in levels[..depth] { agree_on(@best, @trial, done.settles) }
-
     for at, switch in level.settles {
-      invariant keeps_others(levels, old @best, @best)
       invariant every done in levels[..depth] { agree_on(@best, @trial, done.settles) }
       invariant agree_on(@best, @trial, level.settles[..at])
 

@@ -10,11 +10,6 @@ spec fn owns(owner: [Size?], number: Int, move: Move) -> Bool {
     }
 }
 
-pub proof fn untouched_amount_is_zero(move: Move, switch: Int) {
-  require not touches(move, switch)
-  claim amount_at(move.presses, switch) == 0
-}
-
 // Making a move turns a solution into a solution.
 pub proof fn move_keeps_effect(
   matrix: Matrix,
@@ -31,13 +26,6 @@ pub proof fn move_keeps_effect(
     vanishes(matrix.effect(before, i) - matrix.effect(after, i), matrix.modulus)
   } by {
     inner_of_added(before, after, presses, times, matrix.row(i), matrix.modulus)
-    modular.combination_vanishes(
-      matrix.effect(before, i) - matrix.effect(after, i),
-      matrix.effect(before, i) + times * dot(presses, matrix.row(i)) - matrix.effect(after, i),
-      -times,
-      dot(presses, matrix.row(i)),
-      matrix.modulus,
-    )
   }
 }
 
@@ -75,22 +63,16 @@ pub proof fn spares_decide_switch(
   decreases moves.size - done
   claim entry(a, switch) == entry(b, switch)
 
-  if done == moves.size {
-    prove agree_on(a, b, moves.map(move => move.spare))
-    prove a == b by { unfold matrix.is_decided_by(moves.map(move => move.spare)) }
-  } else if entry(a, moves[done].spare) == entry(b, moves[done].spare) {
-    spares_decide_switch(matrix, moves, a, b, switch, done + 1)
-  } else {
+  if done < moves.size {
     move = moves[done]
-    times = a[move.spare] - b[move.spare]
-    closer = moved(b, move.presses, times, matrix.modulus)
-    move_keeps_effect(matrix, b, closer, move.presses, times)
-    alike_is_transitive(matrix, a, b, closer)
-    prove closer[move.spare] == a[move.spare]
-    prove every i in 0..b.size { touches(move, i) or closer[i] == b[i] } by {
-      untouched_amount_is_zero(move, i)
+    if entry(a, move.spare) == entry(b, move.spare) {
+      spares_decide_switch(matrix, moves, a, b, switch, done + 1)
+    } else {
+      times = a[move.spare] - b[move.spare]
+      closer = moved(b, move.presses, times, matrix.modulus)
+      move_keeps_effect(matrix, b, closer, move.presses, times)
+      alike_is_transitive(matrix, a, b, closer)
+      spares_decide_switch(matrix, moves, a, closer, switch, done + 1)
     }
-
-    spares_decide_switch(matrix, moves, a, closer, switch, done + 1)
   }
 }

@@ -126,19 +126,11 @@ proof fn first_is_cleared(
   } by {
     inner_of_added(others, whole, [first], 1, weights, modulus)
     inner_of_added(others, after, pivot.tail, times, weights, modulus)
-    weight = entry(weights, first.index)
     modular.combination_vanishes(
       times * pivot_sum(pivot, weights),
       0,
       times,
       pivot_sum(pivot, weights),
-      modulus,
-    )
-    modular.combination_vanishes(
-      times * dot(pivot.tail, weights) - first.amount * weight,
-      times * pivot_sum(pivot, weights),
-      -weight,
-      pivot.lead.amount * times + first.amount,
       modulus,
     )
   }
@@ -196,14 +188,7 @@ proof fn separator_separates(echelon: Echelon, last: Int, from: Int) {
     if pivot.lead.index >= from { vanishes(pivot_sum(pivot, weights), echelon.modulus) }
   }
 
-  if from == last {
-    prove every pivot in echelon.pivots {
-      if pivot.lead.index >= from { pivot_sum(pivot, weights) == 0 }
-    } by {
-      prove pivot.lead.index > last
-      unweighted_dot(pivot.tail, weights)
-    }
-  } else {
+  if from < last {
     later = separator(echelon, last, from + 1)
     separator_separates(echelon, last, from + 1)
     prove every pivot in echelon.pivots {
@@ -237,21 +222,6 @@ proof fn lead_is_cleared(lead: Int, minus_inverse: Int, value: Int, times: Int, 
   require vanishes(lead * minus_inverse + 1, modulus),
     vanishes(value * minus_inverse - times, modulus)
   claim vanishes(lead * times + value, modulus)
-
-  modular.combination_vanishes(
-    value * (lead * minus_inverse + 1),
-    0,
-    value,
-    lead * minus_inverse + 1,
-    modulus,
-  )
-  modular.combination_vanishes(
-    lead * times + value,
-    value * (lead * minus_inverse + 1),
-    -lead,
-    value * minus_inverse - times,
-    modulus,
-  )
 }
 
 proof fn spare_is_added(
@@ -318,20 +288,4 @@ proof fn factor_cancels(value: Int, gain: Int, lead: Int, minus_inverse: Int, mo
   require vanishes(value * gain, modulus), vanishes(gain - lead, modulus)
   require vanishes(lead * minus_inverse + 1, modulus)
   claim vanishes(value, modulus)
-
-  modular.combination_vanishes(value * lead, value * gain, -value, gain - lead, modulus)
-  modular.combination_vanishes(
-    value * lead * minus_inverse,
-    0,
-    minus_inverse,
-    value * lead,
-    modulus,
-  )
-  modular.combination_vanishes(
-    -value,
-    value * lead * minus_inverse,
-    -value,
-    lead * minus_inverse + 1,
-    modulus,
-  )
 }

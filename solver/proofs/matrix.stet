@@ -66,7 +66,6 @@ pub proof fn inner_of_added(
   )
 
   partial_inner_of_added(before, after, terms, times, weights, before.size, modulus)
-  prove partial_dot(terms, weights, before.size) == dot(terms, weights)
 }
 
 // How much one press of each switch adds to a weighted sum of the indicators.
@@ -117,10 +116,8 @@ proof fn weighted_effect_by_switches(
     == inner(presses, matrix.gains(weights), switches)
 
   if switches > 0 {
-    column = matrix.columns[switches - 1]
     weighted_effect_by_switches(matrix, presses, weights, switches - 1)
     weighted_effect_grows(matrix, presses, weights, switches - 1, matrix.height)
-    prove partial_dot(column, weights, matrix.height) == dot(column, weights)
   }
 }
 
@@ -163,16 +160,7 @@ proof fn inner_vanishes(values: [Int], weights: [Int], size: Int, modulus: Int) 
   require modulus > 1, every i in 0..size { vanishes(entry(weights, i), modulus) }
   claim vanishes(inner(values, weights, size), modulus)
 
-  if size > 0 {
-    inner_vanishes(values, weights, size - 1, modulus)
-    modular.combination_vanishes(
-      inner(values, weights, size),
-      inner(values, weights, size - 1),
-      entry(values, size - 1),
-      entry(weights, size - 1),
-      modulus,
-    )
-  }
+  if size > 0 { inner_vanishes(values, weights, size - 1, modulus) }
 }
 
 // If no switch changes a weighted sum, then it's the same at the start and at any target that can

@@ -1,24 +1,8 @@
 part of modular
 
-pub proof fn multiple_vanishes(number: Int, factor: Int, modulus: Int) {
-  require modulus > 0, number == factor * modulus
-  claim vanishes(number, modulus)
-}
-
-pub proof fn remainder_is_congruent(number: Int, modulus: Int) {
-  require modulus > 0
-  claim vanishes(number - number % modulus, modulus)
-}
-
-// Nearly every step of the other proofs is one of these.
 pub proof fn combination_vanishes(goal: Int, a: Int, factor: Int, b: Int, modulus: Int) {
   require vanishes(a, modulus), vanishes(b, modulus), goal == a + factor * b
   claim vanishes(goal, modulus)
-}
-
-pub proof fn sums_vanish(a: Int, b: Int, modulus: Int) {
-  require vanishes(a, modulus), vanishes(b, modulus)
-  claim vanishes(a + b, modulus) and vanishes(a - b, modulus)
 }
 
 pub proof fn small_vanishes_if_zero(number: Int, modulus: Int) {

@@ -6,7 +6,6 @@ proof fn order_is_ignored(matrix: Matrix, before: [Move], after: [Move]) {
 
   unfold matrix.is_decided_by(before.map(move => move.spare))
   unfold matrix.is_decided_by(after.map(move => move.spare))
-  prove every move in before { after.has(move) }
 }
 
 // A switch that no move presses has the same count in every solution.
@@ -40,10 +39,6 @@ proof fn group_decides_switch(
 
   claim entry(a, switch) == entry(b, switch)
 
-  prove every number, move in plan.moves() {
-    if touches(move, switch) { from <= number <= level }
-  }
-
   basis.spares_decide_switch(matrix, plan.moves(), a, b, switch, 0)
 }
 
@@ -53,7 +48,6 @@ pub proof fn ends_make_groups(plan: Plan, matrix: Matrix, number: Int, from: Int
   claim 0 <= from < to <= plan.levels.size and is_group(matrix, plan.levels[from..to])
 
   levels = plan.levels[from..to]
-  prove are_settled_before(from, plan.moves()[..from], plan.settled_by)
   prove every a: List<Int> {
     every b: List<Int> {
       every depth, level in levels {
@@ -65,14 +59,11 @@ pub proof fn ends_make_groups(plan: Plan, matrix: Matrix, number: Int, from: Int
       }
     }
   } by {
-    prove every at in from..from + depth + 1 { levels[at - from] == plan.levels[at] }
     group_decides_switch(plan, matrix, from, from + depth, switch, a, b)
   }
 
-  prove are_settled_in_order(matrix, levels) by { unfold are_settled_in_order(matrix, levels) }
   prove every at in from..to { plan.levels[at].settles.has(plan.levels[at].move.spare) } by {
     prove touches(plan.moves()[at], plan.moves()[at].spare)
-    prove plan.settled_by[plan.moves()[at].spare] is some(last) and last == at
   }
 }
 

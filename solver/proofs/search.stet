@@ -80,19 +80,11 @@ spec fn has_reached(
   }
 }
 
-proof fn same_switch_costs(switches: [Size], costs: [Int], a: [Int], b: [Int]) {
-  require agree_on(a, b, switches)
-  claim switch_costs(switches, costs, a) == switch_costs(switches, costs, b)
-}
-
 proof fn same_level_costs(levels: [Level], costs: [Int], a: [Int], b: [Int]) {
   require every level in levels { agree_on(a, b, level.settles) }
   claim level_costs(levels, costs, a) == level_costs(levels, costs, b)
 
-  if levels.size > 0 {
-    same_level_costs(levels[..levels.size - 1], costs, a, b)
-    same_switch_costs(levels[levels.size - 1].settles, costs, a, b)
-  }
+  if levels.size > 0 { same_level_costs(levels[..levels.size - 1], costs, a, b) }
 }
 
 spec fn are_natural(values: [Int]) -> Bool {
@@ -116,10 +108,7 @@ proof fn levels_cost_at_least(levels: [Level], costs: [Int], presses: [Int], dep
   decreases levels.size - depth
   claim level_costs(levels, costs, presses) >= level_costs(levels[..depth], costs, presses)
 
-  if depth < levels.size {
-    levels_cost_at_least(levels, costs, presses, depth + 1)
-    switches_cost_at_least(levels[depth].settles, costs, presses)
-  }
+  if depth < levels.size { levels_cost_at_least(levels, costs, presses, depth + 1) }
 }
 
 proof fn same_costs_above(
@@ -133,11 +122,6 @@ proof fn same_costs_above(
   require is_group(matrix, levels), matrix.are_alike(a, b), agree_above(a, b, levels, depth)
   require 0 <= depth <= levels.size
   claim level_costs(levels[..depth], costs, a) == level_costs(levels[..depth], costs, b)
-
-  unfold are_settled_in_order(matrix, levels)
-  prove every at in 0..depth { agree_on(a, b, levels[at].settles) } by {
-    prove agree_above(a, b, levels, at + 1)
-  }
 
   same_level_costs(levels[..depth], costs, a, b)
 }
@@ -277,14 +261,7 @@ proof fn group_is_added(
     is_cheapest(matrix, costs, plan.levels[..to], first, after.best)
   }
 
-  prove every switch in 0..first.size {
-    if after.best[switch] != before.best[switch] {
-      plan.settled_by[switch] is some(level) and level >= from
-    }
-  }
-
   same_level_costs(plan.levels[..from], costs, before.best, after.best)
-  prove plan.levels[..to] == plan.levels[..from] + group
   basis.alike_is_transitive(matrix, after.trial, before.trial, first)
 }
 
