@@ -12,3 +12,12 @@
 4. The cost that I'm told is what those presses cost.
 5. The number of solutions is exact, and a switch is listed as needed exactly when every solution presses it, even if the search was cut short.
 6. A description that makes no sense is refused with the reason, and never gets an answer.
+
+## Other rules
+- Pressing a switch `states` times does nothing, so lists of presses that differ only in that way count as one solution.
+- A switch that does nothing or costs nothing still counts toward the number of solutions.
+- If several solutions are cheapest, it isn't specified which is returned.
+- A negative cost is refused, since pressing that switch `states` times more would always be cheaper.
+- A panel is refused if pressing every switch `states - 1` times would cost more than an Int holds.
+- A reading that's out of range is refused and not wrapped, but an effect's steps are wrapped.
+- A puzzle that has just one solution needs no search, so it's called cheapest even if `max_steps` is 0.

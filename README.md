@@ -22,7 +22,7 @@ fn main() {
   }
 }
 ```
-demo/main.stet solves two boards of Lights Out, and draws the answers.
+That prints `press [2, 1, 0, 2], for 5`. demo/main.stet solves two boards of Lights Out, and draws the answers.
 
 ## Describing a panel
 Switches and indicators are numbered from 0. Every indicator has the same number of states, which is a prime of at most 2^31 - 1, and shows a reading from 0 to `states - 1`.
@@ -46,3 +46,34 @@ Switches and indicators are numbered from 0. Every indicator has the same number
 | `needed` | The switches that every one of those presses. |
 
 `:impossible` holds an `Obstacle`. Multiply each reading by its entry in `weights`, and add them up modulo the number of states. No switch changes that sum, but it's `start_sum` at the start and `target_sum` at the target.
+
+## Speed
+Finding a solution or an obstacle takes polynomial time. Finding the cheapest is NP-hard, so that search stops after about `max_steps`. The default of a billion takes about a second, and `Int.max_value()` lets it run to the end. The same call always gives the same answer.
+
+These times are from bench/main.stet, with the default limit.
+
+| Puzzle | Seconds | Outcome |
+|-|-:|-|
+| Lights Out, 19 by 19, with 2^16 solutions | 0.03 | cheapest |
+| Lights Out, 30 by 30, with 2^20 solutions | 0.7 | best found |
+| Lights Out, 200 by 200, with one solution | 0.7 | cheapest |
+| 200 switches on 24 lights | 0.5 | cheapest |
+| 1,000 switches that each move most of 1,000 indicators, with 2^31 - 1 states | 0.5 | cheapest |
+| 100,000 unrelated rooms of three switches | 0.2 | cheapest |
+
+`max_steps` doesn't limit the elimination. At worst that takes cubic time and quadratic memory, so limit the size of a panel that comes from someone you don't trust.
+
+## What's proved
+These hold for every call that returns.
+- `Panel.new` accepts exactly the valid descriptions, and the panel's switches cost and do what was described. `solve` and `press` fail exactly when a list has the wrong size or a number that's out of range.
+- The returned presses give exactly the target, and `cost` is what they cost.
+- No solution costs less than one that's called cheapest.
+- No switch changes an obstacle's sum, it differs between the start and the target, and so no presses reach the target.
+- Every solution presses each switch in `needed`.
+
+Those proofs rely on three checks that run on every call, and would panic if the solver had a bug: that the presses reach the target, that an obstacle's weights work, and that each combination of presses that the search uses really cancels out.
+
+The rest is only tested, against a solver that tries every list of presses, and against the published answers for Lights Out:
+- `solve` returns, with no panic, and finishes its search if it has enough steps.
+- `solution_count` is exact.
+- `needed` leaves no switch out.
