@@ -71,6 +71,7 @@ InputError is Shown {
 pub fn Panel.new(states: Int, indicators: Size, switches: [Switch]) -> Panel fails PanelError {
   claim succeeds == is_description(states, indicators, switches)
   claim if succeeds { result.is_described_by(states, indicators, switches) }
+  claim if fails error { is_fault_of_description(error, states, indicators, switches) }
 
   if states > max_states { fail :too_many_states(states) }
   if states < 2 or not modular.is_prime(states) { fail :not_prime(states) }
@@ -85,6 +86,8 @@ pub fn Panel.new(states: Int, indicators: Size, switches: [Switch]) -> Panel fai
     }
 
     if switch.cost < 0 { fail :negative_cost(number) }
+    prove switches[..number].sum(each => each.cost) + switch.cost
+      <= switches.sum(each => max(each.cost, 0))
     most = switch.cost.checked_mul(states - 1) else fail :costs_too_large
     dearest = dearest.checked_add(most) else fail :costs_too_large
     columns.push(column_of(switch.effects, states))
@@ -114,6 +117,10 @@ pub fn Panel.press(self, start: [Int], presses: [Int]) -> List<Int> fails InputE
   claim succeeds
     == (@accepts(start) and presses.size == @costs.size and are_below(presses, @matrix.modulus))
   claim if succeeds { @accepts(result) and @reaches(start, presses, result) }
+  claim if fails error {
+    @is_fault_of(error, :start, start, @matrix.height)
+      or @is_fault_of(error, :presses, presses, @costs.size)
+  }
 
   readings = @residues(:start, start, @matrix.height)
   counts = @residues(:presses, presses, @costs.size)
@@ -123,6 +130,7 @@ pub fn Panel.press(self, start: [Int], presses: [Int]) -> List<Int> fails InputE
 fn Panel.residues(self, input: Input, values: [Int], size: Size) -> List<Residue> fails InputError {
   claim succeeds == (values.size == size and are_below(values, @matrix.modulus))
   claim if succeeds { result == values }
+  claim if fails error { @is_fault_of(error, input, values, size) }
 
   if values.size != size {
     fail :wrong_size(WrongSize { input, size: values.size, expected: size })
@@ -146,6 +154,45 @@ pub spec fn is_description(states: Int, indicators: Int, switches: [Switch]) -> 
     and (every divisor in 2..states { states % divisor != 0 })
     and (every switch in switches { switch.suits(indicators) })
     and (states - 1) * switches.sum(switch => switch.cost) <= Int.max_value()
+}
+
+// Whether what a refusal says is true of this description.
+pub spec fn is_fault_of_description(
+  error: PanelError,
+  states: Int,
+  indicators: Int,
+  switches: [Switch],
+) -> Bool {
+  match error {
+    :not_prime(number) =>
+      number == states and (states < 2 or any divisor in 2..states { states % divisor == 0 })
+    :too_many_states(number) => number == states and states > max_states
+    :unknown_indicator(unknown) => unknown.switch < switches.size
+      and not (0 <= unknown.indicator < indicators)
+      and any effect in switches[unknown.switch].effects { effect.indicator == unknown.indicator }
+    :negative_cost(switch) => switch < switches.size and switches[switch].cost < 0
+    :costs_too_large => (states - 1) * switches.sum(switch => max(switch.cost, 0)) > Int.max_value()
+  }
+}
+
+// Whether what a refusal says is true of this argument, which should have `size` numbers.
+pub spec fn Panel.is_fault_of(
+  self,
+  error: InputError,
+  input: Input,
+  values: [Int],
+  size: Int,
+) -> Bool {
+  match error {
+    :wrong_size(wrong) => wrong.input == input
+      and wrong.size == values.size
+      and wrong.expected == size
+      and values.size != size
+    :out_of_range(bad) => bad.input == input
+      and bad.index < values.size
+      and bad.value == values[bad.index]
+      and not (0 <= bad.value < @matrix.modulus)
+  }
 }
 
 spec fn steps_on(effects: [Effect], indicator: Int) -> Int {

@@ -46,6 +46,10 @@ pub fn Panel.solve(
   max_steps: Steps = default_max_steps,
 ) -> Outcome fails InputError {
   claim succeeds == (@accepts(start) and @accepts(target))
+  claim if fails error {
+    @is_fault_of(error, :start, start, @matrix.height)
+      or @is_fault_of(error, :target, target, @matrix.height)
+  }
 
   // The presses give exactly the target, at the cost that's stated.
   claim if succeeds and result is :cheapest(solution) | :best_found(solution) {

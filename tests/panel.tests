@@ -71,13 +71,42 @@ test "readings and presses have to suit the panel" {
   })
 }
 
-test "a refusal says what's wrong" {
-  message = {
-    _ = Panel.new(2, 1, [Switch.advancing([7])])
-    ""
-  } catch e {
-    "{e}"
-  }
+fn refusal_of_panel(states: Int, switches: [Switch]) -> Text {
+  _ = Panel.new(states, 1, switches) catch e { return "{e}" }
+  "accepted"
+}
 
-  expect message == "switch 0 affects indicator 7, which doesn't exist"
+test "each refusal of a description says what's wrong" {
+  plain = Switch.advancing([0])
+  expect refusal_of_panel(6, []) == "the number of states has to be prime, and 6 isn't"
+  expect refusal_of_panel(1 << 31, []) == "2147483648 states is more than the limit of 2147483647"
+  expect refusal_of_panel(2, [Switch.advancing([7])])
+    == "switch 0 affects indicator 7, which doesn't exist"
+  expect refusal_of_panel(2, [plain, Switch.advancing([0], cost: -5)])
+    == "switch 1 has a negative cost"
+  expect refusal_of_panel(2, [plain, Switch.advancing([0], cost: Int.max_value())])
+    == "the costs are so large that an answer's total might not fit in an Int"
+}
+
+fn refusal_of_solve(panel: Panel, start: [Int], target: [Int]) -> Text {
+  _ = panel.solve(start, target) catch e { return "{e}" }
+  "accepted"
+}
+
+fn refusal_of_press(panel: Panel, start: [Int], presses: [Int]) -> Text {
+  _ = panel.press(start, presses) catch e { return "{e}" }
+  "accepted"
+}
+
+test "each refusal of an argument says which it is, and what's wrong" {
+  panel = Panel.new(3, 2, [Switch.advancing([0])])
+  expect refusal_of_solve(panel, [0], [0, 0]) == "the size of start is 1, and should be 2"
+  expect refusal_of_solve(panel, [0, 0], [0, 0, 0]) == "the size of target is 3, and should be 2"
+  expect refusal_of_press(panel, [0, 0], []) == "the size of presses is 0, and should be 1"
+  expect refusal_of_solve(panel, [-1, 0], [0, 0])
+    == "start[0] is -1, which isn't one of the panel's states"
+  expect refusal_of_solve(panel, [0, 0], [0, 3])
+    == "target[1] is 3, which isn't one of the panel's states"
+  expect refusal_of_press(panel, [0, 0], [4])
+    == "presses[0] is 4, which isn't one of the panel's states"
 }
