@@ -55,6 +55,17 @@ test "a search that's cut short in one part isn't finished" {
   expect outcome is :best_found(solution) and solution.solution_count.to_u64() == 65_536
 }
 
+test "the largest limit lets a search finish, in one part or in many" {
+  no_limit = Int.max_value()
+  expect cheapest(lights_out(19).solve(all_on(361), all_off(361), no_limit)).cost == 141
+  house = Panel.new(2, 200, rooms(100))
+  expect cheapest(house.solve(all_off(200), all_on(200), no_limit)).cost == 300
+}
+
+test "a puzzle with one solution is called cheapest without a step" {
+  expect cheapest(lights_out(20).solve(all_on(400), all_off(400), max_steps: 0)).cost == 224
+}
+
 test "two presses are found among hundreds of switches" {
   var rng = random.new(1)
   lights = List.filled_by(100, light => Int(light))

@@ -104,7 +104,9 @@ test "random puzzles agree with the model" {
 
     // Wherever the search is cut short, all that it says is still true.
     for max_steps in [0, 1, 3, 10, 30, 100, 300, Int.max_value()] {
-      expect_agrees(puzzle, all, panel.solve(puzzle.start, puzzle.target, max_steps))
+      limited = panel.solve(puzzle.start, puzzle.target, max_steps)
+      expect_agrees(puzzle, all, limited)
+      if all.size == 1 or max_steps == Int.max_value() { expect limited is not :best_found(_) }
     }
   }
 }
