@@ -85,7 +85,7 @@ pub fn Panel.solve(
       var presses = List.filled(@costs.size, Residue(0))
       matrix.add_multiple(edit presses, terms, 1, @matrix.modulus)
       @check_presses(from, to, presses)
-      plan = Plan.new(@matrix, echelon.moves())
+      plan = Plan.new(@matrix, @costs, echelon.moves())
       prove every other: List<Int> {
         if @reaches(start, other, target) { @matrix.are_alike(other, presses) }
       }

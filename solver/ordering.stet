@@ -5,12 +5,18 @@ import ./elimination { Move }
 // Moves that are linked by the switches that they share stay together, so that they can be searched
 // apart from the rest. The smallest such sets come first, and leave their unused steps to the
 // larger ones. Within a set, neighbors are close, so that switches are settled early.
-pub fn arrange(edit moves: [Move], switch_count: Size) {
+//
+// A set's free moves come last. They change no cost, so the search would otherwise try all their
+// sums before it reached a move that does.
+pub fn arrange(edit moves: [Move], costs: [Int]) {
   claim is_permutation(moves, old moves)
 
-  var rank = List.filled(switch_count, 0)
-  for place, number in linked_sets(moves, switch_count).sorted_by(set => set.size).join([]) {
-    rank[moves[number].spare] = place
+  var rank = List.filled(costs.size, (0, false, 0))
+  for set_number, set in linked_sets(moves, costs.size).sorted_by(set => set.size) {
+    for place, number in set {
+      is_free = moves[number].presses.all(term => costs[term.index] == 0)
+      rank[moves[number].spare] = (set_number, is_free, place)
+    }
   }
 
   moves.sort_by(move => rank[move.spare])

@@ -17,15 +17,14 @@ pub data Plan {
   settled_by: List<Size?>,  // Each switch's level, or none if no move presses it.
 }
 
-pub fn Plan.new(matrix: Matrix, take moves: List<Move>) -> Plan {
+pub fn Plan.new(matrix: Matrix, costs: [Int], take moves: List<Move>) -> Plan {
   proved require matrix.is_decided_by(moves.map(move => move.spare))
   claim result.suits(matrix)
 
-  switch_count = matrix.columns.size
-  ordering.arrange(edit moves, switch_count)
+  ordering.arrange(edit moves, costs)
   if not basis.are_sound(matrix, moves) { panic("the elimination gave a bad move") }
   proof order_is_ignored(matrix, old moves, moves)
-  last_move = last_moves(moves, switch_count)
+  last_move = last_moves(moves, matrix.columns.size)
   group_ends = ends_of_groups(moves, last_move)
   Plan { levels: levels_of(moves, last_move), group_ends, settled_by: last_move }
 }

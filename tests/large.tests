@@ -66,6 +66,14 @@ test "a puzzle with one solution is called cheapest without a step" {
   expect cheapest(lights_out(20).solve(all_on(400), all_off(400), max_steps: 0)).cost == 224
 }
 
+test "free switches don't use up the steps" {
+  switches = List.filled(40, Switch.advancing([0], cost: 0))
+    + [Switch.advancing([0, 1], cost: 3), Switch.advancing([1], cost: 5)]
+  solution = cheapest(Panel.new(2, 2, switches).solve([0, 0], [0, 1], max_steps: 10_000))
+  expect solution.cost == 3 and solution.needed == []
+  expect solution.solution_count.to_u64() == 1 << 40
+}
+
 test "two presses are found among hundreds of switches" {
   var rng = random.new(1)
   lights = List.filled_by(100, light => Int(light))
