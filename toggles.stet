@@ -12,8 +12,8 @@ import ./solver/modular { Modulus, Residue, vanishes }
 import ./solver/plan { Plan, unsettled_is_fixed }
 import ./solver/search
 
-// A limit on the search. One step is a look at a switch's count, or a change to it.
-pub type Steps = Int where it >= 0
+// A limit on the search. One step is about a look at a switch's count, or a change to it.
+pub type Steps = search.Steps
 
 // This many steps take about a second.
 pub const default_max_steps = 1_000_000_000

@@ -65,6 +65,17 @@ fn strip(lights: Size) -> List<Switch> {
   })
 }
 
+// Many switches move one indicator, and only two dear ones move the other. The moves are as short
+// as they can be, and unless the many are free, the search tries all their sums and runs out of
+// steps.
+fn time_crowd(states: Int, cost: Int) {
+  dear = 100 * states
+  switches = List.filled(40, Switch.advancing([0], cost))
+    + [Switch.advancing([0, 1], dear), Switch.advancing([1], 2 * dear)]
+  presses = List.filled(41, 0) + [1]
+  time("a crowd of cost {cost}, {states} states", states, 2, switches, presses)
+}
+
 fn main() {
   for side in [19, 30, 39, 100, 200] {
     time_scrambled("Lights Out, {side} by {side}", 2, side * side, grid(side), side * side / 2)
@@ -86,4 +97,15 @@ fn main() {
   time_scrambled("100,000 rooms, with lights numbered far apart", 2, 200_000, rooms, 150_000)
   twins = List.filled_by(200_000, number => Switch.advancing([number / 2]))
   time_scrambled("100,000 pairs of twins", 5, 100_000, priced(twins), 100_000)
+  time_crowd(states: 2, cost: 0)
+  for states in [2, 3, 101, 65_537] { time_crowd(states, cost: 1) }
+  for states in [3, 7, largest] {
+    time_scrambled(
+      "200 on 100, {states} states",
+      states,
+      100,
+      wired_at_random(200, 100, 100, states),
+      200,
+    )
+  }
 }

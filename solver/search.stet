@@ -11,6 +11,13 @@ import ./plan {
   switch_costs, unsettled_is_fixed,
 }
 
+// An amount of work. One step is about a look at a switch's count, or a change to it.
+pub type Steps = Int where it >= 0
+
+// Each turn of the odometer takes about this many steps, on top of the counts that it reads and
+// changes. If the moves are short, that's most of the time.
+const steps_per_turn = 3
+
 pub data Found { presses: List<Residue>, is_finished: Bool }
 
 // The odometer turns `trial`, and `best` is the cheapest solution so far.
@@ -19,18 +26,18 @@ type Search {
   costs: [Int],
   trial: List<Residue>,
   best: List<Residue>,
-  steps_left: Int,
+  steps_left: Steps,
 }
   claim @matrix.allows(@trial) and @best.size == @trial.size
   claim every cost in @costs { cost >= 0 }
 
-// Starts from any solution. A step is one look at a switch's count, or one change to it.
+// Starts from any solution.
 pub fn cheapest(
   plan: Plan,
   matrix: Matrix,
   costs: [Int],
   first: [Residue],
-  max_steps: Int,
+  max_steps: Steps,
 ) -> Found {
   proved require plan.suits(matrix), matrix.allows(first), every cost in costs { cost >= 0 }
   claim if result.is_finished {
@@ -66,7 +73,7 @@ pub fn cheapest(
 //
 // The full search starts with its last few levels, and in a large group it never gets further. So
 // two quicker ones go first, with an eighth of the steps and a quarter.
-fn Search.improve(edit self, levels: [Level], max_steps: Int) -> Bool {
+fn Search.improve(edit self, levels: [Level], max_steps: Steps) -> Bool {
   proved require is_group(@matrix, levels)
   claim @follows(old self, levels)
   claim if result { is_cheapest(@matrix, @costs, levels, @trial, @best) }
@@ -87,9 +94,10 @@ fn Search.descend(edit self, levels: [Level], reserve: Int) {
       for times in [1, @matrix.modulus - 1][..min(2, @matrix.modulus - 1)] {
         if @steps_left <= reserve { return }
         presses = level.move.presses
-        @steps_left -= presses.size
+        @spend(presses.size)
         if @change_in_cost(presses, times) < 0 {
           matrix.add_multiple(edit @best, presses, times, @matrix.modulus)
+          @spend(presses.size)
           has_improved = true
         }
       }
@@ -112,7 +120,7 @@ fn Search.look_for_bargain(edit self, levels: [Level], reserve: Int) -> Bool {
   claim if result { is_cheapest(@matrix, @costs, levels, @trial, @best) }
 
   var ceiling = 1
-  while ceiling < @best_cost(levels) / 2 {
+  while @steps_left > reserve and ceiling < @best_cost(levels) / 2 {
     if not @explore(levels, ceiling, reserve) { break }
     if @best_cost(levels) <= ceiling { return true }
     ceiling += max(ceiling / 2, 1)
@@ -121,11 +129,14 @@ fn Search.look_for_bargain(edit self, levels: [Level], reserve: Int) -> Bool {
   false
 }
 
-fn Search.best_cost(self, levels: [Level]) -> Int {
+fn Search.best_cost(edit self, levels: [Level]) -> Int {
   claim result == level_costs(levels, @costs, @best)
 
   var cost = 0
-  for level in levels { cost += cost_of(level.settles, @costs, @best) }
+  for level in levels {
+    cost += cost_of(level.settles, @costs, @best)
+    @spend(level.settles.size)
+  }
 
   cost
 }
@@ -169,7 +180,7 @@ fn Search.explore(edit self, levels: [Level], ceiling: Int, reserve: Int) -> Boo
     spec earlier = @trial
     @set_spare(level.move, count)
     proof trial_is_moved(@matrix, @costs, levels, earlier, @trial, spent, depth, count, bound)
-    @steps_left -= level.settles.size
+    @spend(steps_per_turn + level.settles.size)
     cost = spent[depth] + cost_of(level.settles, @costs, @trial)
     if cost >= bound {
       proof count_is_ruled_out(@matrix, @costs, levels, @trial, depth, bound, bound)
@@ -200,7 +211,7 @@ fn Search.set_spare(edit self, move: Move, count: Residue) {
   if times == 0 { return }
   matrix.add_multiple(edit @trial, move.presses, times, @matrix.modulus)
   proof basis.move_keeps_effect(@matrix, old @trial, @trial, move.presses, times)
-  @steps_left -= move.presses.size
+  @spend(move.presses.size)
 }
 
 fn Search.keep_trial(edit self, levels: [Level]) {
@@ -216,9 +227,12 @@ fn Search.keep_trial(edit self, levels: [Level]) {
       @best[switch] = @trial[switch]
     }
 
-    @steps_left -= level.settles.size
+    @spend(level.settles.size)
   }
 }
+
+// Work that has begun is finished, so the last of it may take more steps than were left.
+inline fn Search.spend(edit self, steps: Steps) { @steps_left = max(@steps_left - steps, 0) }
 
 fn cost_of(switches: [Size], costs: [Int], presses: [Residue]) -> Int {
   claim result == switch_costs(switches, costs, presses)

@@ -74,6 +74,16 @@ test "free switches don't use up the steps" {
   expect solution.solution_count.to_u64() == 1 << 40
 }
 
+// Nothing rules out any sum of the 12 moves, so the search makes about 2^13 turns. They take 6
+// steps on average, and half of that is for the turn itself.
+test "short turns are charged for the time that they take" {
+  switches = List.filled(12, Switch.advancing([0]))
+    + [Switch.advancing([0, 1], cost: 300), Switch.advancing([1], cost: 500)]
+  panel = Panel.new(2, 2, switches)
+  expect panel.solve([0, 0], [0, 1], max_steps: 48_000) is :best_found(_)
+  expect cheapest(panel.solve([0, 0], [0, 1], max_steps: 50_000)).cost == 301
+}
+
 test "two presses are found among hundreds of switches" {
   var rng = random.new(1)
   lights = List.filled_by(100, light => Int(light))
