@@ -74,6 +74,10 @@ pub fn Panel.solve(
       and every presses: List<Int> { not @reaches(start, presses, target) }
   }
 
+  // There's at most one search, and it has the caller's limit.
+  claim search.cheapest.calls.size <= 1
+  claim before search.cheapest(max_steps: limit) { limit == max_steps }
+
   from = @residues(:start, start, @matrix.height)
   to = @residues(:target, target, @matrix.height)
   excess = List.filled_by(from.size, i => modular.distance(to[i], from[i], @matrix.modulus))

@@ -2,6 +2,7 @@
 
 part proofs/search
 
+import cost as work
 import ./basis { is_move, touches }
 import ./elimination { Move }
 import ./matrix { Matrix, Term, agree_on, entry, inner }
@@ -48,12 +49,18 @@ pub fn cheapest(
     }
   }
 
+  claim work.steps() <= most_work(max_steps, plan.levels, first.size)
+
   var search = Search { matrix, costs, trial: copy first, best: copy first, steps_left: max_steps }
   var is_finished = true, from: Size = 0
   for number, to in plan.group_ends {
     invariant if is_finished {
       is_cheapest(matrix, costs, plan.levels[..from], first, search.best)
     }
+
+    invariant from <= plan.levels.size and search.steps_left <= max_steps
+    invariant work.steps()
+      <= most_work(max_steps - search.steps_left, plan.levels[..from], first.size)
 
     spec before = search
     proof ends_make_groups(plan, matrix, number, from, to)
@@ -74,24 +81,39 @@ pub fn cheapest(
 // The full search starts with its last few levels, and in a large group it never gets further. So
 // two quicker ones go first, with an eighth of the steps and a quarter.
 fn Search.improve(edit self, levels: [Level], max_steps: Steps) -> Bool {
-  proved require is_group(@matrix, levels)
+  proved require is_group(@matrix, levels), max_steps <= @steps_left
   claim @follows(old self, levels)
   claim if result { is_cheapest(@matrix, @costs, levels, @trial, @best) }
+  claim result or old @steps_left - @steps_left >= max_steps
+  claim work.steps() <= 6 * (old @steps_left - @steps_left) + 39 * size_of(levels)
 
   reserve = @steps_left - max_steps
   @descend(levels, @steps_left - max_steps / 8)
-  @look_for_bargain(levels, @steps_left - max_steps / 4)
+  @look_for_bargain(levels, max(@steps_left - max_steps / 4, 0))
     or @explore(levels, Int.max_value(), reserve)
 }
 
 // Makes or undoes one move at a time, for as long as that saves anything.
-fn Search.descend(edit self, levels: [Level], reserve: Int) {
-  claim @trial == old @trial and keeps_others(levels, old @best, @best)
+fn Search.descend(edit self, levels: [Level], reserve: Steps) {
+  proved require is_group(@matrix, levels)
+  claim @follows(old self, levels)
+  claim work.steps() <= @allowance(old self, levels) + 3
 
+  proof sizes_add_up(levels)
   var has_improved = true
   while replace(edit has_improved, false) {
-    for level in levels {
-      for times in [1, @matrix.modulus - 1][..min(2, @matrix.modulus - 1)] {
+    decreases @steps_left + Int(has_improved)
+    invariant work.steps() <= @allowance(old self, levels)
+
+    spec left = @steps_left
+    for at, level in levels {
+      invariant @steps_left + Int(has_improved) <= left
+      invariant work.steps() <= @allowance(old self, levels) + Int(at == 0)
+
+      for way, times in [1, @matrix.modulus - 1][..min(2, @matrix.modulus - 1)] {
+        invariant @steps_left + Int(has_improved) <= left
+        invariant work.steps() <= @allowance(old self, levels) + 2 * Int(way == 0)
+
         if @steps_left <= reserve { return }
         presses = level.move.presses
         @spend(presses.size)
@@ -114,13 +136,18 @@ fn Search.change_in_cost(self, presses: [Term], times: Residue) -> Int {
 
 // Searches under a low ceiling, which is quick, and raises it by half each time. Returns true if a
 // search finished with a solution under its ceiling, since that one is then the cheapest.
-fn Search.look_for_bargain(edit self, levels: [Level], reserve: Int) -> Bool {
+fn Search.look_for_bargain(edit self, levels: [Level], reserve: Steps) -> Bool {
   proved require is_group(@matrix, levels)
   claim @follows(old self, levels)
   claim if result { is_cheapest(@matrix, @costs, levels, @trial, @best) }
+  claim work.steps() <= @allowance(old self, levels)
 
+  proof sizes_add_up(levels)
   var ceiling = 1
   while @steps_left > reserve and ceiling < @best_cost(levels) / 2 {
+    decreases Int.max_value() - ceiling
+    invariant work.steps() <= @allowance(old self, levels)
+
     if not @explore(levels, ceiling, reserve) { break }
     if @best_cost(levels) <= ceiling { return true }
     ceiling += max(ceiling / 2, 1)
@@ -131,6 +158,8 @@ fn Search.look_for_bargain(edit self, levels: [Level], reserve: Int) -> Bool {
 
 fn Search.best_cost(edit self, levels: [Level]) -> Int {
   claim result == level_costs(levels, @costs, @best)
+  claim @steps_left == max(old @steps_left - settled_count(levels), 0)
+  claim work.steps() <= levels.size + settled_count(levels)
 
   var cost = 0
   for level in levels {
@@ -146,7 +175,7 @@ fn Search.best_cost(edit self, levels: [Level]) -> Int {
 // steps, which is when only `reserve` are left.
 //
 // It doesn't recurse, since there can be more levels than a stack holds.
-fn Search.explore(edit self, levels: [Level], ceiling: Int, reserve: Int) -> Bool {
+fn Search.explore(edit self, levels: [Level], ceiling: Int, reserve: Steps) -> Bool {
   proved require is_group(@matrix, levels)
   claim @follows(old self, levels)
   claim if result {
@@ -154,11 +183,19 @@ fn Search.explore(edit self, levels: [Level], ceiling: Int, reserve: Int) -> Boo
   }
 
   claim level_costs(levels, @costs, @best) <= Int.max_value()
+  claim result or @steps_left <= reserve
+  claim work.steps()
+    <= 4 * (old @steps_left - @steps_left) + if @steps_left == 0 { 4 * size_of(levels) } else { 0 }
 
+  proof sizes_add_up(levels)
   var bound = min(@best_cost(levels), ceiling)
   var spent = List.filled(levels.size, 0)  // The cost of what the levels above each one settle.
   var depth: Size = 0, count = 0
   loop {
+    decreases (@steps_left, depth)
+    invariant work.steps() + depth + 1
+      <= 4 * (old @steps_left - @steps_left)
+        + if @steps_left == 0 { 4 * size_of(levels) } else { 0 }
     invariant @follows(old self, levels)
       and bound == min(ceiling, level_costs(levels, @costs, @best))
     invariant level_costs(levels, @costs, @best) <= Int.max_value()
@@ -207,6 +244,9 @@ fn Search.set_spare(edit self, move: Move, count: Residue) {
     touches(move, switch) or @trial[switch] == (old @trial)[switch]
   }
 
+  claim @steps_left <= old @steps_left and work.steps() <= move.presses.size
+  claim @steps_left == 0 or work.steps() <= old @steps_left - @steps_left
+
   times = modular.distance(@trial[move.spare], count, @matrix.modulus)
   if times == 0 { return }
   matrix.add_multiple(edit @trial, move.presses, times, @matrix.modulus)
@@ -218,6 +258,8 @@ fn Search.keep_trial(edit self, levels: [Level]) {
   proved require is_group(@matrix, levels)
   claim keeps_others(levels, old @best, @best)
   claim every level in levels { agree_on(@best, @trial, level.settles) }
+  claim @steps_left == max(old @steps_left - settled_count(levels), 0)
+  claim work.steps() <= levels.size + settled_count(levels)
 
   for depth, level in levels {
     for at, switch in level.settles {
@@ -238,4 +280,16 @@ fn cost_of(switches: [Size], costs: [Int], presses: [Residue]) -> Int {
   claim result == switch_costs(switches, costs, presses)
 
   switches.sum(switch => costs[switch] * presses[switch])
+}
+
+// The claims are written in terms of these definitions, which are never compiled.
+
+// The most loop iterations that a search can take. They're in proportion to its steps, apart from
+// a fixed number of passes over the moves and the switches.
+pub spec fn most_work(steps: Int, levels: [Level], switch_count: Int) -> Int {
+  6 * steps + 40 * size_of(levels) + 2 * switch_count + 4
+}
+
+spec fn size_of(levels: [Level]) -> Int {
+  levels.sum(level => level.move.presses.size + level.settles.size)
 }

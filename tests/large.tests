@@ -95,6 +95,9 @@ test "two presses are found among hundreds of switches" {
   presses = List.filled_by(300, number => Int(widest[..2].has(number)))
   target = panel.press(all_off(100), presses)
   expect cheapest(panel.solve(all_off(100), target, max_steps: 20_000_000)).presses == presses
+
+  // One move takes more steps than this, and nothing may run on after it.
+  expect panel.solve(all_off(100), target, max_steps: 16) is :best_found(_)
 }
 
 test "a search that can't finish still takes the easy savings" {

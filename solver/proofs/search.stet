@@ -15,6 +15,7 @@ spec fn keeps_others(levels: [Level], before: [Int], after: [Int]) -> Bool {
 spec fn Search.follows(self, before: Search, levels: [Level]) -> Bool {
   @matrix == before.matrix
     and @costs == before.costs
+    and @steps_left <= before.steps_left
     and @matrix.are_alike(@trial, before.trial)
     and keeps_others(levels, before.best, @best)
 }
@@ -278,5 +279,21 @@ proof fn all_groups_are_done(plan: Plan, matrix: Matrix, costs: [Int], first: [I
   } by {
     unsettled_is_fixed(plan, matrix, rival, first)
     levels_make_the_difference(plan, matrix, costs, rival, best)
+  }
+}
+
+// The work that the steps spent since `before` pay for. The last of it may go unpaid.
+spec fn Search.allowance(self, before: Search, levels: [Level]) -> Int {
+  6 * (before.steps_left - @steps_left) + if @steps_left == 0 { 13 * size_of(levels) } else { 0 }
+}
+
+spec fn settled_count(levels: [Level]) -> Int { levels.sum(level => level.settles.size) }
+
+proof fn sizes_add_up(levels: [Level]) {
+  require every level in levels { level.settles.size > 0 }
+  claim levels.size <= settled_count(levels)
+  claim every level in levels {
+    level.settles.size <= settled_count(levels)
+      and level.move.presses.size + settled_count(levels) <= size_of(levels)
   }
 }
