@@ -6,6 +6,7 @@ pub module
 part panel
 
 import big
+import ./solver/basis
 import ./solver/elimination { Echelon }
 import ./solver/matrix { Matrix, Term, are_below, inner }
 import ./solver/modular { Modulus, Residue, vanishes }
@@ -67,6 +68,14 @@ pub fn Panel.solve(
   claim if succeeds and result is :cheapest(solution) | :best_found(solution) {
     @needs(solution.needed, start, target)
   }
+
+  // The number of solutions is exact.
+  claim if succeeds and result is :cheapest(solution) | :best_found(solution) {
+    @has_solutions(solution.solution_count.value(), start, target)
+  }
+
+  // A lone solution is called cheapest, whatever the limit.
+  claim if succeeds and result is :best_found(solution) { solution.solution_count.value() > 1 }
 
   // An obstacle is what it says it is, and no presses get past it.
   claim if succeeds and result is :impossible(obstacle) {
@@ -152,6 +161,8 @@ fn Panel.checked_solution(
 ) -> Solution {
   proved require @accepts(start), @accepts(target), plan.suits(@matrix)
   claim @needs(result.needed, start, target)
+  claim @has_solutions(result.solution_count.value(), start, target)
+  claim plan.levels.size == 0 or result.solution_count.value() > 1
   claim result.presses == presses and result.cost == @cost_of(presses)
   claim @reaches(start, presses, target)
 
@@ -169,6 +180,7 @@ fn Panel.checked_solution(
     unsettled_is_fixed(plan, @matrix, other, presses)
   }
 
+  proof count_is_exact(self, start, target, presses, plan)
   solution_count = big.Nat.from_u64(u64(@matrix.modulus)).pow(plan.levels.size)
   Solution { presses: copy presses, cost, solution_count, needed: needed_switches(presses, plan) }
 }
@@ -202,4 +214,32 @@ pub spec fn Panel.needs(self, switches: [Int], start: [Int], target: [Int]) -> B
       every switch in switches { matrix.entry(presses, switch) > 0 }
     }
   }
+}
+
+// A list in a spec type can be longer than one that fits in memory.
+spec data Listing { solutions: List<List<Int>> }
+
+// Whether a list of all the solutions, with each of them once, has this size.
+pub spec fn Panel.has_solutions(self, count: Int, start: [Int], target: [Int]) -> Bool {
+  any listing: Listing {
+    @is_listing(listing, start, target) and listing.solutions.size == count
+  }
+}
+
+spec fn Panel.is_listing(self, listing: Listing, start: [Int], target: [Int]) -> Bool {
+  all = listing.solutions
+  all.all_distinct(presses => presses)
+    and (every presses in all { @reaches(start, presses, target) })
+    and every presses: List<Int> {
+      if @reaches(start, presses, target) { all.has(presses) }
+    }
+}
+
+proof fn count_is_exact(panel: Panel, start: [Int], target: [Int], presses: [Int], plan: Plan) {
+  require panel.reaches(start, presses, target), plan.suits(panel.matrix)
+  claim panel.has_solutions(big.power(panel.matrix.modulus, plan.levels.size), start, target)
+
+  basis.solutions_are_counted(panel.matrix, plan.moves(), presses)
+  listing = Listing { solutions: basis.all_solutions(panel.matrix, plan.moves(), presses) }
+  prove panel.is_listing(listing, start, target)
 }

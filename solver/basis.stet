@@ -1,7 +1,8 @@
 // Checks the moves that the elimination found. The search is only proved for moves that pass.
 
-part proofs/basis
+part proofs/basis, proofs/counting
 
+import big
 import ./accumulator { Accumulator }
 import ./elimination { Move }
 import ./matrix {

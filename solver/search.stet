@@ -49,6 +49,7 @@ pub fn cheapest(
     }
   }
 
+  claim result.is_finished or plan.levels.size > 0
   claim work.steps() <= most_work(max_steps, plan.levels, first.size)
 
   var search = Search { matrix, costs, trial: copy first, best: copy first, steps_left: max_steps }

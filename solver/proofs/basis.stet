@@ -44,6 +44,23 @@ spec fn moved(values: [Int], presses: [Term], times: Int, modulus: Int) -> [Int]
     .map(i => modular.wrapped(values[i] + times * amount_at(presses, i), modulus))
 }
 
+// The presses after a move has been made until its spare switch has this count.
+pub spec fn with_spare(presses: [Int], move: Move, count: Int, modulus: Int) -> [Int] {
+  require modulus > 0
+
+  moved(presses, move.presses, count - entry(presses, move.spare), modulus)
+}
+
+pub proof fn spare_is_set(matrix: Matrix, before: [Int], move: Move, count: Int) {
+  require matrix.allows(before), is_move(matrix, move), 0 <= count < matrix.modulus
+
+  spec after = with_spare(before, move, count, matrix.modulus)
+  claim matrix.are_alike(before, after) and after[move.spare] == count
+  claim every switch in 0..before.size { touches(move, switch) or after[switch] == before[switch] }
+
+  move_keeps_effect(matrix, before, after, move.presses, count - before[move.spare])
+}
+
 // Two solutions press a switch equally often if they agree on the spares of all the moves that
 // touch it. To see why, make moves until they agree on the other spares too. They already agree on
 // the first `done`.
