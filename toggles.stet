@@ -113,7 +113,7 @@ pub fn Panel.solve(
 // The first answer and the moves are made from the switches that come early. Cheap ones give a
 // cheaper start, and among equals, those with few effects keep the moves short.
 fn Panel.preferred_order(self) -> List<Size> {
-  claim every switch in 0..@costs.size { result.has(switch) }
+  claim elimination.is_order(result, @costs.size)
 
   List
     .filled_by(@costs.size, switch => Size(switch))

@@ -1,7 +1,7 @@
 // Scratch space for adding up sparse vectors. It's read by removing entries from either end, so one
 // sum takes time for the blocks that it touches, and leaves the space ready for the next.
 
-import ./matrix { Term, is_added }
+import ./matrix { Term, fits, is_added }
 import ./modular { Modulus, Residue, vanishes }
 
 // The totals are only kept below the square of the modulus, so that adding needs no division.
@@ -18,7 +18,7 @@ pub type Accumulator {
   high: Size,
 }
   claim every i, total in @totals { total == 0 or @low <= i < @high }
-  claim are_marked(@totals, @is_used)
+  claim @high <= @totals.size and are_marked(@totals, @is_used)
   claim every pub method {
     @modulus == old @modulus and @totals.size == old @totals.size
   }
@@ -33,10 +33,19 @@ pub spec fn Accumulator.is_clear_before(self, index: Int) -> Bool {
   every i, total in @totals { total == 0 or i >= index }
 }
 
+pub spec fn Accumulator.is_clear_from(self, index: Int) -> Bool {
+  every i, total in @totals { total == 0 or i < index }
+}
+
 pub spec fn Accumulator.is_clear(self) -> Bool { @is_clear_before(@totals.size) }
 
+// Whether it can start a new sum of this size.
+pub spec fn Accumulator.is_ready(self, size: Int, modulus: Int) -> Bool {
+  @modulus == modulus and @totals.size == size and @is_clear()
+}
+
 pub fn Accumulator.new(size: Size, modulus: Modulus) -> Accumulator {
-  claim result.modulus == modulus and result.totals.size == size and result.is_clear()
+  claim result.is_ready(size, modulus)
 
   is_used = List.filled(size / block_size + 1, false)
   Accumulator { modulus, totals: List.filled(size, Total(0)), is_used, low: size, high: 0 }
@@ -44,6 +53,8 @@ pub fn Accumulator.new(size: Size, modulus: Modulus) -> Accumulator {
 
 // Adds a vector, a number of times.
 pub fn Accumulator.add(edit self, terms: [Term], times: Residue) {
+  proved require fits(terms, @totals.size, @modulus), times < @modulus
+  claim never panics
   claim is_added(old @totals, @totals, terms, times, @modulus)
   claim every i, total in @totals {
     total == (old @totals)[i] or any term in terms { term.index == i }
@@ -96,6 +107,16 @@ pub fn Accumulator.pop_first(edit self) -> Term? {
 
 // Removes the last entry that isn't 0.
 pub fn Accumulator.pop_last(edit self) -> Term? {
+  claim if result is some(term) {
+    is_added(@totals, old @totals, [term], 1, @modulus)
+      and 0 < term.amount < @modulus
+      and term.index < @totals.size
+      and (old @totals)[term.index] != 0
+      and @is_clear_from(term.index)
+  } else {
+    is_added(@totals, old @totals, [], 1, @modulus) and @is_clear()
+  }
+
   while @low < @high {
     block = (@high - 1) / block_size
     if not @is_used[block] {
@@ -116,17 +137,22 @@ pub fn Accumulator.pop_last(edit self) -> Term? {
 // Removes all the entries that aren't 0, and returns them in order.
 pub fn Accumulator.drain(edit self) -> List<Term> {
   claim @is_clear() and is_added(@totals, old @totals, result, 1, @modulus)
+  claim fits(result, @totals.size, @modulus)
   claim every term in result {
     term.index < @totals.size and not (old self).is_clear_before(term.index + 1)
   }
 
   var terms = List<Term>()
+  spec var cleared = 0
   loop {
+    decreases @totals.size - cleared
+    invariant cleared <= @totals.size and @is_clear_before(cleared)
     invariant @modulus == old @modulus and is_added(@totals, old @totals, terms, 1, @modulus)
 
     invariant every i, total in @totals { total == 0 or not (old self).is_clear_before(i + 1) }
 
     terms.push(@pop_first() else return terms)
+    spec cleared = terms[terms.size - 1].index + 1
   }
 }
 

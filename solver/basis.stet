@@ -12,6 +12,7 @@ import ./modular { vanishes }
 
 // Whether each move cancels out, presses its spare switch once, and presses no other move's.
 pub fn are_sound(matrix: Matrix, moves: [Move]) -> Bool {
+  proved require matrix.is_valid()
   claim if result { are_moves(matrix, moves) }
 
   var owner = List<Size?>.filled(matrix.columns.size, none)
@@ -44,7 +45,7 @@ fn is_owner(owner: [Size?], number: Size, move: Move) -> Bool {
 
 fn cancels(matrix: Matrix, presses: [Term], edit scratch: Accumulator) -> Bool {
   proved require scratch.modulus == matrix.modulus, scratch.totals.size == matrix.height
-  proved require scratch.is_clear()
+  proved require scratch.is_clear(), matrix.is_valid()
   claim scratch.modulus == matrix.modulus and scratch.totals.size == matrix.height
   claim if result { scratch.is_clear() and changes_nothing(matrix, presses) }
 

@@ -9,7 +9,7 @@ part proofs/elimination
 
 import ./accumulator { Accumulator }
 import ./matrix {
-  Matrix, Term, agree_on, are_below, dot, entry, inner, inner_of_added, is_added,
+  Matrix, Term, agree_on, are_below, dot, entry, fits, inner, inner_of_added, is_added,
   lone_difference_vanishes,
 }
 import ./modular { Modulus, Residue, vanishes }
@@ -43,6 +43,9 @@ pub type Echelon {
   claim every number, pivot in @pivots {
     is_pivot(pivot, @pivot_at.size, @modulus) and @pivot_at[pivot.lead.index] == number
   }
+  claim every number, pivot in @pivots { fits(pivot.recipe, number, @modulus) }
+  claim every spare in @spares { fits(spare.recipe, @pivots.size, @modulus) }
+  claim modular.has_no_divisor(@modulus)
 
 // Presses that undo a change, or else a weight for each indicator that shows that none do.
 pub type Undoing = presses(List<Term>) | weights(List<Residue>)
@@ -50,8 +53,10 @@ pub type Undoing = presses(List<Term>) | weights(List<Residue>)
 // Takes the switches in the given order, so that a switch is only spare if earlier ones can undo
 // it.
 pub fn Echelon.new(matrix: Matrix, order: [Size]) -> Echelon {
-  proved require matrix.is_valid(), every switch in 0..matrix.columns.size { order.has(switch) }
+  proved require matrix.is_valid(), is_order(order, matrix.columns.size)
   claim matrix.is_decided_by(result.spare_switches())
+  claim never panics
+  claim terminates
 
   pivot_at = List<Size?>.filled(matrix.height, none)
   var echelon = Echelon { modulus: matrix.modulus, pivots: [], pivot_at, spares: [] }
@@ -76,7 +81,7 @@ pub fn Echelon.new(matrix: Matrix, order: [Size]) -> Echelon {
 }
 
 fn Echelon.add_pivot(edit self, switch: Size, rest: [Term], take recipe: List<Term>) {
-  proved require rest.size > 0, @is_rest(rest)
+  proved require rest.size > 0, @is_rest(rest), fits(recipe, @pivots.size, @modulus)
   claim @extends(old self, rest)
 
   lead = rest[0]
@@ -87,14 +92,20 @@ fn Echelon.add_pivot(edit self, switch: Size, rest: [Term], take recipe: List<Te
 
 // Clears a column's first entry again and again, until it's one that leads no pivot.
 fn Echelon.reduce(self, column: [Term], edit scratch: Accumulator) -> Reduced {
-  proved require @can_use(scratch), every term in column { term.index < @pivot_at.size }
-  claim @can_use(scratch) and @is_rest(result.rest)
+  proved require scratch.is_ready(@pivot_at.size, @modulus), fits(column, @pivot_at.size, @modulus)
+  claim scratch.is_ready(@pivot_at.size, @modulus) and @is_rest(result.rest)
   claim differ_by_pivots(column, result.rest, @pivots, @modulus)
+  claim fits(result.recipe, @pivots.size, @modulus)
+  claim never panics
+  claim terminates
 
   var recipe = List<Term>()
   scratch.add(column, 1)
   proof column_is_loaded(self, column, old scratch.totals, scratch.totals)
+  spec var cleared = 0
   loop {
+    decreases @pivot_at.size - cleared
+    invariant cleared <= @pivot_at.size and scratch.is_clear_before(cleared)
     invariant scratch.modulus == @modulus and scratch.totals.size == @pivot_at.size
     invariant @is_left_of(column, scratch.totals)
 
@@ -116,12 +127,16 @@ fn Echelon.reduce(self, column: [Term], edit scratch: Accumulator) -> Reduced {
     scratch.add(pivot.tail, times)
     recipe.push(Term { index: number, amount: times })
     proof first_is_cleared(self, column, whole, others, scratch.totals, first, number, times)
+    spec cleared = first.index + 1
   }
 }
 
 // Returns presses that undo a change to the indicators, using no spare switch.
 pub fn Echelon.undo(self, change: [Term]) -> Undoing {
   require change.all(term => term.index < @pivot_at.size)
+  proved require fits(change, @pivot_at.size, @modulus)
+  claim never panics
+  claim terminates
 
   var indicators = Accumulator.new(@pivot_at.size, @modulus)
   Reduced { recipe, rest } = @reduce(change, edit indicators)
@@ -134,6 +149,8 @@ pub fn Echelon.undo(self, change: [Term]) -> Undoing {
 // Returns a move for each spare switch. Every set of presses that cancels out is a sum of these.
 pub fn Echelon.moves(self) -> List<Move> {
   claim result.map(move => move.spare) == @spare_switches()
+  claim never panics
+  claim terminates
 
   var scratch = Accumulator.new(@pivots.size, @modulus), moves = List<Move>()
   for spare in @spares {
@@ -147,12 +164,23 @@ pub fn Echelon.moves(self) -> List<Move> {
 
 // Turns a sum of pivots into the presses that have the same effect.
 fn Echelon.presses_for(self, recipe: [Term], edit scratch: Accumulator) -> List<Term> {
+  proved require scratch.is_ready(@pivots.size, @modulus), fits(recipe, @pivots.size, @modulus)
+  claim scratch.is_ready(@pivots.size, @modulus)
+  claim never panics
+  claim terminates
+
   var presses = List<Term>()
   scratch.add(recipe, 1)
+  spec var left = @pivots.size
   while scratch.pop_last() is some(last) {
+    decreases left
+    invariant scratch.modulus == @modulus and scratch.totals.size == @pivots.size
+    invariant left >= 0 and scratch.is_clear_from(left)
+
     pivot = @pivots[last.index]
     presses.push(Term { index: pivot.switch, amount: last.amount })
     scratch.add(pivot.recipe, last.amount)
+    spec left = last.index
   }
 
   presses
@@ -161,6 +189,9 @@ fn Echelon.presses_for(self, recipe: [Term], edit scratch: Accumulator) -> List<
 // Returns weights that give every pivot a sum of 0. They're 1 for `last`, which leads no pivot, and
 // 0 for the indicators after it.
 fn Echelon.weights_ending_at(self, last: Size) -> List<Residue> {
+  proved require last < @pivot_at.size
+  claim never panics
+
   var weights = List.filled(@pivot_at.size, Residue(0))
   weights[last] = 1
   for indicator in reverse 0..last {
@@ -170,6 +201,15 @@ fn Echelon.weights_ending_at(self, last: Size) -> List<Residue> {
   }
 
   weights
+}
+
+// The claims are written in terms of these definitions, which are never compiled.
+
+// Whether this has each of the switches once.
+pub spec fn is_order(order: [Size], switch_count: Int) -> Bool {
+  order.all_distinct(switch => switch)
+    and are_below(order, switch_count)
+    and every switch in 0..switch_count { order.has(switch) }
 }
 
 pub spec fn Echelon.spare_switches(self) -> [Size] { @spares.map(spare => spare.switch) }

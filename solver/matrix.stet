@@ -107,7 +107,7 @@ pub spec fn fits(terms: [Term], size: Int, modulus: Int) -> Bool {
 }
 
 pub spec fn Matrix.is_valid(self) -> Bool {
-  every column in @columns { fits(column, @height, @modulus) }
+  modular.has_no_divisor(@modulus) and every column in @columns { fits(column, @height, @modulus) }
 }
 
 // A dense vector's entry, which is 0 past its end.

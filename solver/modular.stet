@@ -16,6 +16,11 @@ pub spec fn vanishes(number: Int, modulus: Int) -> Bool {
   modulus > 0 and number % modulus == 0
 }
 
+pub spec fn has_no_divisor(number: Int) -> Bool {
+  opaque
+  every divisor in 2..number { number % divisor != 0 }
+}
+
 pub fn is_prime(number: Modulus) -> Bool {
   claim result == every divisor in 2..number { number % divisor != 0 }
 
@@ -48,16 +53,21 @@ pub fn product(a: Residue, b: Residue, modulus: Modulus) -> Residue {
 // Returns the residue whose product with this one is 1, by Euclid's algorithm.
 pub fn inverse(value: Residue, prime: Modulus) -> Residue {
   require 0 < value < prime
+  proved require has_no_divisor(prime)
   claim 0 < result < prime and vanishes(value * result - 1, prime)
+  claim never panics
+  claim terminates
 
   // Each remainder is `value` times its factor, modulo the prime.
   var larger: Int = prime, larger_factor: Residue = 0
   var smaller: Int = value, smaller_factor: Residue = 1
   while smaller > 1 {
-    invariant 0 <= smaller < larger and larger_factor < prime and smaller_factor < prime
+    invariant 0 < smaller < larger and larger_factor < prime and smaller_factor < prime
     invariant vanishes(value * larger_factor - larger, prime)
     invariant vanishes(value * smaller_factor - smaller, prime)
+    invariant 1 < larger <= prime and are_coprime(larger, smaller)
 
+    proof remainder_is_coprime(larger, smaller)
     factor = distance(larger / smaller * smaller_factor % prime, larger_factor, prime)
     (larger, smaller) = (smaller, larger % smaller)
     (larger_factor, smaller_factor) = (smaller_factor, factor)

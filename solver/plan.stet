@@ -18,7 +18,7 @@ pub data Plan {
 }
 
 pub fn Plan.new(matrix: Matrix, costs: [Int], take moves: List<Move>) -> Plan {
-  proved require matrix.is_decided_by(moves.map(move => move.spare))
+  proved require matrix.is_valid(), matrix.is_decided_by(moves.map(move => move.spare))
   claim result.suits(matrix)
 
   ordering.arrange(edit moves, costs)

@@ -7,11 +7,8 @@ part of elimination
 spec fn is_pivot(pivot: Pivot, height: Int, modulus: Int) -> Bool {
   pivot.lead.index < height
     and vanishes(pivot.lead.amount * pivot.minus_inverse + 1, modulus)
+    and fits(pivot.tail, height, modulus)
     and every term in pivot.tail { pivot.lead.index < term.index < height }
-}
-
-spec fn Echelon.can_use(self, scratch: Accumulator) -> Bool {
-  scratch.modulus == @modulus and scratch.totals.size == @pivot_at.size and scratch.is_clear()
 }
 
 // Whether a vector is empty, or could become a pivot.
@@ -21,6 +18,7 @@ spec fn Echelon.is_rest(self, rest: [Term]) -> Bool {
   0 < lead.amount < @modulus
     and lead.index < @pivot_at.size
     and @pivot_at[lead.index] is none
+    and fits(rest, @pivot_at.size, @modulus)
     and every term in rest[1..] { lead.index < term.index < @pivot_at.size }
 }
 
