@@ -89,11 +89,14 @@ pub fn Panel.solve(
 
   from = @residues(:start, start, @matrix.height)
   to = @residues(:target, target, @matrix.height)
-  excess = List.filled_by(from.size, i => modular.distance(to[i], from[i], @matrix.modulus))
+  excess = matrix.excess(from, to, @matrix.modulus)
 
   echelon = Echelon.new(@matrix, @preferred_order())
-  match echelon.undo(matrix.terms_of(excess)) {
-    :weights(weights) => :impossible(@checked_obstacle(from, to, weights))
+  match echelon.undo(excess) {
+    :weights(weights) => {
+      proof matrix.sums_differ(from, to, excess, weights, @matrix.modulus)
+      :impossible(@checked_obstacle(from, to, weights))
+    }
     :presses(terms) => {
       var presses = List.filled(@costs.size, Residue(0))
       matrix.add_multiple(edit presses, terms, 1, @matrix.modulus)
@@ -127,6 +130,14 @@ fn Panel.checked_obstacle(
   weights: [Residue],
 ) -> Obstacle {
   proved require @accepts(start), @accepts(target)
+  proved require weights.size == start.size
+  proved require every column in @matrix.columns {
+    vanishes(matrix.dot(column, weights), @matrix.modulus)
+  }
+
+  proved require inner(start, weights, start.size) % @matrix.modulus
+    != inner(target, weights, target.size) % @matrix.modulus
+  claim never panics
   claim @is_obstacle(result, start, target)
   claim every presses: List<Int> { not @reaches(start, presses, target) }
 

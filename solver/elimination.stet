@@ -36,6 +36,7 @@ pub type Echelon {
   pivots: List<Pivot>,
   pivot_at: List<Size?>,  // For each indicator, the pivot that it leads.
   spares: List<Spare>,
+  pub readonly matrix: ProofOnly<Matrix>,
 }
   claim every indicator, number in @pivot_at {
     if number is some(at) { at < @pivots.size and @pivots[at].lead.index == indicator }
@@ -45,7 +46,7 @@ pub type Echelon {
   }
   claim every number, pivot in @pivots { fits(pivot.recipe, number, @modulus) }
   claim every spare in @spares { fits(spare.recipe, @pivots.size, @modulus) }
-  claim modular.has_no_divisor(@modulus)
+  claim @matrix.is_valid() and @modulus == @matrix.modulus and @pivot_at.size == @matrix.height
 
 // Presses that undo a change, or else a weight for each indicator that shows that none do.
 pub type Undoing = presses(List<Term>) | weights(List<Residue>)
@@ -54,12 +55,20 @@ pub type Undoing = presses(List<Term>) | weights(List<Residue>)
 // it.
 pub fn Echelon.new(matrix: Matrix, order: [Size]) -> Echelon {
   proved require matrix.is_valid(), is_order(order, matrix.columns.size)
+  claim result.matrix == matrix and result.is_complete()
   claim matrix.is_decided_by(result.spare_switches())
   claim never panics
   claim terminates
 
   pivot_at = List<Size?>.filled(matrix.height, none)
-  var echelon = Echelon { modulus: matrix.modulus, pivots: [], pivot_at, spares: [] }
+  var echelon = Echelon {
+    modulus: matrix.modulus,
+    pivots: [],
+    pivot_at,
+    spares: [],
+    matrix: proof_only(matrix),
+  }
+
   var scratch = Accumulator.new(matrix.height, matrix.modulus)
   for done, switch in order {
     // The columns so far are all sums of pivots.
@@ -134,13 +143,22 @@ fn Echelon.reduce(self, column: [Term], edit scratch: Accumulator) -> Reduced {
 // Returns presses that undo a change to the indicators, using no spare switch.
 pub fn Echelon.undo(self, change: [Term]) -> Undoing {
   require change.all(term => term.index < @pivot_at.size)
-  proved require fits(change, @pivot_at.size, @modulus)
+  proved require @is_complete(), fits(change, @pivot_at.size, @modulus)
+  claim if result is :weights(weights) {
+    weights.size == @matrix.height
+      and (every column in @matrix.columns { vanishes(dot(column, weights), @matrix.modulus) })
+      and not vanishes(dot(change, weights), @matrix.modulus)
+  }
+
   claim never panics
   claim terminates
 
   var indicators = Accumulator.new(@pivot_at.size, @modulus)
   Reduced { recipe, rest } = @reduce(change, edit indicators)
-  if rest.first() is some(stuck) { return :weights(@weights_ending_at(stuck.index)) }
+  if rest.first() is some(stuck) {
+    proof rest_is_separated(self, rest)
+    return :weights(@weights_ending_at(stuck.index))
+  }
 
   var scratch = Accumulator.new(@pivots.size, @modulus)
   :presses(@presses_for(recipe, edit scratch))
@@ -190,11 +208,14 @@ fn Echelon.presses_for(self, recipe: [Term], edit scratch: Accumulator) -> List<
 // 0 for the indicators after it.
 fn Echelon.weights_ending_at(self, last: Size) -> List<Residue> {
   proved require last < @pivot_at.size
+  claim result == separator(self, last, 0)
   claim never panics
 
   var weights = List.filled(@pivot_at.size, Residue(0))
   weights[last] = 1
   for indicator in reverse 0..last {
+    invariant weights == separator(self, last, indicator)
+
     pivot = @pivots[@pivot_at[indicator] else continue]
     tail_sum = matrix.weigh(pivot.tail, weights, @modulus)
     weights[indicator] = modular.product(tail_sum, pivot.minus_inverse, @modulus)
@@ -213,3 +234,8 @@ pub spec fn is_order(order: [Size], switch_count: Int) -> Bool {
 }
 
 pub spec fn Echelon.spare_switches(self) -> [Size] { @spares.map(spare => spare.switch) }
+
+// Whether every switch's column is a sum of pivots.
+pub spec fn Echelon.is_complete(self) -> Bool {
+  every column in @matrix.columns { differ_by_pivots(column, [], @pivots, @modulus) }
+}

@@ -86,7 +86,21 @@ pub fn weigh_all(values: [Residue], weights: [Residue], modulus: Modulus) -> Res
 
 // Returns a dense vector as a sparse one.
 pub fn terms_of(values: [Residue]) -> List<Term> {
+  claim result.size == values.size
+  claim every index, term in result { term.index == index and term.amount == values[index] }
+
   List.filled_by(values.size, index => Term { index, amount: values[index] })
+}
+
+// Returns how far each reading is past its target.
+pub fn excess(start: [Residue], target: [Residue], modulus: Modulus) -> List<Term> {
+  proved require target.size == start.size, are_below(start, modulus), are_below(target, modulus)
+  claim fits(result, start.size, modulus) and is_added(target, start, result, 1, modulus)
+  claim never panics
+
+  terms = terms_of(List.filled_by(start.size, i => modular.distance(target[i], start[i], modulus)))
+  prove every i, term in terms { amount_at(terms, i) == term.amount } by { term_is_alone(terms, i) }
+  terms
 }
 
 // Whether no switch changes this weighted sum of the indicators.

@@ -206,6 +206,17 @@ proof fn separator_separates(echelon: Echelon, last: Int, from: Int) {
   }
 }
 
+// Some weighted sum is 0 for every pivot, and not for what's left of a column.
+proof fn rest_is_separated(echelon: Echelon, rest: [Term]) {
+  require rest.size > 0, echelon.is_rest(rest)
+
+  spec weights = separator(echelon, rest[0].index, 0)
+  claim ignores(weights, echelon.pivots, echelon.modulus) and dot(rest, weights) == rest[0].amount
+
+  separator_separates(echelon, rest[0].index, 0)
+  unweighted_dot(rest[1..], weights)
+}
+
 proof fn unweighted_dot(terms: [Term], weights: [Int]) {
   require every term in terms { entry(weights, term.index) == 0 }
   claim dot(terms, weights) == 0
@@ -263,10 +274,7 @@ proof fn pivot_is_added(
   }
 
   weights = separator(before, added.lead.index, 0)
-  separator_separates(before, added.lead.index, 0)
-  unweighted_dot(added.tail, weights)
-  prove dot(rest, weights) == added.lead.amount
-  prove ignores(weights, before.pivots, modulus)
+  rest_is_separated(before, rest)
   gain = dot(matrix.columns[switch], weights)
   prove vanishes(gain - added.lead.amount, modulus)
   prove every earlier in done { vanishes(dot(matrix.columns[earlier], weights), modulus) }

@@ -267,3 +267,36 @@ pub proof fn lone_difference_vanishes(
   weighted_effect_by_switches(matrix, b, weights, switches)
   one_difference_counts(a, b, matrix.gains(weights), switch, switches, matrix.modulus)
 }
+
+pub proof fn term_is_alone(terms: [Term], at: Int) {
+  require terms.all_distinct(term => term.index), 0 <= at < terms.size
+  claim amount_at(terms, terms[at].index) == terms[at].amount
+
+  prove amount_at(terms[..at], terms[at].index) == 0
+  prove amount_at(terms[at + 1..], terms[at].index) == 0
+}
+
+proof fn inner_is_natural(values: [Residue], weights: [Residue], size: Int) {
+  claim inner(values, weights, size) >= 0
+}
+
+// A weighted sum that isn't 0 for the excess differs between the start and the target.
+pub proof fn sums_differ(
+  start: [Residue],
+  target: [Residue],
+  change: [Term],
+  weights: [Residue],
+  modulus: Modulus,
+) {
+  require is_added(target, start, change, 1, modulus), fits(change, start.size, modulus)
+  require not vanishes(dot(change, weights), modulus)
+  claim inner(start, weights, start.size) % modulus != inner(target, weights, target.size) % modulus
+
+  inner_of_added(target, start, change, 1, weights, modulus)
+  inner_is_natural(start, weights, start.size)
+  inner_is_natural(target, weights, start.size)
+  prove not vanishes(
+    inner(start, weights, start.size) - inner(target, weights, start.size),
+    modulus,
+  )
+}
