@@ -99,7 +99,10 @@ pub fn Panel.solve(
     }
     :presses(terms) => {
       var presses = List.filled(@costs.size, Residue(0))
+      spec zeros = presses
       matrix.add_multiple(edit presses, terms, 1, @matrix.modulus)
+      proof matrix.undoing_reaches(@matrix, from, to, excess, terms, zeros, presses)
+      prove @reaches(start, presses, target)
       @check_presses(from, to, presses)
       plan = Plan.new(@matrix, @costs, echelon.moves())
       prove every other: List<Int> {

@@ -5,12 +5,12 @@
 // presses that cancels out. A pivot never spans more indicators than the widest switch does, so a
 // grid stays sparse in whatever order its switches come.
 
-part proofs/elimination
+part proofs/elimination, proofs/recipes
 
 import ./accumulator { Accumulator }
 import ./matrix {
-  Matrix, Term, agree_on, are_below, dot, entry, fits, inner, inner_of_added, is_added,
-  lone_difference_vanishes,
+  Matrix, Term, agree_on, amount_at, are_below, dot, entry, fits, inner, inner_of_added,
+  inner_of_zeros, is_added, lone_difference_vanishes,
 }
 import ./modular { Modulus, Residue, vanishes }
 
@@ -45,7 +45,7 @@ pub type Echelon {
     is_pivot(pivot, @pivot_at.size, @modulus) and @pivot_at[pivot.lead.index] == number
   }
   claim every number, pivot in @pivots { fits(pivot.recipe, number, @modulus) }
-  claim every spare in @spares { fits(spare.recipe, @pivots.size, @modulus) }
+  claim are_made_from(@matrix, @pivots, @spares)
   claim @matrix.is_valid() and @modulus == @matrix.modulus and @pivot_at.size == @matrix.height
 
 // Presses that undo a change, or else a weight for each indicator that shows that none do.
@@ -71,6 +71,8 @@ pub fn Echelon.new(matrix: Matrix, order: [Size]) -> Echelon {
 
   var scratch = Accumulator.new(matrix.height, matrix.modulus)
   for done, switch in order {
+    invariant echelon.matrix == matrix and scratch.is_ready(matrix.height, matrix.modulus)
+
     // The columns so far are all sums of pivots.
     invariant covers(matrix, echelon.pivots, order[..done])
     invariant decide(matrix, echelon.spare_switches(), order[..done])
@@ -90,13 +92,16 @@ pub fn Echelon.new(matrix: Matrix, order: [Size]) -> Echelon {
 }
 
 fn Echelon.add_pivot(edit self, switch: Size, rest: [Term], take recipe: List<Term>) {
-  proved require rest.size > 0, @is_rest(rest), fits(recipe, @pivots.size, @modulus)
+  proved require rest.size > 0, @is_rest(rest), is_made_from(@matrix, @pivots, switch, recipe, rest)
   claim @extends(old self, rest)
+  claim never panics
+  claim terminates
 
   lead = rest[0]
   minus_inverse = @modulus - modular.inverse(lead.amount, @modulus)
   @pivot_at[lead.index] = @pivots.size
   @pivots.push(Pivot { switch, lead, tail: copy rest[1..], minus_inverse, recipe })
+  proof recipes_are_kept(@matrix, old @pivots, @spares, @pivots[@pivots.size - 1])
 }
 
 // Clears a column's first entry again and again, until it's one that leads no pivot.
@@ -104,7 +109,7 @@ fn Echelon.reduce(self, column: [Term], edit scratch: Accumulator) -> Reduced {
   proved require scratch.is_ready(@pivot_at.size, @modulus), fits(column, @pivot_at.size, @modulus)
   claim scratch.is_ready(@pivot_at.size, @modulus) and @is_rest(result.rest)
   claim differ_by_pivots(column, result.rest, @pivots, @modulus)
-  claim fits(result.recipe, @pivots.size, @modulus)
+  claim @leaves(column, result.recipe, result.rest)
   claim never panics
   claim terminates
 
@@ -116,7 +121,7 @@ fn Echelon.reduce(self, column: [Term], edit scratch: Accumulator) -> Reduced {
     decreases @pivot_at.size - cleared
     invariant cleared <= @pivot_at.size and scratch.is_clear_before(cleared)
     invariant scratch.modulus == @modulus and scratch.totals.size == @pivot_at.size
-    invariant @is_left_of(column, scratch.totals)
+    invariant @is_left_of(column, scratch.totals) and @leaves_totals(column, recipe, scratch.totals)
 
     spec whole = scratch.totals
     first = scratch.pop_first() else {
@@ -134,7 +139,9 @@ fn Echelon.reduce(self, column: [Term], edit scratch: Accumulator) -> Reduced {
     pivot = @pivots[number]
     times = modular.product(first.amount, pivot.minus_inverse, @modulus)
     scratch.add(pivot.tail, times)
-    recipe.push(Term { index: number, amount: times })
+    added = Term { index: number, amount: times }
+    proof recipe_grows(self, column, recipe, whole, others, scratch.totals, first, added)
+    recipe.push(added)
     proof first_is_cleared(self, column, whole, others, scratch.totals, first, number, times)
     spec cleared = first.index + 1
   }
@@ -144,6 +151,10 @@ fn Echelon.reduce(self, column: [Term], edit scratch: Accumulator) -> Reduced {
 pub fn Echelon.undo(self, change: [Term]) -> Undoing {
   require change.all(term => term.index < @pivot_at.size)
   proved require @is_complete(), fits(change, @pivot_at.size, @modulus)
+  claim if result is :presses(presses) {
+    fits(presses, @matrix.columns.size, @matrix.modulus) and @matrix.undoes(presses, change)
+  }
+
   claim if result is :weights(weights) {
     weights.size == @matrix.height
       and (every column in @matrix.columns { vanishes(dot(column, weights), @matrix.modulus) })
@@ -161,7 +172,7 @@ pub fn Echelon.undo(self, change: [Term]) -> Undoing {
   }
 
   var scratch = Accumulator.new(@pivots.size, @modulus)
-  :presses(@presses_for(recipe, edit scratch))
+  :presses(@presses_for(proof_only(change), recipe, edit scratch))
 }
 
 // Returns a move for each spare switch. Every set of presses that cancels out is a sum of these.
@@ -172,7 +183,8 @@ pub fn Echelon.moves(self) -> List<Move> {
 
   var scratch = Accumulator.new(@pivots.size, @modulus), moves = List<Move>()
   for spare in @spares {
-    var presses = @presses_for(spare.recipe, edit scratch)
+    var presses =
+      @presses_for(proof_only(@matrix.columns[spare.switch]), spare.recipe, edit scratch)
     presses.push(Term { index: spare.switch, amount: 1 })
     moves.push(Move { spare: spare.switch, presses })
   }
@@ -180,28 +192,42 @@ pub fn Echelon.moves(self) -> List<Move> {
   moves
 }
 
-// Turns a sum of pivots into the presses that have the same effect.
-fn Echelon.presses_for(self, recipe: [Term], edit scratch: Accumulator) -> List<Term> {
-  proved require scratch.is_ready(@pivots.size, @modulus), fits(recipe, @pivots.size, @modulus)
+// Turns a sum of pivots that undoes a column into presses that do.
+fn Echelon.presses_for(
+  self,
+  column: ProofOnly<List<Term>>,
+  recipe: [Term],
+  edit scratch: Accumulator,
+) -> List<Term> {
+  proved require scratch.is_ready(@pivots.size, @modulus), @leaves(column, recipe, [])
   claim scratch.is_ready(@pivots.size, @modulus)
+  claim fits(result, @matrix.columns.size, @modulus) and @matrix.undoes(result, column)
   claim never panics
   claim terminates
 
   var presses = List<Term>()
   scratch.add(recipe, 1)
+  proof recipe_is_loaded(self, recipe, old scratch.totals, scratch.totals)
   spec var left = @pivots.size
-  while scratch.pop_last() is some(last) {
+  loop {
     decreases left
-    invariant scratch.modulus == @modulus and scratch.totals.size == @pivots.size
+    invariant scratch.modulus == @modulus and @is_traded(recipe, presses, scratch.totals)
     invariant left >= 0 and scratch.is_clear_from(left)
+    invariant fits(presses, @matrix.columns.size, @modulus)
 
+    spec whole = scratch.totals
+    last = scratch.pop_last() else {
+      proof all_is_traded(self, column, recipe, presses, whole, scratch.totals)
+      return presses
+    }
+
+    spec others = scratch.totals
     pivot = @pivots[last.index]
-    presses.push(Term { index: pivot.switch, amount: last.amount })
     scratch.add(pivot.recipe, last.amount)
+    proof last_is_traded(self, recipe, presses, whole, others, scratch.totals, last)
+    presses.push(Term { index: pivot.switch, amount: last.amount })
     spec left = last.index
   }
-
-  presses
 }
 
 // Returns weights that give every pivot a sum of 0. They're 1 for `last`, which leads no pivot, and

@@ -162,6 +162,13 @@ pub spec fn Matrix.reaches(self, start: [Int], presses: [Int], target: [Int]) ->
   }
 }
 
+// Whether a sparse list of presses undoes a change to the indicators.
+pub spec fn Matrix.undoes(self, presses: [Term], change: [Term]) -> Bool {
+  every i in 0..@height {
+    vanishes(amount_at(change, i) + dot(presses, @row(i)), @modulus)
+  }
+}
+
 // Whether `after` is `before` plus a multiple of a sparse vector.
 pub spec fn is_added(before: [Int], after: [Int], terms: [Term], times: Int, modulus: Int) -> Bool {
   after.size == before.size and every i in 0..before.size {

@@ -55,11 +55,6 @@ spec fn Echelon.is_left_of(self, column: [Term], totals: [Int]) -> Bool {
   }
 }
 
-proof fn inner_of_zeros(zeros: [Int], weights: [Int], size: Int) {
-  require every zero in zeros { zero == 0 }
-  claim inner(zeros, weights, size) == 0
-}
-
 proof fn column_is_loaded(echelon: Echelon, column: [Term], zeros: [Int], totals: [Int]) {
   require is_added(zeros, totals, column, 1, echelon.modulus), every zero in zeros { zero == 0 }
   require every term in column { term.index < zeros.size }

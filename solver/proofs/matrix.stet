@@ -68,6 +68,11 @@ pub proof fn inner_of_added(
   partial_inner_of_added(before, after, terms, times, weights, before.size, modulus)
 }
 
+pub proof fn inner_of_zeros(zeros: [Int], weights: [Int], size: Int) {
+  require every zero in zeros { zero == 0 }
+  claim inner(zeros, weights, size) == 0
+}
+
 // How much one press of each switch adds to a weighted sum of the indicators.
 pub spec fn Matrix.gains(self, weights: [Int]) -> [Int] {
   @columns.map(column => dot(column, weights))
@@ -299,4 +304,28 @@ pub proof fn sums_differ(
     inner(start, weights, start.size) - inner(target, weights, start.size),
     modulus,
   )
+}
+
+// Presses that undo the excess reach the target.
+pub proof fn undoing_reaches(
+  matrix: Matrix,
+  start: [Int],
+  target: [Int],
+  change: [Term],
+  terms: [Term],
+  zeros: [Int],
+  presses: [Int],
+) {
+  require start.size == matrix.height, is_added(target, start, change, 1, matrix.modulus)
+  require matrix.undoes(terms, change), fits(terms, presses.size, matrix.modulus)
+  require matrix.allows(presses), is_added(zeros, presses, terms, 1, matrix.modulus)
+  require every zero in zeros { zero == 0 }
+  claim matrix.reaches(start, presses, target)
+
+  prove every i in 0..matrix.height {
+    vanishes(dot(terms, matrix.row(i)) - matrix.effect(presses, i), matrix.modulus)
+  } by {
+    inner_of_added(zeros, presses, terms, 1, matrix.row(i), matrix.modulus)
+    inner_of_zeros(zeros, matrix.row(i), zeros.size)
+  }
 }
