@@ -1,4 +1,5 @@
-// Checks the moves that the elimination found. The search is only proved for moves that pass.
+// Checks the moves that the elimination found. They're proved to pass, so this is for the tests
+// to catch a slip while the elimination is being changed.
 
 part proofs/basis, proofs/counting
 
@@ -13,10 +14,24 @@ import ./modular { vanishes }
 // Whether each move cancels out, presses its spare switch once, and presses no other move's.
 pub fn are_sound(matrix: Matrix, moves: [Move]) -> Bool {
   proved require matrix.is_valid()
+  proved require every move in moves { is_in_range(move, matrix.columns.size) }
+
+  spec are_good = are_moves(matrix, moves) and every move in moves { is_tidy(move) }
+
   claim if result { are_moves(matrix, moves) }
+  claim if are_good { result }
+  claim never panics
 
   var owner = List<Size?>.filled(matrix.columns.size, none)
-  for number, move in moves { owner[move.spare] = number }
+  for number, move in moves {
+    invariant every switch, own in owner {
+      if own is some(at) { at < number and moves[at].spare == switch }
+    }
+
+    invariant every done in 0..number { owner[moves[done].spare] is not none }
+
+    owner[move.spare] = number
+  }
 
   var scratch = Accumulator.new(matrix.height, matrix.modulus)
   for number, move in moves {
@@ -24,6 +39,7 @@ pub fn are_sound(matrix: Matrix, moves: [Move]) -> Bool {
       is_move(matrix, moves[done]) and owns(owner, done, moves[done])
     }
 
+    proof if are_good { good_move_is_owner(matrix, moves, owner, number) }
     if not is_owner(owner, number, move) or not cancels(matrix, move.presses, edit scratch) {
       return false
     }
@@ -34,6 +50,8 @@ pub fn are_sound(matrix: Matrix, moves: [Move]) -> Bool {
 
 // Whether the move ends with one press of a switch that it owns, and nothing owns its others.
 fn is_owner(owner: [Size?], number: Size, move: Move) -> Bool {
+  proved require is_in_range(move, owner.size)
+  claim never panics
   claim if result {
     owns(owner, number, move) and amount_at(move.presses, move.spare) == 1
   }
@@ -46,8 +64,11 @@ fn is_owner(owner: [Size?], number: Size, move: Move) -> Bool {
 fn cancels(matrix: Matrix, presses: [Term], edit scratch: Accumulator) -> Bool {
   proved require scratch.modulus == matrix.modulus, scratch.totals.size == matrix.height
   proved require scratch.is_clear(), matrix.is_valid()
+  proved require every term in presses { term.index < matrix.columns.size }
+  claim never panics
   claim scratch.modulus == matrix.modulus and scratch.totals.size == matrix.height
-  claim if result { scratch.is_clear() and changes_nothing(matrix, presses) }
+  claim result == changes_nothing(matrix, presses)
+  claim if result { scratch.is_clear() }
 
   for at, term in presses {
     invariant fits(presses[..at], matrix.columns.size, matrix.modulus)
@@ -59,7 +80,12 @@ fn cancels(matrix: Matrix, presses: [Term], edit scratch: Accumulator) -> Bool {
     scratch.add(matrix.columns[term.index], term.amount)
   }
 
-  scratch.pop_first() is none
+  left = scratch.pop_first()
+  prove if left is some(term) {
+    not vanishes(dot(presses, matrix.row(term.index)), matrix.modulus)
+  }
+
+  left is none
 }
 
 // The claims are written in terms of these definitions, which are never compiled.
@@ -75,6 +101,17 @@ pub spec fn is_move(matrix: Matrix, move: Move) -> Bool {
     and amount_at(move.presses, move.spare) == 1
 }
 
+// Whether a move lists each switch that it presses once, with its spare last, and lists no others.
+pub spec fn is_tidy(move: Move) -> Bool {
+  move.presses.last() == Term { index: move.spare, amount: 1 }
+    and move.presses.all_distinct(term => term.index)
+    and every term in move.presses { term.amount > 0 }
+}
+
+pub spec fn is_in_range(move: Move, switch_count: Int) -> Bool {
+  move.spare < switch_count and every term in move.presses { term.index < switch_count }
+}
+
 pub spec fn touches(move: Move, switch: Int) -> Bool {
   any term in move.presses { term.index == switch }
 }
@@ -87,5 +124,7 @@ pub spec fn are_moves(matrix: Matrix, moves: [Move]) -> Bool {
 
 // Whether every solution is any other one plus a sum of these moves.
 pub spec fn is_basis(matrix: Matrix, moves: [Move]) -> Bool {
-  are_moves(matrix, moves) and matrix.is_decided_by(moves.map(move => move.spare))
+  are_moves(matrix, moves)
+    and (every move in moves { is_tidy(move) })
+    and matrix.is_decided_by(moves.map(move => move.spare))
 }

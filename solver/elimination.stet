@@ -8,6 +8,7 @@
 part proofs/elimination, proofs/recipes
 
 import ./accumulator { Accumulator }
+import ./basis { are_moves, is_move, is_tidy, touches }
 import ./matrix {
   Matrix, Term, agree_on, amount_at, are_below, dot, entry, fits, inner, inner_of_added,
   inner_of_zeros, is_added, lone_difference_vanishes,
@@ -45,7 +46,7 @@ pub type Echelon {
     is_pivot(pivot, @pivot_at.size, @modulus) and @pivot_at[pivot.lead.index] == number
   }
   claim every number, pivot in @pivots { fits(pivot.recipe, number, @modulus) }
-  claim are_made_from(@matrix, @pivots, @spares)
+  claim are_made_from(@matrix, @pivots, @spares) and are_apart(@pivots, @spares)
   claim @matrix.is_valid() and @modulus == @matrix.modulus and @pivot_at.size == @matrix.height
 
 // Presses that undo a change, or else a weight for each indicator that shows that none do.
@@ -72,6 +73,7 @@ pub fn Echelon.new(matrix: Matrix, order: [Size]) -> Echelon {
   var scratch = Accumulator.new(matrix.height, matrix.modulus)
   for done, switch in order {
     invariant echelon.matrix == matrix and scratch.is_ready(matrix.height, matrix.modulus)
+    invariant every later in done..order.size { echelon.lacks(order[later]) }
 
     // The columns so far are all sums of pivots.
     invariant covers(matrix, echelon.pivots, order[..done])
@@ -93,7 +95,8 @@ pub fn Echelon.new(matrix: Matrix, order: [Size]) -> Echelon {
 
 fn Echelon.add_pivot(edit self, switch: Size, rest: [Term], take recipe: List<Term>) {
   proved require rest.size > 0, @is_rest(rest), is_made_from(@matrix, @pivots, switch, recipe, rest)
-  claim @extends(old self, rest)
+  proved require @lacks(switch)
+  claim @extends(old self, rest) and @pivots[old @pivots.size].switch == switch
   claim never panics
   claim terminates
 
@@ -178,15 +181,21 @@ pub fn Echelon.undo(self, change: [Term]) -> Undoing {
 // Returns a move for each spare switch. Every set of presses that cancels out is a sum of these.
 pub fn Echelon.moves(self) -> List<Move> {
   claim result.map(move => move.spare) == @spare_switches()
+  claim are_moves(@matrix, result) and every move in result { is_tidy(move) }
   claim never panics
   claim terminates
 
   var scratch = Accumulator.new(@pivots.size, @modulus), moves = List<Move>()
-  for spare in @spares {
+  for done, spare in @spares {
+    invariant moves.size == done and scratch.is_ready(@pivots.size, @modulus)
+    invariant every number, move in moves { @is_move_of(number, move) }
+
     var presses =
       @presses_for(proof_only(@matrix.columns[spare.switch]), spare.recipe, edit scratch)
+    spec undoing = presses
     presses.push(Term { index: spare.switch, amount: 1 })
     moves.push(Move { spare: spare.switch, presses })
+    proof move_is_made(self, done, undoing, moves[done])
   }
 
   moves
@@ -201,7 +210,7 @@ fn Echelon.presses_for(
 ) -> List<Term> {
   proved require scratch.is_ready(@pivots.size, @modulus), @leaves(column, recipe, [])
   claim scratch.is_ready(@pivots.size, @modulus)
-  claim fits(result, @matrix.columns.size, @modulus) and @matrix.undoes(result, column)
+  claim @are_pivot_presses(result) and @matrix.undoes(result, column)
   claim never panics
   claim terminates
 
@@ -212,8 +221,11 @@ fn Echelon.presses_for(
   loop {
     decreases left
     invariant scratch.modulus == @modulus and @is_traded(recipe, presses, scratch.totals)
-    invariant left >= 0 and scratch.is_clear_from(left)
-    invariant fits(presses, @matrix.columns.size, @modulus)
+    invariant 0 <= left <= @pivots.size and scratch.is_clear_from(left)
+    invariant @are_pivot_presses(presses)
+    invariant every term in presses {
+      every number in 0..left { @pivots[number].switch != term.index }
+    }
 
     spec whole = scratch.totals
     last = scratch.pop_last() else {

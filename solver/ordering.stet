@@ -1,6 +1,8 @@
 // Puts the moves in an order that makes the search quick. Any order gives the right answer.
 
+import ./basis { is_in_range }
 import ./elimination { Move }
+import ./matrix { are_below }
 
 // Moves that are linked by the switches that they share stay together, so that they can be searched
 // apart from the rest. The smallest such sets come first, and leave their unused steps to the
@@ -9,7 +11,10 @@ import ./elimination { Move }
 // A set's free moves come last. They change no cost, so the search would otherwise try all their
 // sums before it reached a move that does.
 pub fn arrange(edit moves: [Move], costs: [Int]) {
+  proved require every move in moves { is_in_range(move, costs.size) }
   claim is_permutation(moves, old moves)
+  claim never panics
+  claim terminates
 
   var rank = List.filled(costs.size, (0, false, 0))
   for set_number, set in linked_sets(moves, costs.size).sorted_by(set => set.size) {
@@ -24,18 +29,40 @@ pub fn arrange(edit moves: [Move], costs: [Int]) {
 
 // Returns the numbers of the moves in each set, breadth first.
 fn linked_sets(moves: [Move], switch_count: Size) -> List<List<Size>> {
+  proved require every move in moves { is_in_range(move, switch_count) }
+  claim are_all_below(result, moves.size)
+  claim never panics
+  claim terminates
+
   var pressed_by = List.filled(switch_count, List<Size>())
   for number, move in moves {
-    for term in move.presses { pressed_by[term.index].push(number) }
+    invariant are_all_below(pressed_by, moves.size)
+
+    for term in move.presses {
+      invariant are_all_below(pressed_by, moves.size)
+
+      pressed_by[term.index].push(number)
+    }
   }
 
   var sets = List<List<Size>>(), is_seen = List.filled(moves.size, false)
   for first in 0..moves.size {
+    invariant are_all_below(pressed_by, moves.size)
+
     if replace(edit is_seen[first], true) { continue }
     var set: List<Size> = [first], visited = 0
     while set.get(visited) is some(number) {
+      decreases set.size - visited + unseen(is_seen)
+      invariant are_all_below(pressed_by, moves.size)
+
+      spec most = set.size + unseen(is_seen)
       for term in moves[number].presses {
+        invariant are_all_below(pressed_by, moves.size)
+        invariant set.size + unseen(is_seen) == most
+
         for neighbor in replace(edit pressed_by[term.index], []) {
+          invariant set.size + unseen(is_seen) == most
+
           if not replace(edit is_seen[neighbor], true) { set.push(neighbor) }
         }
       }
@@ -48,3 +75,9 @@ fn linked_sets(moves: [Move], switch_count: Size) -> List<List<Size>> {
 
   sets
 }
+
+spec fn are_all_below(lists: [List<Size>], limit: Int) -> Bool {
+  every list in lists { are_below(list, limit) }
+}
+
+spec fn unseen(is_seen: [Bool]) -> Int { is_seen.count(seen => not seen) }

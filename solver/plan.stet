@@ -18,18 +18,22 @@ pub data Plan {
 }
 
 pub fn Plan.new(matrix: Matrix, costs: [Int], take moves: List<Move>) -> Plan {
-  proved require matrix.is_valid(), matrix.is_decided_by(moves.map(move => move.spare))
+  proved require matrix.is_valid(), is_basis(matrix, moves), costs.size == matrix.columns.size
   claim result.suits(matrix)
+  claim never panics
+  claim terminates
 
   ordering.arrange(edit moves, costs)
   if not basis.are_sound(matrix, moves) { panic("the elimination gave a bad move") }
-  proof order_is_ignored(matrix, old moves, moves)
+  proof basis.order_is_ignored(matrix, old moves, moves)
   last_move = last_moves(moves, matrix.columns.size)
   group_ends = ends_of_groups(moves, last_move)
   Plan { levels: levels_of(moves, last_move), group_ends, settled_by: last_move }
 }
 
 fn levels_of(take moves: List<Move>, last_move: [Size?]) -> List<Level> {
+  proved require are_last(last_move, moves)
+  claim never panics
   claim result.map(level => level.move) == old moves
   claim every number, level in result {
     level.settles == settled_at(last_move, number, last_move.size)
@@ -50,6 +54,8 @@ fn levels_of(take moves: List<Move>, last_move: [Size?]) -> List<Level> {
 
 // Returns the last move that presses each switch.
 fn last_moves(moves: [Move], switch_count: Size) -> List<Size?> {
+  proved require every move in moves { basis.is_in_range(move, switch_count) }
+  claim never panics
   claim result.size == switch_count and are_last(result, moves)
 
   var last_move = List<Size?>.filled(switch_count, none)

@@ -224,3 +224,46 @@ proof fn all_is_traded(
     inner_of_zeros(zeros, pivot_row(echelon.pivots, i), zeros.size)
   }
 }
+
+spec fn Echelon.lacks(self, switch: Size) -> Bool {
+  (every pivot in @pivots { pivot.switch != switch })
+    and every spare in @spares { spare.switch != switch }
+}
+
+// Whether no switch is among these twice.
+spec fn are_apart(pivots: [Pivot], spares: [Spare]) -> Bool {
+  pivots.all_distinct(pivot => pivot.switch)
+    and spares.all_distinct(spare => spare.switch)
+    and every pivot in pivots {
+      every spare in spares { pivot.switch != spare.switch }
+    }
+}
+
+// Whether each term really presses a different switch, and none of those is spare.
+spec fn Echelon.are_pivot_presses(self, presses: [Term]) -> Bool {
+  fits(presses, @matrix.columns.size, @modulus)
+    and presses.all_distinct(term => term.index)
+    and every term in presses {
+      term.amount > 0 and every spare in @spares { spare.switch != term.index }
+    }
+}
+
+spec fn Echelon.is_move_of(self, number: Int, move: Move) -> Bool {
+  is_move(@matrix, move) and is_tidy(move) and every other, spare in @spares {
+    touches(move, spare.switch) == (other == number)
+      and (other != number or move.spare == spare.switch)
+  }
+}
+
+proof fn move_is_made(echelon: Echelon, number: Int, undoing: [Term], move: Move) {
+  require 0 <= number < echelon.spares.size, move.spare == echelon.spares[number].switch
+  require move.presses == undoing + [Term { index: move.spare, amount: 1 }]
+  require echelon.are_pivot_presses(undoing)
+  require echelon.matrix.undoes(undoing, echelon.matrix.columns[move.spare])
+  claim echelon.is_move_of(number, move)
+
+  prove is_tidy(move)
+
+  matrix.term_is_alone(move.presses, undoing.size)
+  prove is_move(echelon.matrix, move)
+}
