@@ -3,14 +3,14 @@
 
 pub module
 
-part panel
+part panel, proofs/solution
 
 import big
 import ./solver/basis
 import ./solver/elimination { Echelon }
 import ./solver/matrix { Matrix, Term, are_below, inner }
 import ./solver/modular { Modulus, Residue, vanishes }
-import ./solver/plan { Plan, unsettled_is_fixed }
+import ./solver/plan { Plan, settled_is_avoided, unsettled_is_fixed }
 import ./solver/search
 
 // A limit on the search. One step is about a look at a switch's count, or a change to it.
@@ -64,7 +64,7 @@ pub fn Panel.solve(
     }
   }
 
-  // Every solution presses each switch that's listed as needed.
+  // A switch is listed as needed exactly when every solution presses it.
   claim if succeeds and result is :cheapest(solution) | :best_found(solution) {
     @needs(solution.needed, start, target)
   }
@@ -184,14 +184,10 @@ fn Panel.checked_solution(
   var cost = 0
   for switch, count in presses { cost += count * @costs[switch] }
 
-  prove every other: List<Int> {
-    if @reaches(start, other, target) {
-      every switch, level in plan.settled_by {
-        level is not none or other[switch] == presses[switch]
-      }
-    }
+  prove every switch, count in presses {
+    @always_presses(switch, start, target) == (count != 0 and plan.settled_by[switch] is none)
   } by {
-    unsettled_is_fixed(plan, @matrix, other, presses)
+    needed_is_exact(self, start, target, presses, plan, switch)
   }
 
   proof count_is_exact(self, start, target, presses, plan)
@@ -206,6 +202,12 @@ fn needed_switches(presses: [Residue], plan: Plan) -> List<Int> {
   claim every switch in result {
     0 <= switch < presses.size and presses[switch] != 0 and plan.settled_by[switch] is none
   }
+
+  claim every switch, count in presses {
+    if count != 0 and plan.settled_by[switch] is none { result.has(switch) }
+  }
+
+  claim every at in 1..result.size { result[at - 1] < result[at] }
 
   List
     .filled_by(presses.size, switch => Int(switch))
@@ -222,11 +224,18 @@ pub spec fn Panel.is_obstacle(self, obstacle: Obstacle, start: [Int], target: [I
     and obstacle.start_sum != obstacle.target_sum
 }
 
+// Whether these are all the switches that every solution presses, in ascending order.
 pub spec fn Panel.needs(self, switches: [Int], start: [Int], target: [Int]) -> Bool {
-  every presses: List<Int> {
-    if @reaches(start, presses, target) {
-      every switch in switches { matrix.entry(presses, switch) > 0 }
+  are_below(switches, @costs.size)
+    and (every at in 1..switches.size { switches[at - 1] < switches[at] })
+    and every switch in 0..@costs.size {
+      switches.has(switch) == @always_presses(switch, start, target)
     }
+}
+
+pub spec fn Panel.always_presses(self, switch: Int, start: [Int], target: [Int]) -> Bool {
+  every presses: List<Int> {
+    if @reaches(start, presses, target) { matrix.entry(presses, switch) > 0 }
   }
 }
 
@@ -247,13 +256,4 @@ spec fn Panel.is_listing(self, listing: Listing, start: [Int], target: [Int]) ->
     and every presses: List<Int> {
       if @reaches(start, presses, target) { all.has(presses) }
     }
-}
-
-proof fn count_is_exact(panel: Panel, start: [Int], target: [Int], presses: [Int], plan: Plan) {
-  require panel.reaches(start, presses, target), plan.suits(panel.matrix)
-  claim panel.has_solutions(big.power(panel.matrix.modulus, plan.levels.size), start, target)
-
-  basis.solutions_are_counted(panel.matrix, plan.moves(), presses)
-  listing = Listing { solutions: basis.all_solutions(panel.matrix, plan.moves(), presses) }
-  prove panel.is_listing(listing, start, target)
 }

@@ -8,6 +8,7 @@ import ./accumulator { Accumulator }
 import ./elimination { Move }
 import ./matrix {
   Matrix, Term, agree_on, amount_at, are_below, dot, entry, fits, inner_of_added, is_added,
+  term_is_alone,
 }
 import ./modular { vanishes }
 

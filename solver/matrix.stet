@@ -188,6 +188,11 @@ pub spec fn Matrix.are_alike(self, a: [Int], b: [Int]) -> Bool {
     and every i in 0..@height { vanishes(@effect(a, i) - @effect(b, i), @modulus) }
 }
 
+// Whether some presses do the same as these, and leave this switch alone.
+pub spec fn Matrix.can_avoid(self, switch: Int, presses: [Int]) -> Bool {
+  any other: List<Int> { @are_alike(other, presses) and entry(other, switch) == 0 }
+}
+
 pub spec fn agree_on(a: [Int], b: [Int], switches: [Size]) -> Bool {
   every switch in switches { entry(a, switch) == entry(b, switch) }
 }

@@ -128,3 +128,25 @@ pub proof fn spares_decide_switch(
     }
   }
 }
+
+// If a move presses a switch, then some solution does without it.
+pub proof fn switch_is_avoided(matrix: Matrix, presses: [Int], move: Move, at: Int) {
+  require matrix.is_valid(), matrix.allows(presses), is_move(matrix, move), is_tidy(move)
+  require 0 <= at < move.presses.size
+  claim matrix.can_avoid(move.presses[at].index, presses)
+
+  term = move.presses[at]
+  count = presses[term.index]
+  inverse = modular.inverse(term.amount, matrix.modulus)
+  other = moved(presses, move.presses, -count * inverse, matrix.modulus)
+  move_keeps_effect(matrix, presses, other, move.presses, -count * inverse)
+  term_is_alone(move.presses, at)
+  modular.combination_vanishes(
+    count - count * inverse * term.amount,
+    0,
+    -count,
+    term.amount * inverse - 1,
+    matrix.modulus,
+  )
+  prove matrix.are_alike(other, presses) and entry(other, term.index) == 0
+}

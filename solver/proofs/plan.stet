@@ -12,6 +12,19 @@ pub proof fn unsettled_is_fixed(plan: Plan, matrix: Matrix, a: [Int], b: [Int]) 
   }
 }
 
+// Some solution does without any other switch.
+pub proof fn settled_is_avoided(plan: Plan, matrix: Matrix, presses: [Int], switch: Int) {
+  require matrix.is_valid(), plan.suits(matrix), matrix.allows(presses), 0 <= switch < presses.size
+  claim plan.settled_by[switch] is none or matrix.can_avoid(switch, presses)
+
+  if plan.settled_by[switch] is some(level) {
+    move = plan.moves()[level]
+    if move.presses.find_where(term => term.index == switch) is some(at) {
+      basis.switch_is_avoided(matrix, presses, move, at)
+    }
+  }
+}
+
 proof fn group_decides_switch(
   plan: Plan,
   matrix: Matrix,
