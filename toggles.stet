@@ -102,13 +102,9 @@ pub fn Panel.solve(
       spec zeros = presses
       matrix.add_multiple(edit presses, terms, 1, @matrix.modulus)
       proof matrix.undoing_reaches(@matrix, from, to, excess, terms, zeros, presses)
-      prove @reaches(start, presses, target)
       @check_presses(from, to, presses)
       plan = Plan.new(@matrix, @costs, echelon.moves())
-      prove every other: List<Int> {
-        if @reaches(start, other, target) { @matrix.are_alike(other, presses) }
-      }
-
+      proof matrix.solutions_are_alike(@matrix, from, presses, to)
       found = search.cheapest(plan, @matrix, @costs, presses, max_steps)
       solution = @checked_solution(from, to, found.presses, plan)
       if found.is_finished { :cheapest(solution) } else { :best_found(solution) }
@@ -158,8 +154,8 @@ fn Panel.checked_obstacle(
 }
 
 fn Panel.check_presses(self, start: [Residue], target: [Residue], presses: [Residue]) {
-  proved require @accepts(start), @accepts(target)
-  claim @reaches(start, presses, target)
+  proved require @accepts(start), @accepts(target), @reaches(start, presses, target)
+  claim never panics
 
   if presses.any(count => count >= @matrix.modulus) or @matrix.apply(start, presses) != target {
     panic("the presses don't reach the target")
@@ -174,11 +170,11 @@ fn Panel.checked_solution(
   plan: Plan,
 ) -> Solution {
   proved require @accepts(start), @accepts(target), plan.suits(@matrix)
+  proved require @reaches(start, presses, target)
   claim @needs(result.needed, start, target)
   claim @has_solutions(result.solution_count.value(), start, target)
   claim plan.levels.size == 0 or result.solution_count.value() > 1
   claim result.presses == presses and result.cost == @cost_of(presses)
-  claim @reaches(start, presses, target)
 
   @check_presses(start, target, presses)
   var cost = 0

@@ -26,10 +26,7 @@ proof fn needed_is_exact(
     == (presses[switch] != 0 and plan.settled_by[switch] is none)
 
   settled_is_avoided(plan, panel.matrix, presses, switch)
-  prove every other: List<Int> {
-    panel.reaches(start, other, target) == panel.matrix.are_alike(other, presses)
-  }
-
+  matrix.solutions_are_alike(panel.matrix, start, presses, target)
   prove every other: List<Int> {
     if panel.reaches(start, other, target) and plan.settled_by[switch] is none {
       other[switch] == presses[switch]

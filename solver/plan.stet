@@ -150,10 +150,16 @@ pub spec fn is_group(matrix: Matrix, levels: [Level]) -> Bool {
     is_move(matrix, level.move)
       and level.settles.has(level.move.spare)
       and (every switch in level.settles { touches(level.move, switch) })
+      and (every term in level.move.presses { is_settled(levels, term.index) })
       and every earlier in 0..depth {
         every switch in levels[earlier].settles { not touches(level.move, switch) }
       }
   }
+}
+
+pub spec fn is_settled(levels: [Level], switch: Size) -> Bool {
+  opaque
+  any level in levels { level.settles.has(switch) }
 }
 
 pub spec fn agree_above(a: [Int], b: [Int], levels: [Level], depth: Int) -> Bool {

@@ -8,8 +8,8 @@ import ./elimination { Move }
 import ./matrix { Matrix, Term, agree_on, entry, inner }
 import ./modular { Residue }
 import ./plan {
-  Level, Plan, agree_above, ends_make_groups, is_group, level_costs, levels_make_the_difference,
-  switch_costs, unsettled_is_fixed,
+  Level, Plan, agree_above, ends_make_groups, is_group, is_settled, level_costs,
+  levels_make_the_difference, switch_costs, unsettled_is_fixed,
 }
 
 // An amount of work. One step is about a look at a switch's count, or a change to it.
@@ -29,7 +29,7 @@ type Search {
   best: List<Residue>,
   steps_left: Steps,
 }
-  claim @matrix.allows(@trial) and @best.size == @trial.size
+  claim @matrix.are_alike(@best, @trial)
   claim every cost in @costs { cost >= 0 }
 
 // Starts from any solution.
@@ -41,6 +41,7 @@ pub fn cheapest(
   max_steps: Steps,
 ) -> Found {
   proved require plan.suits(matrix), matrix.allows(first), every cost in costs { cost >= 0 }
+  claim matrix.are_alike(result.presses, first)
   claim if result.is_finished {
     every rival: List<Int> {
       if matrix.are_alike(rival, first) {
@@ -59,6 +60,7 @@ pub fn cheapest(
       is_cheapest(matrix, costs, plan.levels[..from], first, search.best)
     }
 
+    invariant matrix.are_alike(search.trial, first)
     invariant from <= plan.levels.size and search.steps_left <= max_steps
     invariant work.steps()
       <= most_work(max_steps - search.steps_left, plan.levels[..from], first.size)
@@ -117,10 +119,13 @@ fn Search.descend(edit self, levels: [Level], reserve: Steps) {
 
         if @steps_left <= reserve { return }
         presses = level.move.presses
-        @spend(presses.size)
+        spend(edit @steps_left, presses.size)
         if @change_in_cost(presses, times) < 0 {
+          spec dearer = @best
           matrix.add_multiple(edit @best, presses, times, @matrix.modulus)
-          @spend(presses.size)
+          proof basis.move_keeps_effect(@matrix, dearer, @best, presses, times)
+          proof basis.alike_is_shared(@matrix, dearer, @best, @trial)
+          spend(edit @steps_left, presses.size)
           has_improved = true
         }
       }
@@ -165,7 +170,7 @@ fn Search.best_cost(edit self, levels: [Level]) -> Int {
   var cost = 0
   for level in levels {
     cost += cost_of(level.settles, @costs, @best)
-    @spend(level.settles.size)
+    spend(edit @steps_left, level.settles.size)
   }
 
   cost
@@ -218,7 +223,7 @@ fn Search.explore(edit self, levels: [Level], ceiling: Int, reserve: Steps) -> B
     spec earlier = @trial
     @set_spare(level.move, count)
     proof trial_is_moved(@matrix, @costs, levels, earlier, @trial, spent, depth, count, bound)
-    @spend(steps_per_turn + level.settles.size)
+    spend(edit @steps_left, steps_per_turn + level.settles.size)
     cost = spent[depth] + cost_of(level.settles, @costs, @trial)
     if cost >= bound {
       proof count_is_ruled_out(@matrix, @costs, levels, @trial, depth, bound, bound)
@@ -252,7 +257,7 @@ fn Search.set_spare(edit self, move: Move, count: Residue) {
   if times == 0 { return }
   matrix.add_multiple(edit @trial, move.presses, times, @matrix.modulus)
   proof basis.move_keeps_effect(@matrix, old @trial, @trial, move.presses, times)
-  @spend(move.presses.size)
+  spend(edit @steps_left, move.presses.size)
 }
 
 fn Search.keep_trial(edit self, levels: [Level]) {
@@ -270,12 +275,14 @@ fn Search.keep_trial(edit self, levels: [Level]) {
       @best[switch] = @trial[switch]
     }
 
-    @spend(level.settles.size)
+    spend(edit @steps_left, level.settles.size)
   }
+
+  proof splice_is_alike(@matrix, levels, @trial, old @best, @best, 0)
 }
 
 // Work that has begun is finished, so the last of it may take more steps than were left.
-inline fn Search.spend(edit self, steps: Steps) { @steps_left = max(@steps_left - steps, 0) }
+inline fn spend(edit steps_left: Steps, steps: Steps) { steps_left = max(steps_left - steps, 0) }
 
 fn cost_of(switches: [Size], costs: [Int], presses: [Residue]) -> Int {
   claim result == switch_costs(switches, costs, presses)

@@ -69,6 +69,11 @@ pub proof fn alike_is_transitive(matrix: Matrix, a: [Int], b: [Int], c: [Int]) {
   claim matrix.are_alike(a, c) and matrix.are_alike(c, a)
 }
 
+pub proof fn alike_is_shared(matrix: Matrix, a: [Int], b: [Int], c: [Int]) {
+  require matrix.are_alike(a, b), matrix.are_alike(a, c)
+  claim matrix.are_alike(b, c)
+}
+
 spec fn moved(values: [Int], presses: [Term], times: Int, modulus: Int) -> [Int] {
   opaque
 

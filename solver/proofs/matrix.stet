@@ -329,3 +329,11 @@ pub proof fn undoing_reaches(
     inner_of_zeros(zeros, matrix.row(i), zeros.size)
   }
 }
+
+// The other solutions are just the presses that do the same as this one.
+pub proof fn solutions_are_alike(matrix: Matrix, start: [Int], presses: [Int], target: [Int]) {
+  require matrix.reaches(start, presses, target)
+  claim every other: List<Int> {
+    matrix.reaches(start, other, target) == matrix.are_alike(other, presses)
+  }
+}

@@ -67,6 +67,15 @@ pub proof fn ends_make_groups(plan: Plan, matrix: Matrix, number: Int, from: Int
     group_decides_switch(plan, matrix, from, from + depth, switch, a, b)
   }
 
+  prove every at in from..to {
+    every term in plan.moves()[at].presses { is_settled(levels, term.index) }
+  } by {
+    if plan.settled_by[term.index] is some(last) {
+      prove at <= last < to
+      prove levels[last - from].settles.has(term.index)
+    }
+  }
+
   prove every at in from..to { plan.levels[at].settles.has(plan.levels[at].move.spare) } by {
     prove touches(plan.moves()[at], plan.moves()[at].spare)
   }

@@ -233,6 +233,39 @@ proof fn trial_is_moved(
   }
 }
 
+// A solution is still one when a group's switches take their counts from the trial. To see why,
+// make the group's moves until its spares agree with the trial's. Those above `depth` already do.
+proof fn splice_is_alike(
+  matrix: Matrix,
+  levels: [Level],
+  trial: [Int],
+  solution: [Int],
+  splice: [Int],
+  depth: Int,
+) {
+  require is_group(matrix, levels), matrix.are_alike(solution, trial), 0 <= depth <= levels.size
+  require agree_above(solution, trial, levels, depth), keeps_others(levels, solution, splice)
+  require every level in levels { agree_on(splice, trial, level.settles) }
+  decreases levels.size - depth
+  claim matrix.are_alike(splice, trial)
+
+  if depth < levels.size {
+    move = levels[depth].move
+    closer = basis.with_spare(solution, move, trial[move.spare], matrix.modulus)
+    basis.spare_is_set(matrix, solution, move, trial[move.spare])
+    splice_is_alike(matrix, levels, trial, closer, splice, depth + 1)
+  } else {
+    prove every level in levels { agree_on(solution, trial, level.settles) }
+    prove every level in levels {
+      every term in level.move.presses { solution[term.index] == splice[term.index] }
+    } by {
+      unfold is_settled(levels, term.index)
+    }
+
+    prove solution == splice
+  }
+}
+
 // Groups have no switch in common, so the cheapest of each add up to the cheapest of them all.
 proof fn group_is_added(
   plan: Plan,
