@@ -13,14 +13,18 @@ pub data Switch { effects: List<Effect>, cost: Int = 1 }
 
 // Returns a switch that advances each of these indicators by one step.
 pub fn Switch.advancing(indicators: [Int], cost: Int = 1) -> Switch {
+  claim result.cost == cost and result.effects.size == indicators.size
+  claim every at, effect in result.effects {
+    effect.indicator == indicators[at] and effect.steps == 1
+  }
+
   Switch { effects: indicators.map(indicator => Effect { indicator }), cost }
 }
 
 // Some switches, and the indicators that they affect. Each indicator shows a reading from 0 to
 // `states - 1`, and then wraps around to 0.
 pub type Panel { matrix: Matrix, costs: List<Int> }
-  claim @matrix.is_valid() and @costs.size == @matrix.columns.size
-  claim every cost in @costs { cost >= 0 }
+  claim @matrix.is_valid() and search.are_costs(@matrix, @costs)
 
 // Why a description isn't a panel.
 pub type PanelError =
@@ -72,6 +76,8 @@ pub fn Panel.new(states: Int, indicators: Size, switches: [Switch]) -> Panel fai
   claim succeeds == is_description(states, indicators, switches)
   claim if succeeds { result.is_described_by(states, indicators, switches) }
   claim if fails error { is_fault_of_description(error, states, indicators, switches) }
+  claim never panics
+  claim terminates
 
   if states > max_states { fail :too_many_states(states) }
   if states < 2 or not modular.is_prime(states) { fail :not_prime(states) }
@@ -121,6 +127,9 @@ pub fn Panel.press(self, start: [Int], presses: [Int]) -> List<Int> fails InputE
     @is_fault_of(error, :start, start, @matrix.height)
       or @is_fault_of(error, :presses, presses, @costs.size)
   }
+
+  claim never panics
+  claim terminates
 
   readings = @residues(:start, start, @matrix.height)
   counts = @residues(:presses, presses, @costs.size)

@@ -83,6 +83,10 @@ pub fn Panel.solve(
       and every presses: List<Int> { not @reaches(start, presses, target) }
   }
 
+  // It always returns or fails. The only recursion is big's, as it multiplies by halves.
+  claim never panics except ["deep recursion"]
+  claim terminates
+
   // There's at most one search, and it has the caller's limit.
   claim search.cheapest.calls.size <= 1
   claim before search.cheapest(max_steps: limit) { limit == max_steps }
@@ -178,7 +182,13 @@ fn Panel.checked_solution(
 
   @check_presses(start, target, presses)
   var cost = 0
-  for switch, count in presses { cost += count * @costs[switch] }
+  for switch, count in presses {
+    invariant cost == inner(presses, @costs, switch)
+    invariant 0 <= cost <= (@matrix.modulus - 1) * @costs[..switch].sum()
+
+    prove @costs[..switch + 1].sum() <= @costs.sum()
+    cost += count * @costs[switch]
+  }
 
   prove every switch, count in presses {
     @always_presses(switch, start, target) == (count != 0 and plan.settled_by[switch] is none)

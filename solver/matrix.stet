@@ -34,9 +34,9 @@ pub fn Matrix.apply(self, start: [Residue], presses: [Residue]) -> List<Residue>
 
 // Adds a sparse vector to a dense one, a number of times.
 pub fn add_multiple(edit values: [Residue], terms: [Term], times: Residue, modulus: Modulus) {
-  spec are_reduced = are_below(old values, modulus) and fits(terms, values.size, modulus)
-
-  claim if are_reduced { are_below(values, modulus) }
+  proved require are_below(values, modulus), fits(terms, values.size, modulus)
+  claim never panics
+  claim are_below(values, modulus)
   claim is_added(old values, values, terms, times, modulus)
   claim every i, value in values {
     value == (old values)[i] or any term in terms { term.index == i }

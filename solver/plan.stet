@@ -115,6 +115,7 @@ spec fn are_last(last_move: [Size?], moves: [Move]) -> Bool {
 // The switches below `limit` that a level settles.
 spec fn settled_at(last_move: [Size?], level: Int, limit: Int) -> [Int] {
   require limit <= last_move.size
+  claim result.all_distinct(switch => switch)
   claim every switch in result {
     0 <= switch < limit and last_move[switch] is some(last) and last == level
   }
@@ -148,6 +149,8 @@ spec fn are_ends(ends: [Size], moves: [Move], last_move: [Size?]) -> Bool {
 pub spec fn is_group(matrix: Matrix, levels: [Level]) -> Bool {
   levels.size > 0 and are_settled_in_order(matrix, levels) and every depth, level in levels {
     is_move(matrix, level.move)
+      and basis.is_tidy(level.move)
+      and level.settles.all_distinct(switch => switch)
       and level.settles.has(level.move.spare)
       and (every switch in level.settles { touches(level.move, switch) })
       and (every term in level.move.presses { is_settled(levels, term.index) })

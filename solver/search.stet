@@ -1,11 +1,11 @@
 // Searches the sums of moves for the cheapest solution, by branch and bound.
 
-part proofs/search
+part proofs/costs, proofs/search
 
 import cost as work
 import ./basis { is_move, touches }
 import ./elimination { Move }
-import ./matrix { Matrix, Term, agree_on, entry, inner }
+import ./matrix { Matrix, Term, agree_on, are_below, entry, fits, inner }
 import ./modular { Residue }
 import ./plan {
   Level, Plan, agree_above, ends_make_groups, is_group, is_settled, level_costs,
@@ -30,7 +30,7 @@ type Search {
   steps_left: Steps,
 }
   claim @matrix.are_alike(@best, @trial)
-  claim every cost in @costs { cost >= 0 }
+  claim are_costs(@matrix, @costs)
 
 // Starts from any solution.
 pub fn cheapest(
@@ -40,7 +40,8 @@ pub fn cheapest(
   first: [Residue],
   max_steps: Steps,
 ) -> Found {
-  proved require plan.suits(matrix), matrix.allows(first), every cost in costs { cost >= 0 }
+  proved require plan.suits(matrix), matrix.allows(first), are_costs(matrix, costs)
+  claim never panics
   claim matrix.are_alike(result.presses, first)
   claim if result.is_finished {
     every rival: List<Int> {
@@ -101,6 +102,7 @@ fn Search.descend(edit self, levels: [Level], reserve: Steps) {
   proved require is_group(@matrix, levels)
   claim @follows(old self, levels)
   claim work.steps() <= @allowance(old self, levels) + 3
+  claim never panics
 
   proof sizes_add_up(levels)
   var has_improved = true
@@ -134,10 +136,21 @@ fn Search.descend(edit self, levels: [Level], reserve: Steps) {
 }
 
 fn Search.change_in_cost(self, presses: [Term], times: Residue) -> Int {
-  presses.sum(term => {
+  proved require fits(presses, @best.size, @matrix.modulus),
+    presses.all_distinct(term => term.index)
+  claim never panics
+  claim work.steps() <= presses.size
+
+  var change = 0
+  for at, term in presses {
+    invariant change.abs() <= (@matrix.modulus - 1) * price_of_terms(presses[..at], @costs)
+
+    proof move_is_affordable(@matrix, @costs, presses[..at + 1])
     count = @best[term.index]
-    @costs[term.index] * ((count + times * term.amount) % @matrix.modulus - count)
-  })
+    change += @costs[term.index] * ((count + times * term.amount) % @matrix.modulus - count)
+  }
+
+  change
 }
 
 // Searches under a low ceiling, which is quick, and raises it by half each time. Returns true if a
@@ -163,12 +176,18 @@ fn Search.look_for_bargain(edit self, levels: [Level], reserve: Steps) -> Bool {
 }
 
 fn Search.best_cost(edit self, levels: [Level]) -> Int {
+  proved require is_group(@matrix, levels)
   claim result == level_costs(levels, @costs, @best)
+  claim @trial == old @trial and @best == old @best and @follows(old self, levels)
+  claim never panics
   claim @steps_left == max(old @steps_left - settled_count(levels), 0)
   claim work.steps() <= levels.size + settled_count(levels)
 
   var cost = 0
-  for level in levels {
+  for depth, level in levels {
+    invariant cost == level_costs(levels[..depth], @costs, @best)
+
+    proof level_is_affordable(@matrix, @costs, levels, @best, depth)
     cost += cost_of(level.settles, @costs, @best)
     spend(edit @steps_left, level.settles.size)
   }
@@ -189,6 +208,7 @@ fn Search.explore(edit self, levels: [Level], ceiling: Int, reserve: Steps) -> B
   }
 
   claim level_costs(levels, @costs, @best) <= Int.max_value()
+  claim never panics
   claim result or @steps_left <= reserve
   claim work.steps()
     <= 4 * (old @steps_left - @steps_left) + if @steps_left == 0 { 4 * size_of(levels) } else { 0 }
@@ -206,11 +226,13 @@ fn Search.explore(edit self, levels: [Level], ceiling: Int, reserve: Steps) -> B
       and bound == min(ceiling, level_costs(levels, @costs, @best))
     invariant level_costs(levels, @costs, @best) <= Int.max_value()
     invariant are_spent(spent, levels, @costs, @trial, depth)
+    invariant spent.size == levels.size and 0 <= count <= @matrix.modulus
 
     // No solution that the odometer has passed costs less than the bound.
     invariant has_reached(@matrix, @costs, levels, @trial, depth, count, bound)
 
     level = levels[depth]
+    proof level_is_affordable(@matrix, @costs, levels, @trial, depth)
     if count == @matrix.modulus or spent[depth] + count * @costs[level.move.spare] >= bound {
       proof level_is_exhausted(@matrix, @costs, levels, @trial, depth, count, bound)
       if depth == 0 { return true }
@@ -224,7 +246,9 @@ fn Search.explore(edit self, levels: [Level], ceiling: Int, reserve: Steps) -> B
     @set_spare(level.move, count)
     proof trial_is_moved(@matrix, @costs, levels, earlier, @trial, spent, depth, count, bound)
     spend(edit @steps_left, steps_per_turn + level.settles.size)
+    proof level_is_affordable(@matrix, @costs, levels, @trial, depth)
     cost = spent[depth] + cost_of(level.settles, @costs, @trial)
+    prove cost == level_costs(levels[..depth + 1], @costs, @trial)
     if cost >= bound {
       proof count_is_ruled_out(@matrix, @costs, levels, @trial, depth, bound, bound)
       count += 1
@@ -236,6 +260,7 @@ fn Search.explore(edit self, levels: [Level], ceiling: Int, reserve: Steps) -> B
       proof count_is_ruled_out(@matrix, @costs, levels, @trial, depth, bound, cost)
       @keep_trial(levels)
       proof same_level_costs(levels, @costs, @best, @trial)
+      prove level_costs(levels, @costs, @best) == cost
       bound = cost
       count += 1
     }
@@ -245,12 +270,14 @@ fn Search.explore(edit self, levels: [Level], ceiling: Int, reserve: Steps) -> B
 // Makes a move as often as it takes to bring its spare switch to this count.
 fn Search.set_spare(edit self, move: Move, count: Residue) {
   proved require is_move(@matrix, move), count < @matrix.modulus
+  claim never panics
   claim @matrix.are_alike(old @trial, @trial) and @trial[move.spare] == count
   claim every switch in 0..@trial.size {
     touches(move, switch) or @trial[switch] == (old @trial)[switch]
   }
 
-  claim @steps_left <= old @steps_left and work.steps() <= move.presses.size
+  claim @steps_left <= old @steps_left
+  claim work.steps() <= move.presses.size
   claim @steps_left == 0 or work.steps() <= old @steps_left - @steps_left
 
   times = modular.distance(@trial[move.spare], count, @matrix.modulus)
@@ -262,7 +289,8 @@ fn Search.set_spare(edit self, move: Move, count: Residue) {
 
 fn Search.keep_trial(edit self, levels: [Level]) {
   proved require is_group(@matrix, levels)
-  claim keeps_others(levels, old @best, @best)
+  claim never panics
+  claim @trial == old @trial and @follows(old self, levels)
   claim every level in levels { agree_on(@best, @trial, level.settles) }
   claim @steps_left == max(old @steps_left - settled_count(levels), 0)
   claim work.steps() <= levels.size + settled_count(levels)
@@ -285,12 +313,31 @@ fn Search.keep_trial(edit self, levels: [Level]) {
 inline fn spend(edit steps_left: Steps, steps: Steps) { steps_left = max(steps_left - steps, 0) }
 
 fn cost_of(switches: [Size], costs: [Int], presses: [Residue]) -> Int {
+  proved require presses.size == costs.size, are_below(switches, costs.size), are_natural(costs)
+  proved require switch_costs(switches, costs, presses) <= Int.max_value()
   claim result == switch_costs(switches, costs, presses)
+  claim never panics
 
-  switches.sum(switch => costs[switch] * presses[switch])
+  var cost = 0
+  for at, switch in switches {
+    invariant cost >= 0 and cost == switch_costs(switches[..at], costs, presses)
+
+    proof switches_cost_at_least(switches[at + 1..], costs, presses)
+    prove switch_costs(switches[..at + 1], costs, presses) <= Int.max_value()
+    cost += costs[switch] * presses[switch]
+  }
+
+  cost
 }
 
 // The claims are written in terms of these definitions, which are never compiled.
+
+// Whether each switch has a cost, and the dearest presses of all cost no more than an Int holds.
+pub spec fn are_costs(matrix: Matrix, costs: [Int]) -> Bool {
+  costs.size == matrix.columns.size
+    and (every cost in costs { cost >= 0 })
+    and (matrix.modulus - 1) * costs.sum() <= Int.max_value()
+}
 
 // The most loop iterations that a search can take. They're in proportion to its steps, apart from
 // a fixed number of passes over the moves and the switches.
