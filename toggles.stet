@@ -183,7 +183,6 @@ fn Panel.checked_solution(
   @check_presses(start, target, presses)
   var cost = 0
   for switch, count in presses {
-    invariant cost == inner(presses, @costs, switch)
     invariant 0 <= cost <= (@matrix.modulus - 1) * @costs[..switch].sum()
 
     prove @costs[..switch + 1].sum() <= @costs.sum()

@@ -36,11 +36,11 @@ pub fn are_sound(matrix: Matrix, moves: [Move]) -> Bool {
 
   var scratch = Accumulator.new(matrix.height, matrix.modulus)
   for number, move in moves {
+    // Each move so far owns its spare, and presses no switch that another owns.
     invariant every done in 0..number {
       is_move(matrix, moves[done]) and owns(owner, done, moves[done])
     }
 
-    proof if are_good { good_move_is_owner(matrix, moves, owner, number) }
     if not is_owner(owner, number, move) or not cancels(matrix, move.presses, edit scratch) {
       return false
     }

@@ -220,9 +220,10 @@ fn Echelon.presses_for(
   spec var left = @pivots.size
   loop {
     decreases left
+
+    // The presses so far, and the pivots that are left, together do what the recipe does.
     invariant scratch.modulus == @modulus and @is_traded(recipe, presses, scratch.totals)
     invariant 0 <= left <= @pivots.size and scratch.is_clear_from(left)
-    invariant @are_pivot_presses(presses)
     invariant every term in presses {
       every number in 0..left { @pivots[number].switch != term.index }
     }

@@ -52,9 +52,7 @@ pub fn add_multiple(edit values: [Residue], terms: [Term], times: Residue, modul
     return
   }
 
-  for at, term in terms {
-    invariant is_added(old values, values, terms[..at], times, modulus)
-
+  for term in terms {
     values[term.index] = (values[term.index] + times * term.amount) % modulus
   }
 }
@@ -98,9 +96,7 @@ pub fn excess(start: [Residue], target: [Residue], modulus: Modulus) -> List<Ter
   claim fits(result, start.size, modulus) and is_added(target, start, result, 1, modulus)
   claim never panics
 
-  terms = terms_of(List.filled_by(start.size, i => modular.distance(target[i], start[i], modulus)))
-  prove every i, term in terms { amount_at(terms, i) == term.amount } by { term_is_alone(terms, i) }
-  terms
+  terms_of(List.filled_by(start.size, i => modular.distance(target[i], start[i], modulus)))
 }
 
 // Whether no switch changes this weighted sum of the indicators.

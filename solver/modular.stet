@@ -67,7 +67,6 @@ pub fn inverse(value: Residue, prime: Modulus) -> Residue {
     invariant vanishes(value * smaller_factor - smaller, prime)
     invariant 1 < larger <= prime and are_coprime(larger, smaller)
 
-    proof remainder_is_coprime(larger, smaller)
     factor = distance(larger / smaller * smaller_factor % prime, larger_factor, prime)
     (larger, smaller) = (smaller, larger % smaller)
     (larger_factor, smaller_factor) = (smaller_factor, factor)

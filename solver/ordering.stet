@@ -38,11 +38,7 @@ fn linked_sets(moves: [Move], switch_count: Size) -> List<List<Size>> {
   for number, move in moves {
     invariant are_all_below(pressed_by, moves.size)
 
-    for term in move.presses {
-      invariant are_all_below(pressed_by, moves.size)
-
-      pressed_by[term.index].push(number)
-    }
+    for term in move.presses { pressed_by[term.index].push(number) }
   }
 
   var sets = List<List<Size>>(), is_seen = List.filled(moves.size, false)
@@ -53,13 +49,9 @@ fn linked_sets(moves: [Move], switch_count: Size) -> List<List<Size>> {
     var set: List<Size> = [first], visited = 0
     while set.get(visited) is some(number) {
       decreases set.size - visited + unseen(is_seen)
-      invariant are_all_below(pressed_by, moves.size)
 
       spec most = set.size + unseen(is_seen)
       for term in moves[number].presses {
-        invariant are_all_below(pressed_by, moves.size)
-        invariant set.size + unseen(is_seen) == most
-
         for neighbor in replace(edit pressed_by[term.index], []) {
           invariant set.size + unseen(is_seen) == most
 

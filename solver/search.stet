@@ -61,8 +61,6 @@ pub fn cheapest(
       is_cheapest(matrix, costs, plan.levels[..from], first, search.best)
     }
 
-    invariant matrix.are_alike(search.trial, first)
-    invariant from <= plan.levels.size and search.steps_left <= max_steps
     invariant work.steps()
       <= most_work(max_steps - search.steps_left, plan.levels[..from], first.size)
 
@@ -104,11 +102,9 @@ fn Search.descend(edit self, levels: [Level], reserve: Steps) {
   claim work.steps() <= @allowance(old self, levels) + 3
   claim never panics
 
-  proof sizes_add_up(levels)
   var has_improved = true
   while replace(edit has_improved, false) {
     decreases @steps_left + Int(has_improved)
-    invariant work.steps() <= @allowance(old self, levels)
 
     spec left = @steps_left
     for at, level in levels {
@@ -116,7 +112,6 @@ fn Search.descend(edit self, levels: [Level], reserve: Steps) {
       invariant work.steps() <= @allowance(old self, levels) + Int(at == 0)
 
       for way, times in [1, @matrix.modulus - 1][..min(2, @matrix.modulus - 1)] {
-        invariant @steps_left + Int(has_improved) <= left
         invariant work.steps() <= @allowance(old self, levels) + 2 * Int(way == 0)
 
         if @steps_left <= reserve { return }
@@ -185,8 +180,6 @@ fn Search.best_cost(edit self, levels: [Level]) -> Int {
 
   var cost = 0
   for depth, level in levels {
-    invariant cost == level_costs(levels[..depth], @costs, @best)
-
     proof level_is_affordable(@matrix, @costs, levels, @best, depth)
     cost += cost_of(level.settles, @costs, @best)
     spend(edit @steps_left, level.settles.size)
@@ -224,7 +217,6 @@ fn Search.explore(edit self, levels: [Level], ceiling: Int, reserve: Steps) -> B
         + if @steps_left == 0 { 4 * size_of(levels) } else { 0 }
     invariant @follows(old self, levels)
       and bound == min(ceiling, level_costs(levels, @costs, @best))
-    invariant level_costs(levels, @costs, @best) <= Int.max_value()
     invariant are_spent(spent, levels, @costs, @trial, depth)
     invariant spent.size == levels.size and 0 <= count <= @matrix.modulus
 
@@ -248,7 +240,6 @@ fn Search.explore(edit self, levels: [Level], ceiling: Int, reserve: Steps) -> B
     spend(edit @steps_left, steps_per_turn + level.settles.size)
     proof level_is_affordable(@matrix, @costs, levels, @trial, depth)
     cost = spent[depth] + cost_of(level.settles, @costs, @trial)
-    prove cost == level_costs(levels[..depth + 1], @costs, @trial)
     if cost >= bound {
       proof count_is_ruled_out(@matrix, @costs, levels, @trial, depth, bound, bound)
       count += 1
@@ -260,7 +251,6 @@ fn Search.explore(edit self, levels: [Level], ceiling: Int, reserve: Steps) -> B
       proof count_is_ruled_out(@matrix, @costs, levels, @trial, depth, bound, cost)
       @keep_trial(levels)
       proof same_level_costs(levels, @costs, @best, @trial)
-      prove level_costs(levels, @costs, @best) == cost
       bound = cost
       count += 1
     }
@@ -295,13 +285,8 @@ fn Search.keep_trial(edit self, levels: [Level]) {
   claim @steps_left == max(old @steps_left - settled_count(levels), 0)
   claim work.steps() <= levels.size + settled_count(levels)
 
-  for depth, level in levels {
-    for at, switch in level.settles {
-      invariant every done in levels[..depth] { agree_on(@best, @trial, done.settles) }
-      invariant agree_on(@best, @trial, level.settles[..at])
-
-      @best[switch] = @trial[switch]
-    }
+  for level in levels {
+    for switch in level.settles { @best[switch] = @trial[switch] }
 
     spend(edit @steps_left, level.settles.size)
   }

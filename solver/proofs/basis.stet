@@ -10,38 +10,17 @@ spec fn owns(owner: [Size?], number: Int, move: Move) -> Bool {
     }
 }
 
-proof fn good_move_is_owner(matrix: Matrix, moves: [Move], owner: [Size?], number: Size) {
-  require are_moves(matrix, moves), number < moves.size, owner.size == matrix.columns.size
-  require every switch, own in owner {
-    if own is some(at) { at < moves.size and moves[at].spare == switch }
-  }
-
-  spec move = moves[number]
-
-  require is_tidy(move), owner[move.spare] is not none
-
-  claim owner[move.spare] == number
-  claim every term in move.presses[..move.presses.size - 1] { owner[term.index] is none }
-}
-
 // The moves are as good in any order.
 pub proof fn order_is_ignored(matrix: Matrix, before: [Move], after: [Move]) {
   require is_permutation(after, before), is_basis(matrix, before)
   claim is_basis(matrix, after)
 
-  prove before.all_distinct(move => move.spare)
-  prove after.all_distinct(move => move.spare)
   prove every move in before {
     every other in before { touches(move, other.spare) == (move.spare == other.spare) }
   }
 
-  prove every move in after {
-    every other in after { touches(move, other.spare) == (move.spare == other.spare) }
-  }
-
   prove matrix.is_decided_by(after.map(move => move.spare)) by {
     unfold matrix.is_decided_by(before.map(move => move.spare))
-    unfold matrix.is_decided_by(after.map(move => move.spare))
   }
 }
 

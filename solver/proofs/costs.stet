@@ -8,11 +8,6 @@ spec fn price(switches: [Size], costs: [Int]) -> Int {
   switches.sum(switch => entry(costs, switch))
 }
 
-proof fn same_price(switches: [Size], a: [Int], b: [Int]) {
-  require agree_on(a, b, switches)
-  claim price(switches, a) == price(switches, b)
-}
-
 proof fn price_is_bounded(switches: [Size], costs: [Int]) {
   require switches.all_distinct(switch => switch), are_natural(costs)
   decreases switches.size
@@ -22,7 +17,6 @@ proof fn price_is_bounded(switches: [Size], costs: [Int]) {
     others = switches[..switches.size - 1]
     unpaid = if last < costs.size { costs.with_item_at(last, 0) } else { costs }
     price_is_bounded(others, unpaid)
-    same_price(others, costs, unpaid)
   }
 }
 
@@ -84,11 +78,9 @@ proof fn level_is_affordable(
   settled_once(matrix, levels, depth + 1)
   settled_above_costs(levels, costs, presses, depth)
   price_is_bounded(earlier + own, costs)
-  switches_cost_at_least(earlier, costs, presses)
   switches_cost_at_most(earlier, costs, presses, most)
   switches_cost_at_most(own, costs, presses, most)
   prove price(earlier, costs) + price(own, costs) <= costs.sum()
-  prove above + most * price(own, costs) <= Int.max_value()
   prove costs[levels[depth].move.spare] <= price(own, costs)
 }
 
@@ -97,7 +89,6 @@ proof fn move_is_affordable(matrix: Matrix, costs: [Int], presses: [Term]) {
   claim (matrix.modulus - 1) * price_of_terms(presses, costs) <= Int.max_value()
 
   price_is_bounded(presses.map(term => term.index), costs)
-  prove price_of_terms(presses, costs) == price(presses.map(term => term.index), costs)
 }
 
 spec fn price_of_terms(presses: [Term], costs: [Int]) -> Int {

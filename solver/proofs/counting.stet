@@ -50,23 +50,12 @@ proof fn variant_is_listed(
     == (is_variant(matrix, moves, base, free, presses)
       and (free == 0 or entry(presses, moves[free - 1].spare) < limit))
 
-  if free == 0 {
-    if is_variant(matrix, moves, base, 0, presses) {
-      prove presses == base by { unfold matrix.is_decided_by(moves.map(move => move.spare)) }
-    }
-  } else if limit > 0 {
+  if free > 0 and limit > 0 {
     turned = with_spare(base, moves[free - 1], limit - 1, matrix.modulus)
     spare_is_set(matrix, base, moves[free - 1], limit - 1)
     variant_is_listed(matrix, moves, base, free, limit - 1, presses)
     variant_is_listed(matrix, moves, turned, free - 1, matrix.modulus, presses)
     prove matrix.are_alike(presses, base) == matrix.are_alike(presses, turned)
-    prove every number, move in moves {
-      number == free - 1 or entry(turned, move.spare) == entry(base, move.spare)
-    }
-
-    prove is_variant(matrix, moves, turned, free - 1, presses)
-      == (is_variant(matrix, moves, base, free, presses)
-        and entry(presses, moves[free - 1].spare) == limit - 1)
   }
 }
 
@@ -78,7 +67,6 @@ proof fn variants_differ(matrix: Matrix, moves: [Move], base: [Int], free: Int, 
 
   if free > 0 and limit > 0 {
     turned = with_spare(base, moves[free - 1], limit - 1, matrix.modulus)
-    spare_is_set(matrix, base, moves[free - 1], limit - 1)
     variants_differ(matrix, moves, base, free, limit - 1)
     variants_differ(matrix, moves, turned, free - 1, matrix.modulus)
     prove every presses in variants(matrix.modulus, moves, turned, free - 1, matrix.modulus) {

@@ -188,15 +188,6 @@ proof fn separator_separates(echelon: Echelon, last: Int, from: Int) {
       if pivot.lead.index >= from { vanishes(pivot_sum(pivot, weights), echelon.modulus) }
     } by {
       same_dot(pivot.tail, weights, later)
-      if pivot.lead.index == from {
-        lead_is_cleared(
-          pivot.lead.amount,
-          pivot.minus_inverse,
-          dot(pivot.tail, later),
-          weights[from],
-          echelon.modulus,
-        )
-      }
     }
   }
 }
@@ -209,12 +200,6 @@ proof fn rest_is_separated(echelon: Echelon, rest: [Term]) {
   claim ignores(weights, echelon.pivots, echelon.modulus) and dot(rest, weights) == rest[0].amount
 
   separator_separates(echelon, rest[0].index, 0)
-  unweighted_dot(rest[1..], weights)
-}
-
-proof fn unweighted_dot(terms: [Term], weights: [Int]) {
-  require every term in terms { entry(weights, term.index) == 0 }
-  claim dot(terms, weights) == 0
 }
 
 proof fn same_dot(terms: [Term], a: [Int], b: [Int]) {

@@ -276,9 +276,6 @@ pub proof fn lone_difference_vanishes(
 pub proof fn term_is_alone(terms: [Term], at: Int) {
   require terms.all_distinct(term => term.index), 0 <= at < terms.size
   claim amount_at(terms, terms[at].index) == terms[at].amount
-
-  prove amount_at(terms[..at], terms[at].index) == 0
-  prove amount_at(terms[at + 1..], terms[at].index) == 0
 }
 
 proof fn inner_is_natural(values: [Residue], weights: [Residue], size: Int) {
@@ -300,10 +297,6 @@ pub proof fn sums_differ(
   inner_of_added(target, start, change, 1, weights, modulus)
   inner_is_natural(start, weights, start.size)
   inner_is_natural(target, weights, start.size)
-  prove not vanishes(
-    inner(start, weights, start.size) - inner(target, weights, start.size),
-    modulus,
-  )
 }
 
 // Presses that undo the excess reach the target.

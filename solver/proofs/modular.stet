@@ -21,24 +21,6 @@ spec fn are_coprime(a: Int, b: Int) -> Bool {
   every divisor in 2..b + 1 { a % divisor != 0 or b % divisor != 0 }
 }
 
-proof fn divisor_is_shared(a: Int, b: Int, divisor: Int) {
-  require a > 0, b > 0, divisor > 0, b % divisor == 0, a % b % divisor == 0
-  claim a % divisor == 0
-
-  combination_vanishes(a, a % b, a / b, b, divisor)
-}
-
-proof fn remainder_is_coprime(larger: Int, smaller: Int) {
-  require 1 < smaller < larger, are_coprime(larger, smaller)
-  claim larger % smaller > 0 and are_coprime(smaller, larger % smaller)
-
-  prove every divisor in 2..smaller {
-    if smaller % divisor == 0 and larger % smaller % divisor == 0 { larger % divisor == 0 }
-  } by {
-    divisor_is_shared(larger, smaller, divisor)
-  }
-}
-
 // The residue that a number wraps around to.
 pub spec fn wrapped(number: Int, modulus: Int) -> Int {
   opaque

@@ -71,7 +71,6 @@ pub proof fn ends_make_groups(plan: Plan, matrix: Matrix, number: Int, from: Int
     every term in plan.moves()[at].presses { is_settled(levels, term.index) }
   } by {
     if plan.settled_by[term.index] is some(last) {
-      prove at <= last < to
       prove levels[last - from].settles.has(term.index)
     }
   }

@@ -112,14 +112,11 @@ proof fn recipe_grows(
 
   claim echelon.leaves_totals(column, recipe + [added], after)
 
-  lead_is_cleared(pivot.lead.amount, pivot.minus_inverse, first.amount, added.amount, modulus)
   prove every i in 0..whole.size {
     vanishes(
       whole[i] + added.amount * entry(pivot_row(echelon.pivots, i), added.index) - after[i],
       modulus,
     )
-  } by {
-    cases i == first.index
   }
 }
 
@@ -186,11 +183,7 @@ proof fn last_is_traded(
     )
   } by {
     row = pivot_row(echelon.pivots, i)
-    gap = entry(echelon.matrix.row(i), pivot.switch)
-      + dot(pivot.recipe, row)
-      - entry(row, last.index)
     rest = [pivot.lead] + pivot.tail
-    prove is_made_from(echelon.matrix, echelon.pivots, pivot.switch, pivot.recipe, rest)
     prove entry(row, last.index) == amount_at(rest, i)
     prove vanishes(
       amount_at(echelon.matrix.columns[pivot.switch], i)
@@ -198,10 +191,8 @@ proof fn last_is_traded(
         - amount_at(rest, i),
       modulus,
     )
-    prove vanishes(gap, modulus)
     inner_of_added(others, whole, [last], 1, row, modulus)
     inner_of_added(others, after, pivot.recipe, last.amount, row, modulus)
-    modular.combination_vanishes(last.amount * gap, 0, last.amount, gap, modulus)
   }
 }
 
@@ -262,8 +253,5 @@ proof fn move_is_made(echelon: Echelon, number: Int, undoing: [Term], move: Move
   require echelon.matrix.undoes(undoing, echelon.matrix.columns[move.spare])
   claim echelon.is_move_of(number, move)
 
-  prove is_tidy(move)
-
-  matrix.term_is_alone(move.presses, undoing.size)
   prove is_move(echelon.matrix, move)
 }

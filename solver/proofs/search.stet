@@ -258,11 +258,7 @@ proof fn splice_is_alike(
     prove every level in levels { agree_on(solution, trial, level.settles) }
     prove every level in levels {
       every term in level.move.presses { solution[term.index] == splice[term.index] }
-    } by {
-      unfold is_settled(levels, term.index)
     }
-
-    prove solution == splice
   }
 }
 
