@@ -43,37 +43,44 @@ Switches and indicators are numbered from 0. Every indicator has the same number
 | `presses` | How often to press each switch, from 0 to `states - 1` times, in any order. |
 | `cost` | What those presses cost. |
 | `solution_count` | How many such lists of presses reach the target, as a `big.Nat`. |
-| `needed` | The switches that every one of those presses. |
+| `needed` | The switches that every one of those presses, in ascending order. |
 
 `:impossible` holds an `Obstacle`. Multiply each reading by its entry in `weights`, and add them up modulo the number of states. No switch changes that sum, but it's `start_sum` at the start and `target_sum` at the target.
 
 ## Speed
-Finding a solution or an obstacle takes polynomial time. Finding the cheapest is NP-hard, so that search stops after about `max_steps`. The default of a billion takes about a second, and `Int.max_value()` lets it run to the end. The same call always gives the same answer.
+Finding a solution or an obstacle takes polynomial time. Finding the cheapest is NP-hard, so that search stops after about `max_steps`. The default of a billion takes 0.9 to 1.5 seconds on the benchmark's puzzles, and `Int.max_value()` lets it run to the end. Unrelated parts of a panel each get a share of the steps, so a hard part may be cut short while others leave theirs unused. The same call always gives the same answer.
 
 These times are from bench/main.stet, with the default limit.
 
 | Puzzle | Seconds | Outcome |
 |-|-:|-|
 | Lights Out, 19 by 19, with 2^16 solutions | 0.03 | cheapest |
-| Lights Out, 30 by 30, with 2^20 solutions | 0.7 | best found |
+| Lights Out, 30 by 30, with 2^20 solutions | 0.9 | best found |
 | Lights Out, 200 by 200, with one solution | 0.7 | cheapest |
-| 200 switches on 24 lights | 0.5 | cheapest |
+| 200 switches on 24 lights | 0.8 | cheapest |
+| 40 free switches on one light, and two dear ones | 0.00 | cheapest |
+| The same, when the 40 cost 1 each | 1.3 | best found |
 | 1,000 switches that each move most of 1,000 indicators, with 2^31 - 1 states | 0.5 | cheapest |
-| 100,000 unrelated rooms of three switches | 0.2 | cheapest |
+| 100,000 unrelated rooms of three switches | 0.4 | cheapest |
 
 `max_steps` doesn't limit the elimination. At worst that takes cubic time and quadratic memory, so limit the size of a panel that comes from someone you don't trust.
 
 ## What's proved
-These hold for every call that returns.
-- `Panel.new` accepts exactly the valid descriptions, and the panel's switches cost and do what was described. `solve` and `press` fail exactly when a list has the wrong size or a number that's out of range.
+These hold for every input.
+- `Panel.new`, `solve` and `press` always end, and never panic or overflow. That leaves out running out of memory, or of stack while `big` multiplies out the count.
+- `Panel.new` accepts exactly the valid descriptions, and the panel's switches cost and do what was described. `solve` and `press` fail exactly when a list has the wrong size or a number that's out of range. The reason in a refusal is true of what was passed.
 - The returned presses give exactly the target, and `cost` is what they cost.
-- No solution costs less than one that's called cheapest.
+- No solution costs less than one that's called cheapest. If there's only one solution, it's called cheapest, whatever `max_steps` is.
+- `solution_count` is exact, and `needed` has just the switches that every solution presses, even if the search was cut short.
 - No switch changes an obstacle's sum, it differs between the start and the target, and so no presses reach the target.
-- Every solution presses each switch in `needed`.
+- The search runs at most 6 loop iterations for each of `max_steps`, plus 40 passes over the combinations of presses that cancel out, and 2 over the switches. That doesn't count finding and ordering those combinations, or working out `solution_count`.
 
-Those proofs rely on three checks that run on every call, and would panic if the solver had a bug: that the presses reach the target, that an obstacle's weights work, and that each combination of presses that the search uses really cancels out.
+`solve` also checks its presses, its weights and those combinations on every call. The checks are proved to pass. The proofs assume that `big` and Stet's standard library do what they say.
 
-The rest is only tested, against a solver that tries every list of presses, and against the published answers for Lights Out:
-- `solve` returns, with no panic, and finishes its search if it has enough steps.
-- `solution_count` is exact.
-- `needed` leaves no switch out.
+## What's only tested
+- The search finishes if it has enough steps, as it does with `Int.max_value()`.
+- How good a `:best_found` answer is.
+- How long a step takes. A test fixes the steps that one puzzle is charged, and test/default_limit.stet fails if the default takes 15 seconds. Only the benchmark shows a smaller slowdown.
+- The text of each refusal.
+
+The tests also compare the answers with a solver that tries every list of presses, on small puzzles and on ones of 700 switches that are joined from those, and with the published answers for Lights Out.
