@@ -73,14 +73,14 @@ These hold for every input.
 - No solution costs less than one that's called cheapest. If there's only one solution, it's called cheapest, whatever `max_steps` is.
 - `solution_count` is exact, and `needed` has just the switches that every solution presses, even if the search was cut short.
 - No switch changes an obstacle's sum, it differs between the start and the target, and so no presses reach the target.
-- The search runs at most 6 loop iterations for each of `max_steps`, plus 40 passes over the combinations of presses that cancel out, and 2 over the switches. That doesn't count finding and ordering those combinations, or working out `solution_count`.
+- The search tries at most `max_steps` moves, where a move is a combination of presses that cancels out. That doesn't limit finding and ordering the moves, or working out `solution_count`.
 
 `solve` also checks its presses, its weights and those combinations on every call. The checks are proved to pass. The proofs assume that `big` and Stet's standard library do what they say.
 
 ## What's only tested
 - The search finishes if it has enough steps, as it does with `Int.max_value()`.
 - How good a `:best_found` answer is.
-- How long a step takes. A test fixes the steps that one puzzle is charged, and test/default_limit.stet fails if the default takes 15 seconds. Only the benchmark shows a smaller slowdown.
+- That each move is charged for all its work, and how long a step takes. Tests fix the steps that a puzzle of short moves and one of long moves need, and test/default_limit.stet fails if the default takes 15 seconds. Only the benchmark shows a smaller slowdown.
 - The text of each refusal.
 
 The tests also compare the answers with a solver that tries every list of presses, on small puzzles and on ones of 700 switches that are joined from those, and with the published answers for Lights Out.

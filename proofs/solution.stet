@@ -6,6 +6,7 @@ proof fn count_is_exact(panel: Panel, start: [Int], target: [Int], presses: [Int
   require panel.reaches(start, presses, target), plan.suits(panel.matrix)
   claim panel.has_solutions(big.power(panel.matrix.modulus, plan.levels.size), start, target)
 
+  matrix.solutions_are_alike(panel.matrix, start, presses, target)
   basis.solutions_are_counted(panel.matrix, plan.moves(), presses)
   listing = Listing { solutions: basis.all_solutions(panel.matrix, plan.moves(), presses) }
   prove panel.is_listing(listing, start, target)

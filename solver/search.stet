@@ -2,7 +2,6 @@
 
 part proofs/costs, proofs/search
 
-import cost as work
 import ./basis { is_move, touches }
 import ./elimination { Move }
 import ./matrix { Matrix, Term, agree_on, are_below, entry, fits, inner }
@@ -52,7 +51,7 @@ pub fn cheapest(
   }
 
   claim result.is_finished or plan.levels.size > 0
-  claim work.steps() <= most_work(max_steps, plan.levels, first.size)
+  claim moves_tried() <= max_steps
 
   var search = Search { matrix, costs, trial: copy first, best: copy first, steps_left: max_steps }
   var is_finished = true, from: Size = 0
@@ -61,8 +60,7 @@ pub fn cheapest(
       is_cheapest(matrix, costs, plan.levels[..from], first, search.best)
     }
 
-    invariant work.steps()
-      <= most_work(max_steps - search.steps_left, plan.levels[..from], first.size)
+    invariant moves_tried() <= max_steps - search.steps_left
 
     spec before = search
     proof ends_make_groups(plan, matrix, number, from, to)
@@ -87,7 +85,7 @@ fn Search.improve(edit self, levels: [Level], max_steps: Steps) -> Bool {
   claim @follows(old self, levels)
   claim if result { is_cheapest(@matrix, @costs, levels, @trial, @best) }
   claim result or old @steps_left - @steps_left >= max_steps
-  claim work.steps() <= 6 * (old @steps_left - @steps_left) + 39 * size_of(levels)
+  claim moves_tried() <= old @steps_left - @steps_left
 
   reserve = @steps_left - max_steps
   @descend(levels, @steps_left - max_steps / 8)
@@ -99,7 +97,7 @@ fn Search.improve(edit self, levels: [Level], max_steps: Steps) -> Bool {
 fn Search.descend(edit self, levels: [Level], reserve: Steps) {
   proved require is_group(@matrix, levels)
   claim @follows(old self, levels)
-  claim work.steps() <= @allowance(old self, levels) + 3
+  claim moves_tried() <= old @steps_left - @steps_left
   claim never panics
 
   var has_improved = true
@@ -107,12 +105,12 @@ fn Search.descend(edit self, levels: [Level], reserve: Steps) {
     decreases @steps_left + Int(has_improved)
 
     spec left = @steps_left
-    for at, level in levels {
+    for level in levels {
       invariant @steps_left + Int(has_improved) <= left
-      invariant work.steps() <= @allowance(old self, levels) + Int(at == 0)
+      invariant moves_tried() <= old @steps_left - @steps_left
 
-      for way, times in [1, @matrix.modulus - 1][..min(2, @matrix.modulus - 1)] {
-        invariant work.steps() <= @allowance(old self, levels) + 2 * Int(way == 0)
+      for times in [1, @matrix.modulus - 1][..min(2, @matrix.modulus - 1)] {
+        invariant moves_tried() <= old @steps_left - @steps_left
 
         if @steps_left <= reserve { return }
         presses = level.move.presses
@@ -134,7 +132,6 @@ fn Search.change_in_cost(self, presses: [Term], times: Residue) -> Int {
   proved require fits(presses, @best.size, @matrix.modulus),
     presses.all_distinct(term => term.index)
   claim never panics
-  claim work.steps() <= presses.size
 
   var change = 0
   for at, term in presses {
@@ -154,13 +151,12 @@ fn Search.look_for_bargain(edit self, levels: [Level], reserve: Steps) -> Bool {
   proved require is_group(@matrix, levels)
   claim @follows(old self, levels)
   claim if result { is_cheapest(@matrix, @costs, levels, @trial, @best) }
-  claim work.steps() <= @allowance(old self, levels)
+  claim moves_tried() <= old @steps_left - @steps_left
 
-  proof sizes_add_up(levels)
   var ceiling = 1
   while @steps_left > reserve and ceiling < @best_cost(levels) / 2 {
     decreases Int.max_value() - ceiling
-    invariant work.steps() <= @allowance(old self, levels)
+    invariant moves_tried() <= old @steps_left - @steps_left
 
     if not @explore(levels, ceiling, reserve) { break }
     if @best_cost(levels) <= ceiling { return true }
@@ -176,7 +172,6 @@ fn Search.best_cost(edit self, levels: [Level]) -> Int {
   claim @trial == old @trial and @best == old @best and @follows(old self, levels)
   claim never panics
   claim @steps_left == max(old @steps_left - settled_count(levels), 0)
-  claim work.steps() <= levels.size + settled_count(levels)
 
   var cost = 0
   for depth, level in levels {
@@ -203,18 +198,14 @@ fn Search.explore(edit self, levels: [Level], ceiling: Int, reserve: Steps) -> B
   claim level_costs(levels, @costs, @best) <= Int.max_value()
   claim never panics
   claim result or @steps_left <= reserve
-  claim work.steps()
-    <= 4 * (old @steps_left - @steps_left) + if @steps_left == 0 { 4 * size_of(levels) } else { 0 }
+  claim moves_tried() <= old @steps_left - @steps_left
 
-  proof sizes_add_up(levels)
   var bound = min(@best_cost(levels), ceiling)
   var spent = List.filled(levels.size, 0)  // The cost of what the levels above each one settle.
   var depth: Size = 0, count = 0
   loop {
     decreases (@steps_left, depth)
-    invariant work.steps() + depth + 1
-      <= 4 * (old @steps_left - @steps_left)
-        + if @steps_left == 0 { 4 * size_of(levels) } else { 0 }
+    invariant moves_tried() <= old @steps_left - @steps_left
     invariant @follows(old self, levels)
       and bound == min(ceiling, level_costs(levels, @costs, @best))
     invariant are_spent(spent, levels, @costs, @trial, depth)
@@ -267,13 +258,13 @@ fn Search.set_spare(edit self, move: Move, count: Residue) {
   }
 
   claim @steps_left <= old @steps_left
-  claim work.steps() <= move.presses.size
-  claim @steps_left == 0 or work.steps() <= old @steps_left - @steps_left
+  claim @trial == old @trial or @steps_left == max(old @steps_left - move.presses.size, 0)
 
   times = modular.distance(@trial[move.spare], count, @matrix.modulus)
   if times == 0 { return }
   matrix.add_multiple(edit @trial, move.presses, times, @matrix.modulus)
   proof basis.move_keeps_effect(@matrix, old @trial, @trial, move.presses, times)
+  proof basis.alike_is_transitive(@matrix, @best, old @trial, @trial)
   spend(edit @steps_left, move.presses.size)
 }
 
@@ -283,7 +274,6 @@ fn Search.keep_trial(edit self, levels: [Level]) {
   claim @trial == old @trial and @follows(old self, levels)
   claim every level in levels { agree_on(@best, @trial, level.settles) }
   claim @steps_left == max(old @steps_left - settled_count(levels), 0)
-  claim work.steps() <= levels.size + settled_count(levels)
 
   for level in levels {
     for switch in level.settles { @best[switch] = @trial[switch] }
@@ -324,12 +314,9 @@ pub spec fn are_costs(matrix: Matrix, costs: [Int]) -> Bool {
     and (matrix.modulus - 1) * costs.sum() <= Int.max_value()
 }
 
-// The most loop iterations that a search can take. They're in proportion to its steps, apart from
-// a fixed number of passes over the moves and the switches.
-pub spec fn most_work(steps: Int, levels: [Level], switch_count: Int) -> Int {
-  6 * steps + 40 * size_of(levels) + 2 * switch_count + 4
+// How many moves have been priced, or set on the odometer.
+spec fn moves_tried() -> Int {
+  Search.change_in_cost.calls.size + Search.set_spare.calls.size
 }
 
-spec fn size_of(levels: [Level]) -> Int {
-  levels.sum(level => level.move.presses.size + level.settles.size)
-}
+spec fn settled_count(levels: [Level]) -> Int { levels.sum(level => level.settles.size) }

@@ -84,6 +84,13 @@ test "short turns are charged for the time that they take" {
   expect cheapest(panel.solve([0, 0], [0, 1], max_steps: 50_000)).cost == 301
 }
 
+// There are 2^16 solutions to try, and getting to each one reads or changes hundreds of counts.
+test "long moves are charged for each switch" {
+  panel = lights_out(19)
+  expect panel.solve(all_on(361), all_off(361), max_steps: 30_000_000) is :best_found(_)
+  expect cheapest(panel.solve(all_on(361), all_off(361), max_steps: 40_000_000)).cost == 141
+}
+
 test "two presses are found among hundreds of switches" {
   var rng = random.new(1)
   lights = List.filled_by(100, light => Int(light))

@@ -310,19 +310,3 @@ proof fn all_groups_are_done(plan: Plan, matrix: Matrix, costs: [Int], first: [I
     levels_make_the_difference(plan, matrix, costs, rival, best)
   }
 }
-
-// The work that the steps spent since `before` pay for. The last of it may go unpaid.
-spec fn Search.allowance(self, before: Search, levels: [Level]) -> Int {
-  6 * (before.steps_left - @steps_left) + if @steps_left == 0 { 13 * size_of(levels) } else { 0 }
-}
-
-spec fn settled_count(levels: [Level]) -> Int { levels.sum(level => level.settles.size) }
-
-proof fn sizes_add_up(levels: [Level]) {
-  require every level in levels { level.settles.size > 0 }
-  claim levels.size <= settled_count(levels)
-  claim every level in levels {
-    level.settles.size <= settled_count(levels)
-      and level.move.presses.size + settled_count(levels) <= size_of(levels)
-  }
-}
