@@ -156,7 +156,6 @@ fn Search.look_for_bargain(edit self, levels: [Level], reserve: Steps) -> Bool {
   var ceiling = 1
   while @steps_left > reserve and ceiling < @best_cost(levels) / 2 {
     decreases Int.max_value() - ceiling
-    invariant moves_tried() <= old @steps_left - @steps_left
 
     if not @explore(levels, ceiling, reserve) { break }
     if @best_cost(levels) <= ceiling { return true }

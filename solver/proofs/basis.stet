@@ -15,6 +15,7 @@ pub proof fn order_is_ignored(matrix: Matrix, before: [Move], after: [Move]) {
   require is_permutation(after, before), is_basis(matrix, before)
   claim is_basis(matrix, after)
 
+  // This says which spares a move presses without using the moves' positions.
   prove every move in before {
     every other in before { touches(move, other.spare) == (move.spare == other.spare) }
   }

@@ -252,6 +252,4 @@ proof fn move_is_made(echelon: Echelon, number: Int, undoing: [Term], move: Move
   require echelon.are_pivot_presses(undoing)
   require echelon.matrix.undoes(undoing, echelon.matrix.columns[move.spare])
   claim echelon.is_move_of(number, move)
-
-  prove is_move(echelon.matrix, move)
 }
