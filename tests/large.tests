@@ -13,8 +13,8 @@ fn all_on(lights: Size) -> List<Int> { List.filled(lights, 1) }
 fn all_off(lights: Size) -> List<Int> { List.filled(lights, 0) }
 
 // Each switch flips its own light and the four beside it.
-fn lights_out(side: Size) -> Panel {
-  switches = List.filled_by(side * side, cell => {
+fn grid(side: Size) -> List<Switch> {
+  List.filled_by(side * side, cell => {
     (x, y) = (cell % side, cell / side)
     Switch.advancing(
       [(x, y), (x - 1, y), (x + 1, y), (x, y - 1), (x, y + 1)]
@@ -22,9 +22,9 @@ fn lights_out(side: Size) -> Panel {
         .map(((column, row)) => row * side + column)
     )
   })
-
-  Panel.new(2, side * side, switches)
 }
+
+fn lights_out(side: Size) -> Panel { Panel.new(2, side * side, grid(side)) }
 
 // The fewest presses are sequence A075464 in the OEIS, and the numbers of solutions are A075462.
 test "Lights Out has its published answers" {
@@ -53,6 +53,13 @@ test "unrelated parts of a panel are searched apart" {
 test "a search that's cut short in one part isn't finished" {
   outcome = lights_out(19).solve(all_on(361), all_off(361), max_steps: 100_000)
   expect outcome is :best_found(solution) and solution.solution_count.to_u64() == 65_536
+}
+
+// Each of the other lights has 18 switches of its own, and is already as it should be.
+test "a hard part gets the steps that easy ones leave unused" {
+  others = List.filled_by(18 * 1000, number => Switch.advancing([361 + number / 18]))
+  panel = Panel.new(2, 1361, grid(19) + others)
+  expect cheapest(panel.solve(all_on(361) + all_off(1000), all_off(1361))).cost == 141
 }
 
 test "the largest limit lets a search finish, in one part or in many" {
