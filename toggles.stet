@@ -91,6 +91,11 @@ pub fn Panel.solve(
   claim search.cheapest.calls.size <= 1
   claim before search.cheapest(max_steps: limit) { limit == max_steps }
 
+  // It never settles for the best so far while there are steps left.
+  claim if succeeds and result is :best_found(_) {
+    search.cheapest returned search.Found { steps_left: 0, .. }
+  }
+
   from = @residues(:start, start, @matrix.height)
   to = @residues(:target, target, @matrix.height)
   excess = matrix.excess(from, to, @matrix.modulus)

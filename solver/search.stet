@@ -18,7 +18,7 @@ pub type Steps = Int where it >= 0
 // changes. If the moves are short, that's most of the time.
 const steps_per_turn = 3
 
-pub data Found { presses: List<Residue>, is_finished: Bool }
+pub data Found { presses: List<Residue>, is_finished: Bool, steps_left: Steps }
 
 // The odometer turns `trial`, and `best` is the cheapest solution so far.
 type Search {
@@ -51,7 +51,8 @@ pub fn cheapest(
   }
 
   claim result.is_finished or plan.levels.size > 0
-  claim moves_tried() <= max_steps
+  claim result.is_finished or result.steps_left == 0
+  claim moves_tried() <= max_steps - result.steps_left
 
   var search = Search { matrix, costs, trial: copy first, best: copy first, steps_left: max_steps }
   var is_finished = true, from: Size = 0
@@ -73,7 +74,7 @@ pub fn cheapest(
   }
 
   proof if is_finished { all_groups_are_done(plan, matrix, costs, first, search.best) }
-  Found { presses: take search.best, is_finished }
+  Found { presses: take search.best, is_finished, steps_left: search.steps_left }
 }
 
 // Makes `best` as cheap as it can in one group, and returns true if the search finished.

@@ -62,6 +62,17 @@ test "a hard part gets the steps that easy ones leave unused" {
   expect cheapest(panel.solve(all_on(361) + all_off(1000), all_off(1361))).cost == 141
 }
 
+// The board takes nearly 30,000 steps alone. It has 8 moves, so the easy parts come before it if
+// they have 2 switches each, and after it if they have 12.
+test "easy parts at most double the steps that a hard one needs" {
+  (parts, switches) = (each(0, 1, 2, 3, 10, 100), each(2, 12))
+  others = List.filled_by(switches * parts, number => Switch.advancing([81 + number / switches]))
+  panel = Panel.new(2, 81 + parts, grid(9) + others)
+  max_steps = if parts == 0 { 30_000 } else { 60_000 + 10 * others.size }
+  expect cheapest(panel.solve(all_on(81) + all_off(parts), all_off(81 + parts), max_steps)).cost
+    == 25
+}
+
 test "the largest limit lets a search finish, in one part or in many" {
   no_limit = Int.max_value()
   expect cheapest(lights_out(19).solve(all_on(361), all_off(361), no_limit)).cost == 141
