@@ -13,7 +13,7 @@
 5. The number of solutions is exact, and a switch is listed as needed exactly when every solution presses it, even if the search was cut short.
 6. A description that makes no sense is refused with the reason, and never gets an answer.
 7. Whatever I pass, I get an answer or a refusal, and my program doesn't panic or loop forever.
-8. The search does no more work than about the `max_steps` that I allow.
+8. The search does no more work than about the `max_steps` that I allow, and doesn't give up while any of them are left.
 
 ## Other rules
 - Pressing a switch `states` times does nothing, so lists of presses that differ only in that way count as one solution.

@@ -48,7 +48,7 @@ Switches and indicators are numbered from 0. Every indicator has the same number
 `:impossible` holds an `Obstacle`. Multiply each reading by its entry in `weights`, and add them up modulo the number of states. No switch changes that sum, but it's `start_sum` at the start and `target_sum` at the target.
 
 ## Speed
-Finding a solution or an obstacle takes polynomial time. Finding the cheapest is NP-hard, so that search stops after about `max_steps`. The default of a billion takes 0.9 to 1.5 seconds on the benchmark's puzzles, and `Int.max_value()` lets it run to the end. Unrelated parts of a panel each get a share of the steps, so a hard part may be cut short while others leave theirs unused. The same call always gives the same answer.
+Finding a solution or an obstacle takes polynomial time. Finding the cheapest is NP-hard, so that search stops after about `max_steps`. The default of a billion takes 0.9 to 1.5 seconds on the benchmark's puzzles, and `Int.max_value()` lets it run to the end. Unrelated parts of a panel each get a share of the steps. A part that runs short starts again with those that the others leave unused, so it may take twice as many as it would alone. The same call always gives the same answer.
 
 These times are from bench/main.stet, with the default limit.
 
@@ -73,6 +73,7 @@ These hold for every input.
 - No solution costs less than one that's called cheapest. If there's only one solution, it's called cheapest, whatever `max_steps` is.
 - `solution_count` is exact, and `needed` has just the switches that every solution presses, even if the search was cut short.
 - No switch changes an obstacle's sum, it differs between the start and the target, and so no presses reach the target.
+- An answer is only `:best_found` if the search has no steps left.
 - The search tries at most `max_steps` moves, where a move is a combination of presses that cancels out. That doesn't limit finding and ordering the moves, or working out `solution_count`.
 
 `solve` also checks its presses, its weights and those combinations on every call. The checks are proved to pass. The proofs assume that `big` and Stet's standard library do what they say.

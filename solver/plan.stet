@@ -31,6 +31,13 @@ pub fn Plan.new(matrix: Matrix, costs: [Int], take moves: List<Move>) -> Plan {
   Plan { levels: levels_of(moves, last_move), group_ends, settled_by: last_move }
 }
 
+// Returns the number of a group's first level.
+pub fn Plan.group_start(self, number: Size) -> Size {
+  require number <= @group_ends.size
+
+  if number == 0 { 0 } else { @group_ends[number - 1] }
+}
+
 fn levels_of(take moves: List<Move>, last_move: [Size?]) -> List<Level> {
   proved require are_last(last_move, moves)
   claim never panics

@@ -55,26 +55,65 @@ pub fn cheapest(
   claim moves_tried() <= max_steps - result.steps_left
 
   var search = Search { matrix, costs, trial: copy first, best: copy first, steps_left: max_steps }
-  var is_finished = true, from: Size = 0
-  for number, to in plan.group_ends {
-    invariant if is_finished {
-      is_cheapest(matrix, costs, plan.levels[..from], first, search.best)
-    }
+  var unfinished = List.filled_by(plan.group_ends.size, number => Size(number))
 
+  // If a round leaves steps over, the groups that ran short start again with those.
+  loop {
+    decreases unfinished.size
+    invariant search.has_finished_all_but(plan, unfinished, first)
+    invariant search.matrix == matrix and search.costs == costs
     invariant moves_tried() <= max_steps - search.steps_left
 
-    spec before = search
-    proof ends_make_groups(plan, matrix, number, from, to)
-
-    // Each group gets a share of the steps, so that a hard one doesn't starve those after it.
-    share = search.steps_left / (plan.group_ends.size - number)
-    if not search.improve(plan.levels[from..to], share) { is_finished = false }
-    proof group_is_added(plan, before, search, first, from, to)
-    from = to
+    unfinished = search.improve_each(plan, unfinished, proof_only(first))
+    if unfinished.is_empty() or search.steps_left == 0 { break }
   }
 
-  proof if is_finished { all_groups_are_done(plan, matrix, costs, first, search.best) }
+  is_finished = unfinished.is_empty()
+  proof if is_finished { all_groups_are_done(plan, search, first) }
   Found { presses: take search.best, is_finished, steps_left: search.steps_left }
+}
+
+// Gives each of these groups a share of the steps, so that a hard one doesn't starve those after
+// it. Returns the ones that didn't finish.
+fn Search.improve_each(
+  edit self,
+  plan: Plan,
+  groups: [Size],
+  first: ProofOnly<List<Residue>>,
+) -> List<Size> {
+  proved require plan.suits(@matrix), @has_finished_all_but(plan, groups, first)
+  claim @matrix == old @matrix and @costs == old @costs
+  claim @has_finished_all_but(plan, result, first)
+  claim result.is_empty() or result.size < groups.size or @steps_left == 0
+  claim moves_tried() <= old @steps_left - @steps_left
+  claim never panics
+
+  var unfinished = List<Size>()
+  for done, number in groups {
+    invariant @matrix == old @matrix and @costs == old @costs
+    invariant @has_finished_all_but(plan, unfinished + groups[done..], first)
+    invariant unfinished.size <= done
+    invariant done == 0 or done < groups.size or unfinished.size < done or @steps_left == 0
+    invariant moves_tried() <= old @steps_left - @steps_left
+
+    spec before = self
+    spec were_unfinished = unfinished + groups[done..]
+    (from, to) = (plan.group_start(number), plan.group_ends[number])
+    proof ends_make_groups(plan, @matrix, number, from, to)
+    share = @steps_left / (groups.size - done)
+    if not @improve(plan.levels[from..to], share) { unfinished.push(number) }
+    proof group_is_improved(
+      plan,
+      before,
+      self,
+      first,
+      number,
+      were_unfinished,
+      unfinished + groups[done + 1..],
+    )
+  }
+
+  unfinished
 }
 
 // Makes `best` as cheap as it can in one group, and returns true if the search finished.

@@ -102,10 +102,15 @@ test "random puzzles agree with the model" {
     expect outcome is not :best_found(_)
     expect_agrees(puzzle, all, outcome)
 
-    // Wherever the search is cut short, all that it says is still true.
+    // Wherever the search is cut short, all that it says is still true, and it has done no harm.
+    unsearched = panel.solve(puzzle.start, puzzle.target, max_steps: 0)
     for max_steps in [0, 1, 3, 10, 30, 100, 300, Int.max_value()] {
       limited = panel.solve(puzzle.start, puzzle.target, max_steps)
       expect_agrees(puzzle, all, limited)
+      if limited is :best_found(found) and unsearched is :best_found(first) {
+        expect found.cost <= first.cost
+      }
+
       if all.size == 1 or max_steps == Int.max_value() { expect limited is not :best_found(_) }
     }
   }

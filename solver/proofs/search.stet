@@ -262,51 +262,107 @@ proof fn splice_is_alike(
   }
 }
 
-// Groups have no switch in common, so the cheapest of each add up to the cheapest of them all.
-proof fn group_is_added(
+spec fn group_of(plan: Plan, number: Int) -> [Level] {
+  (from, to) = (entry(plan.group_ends, number - 1), entry(plan.group_ends, number))
+  if 0 <= from <= to <= plan.levels.size { plan.levels[from..to] } else { [] }
+}
+
+// Whether `best` is a solution that's the cheapest in every group but these.
+spec fn Search.has_finished_all_but(self, plan: Plan, groups: [Size], first: [Int]) -> Bool {
+  @matrix.are_alike(@trial, first)
+    and are_below(groups, plan.group_ends.size)
+    and every number in 0..plan.group_ends.size {
+      groups.has(number) or is_cheapest(@matrix, @costs, group_of(plan, number), first, @best)
+    }
+}
+
+// Groups have no switch in common, so searching one leaves the others' costs alone.
+proof fn other_group_is_kept(
+  plan: Plan,
+  matrix: Matrix,
+  costs: [Int],
+  before: [Int],
+  after: [Int],
+  number: Int,
+  other: Int,
+) {
+  require plan.suits(matrix), keeps_others(group_of(plan, number), before, after)
+  require 0 <= number < plan.group_ends.size, 0 <= other < plan.group_ends.size, other != number
+  claim level_costs(group_of(plan, other), costs, before)
+    == level_costs(group_of(plan, other), costs, after)
+
+  ends_ascend(plan, matrix, min(number, other), max(number, other) - 1)
+  same_level_costs(group_of(plan, other), costs, before, after)
+}
+
+proof fn ends_ascend(plan: Plan, matrix: Matrix, low: Int, high: Int) {
+  require plan.suits(matrix), 0 <= low <= high < plan.group_ends.size
+  decreases high
+  claim plan.group_ends[low] <= plan.group_ends[high]
+
+  if low < high { ends_ascend(plan, matrix, low, high - 1) }
+}
+
+proof fn group_is_improved(
   plan: Plan,
   before: Search,
   after: Search,
   first: [Int],
-  from: Int,
-  to: Int,
+  number: Size,
+  were_unfinished: [Size],
+  unfinished: [Size],
 ) {
   spec matrix = before.matrix
   spec costs = before.costs
+  spec group = group_of(plan, number)
 
-  require plan.suits(matrix),
-    0 <= from <= to <= plan.levels.size,
-    matrix.are_alike(before.trial, first)
+  require plan.suits(matrix), before.has_finished_all_but(plan, were_unfinished, first)
+  require number < plan.group_ends.size, after.follows(before, group)
+  require are_below(unfinished, plan.group_ends.size)
+  require every other in were_unfinished { other == number or unfinished.has(other) }
+  require unfinished.has(number) or is_cheapest(matrix, costs, group, after.trial, after.best)
 
-  spec group = plan.levels[from..to]
+  claim after.has_finished_all_but(plan, unfinished, first)
 
-  require after.follows(before, group)
-
-  claim every switch, level in plan.settled_by {
-    level is not none or after.best[switch] == before.best[switch]
-  }
-
-  claim if is_cheapest(matrix, costs, plan.levels[..from], first, before.best)
-      and is_cheapest(matrix, costs, group, after.trial, after.best) {
-    is_cheapest(matrix, costs, plan.levels[..to], first, after.best)
-  }
-
-  same_level_costs(plan.levels[..from], costs, before.best, after.best)
   basis.alike_is_transitive(matrix, after.trial, before.trial, first)
+  prove every other in 0..plan.group_ends.size {
+    unfinished.has(other) or is_cheapest(matrix, costs, group_of(plan, other), first, after.best)
+  } by {
+    if other != number {
+      other_group_is_kept(plan, matrix, costs, before.best, after.best, number, other)
+    }
+  }
 }
 
-proof fn all_groups_are_done(plan: Plan, matrix: Matrix, costs: [Int], first: [Int], best: [Int]) {
-  require plan.suits(matrix), is_cheapest(matrix, costs, plan.levels, first, best)
-  require every switch, level in plan.settled_by {
-    level is not none or entry(best, switch) == entry(first, switch)
+// The cheapest of each group add up to the cheapest of them all.
+proof fn groups_add_up(plan: Plan, search: Search, first: [Int], count: Int) {
+  require plan.suits(search.matrix), search.has_finished_all_but(plan, [], first)
+  require 0 <= count <= plan.group_ends.size
+
+  spec levels = plan.levels[..entry(plan.group_ends, count - 1)]
+  claim is_cheapest(search.matrix, search.costs, levels, first, search.best)
+
+  if count > 0 {
+    groups_add_up(plan, search, first, count - 1)
+    prove levels == plan.levels[..entry(plan.group_ends, count - 2)] + group_of(plan, count - 1)
   }
+}
+
+proof fn all_groups_are_done(plan: Plan, search: Search, first: [Int]) {
+  spec matrix = search.matrix
+  spec costs = search.costs
+
+  require plan.suits(matrix), search.has_finished_all_but(plan, [], first)
 
   claim every rival: List<Int> {
     if matrix.are_alike(rival, first) {
-      inner(rival, costs, first.size) >= inner(best, costs, first.size)
+      inner(rival, costs, first.size) >= inner(search.best, costs, first.size)
     }
   } by {
+    groups_add_up(plan, search, first, plan.group_ends.size)
+    basis.alike_is_transitive(matrix, search.best, search.trial, first)
+    unsettled_is_fixed(plan, matrix, search.best, first)
     unsettled_is_fixed(plan, matrix, rival, first)
-    levels_make_the_difference(plan, matrix, costs, rival, best)
+    levels_make_the_difference(plan, matrix, costs, rival, search.best)
   }
 }
