@@ -110,3 +110,9 @@ test "each refusal of an argument says which it is, and what's wrong" {
   expect refusal_of_press(panel, [0, 0], [4])
     == "presses[0] is 4, which isn't one of the panel's states"
 }
+
+test "a negative number of indicators or steps is refused" {
+  number = each(-1, Int.min_value())
+  expect Panel.new(2, number, []) fails _
+  expect Panel.new(2, 1, [Switch.advancing([0])]).solve([0], [1], number) fails _
+}
