@@ -32,7 +32,7 @@ Switches and indicators are numbered from 0. Every indicator has the same number
 | `Switch.advancing(indicators, cost = 1)` | Makes a switch that advances each of these indicators by one step. |
 | `Switch { effects: [Effect { indicator: 2, steps: -1 }], cost: 5 }` | Makes one that moves them by any number of steps. The cost is paid for each press, and may be 0. |
 | `Panel.new(states, indicators, switches)` | Checks the description, or fails with a `PanelError`. |
-| `panel.solve(start, target, max_steps = default_max_steps)` | Returns an `Outcome`, or fails with an `InputError` if the readings don't suit the panel. |
+| `panel.solve(start, target, max_steps = default_max_steps)` | Returns an `Outcome`, or fails with an `InputError` if the readings don't suit the panel or `max_steps` is negative. |
 | `panel.press(start, presses)` | Returns the readings after those presses. |
 
 ## What you get
@@ -68,7 +68,7 @@ These times are from bench/main.stet, with the default limit.
 ## What's proved
 These hold for every input.
 - `Panel.new`, `solve` and `press` always end, and never panic or overflow. That leaves out running out of memory, or of stack while `big` multiplies out the count.
-- `Panel.new` accepts exactly the valid descriptions, and the panel's switches cost and do what was described. `solve` and `press` fail exactly when a list has the wrong size or a number that's out of range. The reason in a refusal is true of what was passed.
+- `Panel.new` accepts exactly the valid descriptions, and the panel's switches cost and do what was described. `solve` and `press` fail exactly when a list has the wrong size or a number that's out of range, or `max_steps` is negative. The reason in a refusal is true of what was passed.
 - The returned presses give exactly the target, and `cost` is what they cost.
 - No solution costs less than one that's called cheapest. If there's only one solution, it's called cheapest, whatever `max_steps` is.
 - `solution_count` is exact, and `needed` has just the switches that every solution presses, even if the search was cut short.

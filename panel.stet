@@ -30,6 +30,7 @@ pub type Panel { matrix: Matrix, costs: List<Int> }
 pub type PanelError =
   | not_prime(Int)
   | too_many_states(Int)
+  | bad_indicator_count(Int)
   | unknown_indicator(UnknownIndicator)
   | negative_cost(Size)  // This holds the switch's number.
   | costs_too_large
@@ -41,6 +42,7 @@ PanelError is Shown {
     match self {
       :not_prime(states) => "the number of states has to be prime, and {states} isn't"
       :too_many_states(states) => "{states} states is more than the limit of {max_states}"
+      :bad_indicator_count(count) => "a panel can't have {count} indicators"
       :unknown_indicator(unknown) =>
         "switch {unknown.switch} affects indicator {unknown.indicator}, which doesn't exist"
       :negative_cost(switch) => "switch {switch} has a negative cost"
@@ -52,8 +54,8 @@ PanelError is Shown {
 // Names an argument that has a number for each indicator, or for each switch.
 pub type Input = start | target | presses
 
-// Why such an argument doesn't suit the panel.
-pub type InputError = wrong_size(WrongSize) | out_of_range(OutOfRange)
+// Why an argument of `solve` or `press` is refused.
+pub type InputError = wrong_size(WrongSize) | out_of_range(OutOfRange) | negative_max_steps(Int)
 
 pub data WrongSize { input: Input, size: Size, expected: Size }
 pub data OutOfRange { input: Input, index: Size, value: Int }
@@ -65,14 +67,15 @@ InputError is Shown {
         "the size of {wrong.input.name} is {wrong.size}, and should be {wrong.expected}"
       :out_of_range(bad) =>
         "{bad.input.name}[{bad.index}] is {bad.value}, which isn't one of the panel's states"
+      :negative_max_steps(steps) => "max_steps is {steps}, and can't be negative"
     }
   }
 }
 
-// Checks a description. `states` has to be prime, each effect has to name one of the indicators,
-// and no cost can be negative. The cost of pressing every switch `states - 1` times has to fit in
-// an Int.
-pub fn Panel.new(states: Int, indicators: Size, switches: [Switch]) -> Panel fails PanelError {
+// Checks a description. `states` has to be prime, `indicators` has to be a size, each effect has to
+// name one of the indicators, and no cost can be negative. The cost of pressing every switch
+// `states - 1` times has to fit in an Int.
+pub fn Panel.new(states: Int, indicators: Int, switches: [Switch]) -> Panel fails PanelError {
   claim succeeds == is_description(states, indicators, switches)
   claim if succeeds { result.is_described_by(states, indicators, switches) }
   claim if fails error { is_fault_of_description(error, states, indicators, switches) }
@@ -81,6 +84,7 @@ pub fn Panel.new(states: Int, indicators: Size, switches: [Switch]) -> Panel fai
 
   if states > max_states { fail :too_many_states(states) }
   if states < 2 or not modular.is_prime(states) { fail :not_prime(states) }
+  height = Size.of(indicators) else fail :bad_indicator_count(indicators)
 
   var columns = List<List<Term>>(), costs = List<Int>(), dearest = 0
   for number, switch in switches {
@@ -100,7 +104,7 @@ pub fn Panel.new(states: Int, indicators: Size, switches: [Switch]) -> Panel fai
     costs.push(switch.cost)
   }
 
-  Panel { matrix: Matrix { modulus: states, height: indicators, columns }, costs }
+  Panel { matrix: Matrix { modulus: states, height, columns }, costs }
 }
 
 fn column_of(effects: [Effect], states: Modulus) -> List<Term> {
@@ -161,6 +165,7 @@ spec fn Switch.suits(self, indicators: Int) -> Bool {
 pub spec fn is_description(states: Int, indicators: Int, switches: [Switch]) -> Bool {
   2 <= states <= max_states
     and (every divisor in 2..states { states % divisor != 0 })
+    and 0 <= indicators <= Size.largest()
     and (every switch in switches { switch.suits(indicators) })
     and (states - 1) * switches.sum(switch => switch.cost) <= Int.max_value()
 }
@@ -176,6 +181,7 @@ pub spec fn is_fault_of_description(
     :not_prime(number) =>
       number == states and (states < 2 or any divisor in 2..states { states % divisor == 0 })
     :too_many_states(number) => number == states and states > max_states
+    :bad_indicator_count(count) => count == indicators and not (0 <= count <= Size.largest())
     :unknown_indicator(unknown) => unknown.switch < switches.size
       and not (0 <= unknown.indicator < indicators)
       and any effect in switches[unknown.switch].effects { effect.indicator == unknown.indicator }
@@ -201,6 +207,7 @@ pub spec fn Panel.is_fault_of(
       and bad.index < values.size
       and bad.value == values[bad.index]
       and not (0 <= bad.value < @matrix.modulus)
+    :negative_max_steps(_) => false
   }
 }
 

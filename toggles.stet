@@ -13,10 +13,8 @@ import ./solver/modular { Modulus, Residue, vanishes }
 import ./solver/plan { Plan, settled_is_avoided, unsettled_is_fixed }
 import ./solver/search
 
-// A limit on the search. One step is about a look at a switch's count, or a change to it.
-pub type Steps = search.Steps
-
-// This many steps take about a second.
+// A limit on the search. One step is about a look at a switch's count, or a change to it, and this
+// many take about a second.
 pub const default_max_steps = 1_000_000_000
 
 pub type Outcome =
@@ -40,16 +38,13 @@ pub data Obstacle { weights: List<Int>, start_sum: Int, target_sum: Int }
 //
 // Finding the cheapest can take time that's exponential in the number of switches, so that search
 // stops after about `max_steps`. The elimination that comes before it always runs to its end.
-pub fn Panel.solve(
-  self,
-  start: [Int],
-  target: [Int],
-  max_steps: Steps = default_max_steps,
-) -> Outcome fails InputError {
-  claim succeeds == (@accepts(start) and @accepts(target))
+pub fn Panel.solve(self, start: [Int], target: [Int], max_steps: Int = default_max_steps) -> Outcome
+    fails InputError {
+  claim succeeds == (@accepts(start) and @accepts(target) and max_steps >= 0)
   claim if fails error {
     @is_fault_of(error, :start, start, @matrix.height)
       or @is_fault_of(error, :target, target, @matrix.height)
+      or (error == :negative_max_steps(max_steps) and max_steps < 0)
   }
 
   // The presses give exactly the target, at the cost that's stated.
@@ -98,8 +93,9 @@ pub fn Panel.solve(
 
   from = @residues(:start, start, @matrix.height)
   to = @residues(:target, target, @matrix.height)
-  excess = matrix.excess(from, to, @matrix.modulus)
+  if max_steps < 0 { fail :negative_max_steps(max_steps) }
 
+  excess = matrix.excess(from, to, @matrix.modulus)
   echelon = Echelon.new(@matrix, @preferred_order())
   match echelon.undo(excess) {
     :weights(weights) => {

@@ -71,8 +71,8 @@ test "readings and presses have to suit the panel" {
   })
 }
 
-fn refusal_of_panel(states: Int, switches: [Switch]) -> Text {
-  _ = Panel.new(states, 1, switches) catch e { return "{e}" }
+fn refusal_of_panel(states: Int, switches: [Switch], indicators: Int = 1) -> Text {
+  _ = Panel.new(states, indicators, switches) catch e { return "{e}" }
   "accepted"
 }
 
@@ -80,6 +80,7 @@ test "each refusal of a description says what's wrong" {
   plain = Switch.advancing([0])
   expect refusal_of_panel(6, []) == "the number of states has to be prime, and 6 isn't"
   expect refusal_of_panel(1 << 31, []) == "2147483648 states is more than the limit of 2147483647"
+  expect refusal_of_panel(2, [], indicators: -1) == "a panel can't have -1 indicators"
   expect refusal_of_panel(2, [Switch.advancing([7])])
     == "switch 0 affects indicator 7, which doesn't exist"
   expect refusal_of_panel(2, [plain, Switch.advancing([0], cost: -5)])
@@ -88,8 +89,8 @@ test "each refusal of a description says what's wrong" {
     == "the costs are so large that an answer's total might not fit in an Int"
 }
 
-fn refusal_of_solve(panel: Panel, start: [Int], target: [Int]) -> Text {
-  _ = panel.solve(start, target) catch e { return "{e}" }
+fn refusal_of_solve(panel: Panel, start: [Int], target: [Int], max_steps: Int = 0) -> Text {
+  _ = panel.solve(start, target, max_steps) catch e { return "{e}" }
   "accepted"
 }
 
@@ -109,10 +110,14 @@ test "each refusal of an argument says which it is, and what's wrong" {
     == "target[1] is 3, which isn't one of the panel's states"
   expect refusal_of_press(panel, [0, 0], [4])
     == "presses[0] is 4, which isn't one of the panel's states"
+  expect refusal_of_solve(panel, [0, 0], [0, 0], -1) == "max_steps is -1, and can't be negative"
 }
 
 test "a negative number of indicators or steps is refused" {
   number = each(-1, Int.min_value())
-  expect Panel.new(2, number, []) fails _
-  expect Panel.new(2, 1, [Switch.advancing([0])]).solve([0], [1], number) fails _
+  expect Panel.new(2, number, []) fails :bad_indicator_count(number)
+  panel = Panel.new(2, 1, [Switch.advancing([0])])
+  expect panel.solve([0], [1], number) fails :negative_max_steps(number)
 }
+
+expect Panel.new(2, Int.max_value(), []) fails :bad_indicator_count(Int.max_value())
