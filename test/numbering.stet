@@ -1,19 +1,34 @@
 // Checks that how a large puzzle's indicators are numbered makes little difference to its time.
 
+import random
 import toggles { Panel, Switch }
 
-const lights = 10_000
+const side = 100
+const lights = side * side
 
-// Each switch flips its own light, and one that they all share.
-fn star(shared_light: Int) -> List<Switch> {
-  List
-    .filled_by(lights, light => Int(light))
-    .filter(light => light != shared_light)
-    .map(light => Switch.advancing([shared_light, light]))
+// For each switch, the lights that it flips.
+type Wiring = List<List<Int>>
+
+fn shapes() -> List<(Text, Wiring)> {
+  var rng = random.new(1)
+  star = Wiring.filled_by(lights - 1, switch => [0, switch + 1])
+  tree = Wiring.filled_by(lights - 1, switch => [switch / 2, switch + 1])
+
+  // Each switch flips its own light, and three later ones.
+  cascade = Wiring.filled_by(lights - 1, light => {
+    [Int(light)] + List.filled_by(3, _ => light + 1 + rng.below(lights - 1 - light))
+  })
+
+  grid = Wiring.filled_by(lights, light => {
+    [0, 1, -1, side, -side].map(offset => light + offset).filter(other => 0 <= other < lights)
+  })
+
+  [("a star", star), ("a tree", tree), ("a cascade", cascade), ("a grid", grid)]
 }
 
 // Takes the best of three runs, since the machine may be busy.
-fn time(switches: [Switch]) -> Duration {
+fn time(wiring: Wiring, numbers: [Int]) -> Duration {
+  switches = wiring.map(flipped => Switch.advancing(flipped.map(light => numbers[light])))
   panel = Panel.new(2, lights, switches)
   start = List.filled(lights, 0)
   target = panel.press(start, List.filled(switches.size, 1))
@@ -28,7 +43,17 @@ fn time(switches: [Switch]) -> Duration {
 }
 
 fn main() -> u8 {
-  (first, last) = (time(star(0)), time(star(lights - 1)))
-  Console.print("a star took {first} with its shared light first, and {last} with it last")
-  if first <= last * 4 + 200ms { 0 } else { 1 }
+  ascending = List.filled_by(lights, light => Int(light))
+  var rng = random.new(2), shuffled = copy ascending
+  rng.shuffle(edit shuffled)
+
+  var are_close = true
+  for (name, wiring) in shapes() {
+    times = [ascending, ascending.reversed(), shuffled].map(numbers => time(wiring, numbers))
+    Console.print("{name} took {times[0]}, {times[1]} in reverse and {times[2]} shuffled")
+    ranked = times.sorted()
+    if ranked[2] > ranked[0] * 4 + 200ms { are_close = false }
+  }
+
+  if are_close { 0 } else { 1 }
 }
