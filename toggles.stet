@@ -10,6 +10,7 @@ import ./solver/basis
 import ./solver/elimination { Echelon }
 import ./solver/matrix { Matrix, Term, are_below, inner }
 import ./solver/modular { Modulus, Residue, vanishes }
+import ./solver/numbering { Numbering, moves_carry_over, presses_carry_over, weights_carry_over }
 import ./solver/plan { Plan, settled_is_avoided, unsettled_is_fixed }
 import ./solver/search
 
@@ -96,9 +97,13 @@ pub fn Panel.solve(self, start: [Int], target: [Int], max_steps: Int = default_m
   if max_steps < 0 { fail :negative_max_steps(max_steps) }
 
   excess = matrix.excess(from, to, @matrix.modulus)
-  echelon = Echelon.new(@matrix, @preferred_order())
-  match echelon.undo(excess) {
-    :weights(weights) => {
+  numbering = Numbering.new(@matrix)
+  (renumbered, change) = (numbering.of_matrix(@matrix), numbering.of_terms(excess))
+  echelon = Echelon.new(renumbered, @preferred_order())
+  match echelon.undo(change) {
+    :weights(found) => {
+      weights = numbering.restore(found)
+      proof weights_carry_over(numbering, @matrix, renumbered, excess, change, found)
       proof matrix.sums_differ(from, to, excess, weights, @matrix.modulus)
       :impossible(@checked_obstacle(from, to, weights))
     }
@@ -106,9 +111,12 @@ pub fn Panel.solve(self, start: [Int], target: [Int], max_steps: Int = default_m
       var presses = List.filled(@costs.size, Residue(0))
       spec zeros = presses
       matrix.add_multiple(edit presses, terms, 1, @matrix.modulus)
+      proof presses_carry_over(numbering, @matrix, renumbered, excess, change, terms)
       proof matrix.undoing_reaches(@matrix, from, to, excess, terms, zeros, presses)
       @check_presses(from, to, presses)
-      plan = Plan.new(@matrix, @costs, echelon.moves())
+      moves = echelon.moves()
+      proof moves_carry_over(numbering, @matrix, renumbered, moves)
+      plan = Plan.new(@matrix, @costs, moves)
       proof matrix.solutions_are_alike(@matrix, from, presses, to)
       found = search.cheapest(plan, @matrix, @costs, presses, max_steps)
       solution = @checked_solution(from, to, found.presses, plan)

@@ -46,10 +46,11 @@ fn main() -> u8 {
   ascending = List.filled_by(lights, light => Int(light))
   var rng = random.new(2), shuffled = copy ascending
   rng.shuffle(edit shuffled)
+  numberings = [ascending, ascending.reversed(), shuffled]
 
   var are_close = true
   for (name, wiring) in shapes() {
-    times = [ascending, ascending.reversed(), shuffled].map(numbers => time(wiring, numbers))
+    times = numberings.map(numbers => time(wiring, numbers))
     Console.print("{name} took {times[0]}, {times[1]} in reverse and {times[2]} shuffled")
     ranked = times.sorted()
     if ranked[2] > ranked[0] * 4 + 200ms { are_close = false }

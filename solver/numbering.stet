@@ -1,0 +1,130 @@
+// Renumbers the indicators, so that the elimination stays sparse. It clears them from first to
+// last, so if one that many switches share came early, each of those would be mixed with all the
+// others. Any numbering gives the same presses and moves.
+
+part proofs/numbering
+
+import ./basis { is_basis }
+import ./elimination { Move, is_order }
+import ./matrix { Matrix, Term, amount_at, are_below, dot, entry, fits }
+import ./modular { Residue, vanishes }
+
+// This holds each indicator's new number.
+pub type Numbering { pub readonly places: List<Size> }
+  claim is_order(@places, @places.size)
+
+pub fn Numbering.new(matrix: Matrix) -> Numbering {
+  proved require matrix.is_valid()
+  claim result.places.size == matrix.height
+  claim never panics
+  claim terminates
+
+  order = sparsest_first(matrix)
+  Numbering {
+    places: List.filled_by(order.size, place => Size(place)).sorted_by(place => order[place]),
+  }
+}
+
+// Lists the indicators. Each is the one that the fewest switches affect, leaving out the switches
+// of those before it.
+fn sparsest_first(matrix: Matrix) -> List<Size> {
+  proved require matrix.is_valid()
+  claim result.size == matrix.height
+  claim never panics
+  claim terminates
+
+  switches = switches_by_indicator(matrix)
+  var is_left_out = List.filled(matrix.columns.size, false)
+
+  // An indicator is queued again each time that its count falls. Once it's listed, its count is 0.
+  var counts = switches.map(list => Size(list.size))
+  var queue = Heap.of(List.filled_by(counts.size, at => (counts[at], Size(at))), is_sparser)
+  var order = List.filled(matrix.height, Size(0)), listed: Size = 0
+  while listed < order.size and queue.pop(is_sparser) is some((count, indicator)) {
+    decreases queue.size + counts.sum()
+    invariant every queued in queue.items() { queued.1 < matrix.height }
+
+    if count != counts[indicator] { continue }
+    order[listed] = indicator
+    listed += 1
+    counts[indicator] = 0
+    spec work = queue.size + counts.sum()
+    for switch in switches[indicator] {
+      invariant queue.size + counts.sum() == work
+      invariant every queued in queue.items() { queued.1 < matrix.height }
+
+      if replace(edit is_left_out[switch], true) { continue }
+      for term in matrix.columns[switch] {
+        invariant queue.size + counts.sum() == work
+        invariant every queued in queue.items() { queued.1 < matrix.height }
+
+        if counts[term.index] == 0 { continue }
+        counts[term.index] -= 1
+        queue.push((counts[term.index], term.index), is_sparser)
+      }
+    }
+  }
+
+  order
+}
+
+// Compares two indicators, each with its count first.
+fn is_sparser(a: (Size, Size), b: (Size, Size)) -> Bool { a < b }
+
+fn switches_by_indicator(matrix: Matrix) -> List<List<Size>> {
+  proved require matrix.is_valid()
+  claim result.size == matrix.height
+  claim every list in result { are_below(list, matrix.columns.size) }
+  claim never panics
+
+  var switches = List.filled(matrix.height, List<Size>())
+  for switch, column in matrix.columns {
+    for term in column { switches[term.index].push(switch) }
+  }
+
+  switches
+}
+
+pub fn Numbering.of_matrix(self, matrix: Matrix) -> Matrix {
+  proved require matrix.is_valid(), matrix.height == @places.size
+  claim result.is_valid() and @turns_matrix(matrix, result)
+  claim never panics
+
+  Matrix { ..matrix, columns: matrix.columns.map(column => @of_terms(column)) }
+}
+
+pub fn Numbering.of_terms(self, terms: [Term]) -> List<Term> {
+  proved require every term in terms { term.index < @places.size }
+  claim @turns(terms, result)
+  claim never panics
+
+  terms.map(term => Term { ..term, index: @places[term.index] })
+}
+
+// Puts weights for the renumbered indicators back in the caller's order.
+pub fn Numbering.restore(self, weights: [Residue]) -> List<Residue> {
+  proved require weights.size == @places.size
+  claim result == @places.map(place => entry(weights, place))
+  claim never panics
+
+  @places.map(place => weights[place])
+}
+
+// The claims are written in terms of these definitions, which are never compiled.
+
+// Whether renumbering turns one sparse vector into the other.
+pub spec fn Numbering.turns(self, terms: [Term], renumbered: [Term]) -> Bool {
+  renumbered.size == terms.size and every at, term in terms {
+    term.index < @places.size
+      and renumbered[at].index == @places[term.index]
+      and renumbered[at].amount == term.amount
+  }
+}
+
+pub spec fn Numbering.turns_matrix(self, matrix: Matrix, renumbered: Matrix) -> Bool {
+  renumbered.modulus == matrix.modulus
+    and renumbered.height == matrix.height
+    and matrix.height == @places.size
+    and renumbered.columns.size == matrix.columns.size
+    and every switch, column in matrix.columns { @turns(column, renumbered.columns[switch]) }
+}

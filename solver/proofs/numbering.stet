@@ -1,0 +1,103 @@
+// Why what the elimination finds for a renumbered matrix is true of the original. Both have the
+// same rows, in different places.
+
+part of numbering
+
+proof fn amount_is_kept(numbering: Numbering, terms: [Term], renumbered: [Term], index: Int) {
+  require numbering.turns(terms, renumbered), 0 <= index < numbering.places.size
+  claim amount_at(renumbered, numbering.places[index]) == amount_at(terms, index)
+
+  last = terms.size - 1
+  if last >= 0 {
+    amount_is_kept(numbering, terms[..last], renumbered[..last], index)
+  }
+}
+
+proof fn row_is_kept(numbering: Numbering, matrix: Matrix, renumbered: Matrix, index: Int) {
+  require numbering.turns_matrix(matrix, renumbered), 0 <= index < matrix.height
+  claim renumbered.row(numbering.places[index]) == matrix.row(index)
+
+  prove every switch, column in matrix.columns {
+    amount_at(renumbered.columns[switch], numbering.places[index]) == amount_at(column, index)
+  } by {
+    amount_is_kept(numbering, column, renumbered.columns[switch], index)
+  }
+}
+
+proof fn dot_is_kept(numbering: Numbering, terms: [Term], renumbered: [Term], weights: [Int]) {
+  require numbering.turns(terms, renumbered)
+  claim dot(renumbered, weights) == dot(terms, numbering.places.map(place => entry(weights, place)))
+
+  last = terms.size - 1
+  if last >= 0 {
+    dot_is_kept(numbering, terms[..last], renumbered[..last], weights)
+  }
+}
+
+pub proof fn weights_carry_over(
+  numbering: Numbering,
+  matrix: Matrix,
+  renumbered: Matrix,
+  change: [Term],
+  renumbered_change: [Term],
+  weights: [Int],
+) {
+  require numbering.turns_matrix(matrix, renumbered), numbering.turns(change, renumbered_change)
+  require every column in renumbered.columns { vanishes(dot(column, weights), matrix.modulus) }
+
+  spec restored = numbering.places.map(place => entry(weights, place))
+  claim dot(change, restored) == dot(renumbered_change, weights)
+  claim every switch, column in matrix.columns {
+    vanishes(dot(column, restored), matrix.modulus)
+  } by {
+    dot_is_kept(numbering, column, renumbered.columns[switch], weights)
+  }
+
+  dot_is_kept(numbering, change, renumbered_change, weights)
+}
+
+pub proof fn presses_carry_over(
+  numbering: Numbering,
+  matrix: Matrix,
+  renumbered: Matrix,
+  change: [Term],
+  renumbered_change: [Term],
+  presses: [Term],
+) {
+  require numbering.turns_matrix(matrix, renumbered), numbering.turns(change, renumbered_change)
+  require renumbered.undoes(presses, renumbered_change)
+  claim matrix.undoes(presses, change)
+
+  prove every i in 0..matrix.height {
+    vanishes(amount_at(change, i) + dot(presses, matrix.row(i)), matrix.modulus)
+  } by {
+    row_is_kept(numbering, matrix, renumbered, i)
+    amount_is_kept(numbering, change, renumbered_change, i)
+  }
+}
+
+pub proof fn moves_carry_over(
+  numbering: Numbering,
+  matrix: Matrix,
+  renumbered: Matrix,
+  moves: [Move],
+) {
+  require numbering.turns_matrix(matrix, renumbered), is_basis(renumbered, moves)
+  claim is_basis(matrix, moves)
+
+  prove every i, place in numbering.places { renumbered.row(place) == matrix.row(i) } by {
+    row_is_kept(numbering, matrix, renumbered, i)
+  }
+
+  prove every a: List<Int> {
+    every b: List<Int> {
+      every place in 0..matrix.height {
+        if matrix.are_alike(a, b) {
+          vanishes(renumbered.effect(a, place) - renumbered.effect(b, place), matrix.modulus)
+        }
+      }
+    }
+  } by {
+    if numbering.places.find(place) is some(i) { row_is_kept(numbering, matrix, renumbered, i) }
+  }
+}
