@@ -10,22 +10,26 @@ type Total = Int where 0 <= it < 1 << 62
 // Reading skips the blocks that nothing was added to, since a sum's entries may be far apart.
 const block_size = 256
 
+// A block's mark is a byte and not a Bool, since bytes are searched many at a time.
+const unused: u8 = 0
+const used: u8 = 1
+
 pub type Accumulator {
   pub readonly modulus: Modulus,
   pub readonly totals: List<Total>,
-  is_used: List<Bool>,  // For each block, whether it may have a total that isn't 0.
+  marks: List<u8>,  // For each block, whether it may have a total that isn't 0.
   low: Size,
   high: Size,
 }
   claim every i, total in @totals { total == 0 or @low <= i < @high }
-  claim @high <= @totals.size and are_marked(@totals, @is_used)
+  claim @high <= @totals.size and are_marked(@totals, @marks)
   claim every pub method {
     @modulus == old @modulus and @totals.size == old @totals.size
   }
 
-spec fn are_marked(totals: [Total], is_used: [Bool]) -> Bool {
-  is_used.size == totals.size / block_size + 1
-    and every i, total in totals { total == 0 or is_used[i / block_size] }
+spec fn are_marked(totals: [Total], marks: [u8]) -> Bool {
+  marks.size == totals.size / block_size + 1
+    and every i, total in totals { total == 0 or marks[i / block_size] == used }
 }
 
 // Whether every entry before this index is 0.
@@ -47,8 +51,8 @@ pub spec fn Accumulator.is_ready(self, size: Int, modulus: Int) -> Bool {
 pub fn Accumulator.new(size: Size, modulus: Modulus) -> Accumulator {
   claim result.is_ready(size, modulus)
 
-  is_used = List.filled(size / block_size + 1, false)
-  Accumulator { modulus, totals: List.filled(size, Total(0)), is_used, low: size, high: 0 }
+  marks = List.filled(size / block_size + 1, unused)
+  Accumulator { modulus, totals: List.filled(size, Total(0)), marks, low: size, high: 0 }
 }
 
 // Adds a vector, a number of times.
@@ -67,7 +71,7 @@ pub fn Accumulator.add(edit self, terms: [Term], times: Residue) {
 
     total = @totals[term.index] + times * term.amount
     @totals[term.index] = total - square * Int(total >= square)
-    @is_used[term.index / block_size] = true
+    @marks[term.index / block_size] = used
     low = min(low, term.index)
     high = max(high, term.index + 1)
   }
@@ -90,13 +94,14 @@ pub fn Accumulator.pop_first(edit self) -> Term? {
   while @low < @high {
     index = @low
     block = index / block_size
-    if not @is_used[block] {
-      @low = (block + 1) * block_size
+    if @marks[block] == unused {
+      skipped = @marks[block..(@high - 1) / block_size + 1].find(used) else break
+      @low = (block + skipped) * block_size
       continue
     }
 
     @low += 1
-    if @low % block_size == 0 { @is_used[block] = false }
+    if @low % block_size == 0 { @marks[block] = unused }
     amount = take_total(edit @totals, index, @modulus)
     if amount != 0 { return Term { index, amount } }
   }
@@ -119,13 +124,15 @@ pub fn Accumulator.pop_last(edit self) -> Term? {
 
   while @low < @high {
     block = (@high - 1) / block_size
-    if not @is_used[block] {
-      @high = block * block_size
+    if @marks[block] == unused {
+      lowest = @low / block_size
+      offset = @marks[lowest..block].find_last(used) else break
+      @high = (lowest + offset + 1) * block_size
       continue
     }
 
     @high -= 1
-    if @high % block_size == 0 { @is_used[block] = false }
+    if @high % block_size == 0 { @marks[block] = unused }
     amount = take_total(edit @totals, @high, @modulus)
     if amount != 0 { return Term { index: @high, amount } }
   }
