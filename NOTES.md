@@ -4,6 +4,8 @@
 - Can the indicators of one panel have different numbers of states? SPEC.md says "a prime number of states", so they all share one prime.
 - Is a switch's cost paid once, or for each press? It's paid for each press, so that with the default cost of 1 the cheapest answer has the fewest presses.
 - Does "a switch that every solution needs" mean one that every *cheapest* solution presses? It's taken as written: no solution at any cost leaves it alone.
+- Should a caller be able to limit the work before the search? It always runs to its end, so that every call gets a solution or an obstacle. A row of 10,000 lights, with a switch for each pair of neighbors and a dearer one for each light, takes 4 seconds and 2.8 GB. A limit would need a new refusal.
+- Should the search treat identical switches as one? It tries their combinations, so ten of them that have to turn one dial of 101 states by 50 give the right cost, but as `:best_found`. SPEC.md allows that.
 
 ## Rules that must always hold
 1. If I make the presses that I'm given, the panel shows exactly my target.

@@ -48,7 +48,7 @@ Switches and indicators are numbered from 0. Every indicator has the same number
 `:impossible` holds an `Obstacle`. Multiply each reading by its entry in `weights`, and add them up modulo the number of states. No switch changes that sum, but it's `start_sum` at the start and `target_sum` at the target.
 
 ## Speed
-Finding a solution or an obstacle takes polynomial time. Finding the cheapest is NP-hard, so that search stops after about `max_steps`. The default of a billion takes 0.9 to 1.5 seconds on the benchmark's puzzles, and `Int.max_value()` lets it run to the end. Unrelated parts of a panel each get a share of the steps. A part that runs short starts again with those that the others leave unused, so it may take twice as many as it would alone. The same call always gives the same answer.
+Finding a solution or an obstacle takes polynomial time. Finding the cheapest is NP-hard, so that search stops after about `max_steps`. The default of a billion takes 0.9 to 1.5 seconds on the benchmark's puzzles, and over 3 if a million switches are linked. `Int.max_value()` lets it run to the end. Unrelated parts of a panel each get a share of the steps. A part that runs short starts again with those that the others leave unused, so it may take twice as many as it would alone. The same call always gives the same answer.
 
 These times are from bench/main.stet, with the default limit.
 
@@ -63,7 +63,7 @@ These times are from bench/main.stet, with the default limit.
 | 1,000 switches that each move most of 1,000 indicators, with 2^31 - 1 states | 0.5 | cheapest |
 | 100,000 unrelated rooms of three switches | 0.4 | cheapest |
 
-`max_steps` doesn't limit the elimination. At worst that takes cubic time and quadratic memory, so limit the size of a panel that comes from someone you don't trust.
+`max_steps` doesn't limit the elimination. You needn't number the indicators to suit it, but at worst it takes cubic time and quadratic memory, even if each switch has few effects. So limit the size of a panel that comes from someone you don't trust.
 
 ## What's proved
 These hold for every input.
@@ -79,9 +79,10 @@ These hold for every input.
 `solve` also checks its presses, its weights and those combinations on every call. The checks are proved to pass. The proofs assume that `big` and Stet's standard library do what they say.
 
 ## What's only tested
-- The search finishes if it has enough steps, as it does with `Int.max_value()`.
+- The search finishes if it has enough steps, as it does with `Int.max_value()`, and easy parts of a panel at most double the steps that a hard one needs.
 - How good a `:best_found` answer is.
 - That each move is charged for all its work, and how long a step takes. Tests fix the steps that a puzzle of short moves and one of long moves need, and test/default_limit.stet fails if the default takes 15 seconds. Only the benchmark shows a smaller slowdown.
+- That the numbering of the indicators makes little difference to the time. test/numbering.stet tries four shapes.
 - The text of each refusal.
 
 The tests also compare the answers with a solver that tries every list of presses, on small puzzles and on ones of 700 switches that are joined from those, and with the published answers for Lights Out.
