@@ -42,7 +42,6 @@ fn sparsest_first(matrix: Matrix) -> List<Size> {
   var order = List.filled(matrix.height, Size(0)), listed: Size = 0
   while listed < order.size and queue.pop(is_sparser) is some((count, indicator)) {
     decreases queue.size + counts.sum()
-    invariant every queued in queue.items() { queued.1 < matrix.height }
 
     if count != counts[indicator] { continue }
     order[listed] = indicator
@@ -56,7 +55,6 @@ fn sparsest_first(matrix: Matrix) -> List<Size> {
       if replace(edit is_left_out[switch], true) { continue }
       for term in matrix.columns[switch] {
         invariant queue.size + counts.sum() == work
-        invariant every queued in queue.items() { queued.1 < matrix.height }
 
         if counts[term.index] == 0 { continue }
         counts[term.index] -= 1

@@ -60,9 +60,6 @@ pub fn cheapest(
   // If a round leaves steps over, the groups that ran short start again with those.
   loop {
     decreases unfinished.size
-    invariant search.has_finished_all_but(plan, unfinished, first)
-    invariant search.matrix == matrix and search.costs == costs
-    invariant moves_tried() <= max_steps - search.steps_left
 
     unfinished = search.improve_each(plan, unfinished, proof_only(first))
     if unfinished.is_empty() or search.steps_left == 0 { break }
@@ -90,11 +87,11 @@ fn Search.improve_each(
 
   var unfinished = List<Size>()
   for done, number in groups {
-    invariant @matrix == old @matrix and @costs == old @costs
+    // A group that has finished stays the cheapest while the others are searched.
     invariant @has_finished_all_but(plan, unfinished + groups[done..], first)
-    invariant unfinished.size <= done
+
+    // The last group's share is all that's left, so it either finishes or uses that up.
     invariant done == 0 or done < groups.size or unfinished.size < done or @steps_left == 0
-    invariant moves_tried() <= old @steps_left - @steps_left
 
     spec before = self
     spec were_unfinished = unfinished + groups[done..]

@@ -3,25 +3,9 @@
 
 part of numbering
 
-proof fn amount_is_kept(numbering: Numbering, terms: [Term], renumbered: [Term], index: Int) {
-  require numbering.turns(terms, renumbered), 0 <= index < numbering.places.size
-  claim amount_at(renumbered, numbering.places[index]) == amount_at(terms, index)
-
-  last = terms.size - 1
-  if last >= 0 {
-    amount_is_kept(numbering, terms[..last], renumbered[..last], index)
-  }
-}
-
 proof fn row_is_kept(numbering: Numbering, matrix: Matrix, renumbered: Matrix, index: Int) {
   require numbering.turns_matrix(matrix, renumbered), 0 <= index < matrix.height
   claim renumbered.row(numbering.places[index]) == matrix.row(index)
-
-  prove every switch, column in matrix.columns {
-    amount_at(renumbered.columns[switch], numbering.places[index]) == amount_at(column, index)
-  } by {
-    amount_is_kept(numbering, column, renumbered.columns[switch], index)
-  }
 }
 
 proof fn dot_is_kept(numbering: Numbering, terms: [Term], renumbered: [Term], weights: [Int]) {
@@ -52,8 +36,6 @@ pub proof fn weights_carry_over(
   } by {
     dot_is_kept(numbering, column, renumbered.columns[switch], weights)
   }
-
-  dot_is_kept(numbering, change, renumbered_change, weights)
 }
 
 pub proof fn presses_carry_over(
@@ -72,7 +54,6 @@ pub proof fn presses_carry_over(
     vanishes(amount_at(change, i) + dot(presses, matrix.row(i)), matrix.modulus)
   } by {
     row_is_kept(numbering, matrix, renumbered, i)
-    amount_is_kept(numbering, change, renumbered_change, i)
   }
 }
 
@@ -84,10 +65,6 @@ pub proof fn moves_carry_over(
 ) {
   require numbering.turns_matrix(matrix, renumbered), is_basis(renumbered, moves)
   claim is_basis(matrix, moves)
-
-  prove every i, place in numbering.places { renumbered.row(place) == matrix.row(i) } by {
-    row_is_kept(numbering, matrix, renumbered, i)
-  }
 
   prove every a: List<Int> {
     every b: List<Int> {

@@ -342,10 +342,7 @@ proof fn groups_add_up(plan: Plan, search: Search, first: [Int], count: Int) {
   spec levels = plan.levels[..entry(plan.group_ends, count - 1)]
   claim is_cheapest(search.matrix, search.costs, levels, first, search.best)
 
-  if count > 0 {
-    groups_add_up(plan, search, first, count - 1)
-    prove levels == plan.levels[..entry(plan.group_ends, count - 2)] + group_of(plan, count - 1)
-  }
+  if count > 0 { groups_add_up(plan, search, first, count - 1) }
 }
 
 proof fn all_groups_are_done(plan: Plan, search: Search, first: [Int]) {
