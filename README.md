@@ -73,7 +73,7 @@ These hold for every input.
 - No solution costs less than one that's called cheapest. If there's only one solution, it's called cheapest, whatever `max_steps` is.
 - `solution_count` is exact, and `needed` has just the switches that every solution presses, even if the search was cut short.
 - No switch changes an obstacle's sum, it differs between the start and the target, and so no presses reach the target.
-- An answer is only `:best_found` if the search has no steps left.
+- An answer is only `:best_found` if the search has no steps left. That it spent them well is only tested.
 - The search tries at most `max_steps` moves, where a move is a combination of presses that cancels out. That doesn't limit finding and ordering the moves, or working out `solution_count`.
 
 `solve` also checks its presses, its weights and those combinations on every call. The checks are proved to pass. The proofs assume that `big` and Stet's standard library do what they say.
