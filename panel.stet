@@ -104,7 +104,7 @@ pub fn Panel.new(states: Int, indicators: Int, switches: [Switch]) -> Panel fail
     costs.push(switch.cost)
   }
 
-  Panel { matrix: Matrix { modulus: states, height, columns }, costs }
+  Panel { matrix: Matrix.new(states, height, columns), costs }
 }
 
 fn column_of(effects: [Effect], states: Modulus) -> List<Term> {

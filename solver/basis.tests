@@ -1,9 +1,7 @@
 import ./modular { Residue }
 
 // Each of the three switches advances the only indicator by one step.
-fn triplets() -> Matrix {
-  Matrix { modulus: 3, height: 1, columns: List.filled(3, matrix.terms_of([1])) }
-}
+fn triplets() -> Matrix { Matrix.new(3, 1, List.filled(3, matrix.terms_of([1]))) }
 
 fn move(spare: Size, presses: [(Size, Residue)]) -> Move {
   Move { spare, presses: presses.map(((index, amount)) => Term { index, amount }) }

@@ -101,7 +101,7 @@ fn Echelon.add_pivot(edit self, switch: Size, rest: [Term], take recipe: List<Te
   claim terminates
 
   lead = rest[0]
-  minus_inverse = @modulus - modular.inverse(lead.amount, @modulus)
+  minus_inverse = @modulus - modular.gcd(lead.amount, @modulus).factor
   @pivot_at[lead.index] = @pivots.size
   @pivots.push(Pivot { switch, lead, tail: copy rest[1..], minus_inverse, recipe })
   proof recipes_are_kept(@matrix, old @pivots, @spares, @pivots[@pivots.size - 1])

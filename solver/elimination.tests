@@ -3,11 +3,7 @@ fn column(amounts: [Residue]) -> List<Term> { matrix.terms_of(amounts) }
 // The third switch does what the first two do together, and no switch changes the sum of the first
 // indicator and the last minus the one between them.
 fn chain() -> Matrix {
-  Matrix {
-    modulus: 5,
-    height: 3,
-    columns: [column([1, 1, 0]), column([0, 2, 2]), column([1, 3, 2])],
-  }
+  Matrix.new(5, 3, [column([1, 1, 0]), column([0, 2, 2]), column([1, 3, 2])])
 }
 
 fn dense(terms: [Term]) -> List<Residue> {

@@ -4,11 +4,22 @@
 part proofs/matrix
 
 import ./modular { Modulus, Residue, vanishes }
+import ./period { period_of }
 
 // One entry of a sparse vector. Entries that have the same index add up.
 pub data Term { index: Size, amount: Residue }
 
-pub data Matrix { modulus: Modulus, height: Size, columns: List<List<Term>> }
+pub data Matrix {
+  modulus: Modulus,
+  height: Size,
+  columns: List<List<Term>>,
+  periods: List<Modulus>,  // Each switch's count of presses wraps around at its period.
+}
+
+pub fn Matrix.new(modulus: Modulus, height: Size, take columns: List<List<Term>>) -> Matrix {
+  periods = columns.map(column => period_of(column, modulus))
+  Matrix { modulus, height, columns, periods }
+}
 
 // Returns the readings after each switch has been pressed as often as `presses` says.
 pub fn Matrix.apply(self, start: [Residue], presses: [Residue]) -> List<Residue> {

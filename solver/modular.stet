@@ -7,6 +7,9 @@ pub const max_modulus = (1 << 31) - 1
 
 pub type Modulus = Int where 2 <= it <= max_modulus
 
+// A number that divides some modulus.
+pub type Divisor = Int where 1 <= it <= max_modulus
+
 // A number that's below some modulus.
 pub type Residue = Int where 0 <= it < max_modulus
 
@@ -50,28 +53,45 @@ pub fn product(a: Residue, b: Residue, modulus: Modulus) -> Residue {
   a * b % modulus
 }
 
-// Returns the residue whose product with this one is 1, by Euclid's algorithm.
-pub fn inverse(value: Residue, prime: Modulus) -> Residue {
-  require 0 < value < prime
-  proved require has_no_divisor(prime)
-  claim 0 < result < prime and vanishes(value * result - 1, prime)
+// The greatest common divisor of a value and a modulus. The value times `factor` wraps around to
+// it.
+pub data Gcd { divisor: Divisor, factor: Residue }
+
+pub spec fn Gcd.is_of(self, value: Int, modulus: Int) -> Bool {
+  @divisor <= modulus
+    and vanishes(value, @divisor)
+    and vanishes(modulus, @divisor)
+    and vanishes(value * @factor - @divisor, modulus)
+}
+
+// This is Euclid's algorithm.
+pub fn gcd(value: Residue, modulus: Divisor) -> Gcd {
+  claim result.is_of(value, modulus)
   claim never panics
   claim terminates
 
-  // Each remainder is `value` times its factor, modulo the prime.
-  var larger: Int = prime, larger_factor: Residue = 0
-  var smaller: Int = value, smaller_factor: Residue = 1
-  while smaller > 1 {
-    invariant 0 < smaller < larger and larger_factor < prime and smaller_factor < prime
-    invariant vanishes(value * larger_factor - larger, prime)
-    invariant vanishes(value * smaller_factor - smaller, prime)
-    invariant 1 < larger <= prime and are_coprime(larger, smaller)
+  if modulus == 1 { return Gcd { divisor: 1, factor: 0 } }
 
-    factor = distance(larger / smaller * smaller_factor % prime, larger_factor, prime)
+  // Each remainder is `value` times its factor, after wrapping around.
+  var larger: Divisor = modulus, larger_factor: Residue = 0
+  var smaller: Residue = value % modulus, smaller_factor: Residue = 1
+  while smaller > 0 {
+    invariant smaller < larger <= modulus and larger_factor < modulus and smaller_factor < modulus
+    invariant vanishes(value * larger_factor - larger, modulus)
+    invariant vanishes(value * smaller_factor - smaller, modulus)
+
+    factor = distance(larger / smaller * smaller_factor % modulus, larger_factor, modulus)
     (larger, smaller) = (smaller, larger % smaller)
     (larger_factor, smaller_factor) = (smaller_factor, factor)
   }
 
-  if smaller == 0 { panic("the modulus isn't prime") }
-  smaller_factor
+  Gcd { divisor: larger, factor: larger_factor }
+}
+
+// Returns the fewest times, one or more, that a value has to be added up to wrap around to 0.
+pub fn order(value: Residue, modulus: Divisor) -> Divisor {
+  claim never panics
+  claim terminates
+
+  modulus / gcd(value, modulus).divisor
 }

@@ -1,6 +1,6 @@
 fn wired(height: Size, switches: [List<Size>]) -> Matrix {
   columns = switches.map(lights => lights.map(index => Term { index, amount: 1 }))
-  Matrix { modulus: 2, height, columns }
+  Matrix.new(2, height, columns)
 }
 
 test "a shared indicator comes late, and one that no switch affects comes first" {

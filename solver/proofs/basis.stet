@@ -122,7 +122,7 @@ pub proof fn switch_is_avoided(matrix: Matrix, presses: [Int], move: Move, at: I
 
   term = move.presses[at]
   count = presses[term.index]
-  inverse = modular.inverse(term.amount, matrix.modulus)
+  inverse = modular.gcd(term.amount, matrix.modulus).factor
   other = moved(presses, move.presses, -count * inverse, matrix.modulus)
   move_keeps_effect(matrix, presses, other, move.presses, -count * inverse)
   term_is_alone(move.presses, at)
