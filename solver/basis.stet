@@ -12,7 +12,7 @@ import ./matrix {
 }
 import ./modular { vanishes }
 
-// Whether each move cancels out, presses its spare switch once, and presses no other move's.
+// Whether each move cancels out, ends with its stride, and leaves the spares before it alone.
 pub fn are_sound(matrix: Matrix, moves: [Move]) -> Bool {
   proved require matrix.is_valid()
   proved require every move in moves { is_in_range(move, matrix.columns.size) }
@@ -23,25 +23,12 @@ pub fn are_sound(matrix: Matrix, moves: [Move]) -> Bool {
   claim if are_good { result }
   claim never panics
 
-  var owner = List<Size?>.filled(matrix.columns.size, none)
-  for number, move in moves {
-    invariant every switch, own in owner {
-      if own is some(at) { at < number and moves[at].spare == switch }
-    }
-
-    invariant every done in 0..number { owner[moves[done].spare] is not none }
-
-    owner[move.spare] = number
-  }
-
+  var is_spare = List.filled(matrix.columns.size, false)
   var scratch = Accumulator.new(matrix.height, matrix.modulus)
-  for number, move in moves {
-    // Each move so far owns its spare, and presses no switch that another owns.
-    invariant every done in 0..number {
-      is_move(matrix, moves[done]) and owns(owner, done, moves[done])
-    }
-
-    if not is_owner(owner, number, move) or not cancels(matrix, move.presses, edit scratch) {
+  for move in moves {
+    if replace(edit is_spare[move.spare], true)
+        or not has_shape(matrix, move, is_spare)
+        or not cancels(matrix, move.presses, edit scratch) {
       return false
     }
   }
@@ -49,17 +36,18 @@ pub fn are_sound(matrix: Matrix, moves: [Move]) -> Bool {
   true
 }
 
-// Whether the move ends with one press of a switch that it owns, and nothing owns its others.
-fn is_owner(owner: [Size?], number: Size, move: Move) -> Bool {
-  proved require is_in_range(move, owner.size)
+// Whether the move stays below the periods, and presses none of these spares until its last term.
+// That has to be its own stride, which has to divide the period.
+fn has_shape(matrix: Matrix, move: Move, is_spare: [Bool]) -> Bool {
+  proved require is_in_range(move, is_spare.size), is_spare.size == matrix.periods.size
   claim never panics
-  claim if result {
-    owns(owner, number, move) and amount_at(move.presses, move.spare) == 1
-  }
 
-  move.presses.last() == Term { index: move.spare, amount: 1 }
-    and owner[move.spare] == number
-    and move.presses[..move.presses.size - 1].all(term => owner[term.index] is none)
+  last = move.presses.last() else return false
+  last.index == move.spare
+    and last.amount == move.stride
+    and matrix.periods[move.spare] % move.stride == 0
+    and move.presses.all(term => term.amount < matrix.periods[term.index])
+    and move.presses[..move.presses.size - 1].all(term => not is_spare[term.index])
 }
 
 fn cancels(matrix: Matrix, presses: [Term], edit scratch: Accumulator) -> Bool {
@@ -98,13 +86,18 @@ pub spec fn changes_nothing(matrix: Matrix, presses: [Term]) -> Bool {
 
 pub spec fn is_move(matrix: Matrix, move: Move) -> Bool {
   changes_nothing(matrix, move.presses)
-    and move.spare < matrix.columns.size
-    and amount_at(move.presses, move.spare) == 1
+    and matrix.allows_terms(move.presses)
+    and move.spare < matrix.periods.size
+    and move.stride < matrix.periods[move.spare]
+    and vanishes(matrix.periods[move.spare], move.stride)
+    and amount_at(move.presses, move.spare) == move.stride
 }
 
 // Whether a move lists each switch that it presses once, with its spare last, and lists no others.
 pub spec fn is_tidy(move: Move) -> Bool {
-  move.presses.last() == Term { index: move.spare, amount: 1 }
+  move.presses.last() is some(last)
+    and last.index == move.spare
+    and last.amount == move.stride
     and move.presses.all_distinct(term => term.index)
     and every term in move.presses { term.amount > 0 }
 }
@@ -118,8 +111,13 @@ pub spec fn touches(move: Move, switch: Int) -> Bool {
 }
 
 pub spec fn are_moves(matrix: Matrix, moves: [Move]) -> Bool {
-  every a, move in moves {
-    is_move(matrix, move) and every b, other in moves { touches(move, other.spare) == (a == b) }
+  are_in_order(moves) and every move in moves { is_move(matrix, move) }
+}
+
+// Whether no move presses the spare of one before it.
+pub spec fn are_in_order(moves: [Move]) -> Bool {
+  every number, move in moves {
+    every earlier in 0..number { not touches(move, moves[earlier].spare) }
   }
 }
 

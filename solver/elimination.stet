@@ -13,10 +13,10 @@ import ./matrix {
   Matrix, Term, agree_on, amount_at, are_below, dot, entry, fits, inner, inner_of_added,
   inner_of_zeros, is_added, lone_difference_vanishes,
 }
-import ./modular { Modulus, Residue, vanishes }
+import ./modular { Divisor, Modulus, Residue, vanishes }
 
-// Presses that change no indicator. They press `spare` once, and no other spare switch.
-pub data Move { spare: Size, presses: List<Term> }
+// Presses that change no indicator. They press the switch `spare`, `stride` times.
+pub data Move { spare: Size, stride: Divisor, presses: List<Term> }
 
 // What's left of a switch's column, which is `lead` and then `tail`, in order of their indexes.
 type Pivot {
@@ -178,9 +178,10 @@ pub fn Echelon.undo(self, change: [Term]) -> Undoing {
   :presses(@presses_for(proof_only(change), recipe, edit scratch))
 }
 
-// Returns a move for each spare switch. Every set of presses that cancels out is a sum of these.
+// Returns a move for each spare switch, from the last to the first. Every set of presses that
+// cancels out is a sum of these.
 pub fn Echelon.moves(self) -> List<Move> {
-  claim result.map(move => move.spare) == @spare_switches()
+  claim result.map(move => move.spare) == @spare_switches().reversed()
   claim are_moves(@matrix, result) and every move in result { is_tidy(move) }
   claim never panics
   claim terminates
@@ -194,10 +195,11 @@ pub fn Echelon.moves(self) -> List<Move> {
       @presses_for(proof_only(@matrix.columns[spare.switch]), spare.recipe, edit scratch)
     spec undoing = presses
     presses.push(Term { index: spare.switch, amount: 1 })
-    moves.push(Move { spare: spare.switch, presses })
+    moves.push(Move { spare: spare.switch, stride: 1, presses })
     proof move_is_made(self, done, undoing, moves[done])
   }
 
+  moves.reverse()
   moves
 }
 

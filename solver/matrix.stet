@@ -53,7 +53,7 @@ pub fn add_multiple(edit values: [Residue], terms: [Term], times: Residue, modul
     value == (old values)[i] or any term in terms { term.index == i }
   }
 
-  // The search spends most of its time here, nearly always adding once, which needs no division.
+  // Adding once needs no division.
   if times == 1 {
     for term in terms {
       sum = values[term.index] + term.amount
@@ -65,6 +65,32 @@ pub fn add_multiple(edit values: [Residue], terms: [Term], times: Residue, modul
 
   for term in terms {
     values[term.index] = (values[term.index] + times * term.amount) % modulus
+  }
+}
+
+// Adds some presses to a count for each switch, a number of times.
+pub fn Matrix.add_presses(self, edit counts: [Residue], presses: [Term], times: Residue) {
+  proved require @allows(counts), @allows_terms(presses)
+  claim never panics
+  claim @allows(counts) and @adds_presses(old counts, counts, presses, times)
+  claim every switch, count in counts {
+    count == (old counts)[switch] or any term in presses { term.index == switch }
+  }
+
+  periods = @periods[..counts.size]
+
+  // The search spends most of its time here, nearly always adding once, which needs no division.
+  if times == 1 {
+    for term in presses {
+      (sum, period) = (counts[term.index] + term.amount, periods[term.index])
+      counts[term.index] = sum - period * Int(sum >= period)
+    }
+
+    return
+  }
+
+  for term in presses {
+    counts[term.index] = (counts[term.index] + times * term.amount) % periods[term.index]
   }
 }
 
@@ -183,9 +209,33 @@ pub spec fn is_added(before: [Int], after: [Int], terms: [Term], times: Int, mod
   }
 }
 
-// Whether this is a count for each switch, from 0 to `modulus - 1`.
+// Whether this is a count for each switch, below its period.
 pub spec fn Matrix.allows(self, presses: [Int]) -> Bool {
-  presses.size == @columns.size and are_below(presses, @modulus)
+  presses.size == @columns.size
+    and presses.size == @periods.size
+    and every switch, count in presses { 0 <= count < @periods[switch] }
+}
+
+pub spec fn Matrix.allows_terms(self, presses: [Term]) -> Bool {
+  every term in presses {
+    term.index < @periods.size and term.amount < @periods[term.index]
+  }
+}
+
+// Whether `after` is `before` plus a multiple of some presses, give or take whole periods.
+pub spec fn Matrix.adds_presses(
+  self,
+  before: [Int],
+  after: [Int],
+  presses: [Term],
+  times: Int,
+) -> Bool {
+  every switch, period in @periods {
+    vanishes(
+      entry(before, switch) + times * amount_at(presses, switch) - entry(after, switch),
+      period,
+    )
+  }
 }
 
 // Whether two lists of presses do the same to every indicator.

@@ -1,4 +1,5 @@
-// Puts the moves in an order that makes the search quick. Any order gives the right answer.
+// Puts the moves in an order that makes the search quick. Any order gives the right answer, so long
+// as a move stays ahead of those whose spares it presses.
 
 import ./basis { is_in_range }
 import ./elimination { Move }
@@ -24,10 +25,19 @@ pub fn arrange(edit moves: [Move], costs: [Int]) {
     }
   }
 
+  // A move's rank passes on to the spares that it presses, and the sort keeps ties in order.
+  for move in moves {
+    least = rank[move.spare]
+    for term in move.presses {
+      if rank[term.index] < least { rank[term.index] = least }
+    }
+  }
+
   moves.sort_by(move => rank[move.spare])
 }
 
-// Returns the numbers of the moves in each set, breadth first.
+// Returns the numbers of the moves in each set, breadth first. It starts from the last move,
+// whose spare is the cheapest.
 fn linked_sets(moves: [Move], switch_count: Size) -> List<List<Size>> {
   proved require every move in moves { is_in_range(move, switch_count) }
   claim are_all_below(result, moves.size)
@@ -35,14 +45,14 @@ fn linked_sets(moves: [Move], switch_count: Size) -> List<List<Size>> {
   claim terminates
 
   var pressed_by = List.filled(switch_count, List<Size>())
-  for number, move in moves {
+  for number, move in reverse moves {
     invariant are_all_below(pressed_by, moves.size)
 
     for term in move.presses { pressed_by[term.index].push(number) }
   }
 
   var sets = List<List<Size>>(), is_seen = List.filled(moves.size, false)
-  for first in 0..moves.size {
+  for first in reverse 0..moves.size {
     invariant are_all_below(pressed_by, moves.size)
 
     if replace(edit is_seen[first], true) { continue }

@@ -154,7 +154,7 @@ fn Search.descend(edit self, levels: [Level], reserve: Steps) {
         spend(edit @steps_left, presses.size)
         if @change_in_cost(presses, times) < 0 {
           spec dearer = @best
-          matrix.add_multiple(edit @best, presses, times, @matrix.modulus)
+          @matrix.add_presses(edit @best, presses, times)
           proof basis.move_keeps_effect(@matrix, dearer, @best, presses, times)
           proof basis.alike_is_shared(@matrix, dearer, @best, @trial)
           spend(edit @steps_left, presses.size)
@@ -175,8 +175,8 @@ fn Search.change_in_cost(self, presses: [Term], times: Residue) -> Int {
     invariant change.abs() <= (@matrix.modulus - 1) * price_of_terms(presses[..at], @costs)
 
     proof move_is_affordable(@matrix, @costs, presses[..at + 1])
-    count = @best[term.index]
-    change += @costs[term.index] * ((count + times * term.amount) % @matrix.modulus - count)
+    (count, period) = (@best[term.index], @matrix.periods[term.index])
+    change += @costs[term.index] * ((count + times * term.amount) % period - count)
   }
 
   change
@@ -238,7 +238,7 @@ fn Search.explore(edit self, levels: [Level], ceiling: Int, reserve: Steps) -> B
 
   var bound = min(@best_cost(levels), ceiling)
   var spent = List.filled(levels.size, 0)  // The cost of what the levels above each one settle.
-  var depth: Size = 0, count = 0
+  var depth: Size = 0, count: Int = lowest_count(levels[0].move, @trial)
   loop {
     decreases (@steps_left, depth)
     invariant moves_tried() <= old @steps_left - @steps_left
@@ -252,11 +252,12 @@ fn Search.explore(edit self, levels: [Level], ceiling: Int, reserve: Steps) -> B
 
     level = levels[depth]
     proof level_is_affordable(@matrix, @costs, levels, @trial, depth)
-    if count == @matrix.modulus or spent[depth] + count * @costs[level.move.spare] >= bound {
+    spare = level.move.spare
+    if count >= @matrix.periods[spare] or spent[depth] + count * @costs[spare] >= bound {
       proof level_is_exhausted(@matrix, @costs, levels, @trial, depth, count, bound)
       if depth == 0 { return true }
       depth -= 1
-      count = @trial[levels[depth].move.spare] + 1
+      count = @trial[levels[depth].move.spare] + levels[depth].move.stride
       continue
     }
 
@@ -269,19 +270,25 @@ fn Search.explore(edit self, levels: [Level], ceiling: Int, reserve: Steps) -> B
     cost = spent[depth] + cost_of(level.settles, @costs, @trial)
     if cost >= bound {
       proof count_is_ruled_out(@matrix, @costs, levels, @trial, depth, bound, bound)
-      count += 1
+      count += level.move.stride
     } else if depth + 1 < levels.size {
       depth += 1
       spent[depth] = cost
-      count = 0
+      count = lowest_count(levels[depth].move, @trial)
     } else {
       proof count_is_ruled_out(@matrix, @costs, levels, @trial, depth, bound, cost)
       @keep_trial(levels)
       proof same_level_costs(levels, @costs, @best, @trial)
       bound = cost
-      count += 1
+      count += level.move.stride
     }
   }
+}
+
+// Returns the lowest count that a move can bring its spare switch to. Most strides are 1, and the
+// odometer would be slower if it divided by those.
+inline fn lowest_count(move: Move, presses: [Residue]) -> Residue {
+  if move.stride == 1 { 0 } else { presses[move.spare] % move.stride }
 }
 
 // Makes a move as often as it takes to bring its spare switch to this count.
@@ -296,9 +303,10 @@ fn Search.set_spare(edit self, move: Move, count: Residue) {
   claim @steps_left <= old @steps_left
   claim @trial == old @trial or @steps_left == max(old @steps_left - move.presses.size, 0)
 
-  times = modular.distance(@trial[move.spare], count, @matrix.modulus)
-  if times == 0 { return }
-  matrix.add_multiple(edit @trial, move.presses, times, @matrix.modulus)
+  distance = modular.distance(@trial[move.spare], count, @matrix.periods[move.spare])
+  if distance == 0 { return }
+  times: Residue = if distance == move.stride { 1 } else { distance / move.stride }
+  @matrix.add_presses(edit @trial, move.presses, times)
   proof basis.move_keeps_effect(@matrix, old @trial, @trial, move.presses, times)
   proof basis.alike_is_transitive(@matrix, @best, old @trial, @trial)
   spend(edit @steps_left, move.presses.size)

@@ -1,15 +1,5 @@
 part of basis
 
-spec fn owns(owner: [Size?], number: Int, move: Move) -> Bool {
-  move.spare < owner.size
-    and owner[move.spare] is some(own)
-    and own == number
-    and touches(move, move.spare)
-    and every term in move.presses {
-      term.index == move.spare or (term.index < owner.size and owner[term.index] is none)
-    }
-}
-
 // The moves are as good in any order.
 pub proof fn order_is_ignored(matrix: Matrix, before: [Move], after: [Move]) {
   require is_permutation(after, before), is_basis(matrix, before)
