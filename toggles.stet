@@ -7,6 +7,7 @@ part panel, proofs/solution
 
 import big
 import ./solver/basis
+import ./solver/census
 import ./solver/elimination { Echelon }
 import ./solver/matrix { Matrix, Term, are_below, inner }
 import ./solver/modular { Modulus, Residue, vanishes }
@@ -205,27 +206,12 @@ fn Panel.checked_solution(
   }
 
   proof count_is_exact(self, start, target, presses, plan)
-  solution_count = big.Nat.from_u64(u64(@matrix.modulus)).pow(plan.levels.size)
-  Solution { presses: copy presses, cost, solution_count, needed: needed_switches(presses, plan) }
-}
-
-// The number of states is prime, so if a move presses a switch, some multiple of it takes that
-// switch's count to 0. The other switches have the same count in every solution.
-fn needed_switches(presses: [Residue], plan: Plan) -> List<Int> {
-  require plan.settled_by.size == presses.size
-  claim every switch in result {
-    0 <= switch < presses.size and presses[switch] != 0 and plan.settled_by[switch] is none
+  Solution {
+    presses: copy presses,
+    cost,
+    solution_count: census.solution_count(@matrix, plan),
+    needed: census.needed_switches(@matrix, plan, presses),
   }
-
-  claim every switch, count in presses {
-    if count != 0 and plan.settled_by[switch] is none { result.has(switch) }
-  }
-
-  claim every at in 1..result.size { result[at - 1] < result[at] }
-
-  List
-    .filled_by(presses.size, switch => Int(switch))
-    .filter(switch => presses[switch] != 0 and plan.settled_by[switch] is none)
 }
 
 pub spec fn Panel.is_obstacle(self, obstacle: Obstacle, start: [Int], target: [Int]) -> Bool {

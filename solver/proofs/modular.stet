@@ -17,10 +17,6 @@ proof fn cofactor_is_small(number: Int, divisor: Int, root: Int) {
   }
 }
 
-spec fn are_coprime(a: Int, b: Int) -> Bool {
-  every divisor in 2..b + 1 { a % divisor != 0 or b % divisor != 0 }
-}
-
 // The residue that a number wraps around to.
 pub spec fn wrapped(number: Int, modulus: Int) -> Int {
   opaque
