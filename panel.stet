@@ -28,7 +28,7 @@ pub type Panel { matrix: Matrix, costs: List<Int> }
 
 // Why a description isn't a panel.
 pub type PanelError =
-  | not_prime(Int)
+  | too_few_states(Int)
   | too_many_states(Int)
   | bad_indicator_count(Int)
   | unknown_indicator(UnknownIndicator)
@@ -40,7 +40,7 @@ pub data UnknownIndicator { switch: Size, indicator: Int }
 PanelError is Shown {
   fn text(self) -> Text {
     match self {
-      :not_prime(states) => "the number of states has to be prime, and {states} isn't"
+      :too_few_states(states) => "an indicator needs at least 2 states, and can't have {states}"
       :too_many_states(states) => "{states} states is more than the limit of {max_states}"
       :bad_indicator_count(count) => "a panel can't have {count} indicators"
       :unknown_indicator(unknown) =>
@@ -72,8 +72,8 @@ InputError is Shown {
   }
 }
 
-// Checks a description. `states` has to be prime, `indicators` has to be a size, each effect has to
-// name one of the indicators, and no cost can be negative. The cost of pressing every switch
+// Checks a description. `states` has to be in range, `indicators` has to be a size, each effect has
+// to name one of the indicators, and no cost can be negative. The cost of pressing every switch
 // `states - 1` times has to fit in an Int.
 pub fn Panel.new(states: Int, indicators: Int, switches: [Switch]) -> Panel fails PanelError {
   claim succeeds == is_description(states, indicators, switches)
@@ -83,7 +83,7 @@ pub fn Panel.new(states: Int, indicators: Int, switches: [Switch]) -> Panel fail
   claim terminates
 
   if states > max_states { fail :too_many_states(states) }
-  if states < 2 or not modular.is_prime(states) { fail :not_prime(states) }
+  if states < 2 { fail :too_few_states(states) }
   height = Size.of(indicators) else fail :bad_indicator_count(indicators)
 
   var columns = List<List<Term>>(), costs = List<Int>(), dearest = 0
@@ -164,7 +164,6 @@ spec fn Switch.suits(self, indicators: Int) -> Bool {
 
 pub spec fn is_description(states: Int, indicators: Int, switches: [Switch]) -> Bool {
   2 <= states <= max_states
-    and (every divisor in 2..states { states % divisor != 0 })
     and 0 <= indicators <= Size.largest()
     and (every switch in switches { switch.suits(indicators) })
     and (states - 1) * switches.sum(switch => switch.cost) <= Int.max_value()
@@ -178,8 +177,7 @@ pub spec fn is_fault_of_description(
   switches: [Switch],
 ) -> Bool {
   match error {
-    :not_prime(number) =>
-      number == states and (states < 2 or any divisor in 2..states { states % divisor == 0 })
+    :too_few_states(number) => number == states and states < 2
     :too_many_states(number) => number == states and states > max_states
     :bad_indicator_count(count) => count == indicators and not (0 <= count <= Size.largest())
     :unknown_indicator(unknown) => unknown.switch < switches.size

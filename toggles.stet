@@ -26,7 +26,7 @@ pub type Outcome =
 
 // Only the presses and their cost depend on how far the search got.
 pub data Solution {
-  presses: List<Int>,  // How often to press each switch, from 0 to `states - 1` times.
+  presses: List<Int>,  // How often to press each switch, which is less than its period.
   cost: Int,
   solution_count: big.Nat,  // How many such lists of presses reach the target, at any cost.
   needed: List<Int>,        // The switches that all of those press, in ascending order.
@@ -111,7 +111,7 @@ pub fn Panel.solve(self, start: [Int], target: [Int], max_steps: Int = default_m
     :presses(terms) => {
       var presses = List.filled(@costs.size, Residue(0))
       spec zeros = presses
-      matrix.add_multiple(edit presses, terms, 1, @matrix.modulus)
+      @matrix.add_presses(edit presses, terms, 1)
       proof presses_carry_over(numbering, @matrix, renumbered, excess, change, terms)
       proof matrix.undoing_reaches(@matrix, from, to, excess, terms, zeros, presses)
       @check_presses(from, to, presses)
@@ -171,7 +171,8 @@ fn Panel.check_presses(self, start: [Residue], target: [Residue], presses: [Resi
   proved require @accepts(start), @accepts(target), @reaches(start, presses, target)
   claim never panics
 
-  if presses.any(count => count >= @matrix.modulus) or @matrix.apply(start, presses) != target {
+  is_too_often = any switch, count in presses { count >= @matrix.periods[switch] }
+  if is_too_often or @matrix.apply(start, presses) != target {
     panic("the presses don't reach the target")
   }
 }

@@ -141,6 +141,16 @@ pub fn Accumulator.pop_last(edit self) -> Term? {
   none
 }
 
+// Removes one entry, which may be 0.
+pub fn Accumulator.remove(edit self, index: Size) -> Term {
+  require index < @totals.size
+  claim result.index == index and result.amount < @modulus
+  claim is_added(@totals, old @totals, [result], 1, @modulus)
+  claim @totals == (old @totals).with_item_at(index, 0)
+
+  Term { index, amount: take_total(edit @totals, index, @modulus) }
+}
+
 // Removes all the entries that aren't 0, and returns them in order.
 pub fn Accumulator.drain(edit self) -> List<Term> {
   claim @is_clear() and is_added(@totals, old @totals, result, 1, @modulus)

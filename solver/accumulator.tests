@@ -4,7 +4,7 @@ import ./modular
 const places: [Size] = [0, block_size - 1, block_size, 3 * block_size - 1, 4 * block_size]
 
 type Place = Int where 0 <= it < 5
-type Step = add(Place, Residue, Residue) | pop_first | pop_last
+type Step = add(Place, Residue, Residue) | pop_first | pop_last | remove(Place)
 
 test "it agrees with a plain list" (steps: List<Step>) {
   modulus: Modulus = each(2, 5, modular.max_modulus)
@@ -15,6 +15,7 @@ test "it agrees with a plain list" (steps: List<Step>) {
         sum.add([Term { index: places[place], amount: amount % modulus }], times % modulus)
         model[place] = (model[place] + amount * times) % modulus
       }
+      :remove(place) => expect sum.remove(places[place]) == removed(edit model, place)
       :pop_first => expect sum.pop_first() == removed(edit model, model.find_where(n => n != 0))
       :pop_last => expect sum.pop_last() == removed(edit model, model.find_last_where(n => n != 0))
     }

@@ -1,53 +1,51 @@
-// Gaussian elimination, one switch at a time.
+// Gaussian elimination, one switch at a time, for a modulus that needn't be prime.
 //
-// Each switch's column is reduced by the pivots so far. If something is left, that becomes a new
-// pivot. Otherwise earlier switches can undo this one, so it's *spare*, and gives a combination of
-// presses that cancels out. A pivot never spans more indicators than the widest switch does, so a
-// grid stays sparse in whatever order its switches come.
-
-part proofs/elimination, proofs/recipes
+// A switch's *stride* is the fewest presses of it that earlier switches can undo. If that's less
+// than its period, the switch is *spare*, and gives a combination of presses that cancels out.
+//
+// To find the stride, its column is reduced by the pivots so far. A pivot can only clear multiples
+// of its lead, so if something is left, that's tried again with enough presses to get past its
+// first entry. Each leftover then becomes a new pivot. A pivot never spans more indicators than the
+// widest switch does, so a grid stays sparse in whatever order its switches come.
 
 import ./accumulator { Accumulator }
-import ./basis { are_moves, is_move, is_tidy, touches }
-import ./matrix {
-  Matrix, Term, agree_on, amount_at, are_below, dot, entry, fits, inner, inner_of_added,
-  inner_of_zeros, is_added, lone_difference_vanishes,
-}
-import ./modular { Divisor, Modulus, Residue, vanishes }
+import ./basis { is_basis }
+import ./matrix { Matrix, Term, are_below, dot, fits }
+import ./modular { Divisor, Gcd, Modulus, Residue, vanishes }
 
 // Presses that change no indicator. They press the switch `spare`, `stride` times.
 pub data Move { spare: Size, stride: Divisor, presses: List<Term> }
 
-// What's left of a switch's column, which is `lead` and then `tail`, in order of their indexes.
-type Pivot {
+// `stride` presses of a switch, plus the multiples of pivots in `recipe`, change nothing.
+type Relation {
   switch: Size,
-  lead: Term,
-  tail: List<Term>,
-  minus_inverse: Residue,  // This times the lead's amount is -1.
-  recipe: List<Term>,      // The multiples of earlier pivots that were added to the column.
+  stride: Divisor,
+  recipe: List<Term>,
+  first_pivot: Size,  // The pivots before this one come from earlier switches.
 }
 
-type Spare { switch: Size, recipe: List<Term> }
+// A column, a number of times, plus the multiples of pivots in `recipe`, equals `rest`.
+type Reduced { times: Residue, recipe: List<Term>, rest: List<Term> }
 
-// A column plus the multiples of pivots in `recipe` equals `rest`.
-type Reduced { recipe: List<Term>, rest: List<Term> }
+// A change that presses can make, which is `lead` for one indicator and `tail` for later ones.
+type Pivot {
+  indicator: Size,
+  lead: Divisor,
+  tail: List<Term>,
+
+  // It's made from this many presses of the source's switch, and multiples of earlier pivots.
+  times: Residue,
+  source: Relation,
+  recipe: List<Term>,
+}
 
 pub type Echelon {
   modulus: Modulus,
-  pivots: List<Pivot>,
-  pivot_at: List<Size?>,  // For each indicator, the pivot that it leads.
-  spares: List<Spare>,
+  pivots: List<Pivot>,    // A pivot stays here after it's replaced, since recipes may use it.
+  pivot_at: List<Size?>,  // For each indicator, its latest pivot, which has the smallest lead.
+  spares: List<Relation>,
   pub readonly matrix: ProofOnly<Matrix>,
 }
-  claim every indicator, number in @pivot_at {
-    if number is some(at) { at < @pivots.size and @pivots[at].lead.index == indicator }
-  }
-  claim every number, pivot in @pivots {
-    is_pivot(pivot, @pivot_at.size, @modulus) and @pivot_at[pivot.lead.index] == number
-  }
-  claim every number, pivot in @pivots { fits(pivot.recipe, number, @modulus) }
-  claim are_made_from(@matrix, @pivots, @spares) and are_apart(@pivots, @spares)
-  claim @matrix.is_valid() and @modulus == @matrix.modulus and @pivot_at.size == @matrix.height
 
 // Presses that undo a change, or else a weight for each indicator that shows that none do.
 pub type Undoing = presses(List<Term>) | weights(List<Residue>)
@@ -56,8 +54,7 @@ pub type Undoing = presses(List<Term>) | weights(List<Residue>)
 // it.
 pub fn Echelon.new(matrix: Matrix, order: [Size]) -> Echelon {
   proved require matrix.is_valid(), is_order(order, matrix.columns.size)
-  claim result.matrix == matrix and result.is_complete()
-  claim matrix.is_decided_by(result.spare_switches())
+  claim result.matrix == matrix
   claim never panics
   claim terminates
 
@@ -71,91 +68,98 @@ pub fn Echelon.new(matrix: Matrix, order: [Size]) -> Echelon {
   }
 
   var scratch = Accumulator.new(matrix.height, matrix.modulus)
-  for done, switch in order {
-    invariant echelon.matrix == matrix and scratch.is_ready(matrix.height, matrix.modulus)
-    invariant every later in done..order.size { echelon.lacks(order[later]) }
-
-    // The columns so far are all sums of pivots.
-    invariant covers(matrix, echelon.pivots, order[..done])
-    invariant decide(matrix, echelon.spare_switches(), order[..done])
-
-    spec before = echelon
-    Reduced { recipe, rest } = echelon.reduce(matrix.columns[switch], edit scratch)
-    if rest.is_empty() {
-      echelon.spares.push(Spare { switch, recipe })
-      proof spare_is_added(matrix, before, echelon, order[..done], switch)
-    } else {
-      echelon.add_pivot(switch, rest, recipe)
-      proof pivot_is_added(matrix, before, echelon, order[..done], switch, rest)
-    }
-  }
+  for switch in order { echelon.add_switch(matrix, switch, edit scratch) }
 
   echelon
 }
 
-fn Echelon.add_pivot(edit self, switch: Size, rest: [Term], take recipe: List<Term>) {
-  proved require rest.size > 0, @is_rest(rest), is_made_from(@matrix, @pivots, switch, recipe, rest)
-  proved require @lacks(switch)
-  claim @extends(old self, rest) and @pivots[old @pivots.size].switch == switch
-  claim never panics
-  claim terminates
-
-  lead = rest[0]
-  minus_inverse = @modulus - modular.gcd(lead.amount, @modulus).factor
-  @pivot_at[lead.index] = @pivots.size
-  @pivots.push(Pivot { switch, lead, tail: copy rest[1..], minus_inverse, recipe })
-  proof recipes_are_kept(@matrix, old @pivots, @spares, @pivots[@pivots.size - 1])
+fn Echelon.add_switch(edit self, matrix: Matrix, switch: Size, edit scratch: Accumulator) {
+  (relation, leftovers) = @find_stride(matrix, switch, edit scratch)
+  for leftover in reverse leftovers { @add_pivot(relation, leftover, edit scratch) }
+  if relation.stride < matrix.periods[switch] { @spares.push(relation) }
 }
 
-// Clears a column's first entry again and again, until it's one that leads no pivot.
-fn Echelon.reduce(self, column: [Term], edit scratch: Accumulator) -> Reduced {
-  proved require scratch.is_ready(@pivot_at.size, @modulus), fits(column, @pivot_at.size, @modulus)
-  claim scratch.is_ready(@pivot_at.size, @modulus) and @is_rest(result.rest)
-  claim differ_by_pivots(column, result.rest, @pivots, @modulus)
-  claim @leaves(column, result.recipe, result.rest)
-  claim never panics
-  claim terminates
+// Returns a switch's relation, and what was left of the fewer presses that were tried on the way.
+fn Echelon.find_stride(
+  self,
+  matrix: Matrix,
+  switch: Size,
+  edit scratch: Accumulator,
+) -> (Relation, List<Reduced>) {
+  var stride: Divisor = 1, recipe = List<Term>(), leftovers = List<Reduced>()
 
+  // The stride at least doubles each time.
+  while stride < matrix.periods[switch] {
+    reduced = @reduce(matrix.columns[switch], stride, edit scratch)
+    stuck = reduced.rest.first() else {
+      recipe = take reduced.recipe
+      break
+    }
+
+    stride *= modular.order(stuck.amount, @lead_at(stuck.index))
+    leftovers.push(reduced)
+  }
+
+  (Relation { switch, stride, recipe, first_pivot: @pivots.size }, leftovers)
+}
+
+// An indicator with no pivot can only be cleared by wrapping around.
+fn Echelon.lead_at(self, indicator: Size) -> Divisor {
+  if @pivot_at[indicator] is some(number) { @pivots[number].lead } else { @modulus }
+}
+
+fn Echelon.add_pivot(edit self, source: Relation, leftover: Reduced, edit scratch: Accumulator) {
+  pivot = @pivot_of(source, leftover, edit scratch)
+  @pivot_at[pivot.indicator] = @pivots.size
+  @pivots.push(pivot)
+}
+
+// Combines a leftover with any pivot that failed to clear it, so that the new lead is the greatest
+// common divisor of theirs.
+fn Echelon.pivot_of(self, source: Relation, leftover: Reduced, edit scratch: Accumulator) -> Pivot {
+  stuck = leftover.rest[0]
+  Gcd { divisor, factor } = modular.gcd(stuck.amount, @lead_at(stuck.index))
+  var tail = matrix.scaled(leftover.rest[1..], factor, @modulus)
+  var recipe = matrix.scaled(leftover.recipe, factor, @modulus)
+  if @pivot_at[stuck.index] is some(number) {
+    replaced = @pivots[number]
+    amount = ((divisor - stuck.amount * factor) / replaced.lead).floor_mod(@modulus)
+    scratch.add(tail, 1)
+    scratch.add(replaced.tail, amount)
+    tail = scratch.drain()
+    recipe.push(Term { index: number, amount })
+  }
+
+  times = modular.product(leftover.times, factor, @modulus)
+  Pivot { indicator: stuck.index, lead: divisor, tail, times, source, recipe }
+}
+
+// Starts from a multiple of a column, and clears its first entry for as long as a pivot can.
+fn Echelon.reduce(self, column: [Term], times: Residue, edit scratch: Accumulator) -> Reduced {
   var recipe = List<Term>()
-  scratch.add(column, 1)
-  proof column_is_loaded(self, column, old scratch.totals, scratch.totals)
-  spec var cleared = 0
+  scratch.add(column, times)
   loop {
-    decreases @pivot_at.size - cleared
-    invariant cleared <= @pivot_at.size and scratch.is_clear_before(cleared)
-    invariant scratch.modulus == @modulus and scratch.totals.size == @pivot_at.size
-    invariant @is_left_of(column, scratch.totals) and @leaves_totals(column, recipe, scratch.totals)
-
-    spec whole = scratch.totals
-    first = scratch.pop_first() else {
-      proof rest_is_unloaded(self, column, whole, scratch.totals, [])
-      return Reduced { recipe, rest: [] }
-    }
-
-    spec others = scratch.totals
-    number = @pivot_at[first.index] else {
-      rest = [first] + scratch.drain()
-      proof rest_is_unloaded(self, column, whole, scratch.totals, rest)
-      return Reduced { recipe, rest }
-    }
-
-    pivot = @pivots[number]
-    times = modular.product(first.amount, pivot.minus_inverse, @modulus)
-    scratch.add(pivot.tail, times)
-    added = Term { index: number, amount: times }
-    proof recipe_grows(self, column, recipe, whole, others, scratch.totals, first, added)
+    first = scratch.pop_first() else return Reduced { times, recipe, rest: [] }
+    added = @clearing(first) else return Reduced { times, recipe, rest: [first] + scratch.drain() }
+    scratch.add(@pivots[added.index].tail, added.amount)
     recipe.push(added)
-    proof first_is_cleared(self, column, whole, others, scratch.totals, first, number, times)
-    spec cleared = first.index + 1
   }
 }
 
-// Returns presses that undo a change to the indicators, using no spare switch.
+// Returns the multiple of a pivot that takes this entry to 0.
+fn Echelon.clearing(self, term: Term) -> Term? {
+  number = try @pivot_at[term.index]
+  (quotient, remainder) = modular.divide(term.amount, @pivots[number].lead)
+  if remainder != 0 { return none }
+  Term { index: number, amount: @modulus - quotient }
+}
+
+// Returns presses that undo a change to the indicators. Each count is below its switch's stride.
 pub fn Echelon.undo(self, change: [Term]) -> Undoing {
   require change.all(term => term.index < @pivot_at.size)
-  proved require @is_complete(), fits(change, @pivot_at.size, @modulus)
+  proved require fits(change, @pivot_at.size, @modulus)
   claim if result is :presses(presses) {
-    fits(presses, @matrix.columns.size, @matrix.modulus) and @matrix.undoes(presses, change)
+    @matrix.allows_terms(presses) and @matrix.undoes(presses, change)
   }
 
   claim if result is :weights(weights) {
@@ -168,98 +172,74 @@ pub fn Echelon.undo(self, change: [Term]) -> Undoing {
   claim terminates
 
   var indicators = Accumulator.new(@pivot_at.size, @modulus)
-  Reduced { recipe, rest } = @reduce(change, edit indicators)
-  if rest.first() is some(stuck) {
-    proof rest_is_separated(self, rest)
-    return :weights(@weights_ending_at(stuck.index))
-  }
+  reduced = @reduce(change, 1, edit indicators)
+  if reduced.rest.first() is some(stuck) { return :weights(@weights_ending_at(stuck.index)) }
 
   var scratch = Accumulator.new(@pivots.size, @modulus)
-  :presses(@presses_for(proof_only(change), recipe, edit scratch))
+  :presses(@presses_for(reduced.recipe, edit scratch))
 }
 
 // Returns a move for each spare switch, from the last to the first. Every set of presses that
 // cancels out is a sum of these.
 pub fn Echelon.moves(self) -> List<Move> {
-  claim result.map(move => move.spare) == @spare_switches().reversed()
-  claim are_moves(@matrix, result) and every move in result { is_tidy(move) }
+  claim is_basis(@matrix, result)
   claim never panics
   claim terminates
 
   var scratch = Accumulator.new(@pivots.size, @modulus), moves = List<Move>()
-  for done, spare in @spares {
-    invariant moves.size == done and scratch.is_ready(@pivots.size, @modulus)
-    invariant every number, move in moves { @is_move_of(number, move) }
-
-    var presses =
-      @presses_for(proof_only(@matrix.columns[spare.switch]), spare.recipe, edit scratch)
-    spec undoing = presses
-    presses.push(Term { index: spare.switch, amount: 1 })
-    moves.push(Move { spare: spare.switch, stride: 1, presses })
-    proof move_is_made(self, done, undoing, moves[done])
+  for spare in reverse @spares {
+    var presses = @presses_for(spare.recipe, edit scratch)
+    presses.push(Term { index: spare.switch, amount: spare.stride })
+    moves.push(Move { spare: spare.switch, stride: spare.stride, presses })
   }
 
-  moves.reverse()
   moves
 }
 
-// Turns a sum of pivots that undoes a column into presses that do.
-fn Echelon.presses_for(
-  self,
-  column: ProofOnly<List<Term>>,
-  recipe: [Term],
-  edit scratch: Accumulator,
-) -> List<Term> {
-  proved require scratch.is_ready(@pivots.size, @modulus), @leaves(column, recipe, [])
-  claim scratch.is_ready(@pivots.size, @modulus)
-  claim @are_pivot_presses(result) and @matrix.undoes(result, column)
-  claim never panics
-  claim terminates
-
+// Turns a sum of pivots into presses that do the same, with each count below its switch's stride.
+// Only one list of presses does that, so a move never strays into an unrelated part of the panel.
+fn Echelon.presses_for(self, recipe: [Term], edit scratch: Accumulator) -> List<Term> {
   var presses = List<Term>()
   scratch.add(recipe, 1)
-  proof recipe_is_loaded(self, recipe, old scratch.totals, scratch.totals)
-  spec var left = @pivots.size
   loop {
-    decreases left
-
-    // The presses so far, and the pivots that are left, together do what the recipe does.
-    invariant scratch.modulus == @modulus and @is_traded(recipe, presses, scratch.totals)
-    invariant 0 <= left <= @pivots.size and scratch.is_clear_from(left)
-    invariant every term in presses {
-      every number in 0..left { @pivots[number].switch != term.index }
-    }
-
-    spec whole = scratch.totals
-    last = scratch.pop_last() else {
-      proof all_is_traded(self, column, recipe, presses, whole, scratch.totals)
-      return presses
-    }
-
-    spec others = scratch.totals
-    pivot = @pivots[last.index]
-    scratch.add(pivot.recipe, last.amount)
-    proof last_is_traded(self, recipe, presses, whole, others, scratch.totals, last)
-    presses.push(Term { index: pivot.switch, amount: last.amount })
-    spec left = last.index
+    last = scratch.pop_last() else return presses
+    pressed = @trade_switch(last, edit scratch)
+    if pressed.amount > 0 { presses.push(pressed) }
   }
 }
 
-// Returns weights that give every pivot a sum of 0. They're 1 for `last`, which leads no pivot, and
-// 0 for the indicators after it.
+// Trades the last pivot of a sum, and the others that come from its switch, for presses.
+fn Echelon.trade_switch(self, last: Term, edit scratch: Accumulator) -> Term {
+  source = @pivots[last.index].source
+  var count = @trade_pivot(last, edit scratch)
+  for number in reverse source.first_pivot..last.index {
+    count = (count + @trade_pivot(scratch.remove(number), edit scratch)) % @modulus
+  }
+
+  if count >= source.stride {
+    scratch.add(source.recipe, @modulus - count / source.stride)
+    count %= source.stride
+  }
+
+  Term { index: source.switch, amount: count }
+}
+
+// Adds the earlier pivots that a multiple of this one is made from, and returns its presses.
+fn Echelon.trade_pivot(self, term: Term, edit scratch: Accumulator) -> Residue {
+  pivot = @pivots[term.index]
+  scratch.add(pivot.recipe, term.amount)
+  modular.product(term.amount, pivot.times, @modulus)
+}
+
+// Returns weights that give every pivot a sum of 0. The one for `last` is the least that does,
+// apart from 0, and those after it are 0.
 fn Echelon.weights_ending_at(self, last: Size) -> List<Residue> {
-  proved require last < @pivot_at.size
-  claim result == separator(self, last, 0)
-  claim never panics
-
   var weights = List.filled(@pivot_at.size, Residue(0))
-  weights[last] = 1
+  weights[last] = @modulus / @lead_at(last)
   for indicator in reverse 0..last {
-    invariant weights == separator(self, last, indicator)
-
     pivot = @pivots[@pivot_at[indicator] else continue]
     tail_sum = matrix.weigh(pivot.tail, weights, @modulus)
-    weights[indicator] = modular.product(tail_sum, pivot.minus_inverse, @modulus)
+    weights[indicator] = modular.distance(tail_sum, 0, @modulus) / pivot.lead
   }
 
   weights
@@ -272,11 +252,4 @@ pub spec fn is_order(order: [Size], switch_count: Int) -> Bool {
   order.all_distinct(switch => switch)
     and are_below(order, switch_count)
     and every switch in 0..switch_count { order.has(switch) }
-}
-
-pub spec fn Echelon.spare_switches(self) -> [Size] { @spares.map(spare => spare.switch) }
-
-// Whether every switch's column is a sum of pivots.
-pub spec fn Echelon.is_complete(self) -> Bool {
-  every column in @matrix.columns { differ_by_pivots(column, [], @pivots, @modulus) }
 }

@@ -27,3 +27,17 @@ test "a change is undone without the spare switch" {
 test "a change that can't be undone gets weights" {
   expect Echelon.new(chain(), [0, 1, 2]).undo(column([0, 1, 0])) == :weights([1, 4, 1])
 }
+
+test "a switch is spare if earlier ones can undo several presses of it" {
+  dial = Matrix.new(8, 1, [column([4]), column([2]), column([1])])
+  echelon = Echelon.new(dial, [0, 1, 2])
+  expect echelon.moves().map(move => (move.spare, move.stride, dense(move.presses)))
+    == [(2, 2, [1, 1, 2]), (1, 2, [1, 2, 0])]
+  expect echelon.undo(column([3])) is :presses(presses) and dense(presses) == [1, 0, 1]
+}
+
+test "presses that wrap one indicator around can still change a later one" {
+  echelon = Echelon.new(Matrix.new(4, 2, [column([2, 1])]), [0])
+  expect echelon.undo(column([0, 2])) == :presses(column([2]))
+  expect echelon.undo(column([0, 1])) == :weights([1, 2])
+}

@@ -94,6 +94,12 @@ pub fn Matrix.add_presses(self, edit counts: [Residue], presses: [Term], times: 
   }
 }
 
+// Returns a multiple of a sparse vector.
+pub fn scaled(terms: [Term], times: Residue, modulus: Modulus) -> List<Term> {
+  if times == 1 { return copy terms }
+  terms.map(term => Term { ..term, amount: modular.product(term.amount, times, modulus) })
+}
+
 // Returns a sparse vector's weighted sum.
 pub fn weigh(terms: [Term], weights: [Residue], modulus: Modulus) -> Residue {
   claim result < modulus and vanishes(dot(terms, weights) - result, modulus)
@@ -154,7 +160,7 @@ pub spec fn fits(terms: [Term], size: Int, modulus: Int) -> Bool {
 }
 
 pub spec fn Matrix.is_valid(self) -> Bool {
-  modular.has_no_divisor(@modulus) and every column in @columns { fits(column, @height, @modulus) }
+  every column in @columns { fits(column, @height, @modulus) }
 }
 
 // A dense vector's entry, which is 0 past its end.

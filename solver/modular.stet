@@ -1,8 +1,8 @@
-// Arithmetic on numbers that wrap around after a prime.
+// Arithmetic on numbers that wrap around.
 
 part proofs/modular
 
-// This prime is small enough that two products of residues can be added in an Int.
+// This is small enough that two products of residues can be added in an Int.
 pub const max_modulus = (1 << 31) - 1
 
 pub type Modulus = Int where 2 <= it <= max_modulus
@@ -19,26 +19,6 @@ pub spec fn vanishes(number: Int, modulus: Int) -> Bool {
   modulus > 0 and number % modulus == 0
 }
 
-pub spec fn has_no_divisor(number: Int) -> Bool {
-  opaque
-  every divisor in 2..number { number % divisor != 0 }
-}
-
-pub fn is_prime(number: Modulus) -> Bool {
-  claim result == every divisor in 2..number { number % divisor != 0 }
-
-  root = number.isqrt()
-  for divisor in 2..root + 1 {
-    if number % divisor == 0 { return false }
-  }
-
-  prove every divisor in root + 1..number { number % divisor != 0 } by {
-    cofactor_is_small(number, divisor, root)
-  }
-
-  true
-}
-
 // Returns what has to be added to `from` to get `to`.
 pub fn distance(from: Residue, to: Residue, modulus: Modulus) -> Residue {
   require from < modulus, to < modulus
@@ -51,6 +31,12 @@ pub fn product(a: Residue, b: Residue, modulus: Modulus) -> Residue {
   claim result < modulus and vanishes(a * b - result, modulus)
 
   a * b % modulus
+}
+
+// Returns the quotient and the remainder. The divisor is usually 1, which is quicker to test for
+// than to divide by.
+pub inline fn divide(value: Residue, divisor: Divisor) -> (Residue, Residue) {
+  if divisor == 1 { (value, 0) } else { (value / divisor, value % divisor) }
 }
 
 // The greatest common divisor of a value and a modulus. The value times `factor` wraps around to

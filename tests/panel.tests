@@ -26,9 +26,9 @@ test "the largest prime doesn't overflow" {
   expect panel.press([last], [last]) == [0]
 }
 
-test "the number of states has to be a prime that's in range" {
-  states = each(Int.min_value(), -3, 0, 1, 4, 9, 91)
-  expect Panel.new(states, 1, []) fails :not_prime(states)
+test "the number of states has to be in range" {
+  states = each(Int.min_value(), -3, 0, 1)
+  expect Panel.new(states, 1, []) fails :too_few_states(states)
   expect Panel.new(2_147_483_659, 1, []) fails :too_many_states(2_147_483_659)
 }
 
@@ -78,7 +78,7 @@ fn refusal_of_panel(states: Int, switches: [Switch], indicators: Int = 1) -> Tex
 
 test "each refusal of a description says what's wrong" {
   plain = Switch.advancing([0])
-  expect refusal_of_panel(6, []) == "the number of states has to be prime, and 6 isn't"
+  expect refusal_of_panel(1, []) == "an indicator needs at least 2 states, and can't have 1"
   expect refusal_of_panel(1 << 31, []) == "2147483648 states is more than the limit of 2147483647"
   expect refusal_of_panel(2, [], indicators: -1) == "a panel can't have -1 indicators"
   expect refusal_of_panel(2, [Switch.advancing([7])])

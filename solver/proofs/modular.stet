@@ -10,13 +10,6 @@ pub proof fn small_vanishes_if_zero(number: Int, modulus: Int) {
   claim if -modulus < number < modulus { vanishes(number, modulus) == (number == 0) }
 }
 
-proof fn cofactor_is_small(number: Int, divisor: Int, root: Int) {
-  require 0 <= root < divisor < number < (root + 1) * (root + 1)
-  claim if number % divisor == 0 {
-    2 <= number / divisor <= root and number % (number / divisor) == 0
-  }
-}
-
 // The residue that a number wraps around to.
 pub spec fn wrapped(number: Int, modulus: Int) -> Int {
   opaque

@@ -1,0 +1,48 @@
+// Small puzzles whose numbers of states aren't prime, with answers that were worked out by hand.
+
+import toggles { Effect, Obstacle, Outcome, Panel, Switch }
+import ./model { Puzzle }
+
+fn expect_cheapest(outcome: Outcome, presses: [Int], cost: Int, count: u64, needed: [Int]) {
+  :cheapest(solution) = outcome else panic("there's no cheapest solution")
+  expect solution.presses == presses and solution.cost == cost
+  expect solution.solution_count.to_u64() == count and solution.needed == needed
+}
+
+// Returns a switch with an effect on indicator 0 for each of these numbers of steps.
+fn turning(effects: [Int]) -> Switch {
+  Switch { effects: effects.map(steps => Effect { indicator: 0, steps }) }
+}
+
+test "a switch is needed even if solutions press it different numbers of times" {
+  panel = Panel.new(4, 1, [turning([1]), turning([2])])
+  expect_cheapest(panel.solve([0], [3]), [1, 1], cost: 2, count: 2, needed: [0])
+}
+
+test "a switch that changes nothing multiplies the solutions by the cycle" {
+  panel = Panel.new(4, 1, [turning([1]), turning([2]), turning([1, 3])])
+  expect_cheapest(panel.solve([0], [3]), [1, 1, 0], cost: 2, count: 8, needed: [0])
+}
+
+test "short periods can leave one solution, which is cheapest without a step" {
+  panel = Panel.new(6, 1, [turning([2]), turning([3])])
+  outcome = panel.solve([0], [1], each(0, toggles.default_max_steps))
+  expect_cheapest(outcome, [2, 1], cost: 3, count: 1, needed: [0, 1])
+}
+
+test "a lock with four dials of 10" {
+  switches = [0, 1, 2, 3].map(dial => Switch.advancing([dial, (dial + 1) % 4], cost: dial + 1))
+  (lock, start) = (Panel.new(10, 4, switches), List.filled(4, 0))
+  expect_cheapest(lock.solve(start, [3, 7, 9, 5]), [3, 4, 5, 0], cost: 26, count: 10, needed: [])
+
+  puzzle = Puzzle { states: 10, switches, start, target: [5, 0, 0, 0] }
+  :impossible(obstacle) = lock.solve(start, puzzle.target) else panic("the lock opened")
+  expect puzzle.is_ruled_out_by(obstacle) and obstacle.start_sum == 0 and obstacle.target_sum == 5
+}
+
+test "2^30 states aren't tried one by one" {
+  panel = Panel.new(1 << 30, 1, [turning([6])])
+  expect_cheapest(panel.solve([0], [2]), [178_956_971], cost: 178_956_971, count: 1, needed: [0])
+  expect panel.solve([0], [1])
+    == :impossible(Obstacle { weights: [536_870_912], start_sum: 0, target_sum: 536_870_912 })
+}
