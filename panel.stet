@@ -2,7 +2,7 @@
 
 part of toggles
 
-// The most states that an indicator can have, which is 2^31 - 1.
+// The most states that an indicator can have, and the longest cycle, which is 2^31 - 1.
 pub const max_states = modular.max_modulus
 
 // One press advances this indicator by `steps`. A negative number turns it backward.
@@ -21,9 +21,14 @@ pub fn Switch.advancing(indicators: [Int], cost: Int = 1) -> Switch {
   Switch { effects: indicators.map(indicator => Effect { indicator }), cost }
 }
 
-// Some switches, and the indicators that they affect. Each indicator shows a reading from 0 to
-// `states - 1`, and then wraps around to 0.
-pub type Panel { matrix: Matrix, costs: List<Int> }
+// Some switches, and the indicators that they affect. Each indicator counts up from 0, and wraps
+// around to 0 at its number of states.
+pub type Panel {
+  indicators: Indicators,
+  matrix: Matrix,
+  costs: List<Int>,
+  switches: ProofOnly<List<Switch>>,
+}
   claim @matrix.is_valid() and search.are_costs(@matrix, @costs)
 
 // Why a description isn't a panel.
@@ -34,6 +39,8 @@ pub type PanelError =
   | unknown_indicator(UnknownIndicator)
   | negative_cost(Size)  // This holds the switch's number.
   | costs_too_large
+  | no_states
+  | cycle_too_long
 
 pub data UnknownIndicator { switch: Size, indicator: Int }
 
@@ -47,6 +54,8 @@ PanelError is Shown {
         "switch {unknown.switch} affects indicator {unknown.indicator}, which doesn't exist"
       :negative_cost(switch) => "switch {switch} has a negative cost"
       :costs_too_large => "the costs are so large that an answer's total might not fit in an Int"
+      :no_states => "the list of states is empty"
+      :cycle_too_long => "the states' least common multiple is more than the limit of {max_states}"
     }
   }
 }
@@ -65,16 +74,18 @@ InputError is Shown {
     match self {
       :wrong_size(wrong) =>
         "the size of {wrong.input.name} is {wrong.size}, and should be {wrong.expected}"
+      :out_of_range(bad) if bad.input == :presses =>
+        "presses[{bad.index}] is {bad.value}, and has to be from 0 to the panel's cycle less one"
       :out_of_range(bad) =>
-        "{bad.input.name}[{bad.index}] is {bad.value}, which isn't one of the panel's states"
+        "{bad.input.name}[{bad.index}] is {bad.value}, which isn't one of that indicator's states"
       :negative_max_steps(steps) => "max_steps is {steps}, and can't be negative"
     }
   }
 }
 
-// Checks a description. `states` has to be in range, `indicators` has to be a size, each effect has
-// to name one of the indicators, and no cost can be negative. The cost of pressing every switch
-// `states - 1` times has to fit in an Int.
+// Describes a panel whose indicators all have the same number of states, from 2 to `max_states`.
+// `indicators` has to be a size, each effect has to name one of the indicators, and no cost can be
+// negative. The cost of pressing every switch `states - 1` times has to fit in an Int.
 pub fn Panel.new(states: Int, indicators: Int, switches: [Switch]) -> Panel fails PanelError {
   claim succeeds == is_description(states, indicators, switches)
   claim if succeeds { result.is_described_by(states, indicators, switches) }
@@ -82,51 +93,68 @@ pub fn Panel.new(states: Int, indicators: Int, switches: [Switch]) -> Panel fail
   claim never panics
   claim terminates
 
-  if states > max_states { fail :too_many_states(states) }
-  if states < 2 { fail :too_few_states(states) }
-  height = Size.of(indicators) else fail :bad_indicator_count(indicators)
+  Panel.wired(Indicators.uniform(states, indicators), switches)
+}
 
+// Describes a panel with a number of states for each indicator. The list can't be empty, and its
+// least common multiple takes the place of `states` in the rules of `Panel.new`.
+pub fn Panel.mixed(states: [Int], switches: [Switch]) -> Panel fails PanelError {
+  claim succeeds == is_mixed_description(states, switches)
+  claim if succeeds { result.is_described_by_mixed(states, switches) }
+  claim if fails error { is_fault_of_mixed(error, states, switches) }
+  claim never panics
+  claim terminates
+
+  Panel.wired(Indicators.mixed(states), switches)
+}
+
+fn Panel.wired(take indicators: Indicators, switches: [Switch]) -> Panel fails PanelError {
+  (cycle, count) = (indicators.cycle, indicators.count)
   var columns = List<List<Term>>(), costs = List<Int>(), dearest = 0
   for number, switch in switches {
-    invariant dearest == (states - 1) * switches[..number].sum(each => each.cost)
-    invariant every each in switches[..number] { each.suits(indicators) }
+    invariant dearest == (cycle - 1) * switches[..number].sum(each => each.cost)
+    invariant every each in switches[..number] { each.suits(count) }
 
-    if switch.effects.first_where(effect => not (0 <= effect.indicator < indicators)) is some(bad) {
+    if switch.effects.first_where(effect => not (0 <= effect.indicator < count)) is some(bad) {
       fail :unknown_indicator(UnknownIndicator { switch: number, indicator: bad.indicator })
     }
 
     if switch.cost < 0 { fail :negative_cost(number) }
     prove switches[..number].sum(each => each.cost) + switch.cost
       <= switches.sum(each => max(each.cost, 0))
-    most = switch.cost.checked_mul(states - 1) else fail :costs_too_large
+    most = switch.cost.checked_mul(cycle - 1) else fail :costs_too_large
     dearest = dearest.checked_add(most) else fail :costs_too_large
-    columns.push(column_of(switch.effects, states))
+    columns.push(indicators.column_of(switch.effects))
     costs.push(switch.cost)
   }
 
-  Panel { matrix: Matrix.new(states, height, columns), costs }
+  Panel {
+    indicators,
+    matrix: Matrix.new(cycle, count, columns),
+    costs,
+    switches: proof_only(switches),
+  }
 }
 
-fn column_of(effects: [Effect], states: Modulus) -> List<Term> {
-  claim is_column_of(result, effects, states) and result.size == effects.size
-  claim every at, term in result { term.index == effects[at].indicator and term.amount < states }
+// Returns the panel's one number of states, or the least common multiple of its list.
+pub fn Panel.cycle(self) -> Int { @indicators.cycle }
 
-  var column = List<Term>()
-  for at, effect in effects {
-    invariant is_column_of(column, effects[..at], states)
+// Returns each switch's period. That's the fewest presses, one or more, that leave every reading as
+// it was, except that a switch which changes nothing has the cycle as its period.
+pub fn Panel.periods(self) -> List<Int> {
+  claim result.size == @costs.size
+  claim every switch, period in result { @is_period(switch, period) }
+  claim never panics
 
-    column.push(Term { index: effect.indicator, amount: effect.steps.floor_mod(states) })
-  }
-
-  column
+  copy @matrix.periods
 }
 
 // Returns the readings after each switch has been pressed as often as `presses` says, which is from
-// 0 to `states - 1` times. The order of the presses makes no difference.
+// 0 to `cycle - 1` times, whatever its period. The order of the presses makes no difference.
 pub fn Panel.press(self, start: [Int], presses: [Int]) -> List<Int> fails InputError {
   claim succeeds
-    == (@accepts(start) and presses.size == @costs.size and are_below(presses, @matrix.modulus))
-  claim if succeeds { @accepts(result) and @reaches(start, presses, result) }
+    == (@accepts(start) and presses.size == @costs.size and are_below(presses, @cycle()))
+  claim if succeeds { @accepts(result) and @leads_to(start, presses, result) }
   claim if fails error {
     @is_fault_of(error, :start, start, @matrix.height)
       or @is_fault_of(error, :presses, presses, @costs.size)
@@ -135,22 +163,20 @@ pub fn Panel.press(self, start: [Int], presses: [Int]) -> List<Int> fails InputE
   claim never panics
   claim terminates
 
-  readings = @residues(:start, start, @matrix.height)
-  counts = @residues(:presses, presses, @costs.size)
-  @matrix.apply(readings, counts)
+  readings = @indicators.all_scaled(@residues(:start, start))
+  counts = @residues(:presses, presses)
+  @indicators.all_unscaled(@matrix.apply(readings, counts))
 }
 
-fn Panel.residues(self, input: Input, values: [Int], size: Size) -> List<Residue> fails InputError {
-  claim succeeds == (values.size == size and are_below(values, @matrix.modulus))
-  claim if succeeds { result == values }
-  claim if fails error { @is_fault_of(error, input, values, size) }
-
-  if values.size != size {
-    fail :wrong_size(WrongSize { input, size: values.size, expected: size })
+fn Panel.residues(self, input: Input, values: [Int]) -> List<Residue> fails InputError {
+  expected = if input == :presses { @costs.size } else { @indicators.count }
+  if values.size != expected {
+    fail :wrong_size(WrongSize { input, size: values.size, expected })
   }
 
-  if values.find_where(value => not (0 <= value < @matrix.modulus)) is some(index) {
-    fail :out_of_range(OutOfRange { input, index, value: values[index] })
+  for index, value in values {
+    limit = if input == :presses { @indicators.cycle } else { @indicators.states_of(index) }
+    if not (0 <= value < limit) { fail :out_of_range(OutOfRange { input, index, value }) }
   }
 
   values.map(value => Residue(value))
@@ -185,6 +211,25 @@ pub spec fn is_fault_of_description(
       and any effect in switches[unknown.switch].effects { effect.indicator == unknown.indicator }
     :negative_cost(switch) => switch < switches.size and switches[switch].cost < 0
     :costs_too_large => (states - 1) * switches.sum(switch => max(switch.cost, 0)) > Int.max_value()
+    :no_states | :cycle_too_long => false
+  }
+}
+
+pub spec fn is_mixed_description(states: [Int], switches: [Switch]) -> Bool {
+  states.size > 0 and (every each in states { 2 <= each <= max_states }) and any cycle: Int {
+    is_cycle(cycle, states) and is_description(cycle, states.size, switches)
+  }
+}
+
+pub spec fn is_fault_of_mixed(error: PanelError, states: [Int], switches: [Switch]) -> Bool {
+  match error {
+    :no_states => states.size == 0
+    :too_few_states(number) => states.has(number) and number < 2
+    :too_many_states(number) => states.has(number) and number > max_states
+    :cycle_too_long => every number in 1..max_states + 1 { not is_common_multiple(number, states) }
+    else => any cycle: Int {
+      is_cycle(cycle, states) and is_fault_of_description(error, cycle, states.size, switches)
+    }
   }
 }
 
@@ -202,9 +247,10 @@ pub spec fn Panel.is_fault_of(
       and wrong.expected == size
       and values.size != size
     :out_of_range(bad) => bad.input == input
+      and values.size == size
       and bad.index < values.size
       and bad.value == values[bad.index]
-      and not (0 <= bad.value < @matrix.modulus)
+      and not (0 <= bad.value < if input == :presses { @cycle() } else { @states_of(bad.index) })
     :negative_max_steps(_) => false
   }
 }
@@ -213,30 +259,61 @@ spec fn steps_on(effects: [Effect], indicator: Int) -> Int {
   effects.sum(effect => if effect.indicator == indicator { effect.steps } else { 0 })
 }
 
-spec fn is_column_of(column: [Term], effects: [Effect], states: Int) -> Bool {
-  every indicator: Int {
-    vanishes(steps_on(effects, indicator) - matrix.amount_at(column, indicator), states)
+// Whether the panel has just the indicators and the switches that were described.
+pub spec fn Panel.is_described_by(self, states: Int, indicators: Int, switches: [Switch]) -> Bool {
+  @cycle() == states
+    and @indicators.count == indicators
+    and @switches == switches
+    and every i in 0..indicators { @states_of(i) == states }
+}
+
+pub spec fn Panel.is_described_by_mixed(self, states: [Int], switches: [Switch]) -> Bool {
+  is_cycle(@cycle(), states)
+    and @indicators.count == states.size
+    and @switches == switches
+    and every i, each in states { @states_of(i) == each }
+}
+
+pub spec fn Panel.states_of(self, indicator: Int) -> Int {
+  if @indicators.states is some(states) { entry(states, indicator) } else { @indicators.cycle }
+}
+
+// Whether there's a reading for each indicator, and each is one of that indicator's states.
+pub spec fn Panel.accepts(self, readings: [Int]) -> Bool {
+  readings.size == @indicators.count
+    and every i, reading in readings { 0 <= reading < @states_of(i) }
+}
+
+// How far one press of each switch advances this indicator, as the caller described it.
+spec fn Panel.row(self, indicator: Int) -> [Int] {
+  @switches.map(switch => steps_on(switch.effects, indicator))
+}
+
+// Whether this many presses of a switch leave every reading as it was.
+spec fn Panel.is_idle(self, switch: Int, presses: Int) -> Bool {
+  every i in 0..@indicators.count { vanishes(presses * entry(@row(i), switch), @states_of(i)) }
+}
+
+pub spec fn Panel.is_period(self, switch: Int, period: Int) -> Bool {
+  if @is_idle(switch, 1) { return period == @indicators.cycle }
+  period > 0
+    and @is_idle(switch, period)
+    and every fewer in 1..period { not @is_idle(switch, fewer) }
+}
+
+// Whether these presses turn the start into the target, as each indicator wraps at its own number.
+pub spec fn Panel.leads_to(self, start: [Int], presses: [Int], target: [Int]) -> Bool {
+  every i in 0..@indicators.count {
+    vanishes(
+      entry(start, i) + inner(presses, @row(i), @costs.size) - entry(target, i),
+      @states_of(i),
+    )
   }
 }
 
-// Whether each of the panel's switches costs and does what the description says.
-pub spec fn Panel.is_described_by(self, states: Int, indicators: Int, switches: [Switch]) -> Bool {
-  @matrix.modulus == states
-    and @matrix.height == indicators
-    and @costs == switches.map(switch => switch.cost)
-    and every number, column in @matrix.columns {
-      is_column_of(column, switches[number].effects, states)
-    }
-}
-
-// Whether there's a reading for each indicator, and each is one of the states.
-pub spec fn Panel.accepts(self, readings: [Int]) -> Bool {
-  readings.size == @matrix.height and are_below(readings, @matrix.modulus)
-}
-
-// Whether these presses, of 0 to `states - 1` for each switch, turn the start into the target.
+// Whether they're a solution, which also presses each switch fewer times than its period.
 pub spec fn Panel.reaches(self, start: [Int], presses: [Int], target: [Int]) -> Bool {
-  @matrix.reaches(start, presses, target)
+  @matrix.allows(presses) and @leads_to(start, presses, target)
 }
 
 pub spec fn Panel.cost_of(self, presses: [Int]) -> Int { inner(presses, @costs, @costs.size) }

@@ -3,14 +3,14 @@
 
 pub module
 
-part panel, proofs/solution
+part indicators, panel, proofs/solution
 
 import big
 import ./solver/basis
 import ./solver/census
 import ./solver/elimination { Echelon }
-import ./solver/matrix { Matrix, Term, are_below, inner }
-import ./solver/modular { Modulus, Residue, vanishes }
+import ./solver/matrix { Matrix, Term, are_below, entry, inner }
+import ./solver/modular { Divisor, Modulus, Residue, vanishes }
 import ./solver/numbering { Numbering, moves_carry_over, presses_carry_over, weights_carry_over }
 import ./solver/plan { Plan, settled_is_avoided, unsettled_is_fixed }
 import ./solver/search
@@ -33,7 +33,8 @@ pub data Solution {
 }
 
 // Why a target can't be reached. Multiply each reading by its weight, and add them up modulo the
-// number of states. No switch changes that sum, but it differs between the start and the target.
+// cycle. No switch changes that sum, and nor does wrapping around, but it differs between the start
+// and the target.
 pub data Obstacle { weights: List<Int>, start_sum: Int, target_sum: Int }
 
 // Finds presses that turn the starting readings into the target, or shows that there are none.
@@ -93,8 +94,8 @@ pub fn Panel.solve(self, start: [Int], target: [Int], max_steps: Int = default_m
     search.cheapest returned search.Found { steps_left: 0, .. }
   }
 
-  from = @residues(:start, start, @matrix.height)
-  to = @residues(:target, target, @matrix.height)
+  from = @indicators.all_scaled(@residues(:start, start))
+  to = @indicators.all_scaled(@residues(:target, target))
   if max_steps < 0 { fail :negative_max_steps(max_steps) }
 
   excess = matrix.excess(from, to, @matrix.modulus)
@@ -164,7 +165,7 @@ fn Panel.checked_obstacle(
     matrix.conserved_sum_is_kept(@matrix, start, presses, target, weights)
   }
 
-  Obstacle { weights: copy weights, start_sum, target_sum }
+  Obstacle { weights: @indicators.all_scaled(weights), start_sum, target_sum }
 }
 
 fn Panel.check_presses(self, start: [Residue], target: [Residue], presses: [Residue]) {
@@ -216,13 +217,19 @@ fn Panel.checked_solution(
 }
 
 pub spec fn Panel.is_obstacle(self, obstacle: Obstacle, start: [Int], target: [Int]) -> Bool {
-  states = @matrix.modulus
+  cycle = @indicators.cycle
   weights = obstacle.weights
-  weights.size == @matrix.height
-    and (every column in @matrix.columns { vanishes(matrix.dot(column, weights), states) })
-    and obstacle.start_sum == inner(start, weights, start.size) % states
-    and obstacle.target_sum == inner(target, weights, target.size) % states
+  weights.size == @indicators.count
+    and are_below(weights, cycle)
+    and (every i, weight in weights { vanishes(weight * @states_of(i), cycle) })
+    and (every switch in @switches { vanishes(weighted_steps(switch.effects, weights), cycle) })
+    and obstacle.start_sum == inner(start, weights, start.size) % cycle
+    and obstacle.target_sum == inner(target, weights, target.size) % cycle
     and obstacle.start_sum != obstacle.target_sum
+}
+
+spec fn weighted_steps(effects: [Effect], weights: [Int]) -> Int {
+  effects.sum(effect => effect.steps * entry(weights, effect.indicator))
 }
 
 // Whether these are all the switches that every solution presses, in ascending order.

@@ -1,6 +1,6 @@
 // Describing a panel, and pressing its switches.
 
-import toggles { Effect, OutOfRange, Panel, Switch, UnknownIndicator, WrongSize }
+import toggles { Effect, OutOfRange, Panel, PanelError, Switch, UnknownIndicator, WrongSize }
 
 test "presses advance the indicators, which wrap around" {
   panel = Panel.new(3, 3, [Switch.advancing([0, 1]), Switch.advancing([1, 2])])
@@ -105,11 +105,11 @@ test "each refusal of an argument says which it is, and what's wrong" {
   expect refusal_of_solve(panel, [0, 0], [0, 0, 0]) == "the size of target is 3, and should be 2"
   expect refusal_of_press(panel, [0, 0], []) == "the size of presses is 0, and should be 1"
   expect refusal_of_solve(panel, [-1, 0], [0, 0])
-    == "start[0] is -1, which isn't one of the panel's states"
+    == "start[0] is -1, which isn't one of that indicator's states"
   expect refusal_of_solve(panel, [0, 0], [0, 3])
-    == "target[1] is 3, which isn't one of the panel's states"
+    == "target[1] is 3, which isn't one of that indicator's states"
   expect refusal_of_press(panel, [0, 0], [4])
-    == "presses[0] is 4, which isn't one of the panel's states"
+    == "presses[0] is 4, and has to be from 0 to the panel's cycle less one"
   expect refusal_of_solve(panel, [0, 0], [0, 0], -1) == "max_steps is -1, and can't be negative"
 }
 
@@ -121,3 +121,34 @@ test "a negative number of indicators or steps is refused" {
 }
 
 expect Panel.new(2, Int.max_value(), []) fails :bad_indicator_count(Int.max_value())
+
+test "a list of states is refused for its own reason" {
+  expect Panel.mixed([], []) fails :no_states
+  expect Panel.mixed([4, 1], []) fails :too_few_states(1)
+  expect Panel.mixed([46_341, 46_342, Int.min_value()], []) fails :too_few_states(Int.min_value())
+  expect Panel.mixed([2, Int.max_value()], []) fails :too_many_states(Int.max_value())
+  expect Panel.mixed([46_341, 46_342], []) fails :cycle_too_long
+  expect Panel.mixed([2_147_483_647, 2_147_483_646, 2_147_483_645], []) fails :cycle_too_long
+  expect "{PanelError.no_states}" == "the list of states is empty"
+  expect "{PanelError.cycle_too_long}"
+    == "the states' least common multiple is more than the limit of 2147483647"
+}
+
+test "the cycle is the one number of states, or the list's least common multiple" {
+  expect Panel.new(10, 0, []).cycle() == 10
+  expect Panel.mixed([4, 6, 4, 2], []).cycle() == 12
+  expect Panel.mixed([46_340, 46_341], []).cycle() == 2_147_441_940
+  expect Panel.mixed([toggles.max_states; 3], []).cycle() == toggles.max_states
+}
+
+test "a mixed panel's switches are checked too, and their costs go by the cycle" {
+  most = Int.max_value() / 5
+  expect Panel.mixed([2, 3], [Switch.advancing([0], most)]).periods() == [2]
+  expect Panel.mixed([2, 3], [Switch.advancing([0], most + 1)]) fails :costs_too_large
+  expect Panel.mixed([2, 3], [Switch.advancing([0], -1)]) fails :negative_cost(0)
+  expect Panel.mixed([2, 3], [Switch.advancing([2])]) fails :unknown_indicator(_)
+}
+
+test "a panel with one number of states takes no memory for its indicators" {
+  expect Panel.new(6, 1 << 50, [Switch.advancing([7, 1 << 49, 7, 1 << 49])]).periods() == [3]
+}

@@ -1,6 +1,6 @@
 // Small puzzles whose numbers of states aren't prime, with answers that were worked out by hand.
 
-import toggles { Effect, Obstacle, Outcome, Panel, Switch }
+import toggles { Effect, Obstacle, OutOfRange, Outcome, Panel, Switch }
 import ./model { Puzzle }
 
 fn expect_cheapest(outcome: Outcome, presses: [Int], cost: Int, count: u64, needed: [Int]) {
@@ -16,11 +16,13 @@ fn turning(effects: [Int]) -> Switch {
 
 test "a switch is needed even if solutions press it different numbers of times" {
   panel = Panel.new(4, 1, [turning([1]), turning([2])])
+  expect panel.periods() == [4, 2]
   expect_cheapest(panel.solve([0], [3]), [1, 1], cost: 2, count: 2, needed: [0])
 }
 
 test "a switch that changes nothing multiplies the solutions by the cycle" {
   panel = Panel.new(4, 1, [turning([1]), turning([2]), turning([1, 3])])
+  expect panel.periods() == [4, 2, 4]
   expect_cheapest(panel.solve([0], [3]), [1, 1, 0], cost: 2, count: 8, needed: [0])
 }
 
@@ -42,7 +44,28 @@ test "a lock with four dials of 10" {
 
 test "2^30 states aren't tried one by one" {
   panel = Panel.new(1 << 30, 1, [turning([6])])
+  expect panel.periods() == [1 << 29]
   expect_cheapest(panel.solve([0], [2]), [178_956_971], cost: 178_956_971, count: 1, needed: [0])
   expect panel.solve([0], [1])
     == :impossible(Obstacle { weights: [536_870_912], start_sum: 0, target_sum: 536_870_912 })
+}
+
+test "dials of 4 and 6 each wrap at their own number" {
+  panel = Panel.mixed([4, 6], [Switch.advancing([0, 1])])
+  expect panel.cycle() == 12 and panel.periods() == [12]
+  expect_cheapest(panel.solve([0, 0], [3, 1]), [7], cost: 7, count: 1, needed: [0])
+  expect panel.solve([0, 0], [1, 0])
+    == :impossible(Obstacle { weights: [6, 6], start_sum: 0, target_sum: 6 })
+  expect panel.solve([0, 0], [4, 0]) fails :out_of_range(OutOfRange {
+    input: :target,
+    index: 0,
+    value: 4,
+  })
+
+  expect panel.press([0, 0], [11]) == [3, 5]
+  expect panel.press([0, 0], [12]) fails :out_of_range(OutOfRange {
+    input: :presses,
+    index: 0,
+    value: 12,
+  })
 }
