@@ -8,12 +8,12 @@ import ./model { Puzzle }
 // A puzzle, and what the answers to its parts say about it.
 type Joined { puzzle: Puzzle, count: big.Nat, needed: List<Int> = [], least_cost: Int = 0 }
 
-fn joined_at_random(edit rng: random.Rng, states: Int) -> Joined {
-  puzzle = Puzzle { states, switches: [], start: [], target: [] }
+fn joined_at_random(edit rng: random.Rng, kind: model.Kind, cycle: Int) -> Joined {
+  puzzle = Puzzle { cycle, states: [], switches: [], start: [], target: [] }
   var joined = Joined { puzzle, count: big.Nat.from_u64(1) }
   while joined.puzzle.switches.size < 700 {
-    part = model.random_puzzle(rng.below(1 << 30))
-    if part.states == states { joined.add_if_solvable(part) }
+    part = model.random_puzzle(kind, rng.below(1 << 30))
+    if part.cycle == cycle { joined.add_if_solvable(part) }
   }
 
   joined
@@ -30,27 +30,31 @@ fn Joined.add_if_solvable(edit self, part: Puzzle) {
     @puzzle.switches.push(Switch { ..switch, effects })
   }
 
+  @puzzle.states.extend(part.states)
   @puzzle.start.extend(part.start)
   @puzzle.target.extend(part.target)
 }
 
-// Has one indicator also count all that another does. The solutions stay the same, but the
-// elimination now has to find the parts.
+// Has one indicator also count all that another does, geared so that it wraps when the other does.
+// The solutions stay the same, but the elimination now has to find the parts.
 fn tangle(edit puzzle: Puzzle, from: Size, to: Size) {
-  puzzle.start[to] = (puzzle.start[to] + puzzle.start[from]) % puzzle.states
-  puzzle.target[to] = (puzzle.target[to] + puzzle.target[from]) % puzzle.states
+  states = puzzle.states[to]
+  gear = states / states.gcd(puzzle.states[from])
+  puzzle.start[to] = (puzzle.start[to] + gear * puzzle.start[from]) % states
+  puzzle.target[to] = (puzzle.target[to] + gear * puzzle.target[from]) % states
   for edit switch in puzzle.switches {
     steps = switch.effects.sum(effect => if effect.indicator == from { effect.steps } else { 0 })
     if steps != 0 {
-      switch.effects.push(Effect { indicator: to, steps: steps % puzzle.states })
+      switch.effects.push(Effect { indicator: to, steps: gear * steps % states })
     }
   }
 }
 
 test "a joined puzzle has the count, the needed switches and the cost that its parts give it" {
-  states = each(2, 3, 5, 11)
+  cycle = each(2, 3, 5, 11, 4, 6, 8, 12)
+  kind: model.Kind = if cycle is 2 | 3 | 5 | 11 { :prime } else { :mixed }
   var rng = random.new(u64(each(0..3)))
-  joined = joined_at_random(edit rng, states)
+  joined = joined_at_random(edit rng, kind, cycle)
   var puzzle = copy joined.puzzle
   indicators = puzzle.start.size
   for _ in 0..2 * indicators {
@@ -58,7 +62,12 @@ test "a joined puzzle has the count, the needed switches and the cost that its p
     tangle(edit puzzle, from, (from + 1 + rng.below(indicators - 1)) % indicators)
   }
 
-  panel = Panel.new(states, indicators, puzzle.switches)
+  panel = if kind == :mixed {
+    Panel.mixed(puzzle.states, puzzle.switches)
+  } else {
+    Panel.new(cycle, indicators, puzzle.switches)
+  }
+
   :best_found(first) = panel.solve(puzzle.start, puzzle.target, 0) else panic("it took no steps")
   :cheapest(best) = panel.solve(puzzle.start, puzzle.target) else panic("it didn't finish")
   expect best.cost == joined.least_cost and not joined.needed.is_empty()

@@ -37,6 +37,25 @@ test "Lights Out has its published answers" {
   }
 }
 
+test "Lights Out on 5 by 5 has its known answers with 4 states and with 6" {
+  (states, cost, count) = each((4, 39, 16), (6, 45, 108))
+  panel = Panel.new(states, 25, grid(5))
+  best = cheapest(panel.solve(all_off(25), all_on(25)))
+  :best_found(first) = panel.solve(all_off(25), all_on(25), 0) else panic("it took no steps")
+  expect best.cost == cost
+  for solution in [first, best] {
+    expect solution.solution_count.to_u64() == u64(count) and solution.needed == [6, 8, 12, 16, 18]
+  }
+}
+
+test "a dial beside Lights Out doesn't make the lamps harder" {
+  panel = Panel.mixed(List.filled(361, 2) + [3], grid(19) + [Switch.advancing([361])])
+  expect panel.cycle() == 6 and panel.periods() == List.filled(361, 2) + [3]
+  max_steps = each(40_000_000, toggles.default_max_steps)
+  solution = cheapest(panel.solve(all_off(362), all_on(361) + [2], max_steps))
+  expect solution.cost == 143 and solution.solution_count.to_u64() == 65_536
+}
+
 // Each room has two lights with a switch each, and a switch for both that costs less than the two.
 // The kinds of switch are listed apart, so nothing in their order shows the rooms.
 fn rooms(count: Size) -> List<Switch> {
@@ -90,6 +109,14 @@ test "free switches don't use up the steps" {
   solution = cheapest(Panel.new(2, 2, switches).solve([0, 0], [0, 1], max_steps: 10_000))
   expect solution.cost == 3 and solution.needed == []
   expect solution.solution_count.to_u64() == 1 << 40
+}
+
+test "nor do free switches whose moves press each other's spares" {
+  free = [4, 2].map(steps => Switch { effects: [Effect { indicator: 0, steps }], cost: 0 })
+  switches = free
+    + List.filled(40, Switch.advancing([0], cost: 0))
+    + [Switch.advancing([0, 1], cost: 3), Switch.advancing([1, 1], cost: 5)]
+  expect cheapest(Panel.new(8, 2, switches).solve([0, 0], [0, 3], max_steps: 10_000)).cost == 8
 }
 
 // Nothing rules out any sum of the 12 moves, so the search makes about 2^13 turns. They take 6
@@ -152,7 +179,7 @@ test "the largest prime gives exact presses and counts" {
   states = toggles.max_states
   switches = wired_at_random(edit rng, 23, 20, states)
   target = List.filled_by(20, _ => Int(rng.below(states)))
-  puzzle = Puzzle { states, switches, start: all_on(20), target }
+  puzzle = Puzzle { cycle: states, states: [states; 20], switches, start: all_on(20), target }
   outcome = Panel.new(states, 20, switches).solve(puzzle.start, target, max_steps: 10_000)
   :best_found(solution) = outcome else panic("there's no solution, or the search finished")
   expect puzzle.readings_after(solution.presses) == target

@@ -1,7 +1,8 @@
 // Solving small puzzles, by hand and against the model.
 
+import random
 import toggles { Obstacle, OutOfRange, Outcome, Panel, Solution, Switch, WrongSize }
-import ./model { Puzzle }
+import ./model { Kind, Puzzle }
 
 fn cheapest(outcome: Outcome) -> Solution {
   :cheapest(solution) = outcome else panic("there's no cheapest solution")
@@ -76,6 +77,23 @@ test "the start and the target have to suit the panel" {
   })
 }
 
+fn panel_of(kind: Kind, puzzle: Puzzle) -> Panel {
+  if kind == :mixed { return Panel.mixed(puzzle.states, puzzle.switches) }
+  Panel.new(puzzle.cycle, puzzle.states.size, puzzle.switches)
+}
+
+test "the cycle, the periods and pressing agree with the model" {
+  kind = each(Kind.all)
+  var rng = random.new(1)
+  for seed in 0..2000 {
+    puzzle = model.random_puzzle(kind, seed)
+    panel = panel_of(kind, puzzle)
+    expect panel.cycle() == puzzle.cycle and panel.periods() == puzzle.periods()
+    presses = puzzle.switches.map(_ => Int(rng.below(puzzle.cycle)))
+    expect panel.press(puzzle.start, presses) == puzzle.readings_after(presses)
+  }
+}
+
 fn expect_agrees(puzzle: Puzzle, all: [List<Int>], outcome: Outcome) {
   match outcome {
     :impossible(obstacle) => expect all.is_empty() and puzzle.is_ruled_out_by(obstacle)
@@ -94,10 +112,11 @@ fn expect_agrees(puzzle: Puzzle, all: [List<Int>], outcome: Outcome) {
 }
 
 test "random puzzles agree with the model" {
+  kind = each(Kind.all)
   for seed in 0..2000 {
-    puzzle = model.random_puzzle(seed)
+    puzzle = model.random_puzzle(kind, seed)
     all = puzzle.all_solutions()
-    panel = Panel.new(puzzle.states, puzzle.start.size, puzzle.switches)
+    panel = panel_of(kind, puzzle)
     outcome = panel.solve(puzzle.start, puzzle.target)
     expect outcome is not :best_found(_)
     expect_agrees(puzzle, all, outcome)
@@ -118,14 +137,14 @@ test "random puzzles agree with the model" {
 
 // The costs are as large as a panel may have, so any sum that the search gets wrong overflows.
 test "the largest costs give the same answers as small ones" {
+  kind = each(Kind.all)
   for seed in 0..300 {
-    small = model.random_puzzle(seed)
-    dearest = (small.states - 1) * small.switches.sum(switch => switch.cost)
+    small = model.random_puzzle(kind, seed)
+    dearest = (small.cycle - 1) * small.switches.sum(switch => switch.cost)
     scale = Int.max_value() / max(dearest, 1)
     switches = small.switches.map(switch => Switch { ..switch, cost: switch.cost * scale })
     puzzle = Puzzle { ..small, switches }
-    outcome =
-      Panel.new(puzzle.states, puzzle.start.size, switches).solve(puzzle.start, puzzle.target)
+    outcome = panel_of(kind, puzzle).solve(puzzle.start, puzzle.target)
     expect outcome is not :best_found(_)
     expect_agrees(puzzle, puzzle.all_solutions(), outcome)
   }

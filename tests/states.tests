@@ -37,7 +37,7 @@ test "a lock with four dials of 10" {
   (lock, start) = (Panel.new(10, 4, switches), List.filled(4, 0))
   expect_cheapest(lock.solve(start, [3, 7, 9, 5]), [3, 4, 5, 0], cost: 26, count: 10, needed: [])
 
-  puzzle = Puzzle { states: 10, switches, start, target: [5, 0, 0, 0] }
+  puzzle = Puzzle { cycle: 10, states: [10; 4], switches, start, target: [5, 0, 0, 0] }
   :impossible(obstacle) = lock.solve(start, puzzle.target) else panic("the lock opened")
   expect puzzle.is_ruled_out_by(obstacle) and obstacle.start_sum == 0 and obstacle.target_sum == 5
 }
