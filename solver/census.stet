@@ -39,6 +39,7 @@ fn spacings_of(matrix: Matrix, plan: Plan) -> List<Divisor> {
   var spacings = matrix.periods.map(period => Divisor(period))
   for level in plan.levels {
     for term in level.move.presses {
+      if spacings[term.index] == 1 { continue }
       spacings[term.index] = modular.gcd(term.amount, spacings[term.index]).divisor
     }
   }

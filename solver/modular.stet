@@ -79,5 +79,5 @@ pub fn order(value: Residue, modulus: Divisor) -> Divisor {
   claim never panics
   claim terminates
 
-  modulus / gcd(value, modulus).divisor
+  modulus / value.gcd(modulus)
 }
