@@ -83,6 +83,10 @@ fn main() {
 
   time_scrambled("39 by 39, a few presses", 2, 1521, grid(39), 12)
   time_scrambled("100 by 100, 3 states, priced", 3, 10_000, priced(grid(100)), 5000)
+  for states in [4, 6] {
+    time_scrambled("100 by 100, {states} states", states, 10_000, grid(100), 5000)
+  }
+
   time_scrambled("200 switches on 24 lights", 2, 24, wired_at_random(200, 24, 12, 2), 100)
   time_scrambled("the same, priced", 2, 24, priced(wired_at_random(200, 24, 12, 2)), 100)
   time_scrambled("1,000 on 200, two presses", 2, 200, wired_at_random(1000, 200, 100, 2), 2)
@@ -91,6 +95,7 @@ fn main() {
   largest = toggles.max_states
   dense = wired_at_random(1000, 1000, 1000, largest)
   time_scrambled("1,000 on 1,000, dense, the largest prime", largest, 1000, dense, 1000)
+  time_scrambled("1,000 on 1,000, dense, 2^30 states", 1 << 30, 1000, dense, 1000)
   time_scrambled("a strip of 100,000 lights", 2, 100_000, strip(100_000), 20_000)
   rooms = List.filled_by(200_000, light => Switch.advancing([light], cost: 2))
     + List.filled_by(100_000, room => Switch.advancing([room, 100_000 + room], cost: 3))
