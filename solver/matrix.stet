@@ -4,7 +4,7 @@
 part proofs/matrix
 
 import ./modular { Modulus, Residue, vanishes }
-import ./period { period_of }
+import ./period { is_idle, is_period, period_of }
 
 // One entry of a sparse vector. Entries that have the same index add up.
 pub data Term { index: Size, amount: Residue }
@@ -17,6 +17,16 @@ pub data Matrix {
 }
 
 pub fn Matrix.new(modulus: Modulus, height: Size, take columns: List<List<Term>>) -> Matrix {
+  proved require every column in columns { fits(column, height, modulus) }
+  claim result.is_valid()
+  claim result.modulus == modulus and result.height == height and result.columns == old columns
+  claim every switch, column in result.columns {
+    is_period(result.periods[switch], column, modulus)
+  }
+
+  claim never panics
+  claim terminates
+
   periods = columns.map(column => period_of(column, modulus))
   Matrix { modulus, height, columns, periods }
 }
@@ -96,6 +106,10 @@ pub fn Matrix.add_presses(self, edit counts: [Residue], presses: [Term], times: 
 
 // Returns a multiple of a sparse vector.
 pub fn scaled(terms: [Term], times: Residue, modulus: Modulus) -> List<Term> {
+  proved require every term in terms { term.amount < modulus }
+  claim is_scaled(result, terms, times, modulus)
+  claim never panics
+
   if times == 1 { return copy terms }
   terms.map(term => Term { ..term, amount: modular.product(term.amount, times, modulus) })
 }
@@ -160,7 +174,23 @@ pub spec fn fits(terms: [Term], size: Int, modulus: Int) -> Bool {
 }
 
 pub spec fn Matrix.is_valid(self) -> Bool {
-  every column in @columns { fits(column, @height, @modulus) }
+  @periods.size == @columns.size
+    and (every period in @periods { period <= @modulus })
+    and (every column in @columns { fits(column, @height, @modulus) })
+    and @idles_at_periods()
+}
+
+spec fn Matrix.idles_at_periods(self) -> Bool {
+  opaque
+  every switch, column in @columns { is_idle(column, entry(@periods, switch), @modulus) }
+}
+
+pub spec fn is_scaled(multiple: [Term], terms: [Term], times: Int, modulus: Int) -> Bool {
+  multiple.size == terms.size and every at, term in multiple {
+    term.index == terms[at].index
+      and term.amount < modulus
+      and vanishes(terms[at].amount * times - term.amount, modulus)
+  }
 }
 
 // A dense vector's entry, which is 0 past its end.

@@ -45,6 +45,7 @@ pub data Gcd { divisor: Divisor, factor: Residue }
 
 pub spec fn Gcd.is_of(self, value: Int, modulus: Int) -> Bool {
   @divisor <= modulus
+    and @factor < modulus
     and vanishes(value, @divisor)
     and vanishes(modulus, @divisor)
     and vanishes(value * @factor - @divisor, modulus)
@@ -65,7 +66,9 @@ pub fn gcd(value: Residue, modulus: Divisor) -> Gcd {
     invariant smaller < larger <= modulus and larger_factor < modulus and smaller_factor < modulus
     invariant vanishes(value * larger_factor - larger, modulus)
     invariant vanishes(value * smaller_factor - smaller, modulus)
+    invariant are_common_divisors(larger, smaller, value, modulus)
 
+    proof remainder_keeps_divisors(larger, smaller, value, modulus)
     factor = distance(larger / smaller * smaller_factor % modulus, larger_factor, modulus)
     (larger, smaller) = (smaller, larger % smaller)
     (larger_factor, smaller_factor) = (smaller_factor, factor)
@@ -76,8 +79,10 @@ pub fn gcd(value: Residue, modulus: Divisor) -> Gcd {
 
 // Returns the fewest times, one or more, that a value has to be added up to wrap around to 0.
 pub fn order(value: Residue, modulus: Divisor) -> Divisor {
+  claim result == modulus / gcd(value, modulus).divisor
   claim never panics
   claim terminates
 
+  proof gcds_agree(value, modulus)
   modulus / value.gcd(modulus)
 }

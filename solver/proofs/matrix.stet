@@ -310,15 +310,17 @@ pub proof fn undoing_reaches(
   presses: [Int],
 ) {
   require start.size == matrix.height, is_added(target, start, change, 1, matrix.modulus)
-  require matrix.undoes(terms, change), fits(terms, presses.size, matrix.modulus)
-  require matrix.allows(presses), is_added(zeros, presses, terms, 1, matrix.modulus)
+  require matrix.undoes(terms, change), matrix.is_valid(), matrix.allows_terms(terms)
+  require matrix.allows(presses),
+    matrix.allows(zeros),
+    matrix.adds_presses(zeros, presses, terms, 1)
   require every zero in zeros { zero == 0 }
   claim matrix.reaches(start, presses, target)
 
   prove every i in 0..matrix.height {
     vanishes(dot(terms, matrix.row(i)) - matrix.effect(presses, i), matrix.modulus)
   } by {
-    inner_of_added(zeros, presses, terms, 1, matrix.row(i), matrix.modulus)
+    effect_of_added(matrix, zeros, presses, terms, 1, i)
     inner_of_zeros(zeros, matrix.row(i), zeros.size)
   }
 }
@@ -328,5 +330,86 @@ pub proof fn solutions_are_alike(matrix: Matrix, start: [Int], presses: [Int], t
   require matrix.reaches(start, presses, target)
   claim every other: List<Int> {
     matrix.reaches(start, other, target) == matrix.are_alike(other, presses)
+  }
+}
+
+proof fn inners_match(a: [Int], b: [Int], weights: [Int], size: Int, modulus: Modulus) {
+  require every i in 0..size {
+    vanishes((entry(a, i) - entry(b, i)) * entry(weights, i), modulus)
+  }
+
+  claim vanishes(inner(a, weights, size) - inner(b, weights, size), modulus)
+
+  if size > 0 { inners_match(a, b, weights, size - 1, modulus) }
+}
+
+// Whole periods make no difference to what added presses do.
+pub proof fn effect_of_added(
+  matrix: Matrix,
+  before: [Int],
+  after: [Int],
+  presses: [Term],
+  times: Int,
+  indicator: Size,
+) {
+  require matrix.is_valid(), matrix.allows(before), matrix.allows_terms(presses)
+  require matrix.adds_presses(before, after, presses, times)
+  claim vanishes(
+    matrix.effect(before, indicator)
+      + times * dot(presses, matrix.row(indicator))
+      - matrix.effect(after, indicator),
+    matrix.modulus,
+  )
+
+  row = matrix.row(indicator)
+  unwrapped = range_list(0, before.size).map(i => entry(before, i) + times * amount_at(presses, i))
+  inner_of_added(before, unwrapped, presses, times, row, matrix.modulus)
+  prove every i in 0..before.size {
+    vanishes((entry(unwrapped, i) - entry(after, i)) * entry(row, i), matrix.modulus)
+  } by {
+    (lost, period) = (entry(unwrapped, i) - entry(after, i), matrix.periods[i])
+    prove is_idle(matrix.columns[i], period, matrix.modulus)
+    modular.quotient_is_exact(lost, period)
+    modular.combination_vanishes(
+      lost * entry(row, i),
+      0,
+      lost / period,
+      period * entry(row, i),
+      matrix.modulus,
+    )
+  }
+
+  inners_match(unwrapped, after, row, before.size, matrix.modulus)
+}
+
+pub proof fn dot_of_scaled(
+  multiple: [Term],
+  terms: [Term],
+  times: Int,
+  weights: [Int],
+  modulus: Modulus,
+) {
+  require is_scaled(multiple, terms, times, modulus)
+  claim vanishes(times * dot(terms, weights) - dot(multiple, weights), modulus)
+
+  last = terms.size - 1
+  if last >= 0 {
+    dot_of_scaled(multiple[..last], terms[..last], times, weights, modulus)
+  }
+}
+
+pub proof fn amount_of_scaled(
+  multiple: [Term],
+  terms: [Term],
+  times: Int,
+  index: Int,
+  modulus: Modulus,
+) {
+  require is_scaled(multiple, terms, times, modulus)
+  claim vanishes(times * amount_at(terms, index) - amount_at(multiple, index), modulus)
+
+  last = terms.size - 1
+  if last >= 0 {
+    amount_of_scaled(multiple[..last], terms[..last], times, index, modulus)
   }
 }
