@@ -12,7 +12,7 @@ import ./solver/elimination { Echelon }
 import ./solver/matrix { Matrix, Term, are_below, entry, inner }
 import ./solver/modular { Divisor, Modulus, Residue, vanishes }
 import ./solver/numbering { Numbering, moves_carry_over, presses_carry_over, weights_carry_over }
-import ./solver/plan { Plan, settled_is_avoided, unsettled_is_fixed }
+import ./solver/plan { Plan }
 import ./solver/search
 
 // A limit on the search. One step is about a look at a switch's count, or a change to it, and this
@@ -199,12 +199,6 @@ fn Panel.checked_solution(
 
     prove @costs[..switch + 1].sum() <= @costs.sum()
     cost += count * @costs[switch]
-  }
-
-  prove every switch, count in presses {
-    @always_presses(switch, start, target) == (count != 0 and plan.settled_by[switch] is none)
-  } by {
-    needed_is_exact(self, start, target, presses, plan, switch)
   }
 
   proof count_is_exact(self, start, target, presses, plan)

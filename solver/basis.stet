@@ -3,13 +3,9 @@
 
 part proofs/basis, proofs/counting
 
-import big
 import ./accumulator { Accumulator }
 import ./elimination { Move }
-import ./matrix {
-  Matrix, Term, agree_on, amount_at, are_below, dot, entry, fits, inner_of_added, is_added,
-  term_is_alone,
-}
+import ./matrix { Matrix, Term, agree_on, amount_at, are_below, dot, entry, fits, effect_of_added }
 import ./modular { vanishes }
 
 // Whether each move cancels out, ends with its stride, and leaves the spares before it alone.
@@ -25,7 +21,13 @@ pub fn are_sound(matrix: Matrix, moves: [Move]) -> Bool {
 
   var is_spare = List.filled(matrix.columns.size, false)
   var scratch = Accumulator.new(matrix.height, matrix.modulus)
-  for move in moves {
+  for number, move in moves {
+    invariant scratch.is_ready(matrix.height, matrix.modulus)
+    invariant are_moves(matrix, moves[..number]) and is_spare.size == matrix.columns.size
+    invariant every switch, is_marked in is_spare {
+      is_marked == any done in 0..number { moves[done].spare == switch }
+    }
+
     if replace(edit is_spare[move.spare], true)
         or not has_shape(matrix, move, is_spare)
         or not cancels(matrix, move.presses, edit scratch) {
@@ -40,7 +42,9 @@ pub fn are_sound(matrix: Matrix, moves: [Move]) -> Bool {
 // That has to be its own stride, which has to divide the period.
 fn has_shape(matrix: Matrix, move: Move, is_spare: [Bool]) -> Bool {
   proved require is_in_range(move, is_spare.size), is_spare.size == matrix.periods.size
+  proved require is_spare[move.spare]
   claim never panics
+  claim if result { amount_at(move.presses, move.spare) == move.stride }
 
   last = move.presses.last() else return false
   last.index == move.spare
@@ -123,7 +127,29 @@ pub spec fn are_in_order(moves: [Move]) -> Bool {
 
 // Whether every solution is any other one plus a sum of these moves.
 pub spec fn is_basis(matrix: Matrix, moves: [Move]) -> Bool {
-  are_moves(matrix, moves)
+  matrix.is_valid()
+    and are_moves(matrix, moves)
     and (every move in moves { is_tidy(move) })
     and matrix.is_decided_by(moves.map(move => move.spare))
+    and keep_strides(matrix, moves)
+}
+
+pub spec fn agree_before(a: [Int], b: [Int], moves: [Move], end: Int) -> Bool {
+  every number, move in moves {
+    number >= end or entry(a, move.spare) == entry(b, move.spare)
+  }
+}
+
+// Whether solutions that agree on the spares before a move are whole strides apart on its own.
+pub spec fn keep_strides(matrix: Matrix, moves: [Move]) -> Bool {
+  opaque
+  every a: List<Int> {
+    every b: List<Int> {
+      every number, move in moves {
+        if matrix.are_alike(a, b) and agree_before(a, b, moves, number) {
+          vanishes(entry(a, move.spare) - entry(b, move.spare), move.stride)
+        }
+      }
+    }
+  }
 }

@@ -1,7 +1,7 @@
 // Puts the moves in an order that makes the search quick. Any order gives the right answer, so long
 // as a move stays ahead of those whose spares it presses.
 
-import ./basis { is_in_range }
+import ./basis { are_in_order, is_in_range, touches }
 import ./elimination { Move }
 import ./matrix { are_below }
 
@@ -13,7 +13,8 @@ import ./matrix { are_below }
 // sums before it reached a move that does.
 pub fn arrange(edit moves: [Move], costs: [Int]) {
   proved require every move in moves { is_in_range(move, costs.size) }
-  claim is_permutation(moves, old moves)
+  proved require are_in_order(moves)
+  claim is_permutation(moves, old moves) and are_in_order(moves)
   claim never panics
   claim terminates
 
@@ -25,15 +26,34 @@ pub fn arrange(edit moves: [Move], costs: [Int]) {
     }
   }
 
-  // A move's rank passes on to the spares that it presses, and the sort keeps ties in order.
-  for move in moves {
+  pass_ranks_on(edit rank, moves)
+  moves.sort_by(move => rank[move.spare])
+}
+
+// A set's number, whether the move is free, and its place in the set.
+type Rank = (Int, Bool, Int)
+
+// Ranks each switch no earlier than the moves that press it. The sort keeps ties in order.
+fn pass_ranks_on(edit rank: [Rank], moves: [Move]) {
+  proved require are_in_order(moves), every move in moves { is_in_range(move, rank.size) }
+  claim every move in moves { is_passed_on(rank, move) }
+  claim never panics
+
+  for done, move in moves {
+    invariant every earlier in 0..done { is_passed_on(rank, moves[earlier]) }
+
     least = rank[move.spare]
-    for term in move.presses {
+    spec before = rank
+    for at, term in move.presses {
+      invariant every switch, own in rank {
+        own == before[switch] or (before[switch] < own and own == least and touches(move, switch))
+      }
+
+      invariant every each in move.presses[..at] { least <= rank[each.index] }
+
       if rank[term.index] < least { rank[term.index] = least }
     }
   }
-
-  moves.sort_by(move => rank[move.spare])
 }
 
 // Returns the numbers of the moves in each set, breadth first. It starts from the last move,
@@ -83,3 +103,8 @@ spec fn are_all_below(lists: [List<Size>], limit: Int) -> Bool {
 }
 
 spec fn unseen(is_seen: [Bool]) -> Int { is_seen.count(seen => not seen) }
+
+spec fn is_passed_on(rank: [Rank], move: Move) -> Bool {
+  is_in_range(move, rank.size)
+    and every term in move.presses { rank[move.spare] <= rank[term.index] }
+}

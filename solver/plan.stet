@@ -2,9 +2,10 @@
 
 part proofs/plan
 
-import ./basis { is_basis, is_move, touches }
+import ./basis { is_basis, is_harmless, is_move, touches }
 import ./elimination { Move }
-import ./matrix { Matrix, agree_on, entry, inner }
+import ./matrix { Matrix, agree_on, amount_at, entry, inner }
+import ./modular { vanishes }
 import ./ordering
 
 // Once the search has decided on this move, no later one changes the switches that it `settles`.
@@ -154,17 +155,21 @@ spec fn are_ends(ends: [Size], moves: [Move], last_move: [Size?]) -> Bool {
 
 // Whether these levels can be searched alone, from the first to the last.
 pub spec fn is_group(matrix: Matrix, levels: [Level]) -> Bool {
-  levels.size > 0 and are_settled_in_order(matrix, levels) and every depth, level in levels {
-    is_move(matrix, level.move)
-      and basis.is_tidy(level.move)
-      and level.settles.all_distinct(switch => switch)
-      and level.settles.has(level.move.spare)
-      and (every switch in level.settles { touches(level.move, switch) })
-      and (every term in level.move.presses { is_settled(levels, term.index) })
-      and every earlier in 0..depth {
-        every switch in levels[earlier].settles { not touches(level.move, switch) }
-      }
-  }
+  matrix.is_valid()
+    and levels.size > 0
+    and are_settled_in_order(matrix, levels)
+    and go_by_strides(matrix, levels)
+    and every depth, level in levels {
+      is_move(matrix, level.move)
+        and basis.is_tidy(level.move)
+        and level.settles.all_distinct(switch => switch)
+        and level.settles.has(level.move.spare)
+        and (every switch in level.settles { touches(level.move, switch) })
+        and (every term in level.move.presses { is_settled(levels, term.index) })
+        and every earlier in 0..depth {
+          every switch in levels[earlier].settles { not touches(level.move, switch) }
+        }
+    }
 }
 
 pub spec fn is_settled(levels: [Level], switch: Size) -> Bool {
@@ -186,6 +191,20 @@ pub spec fn are_settled_in_order(matrix: Matrix, levels: [Level]) -> Bool {
       every depth, level in levels {
         if matrix.are_alike(a, b) and agree_above(a, b, levels, depth + 1) {
           agree_on(a, b, level.settles)
+        }
+      }
+    }
+  }
+}
+
+// Whether the spares above each level decide its own, give or take whole strides.
+pub spec fn go_by_strides(matrix: Matrix, levels: [Level]) -> Bool {
+  opaque
+  every a: List<Int> {
+    every b: List<Int> {
+      every depth, level in levels {
+        if matrix.are_alike(a, b) and agree_above(a, b, levels, depth) {
+          vanishes(entry(a, level.move.spare) - entry(b, level.move.spare), level.move.stride)
         }
       }
     }

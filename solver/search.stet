@@ -5,7 +5,7 @@ part proofs/costs, proofs/search
 import ./basis { is_move, touches }
 import ./elimination { Move }
 import ./matrix { Matrix, Term, agree_on, are_below, entry, fits, inner }
-import ./modular { Residue }
+import ./modular { Residue, vanishes }
 import ./plan {
   Level, Plan, agree_above, ends_make_groups, is_group, is_settled, level_costs,
   levels_make_the_difference, switch_costs, unsettled_is_fixed,
@@ -29,7 +29,7 @@ type Search {
   steps_left: Steps,
 }
   claim @matrix.are_alike(@best, @trial)
-  claim are_costs(@matrix, @costs)
+  claim @matrix.is_valid() and are_costs(@matrix, @costs)
 
 // Starts from any solution.
 pub fn cheapest(
@@ -239,13 +239,15 @@ fn Search.explore(edit self, levels: [Level], ceiling: Int, reserve: Steps) -> B
   var bound = min(@best_cost(levels), ceiling)
   var spent = List.filled(levels.size, 0)  // The cost of what the levels above each one settle.
   var depth: Size = 0, count: Int = lowest_count(levels[0].move, @trial)
+  proof level_is_begun(@matrix, @costs, levels, @trial, 0, count, bound)
   loop {
     decreases (@steps_left, depth)
     invariant moves_tried() <= old @steps_left - @steps_left
     invariant @follows(old self, levels)
       and bound == min(ceiling, level_costs(levels, @costs, @best))
     invariant are_spent(spent, levels, @costs, @trial, depth)
-    invariant spent.size == levels.size and 0 <= count <= @matrix.modulus
+    invariant spent.size == levels.size and 0 <= count < 2 * @matrix.modulus
+    invariant vanishes(count - entry(@trial, levels[depth].move.spare), levels[depth].move.stride)
 
     // No solution that the odometer has passed costs less than the bound.
     invariant has_reached(@matrix, @costs, levels, @trial, depth, count, bound)
@@ -275,6 +277,7 @@ fn Search.explore(edit self, levels: [Level], ceiling: Int, reserve: Steps) -> B
       depth += 1
       spent[depth] = cost
       count = lowest_count(levels[depth].move, @trial)
+      proof level_is_begun(@matrix, @costs, levels, @trial, depth, count, bound)
     } else {
       proof count_is_ruled_out(@matrix, @costs, levels, @trial, depth, bound, cost)
       @keep_trial(levels)
@@ -293,7 +296,8 @@ inline fn lowest_count(move: Move, presses: [Residue]) -> Residue {
 
 // Makes a move as often as it takes to bring its spare switch to this count.
 fn Search.set_spare(edit self, move: Move, count: Residue) {
-  proved require is_move(@matrix, move), count < @matrix.modulus
+  proved require @matrix.is_valid(), is_move(@matrix, move), count < @matrix.periods[move.spare]
+  proved require vanishes(count - entry(@trial, move.spare), move.stride)
   claim never panics
   claim @matrix.are_alike(old @trial, @trial) and @trial[move.spare] == count
   claim every switch in 0..@trial.size {
@@ -305,6 +309,7 @@ fn Search.set_spare(edit self, move: Move, count: Residue) {
 
   distance = modular.distance(@trial[move.spare], count, @matrix.periods[move.spare])
   if distance == 0 { return }
+  proof modular.quotient_is_exact(distance, move.stride)
   times: Residue = if distance == move.stride { 1 } else { distance / move.stride }
   @matrix.add_presses(edit @trial, move.presses, times)
   proof basis.move_keeps_effect(@matrix, old @trial, @trial, move.presses, times)

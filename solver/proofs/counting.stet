@@ -1,37 +1,104 @@
-// Why each move multiplies the number of solutions by the modulus. The solutions are listed by
-// giving the spare switches every combination of counts.
+// Why each move multiplies the number of solutions by the strides in its spare's period. The
+// solutions are listed by giving each spare in turn every count that the ones before it allow.
 
 part of basis
 
-// The solutions that agree with `base` on the spares of the moves from `free` on.
-spec fn is_variant(matrix: Matrix, moves: [Move], base: [Int], free: Int, presses: [Int]) -> Bool {
-  matrix.are_alike(presses, base) and every number, move in moves {
-    number < free or entry(presses, move.spare) == entry(base, move.spare)
+pub spec fn choices(matrix: Matrix, move: Move) -> Int {
+  claim result >= 0
+
+  entry(matrix.periods, move.spare) / move.stride
+}
+
+pub spec fn product_of(factors: [Int]) -> Int {
+  if factors.size == 0 { 1 } else { factors[0] * product_of(factors[1..]) }
+}
+
+// The solutions that agree with `base` on the spares of the first `fixed` moves.
+spec fn is_variant(matrix: Matrix, moves: [Move], base: [Int], fixed: Int, presses: [Int]) -> Bool {
+  matrix.are_alike(presses, base) and agree_before(presses, base, moves, fixed)
+}
+
+// How many whole strides the count of a move's spare has.
+spec fn strides_in(presses: [Int], move: Move) -> Int { entry(presses, move.spare) / move.stride }
+
+spec fn with_strides(matrix: Matrix, base: [Int], move: Move, strides: Int) -> [Int] {
+  opaque
+  with_spare(matrix, base, move, entry(base, move.spare) % move.stride + strides * move.stride)
+}
+
+// Lists the variants in which the next spare has fewer than `limit` strides.
+spec fn variants(matrix: Matrix, moves: [Move], base: [Int], fixed: Int, limit: Int) -> [[Int]] {
+  require 0 <= fixed <= moves.size
+  decreases (moves.size - fixed, limit)
+
+  if fixed == moves.size { return [base] }
+  if limit <= 0 { return [] }
+  turned = with_strides(matrix, base, moves[fixed], limit - 1)
+  variants(matrix, moves, base, fixed, limit - 1)
+    + variants(matrix, moves, turned, fixed + 1, choices_at(matrix, moves, fixed + 1))
+}
+
+spec fn choices_at(matrix: Matrix, moves: [Move], number: Int) -> Int {
+  if 0 <= number < moves.size { choices(matrix, moves[number]) } else { 1 }
+}
+
+proof fn variants_are_counted(matrix: Matrix, moves: [Move], base: [Int], fixed: Int, limit: Int) {
+  require 0 <= fixed <= moves.size, limit >= 0
+  decreases (moves.size - fixed, limit)
+
+  spec factors = moves.map(move => choices(matrix, move))
+  claim variants(matrix, moves, base, fixed, limit).size
+    == if fixed == moves.size { 1 } else { limit * product_of(factors[fixed + 1..]) }
+
+  if fixed < moves.size and limit > 0 {
+    turned = with_strides(matrix, base, moves[fixed], limit - 1)
+    variants_are_counted(matrix, moves, base, fixed, limit - 1)
+    variants_are_counted(matrix, moves, turned, fixed + 1, choices_at(matrix, moves, fixed + 1))
   }
 }
 
-// Lists the variants that press the last free spare fewer than `limit` times.
-spec fn variants(modulus: Int, moves: [Move], base: [Int], free: Int, limit: Int) -> [[Int]] {
-  require modulus > 0, free <= moves.size
-  decreases (free, limit)
+proof fn strides_are_set(matrix: Matrix, moves: [Move], base: [Int], fixed: Int, strides: Int) {
+  require is_basis(matrix, moves), matrix.allows(base)
+  require 0 <= fixed < moves.size, 0 <= strides < choices(matrix, moves[fixed])
 
-  if free <= 0 { return [base] }
-  if limit <= 0 { return [] }
-  turned = with_spare(base, moves[free - 1], limit - 1, modulus)
-  variants(modulus, moves, base, free, limit - 1)
-    + variants(modulus, moves, turned, free - 1, modulus)
+  spec move = moves[fixed]
+  spec turned = with_strides(matrix, base, move, strides)
+  claim is_variant(matrix, moves, base, fixed, turned) and strides_in(turned, move) == strides
+
+  lowest = entry(base, move.spare) % move.stride
+  modular.quotient_is_exact(matrix.periods[move.spare], move.stride)
+  index_splits(strides, lowest, move.stride)
+  spare_is_set(matrix, base, move, lowest + strides * move.stride)
+  prove turned == with_spare(matrix, base, move, lowest + strides * move.stride)
 }
 
-proof fn variants_are_counted(modulus: Int, moves: [Move], base: [Int], free: Int, limit: Int) {
-  require modulus > 0, 0 <= free <= moves.size, limit >= 0
-  decreases (free, limit)
-  claim variants(modulus, moves, base, free, limit).size
-    == if free == 0 { 1 } else { limit * big.power(modulus, free - 1) }
+proof fn strides_decide_count(a: Int, b: Int, stride: Int) {
+  require a >= 0, b >= 0, stride > 0, vanishes(a - b, stride)
+  claim (a / stride == b / stride) == (a == b)
+}
 
-  if free > 0 and limit > 0 {
-    turned = with_spare(base, moves[free - 1], limit - 1, modulus)
-    variants_are_counted(modulus, moves, base, free, limit - 1)
-    variants_are_counted(modulus, moves, turned, free - 1, modulus)
+// The variants of a variant are those that have as many strides for the next spare.
+proof fn variant_is_narrowed(
+  matrix: Matrix,
+  moves: [Move],
+  base: [Int],
+  fixed: Int,
+  turned: [Int],
+  presses: [Int],
+) {
+  require is_basis(matrix, moves),
+    0 <= fixed < moves.size,
+    is_variant(matrix, moves, base, fixed, turned)
+
+  spec move = moves[fixed]
+  claim is_variant(matrix, moves, turned, fixed + 1, presses)
+    == (is_variant(matrix, moves, base, fixed, presses)
+      and strides_in(presses, move) == strides_in(turned, move))
+
+  prove matrix.are_alike(presses, base) == matrix.are_alike(presses, turned)
+  if is_variant(matrix, moves, base, fixed, presses) {
+    prove agree_before(presses, turned, moves, fixed)
+    strides_decide_count(entry(presses, move.spare), entry(turned, move.spare), move.stride)
   }
 }
 
@@ -39,64 +106,92 @@ proof fn variant_is_listed(
   matrix: Matrix,
   moves: [Move],
   base: [Int],
-  free: Int,
+  fixed: Int,
   limit: Int,
   presses: [Int],
 ) {
   require is_basis(matrix, moves), matrix.allows(base)
-  require 0 <= free <= moves.size, 0 <= limit <= matrix.modulus
-  decreases (free, limit)
-  claim variants(matrix.modulus, moves, base, free, limit).has(presses)
-    == (is_variant(matrix, moves, base, free, presses)
-      and (free == 0 or entry(presses, moves[free - 1].spare) < limit))
+  require 0 <= fixed <= moves.size, 0 <= limit <= choices_at(matrix, moves, fixed)
+  decreases (moves.size - fixed, limit)
+  claim variants(matrix, moves, base, fixed, limit).has(presses)
+    == (is_variant(matrix, moves, base, fixed, presses)
+      and (fixed == moves.size or strides_in(presses, moves[fixed]) < limit))
 
-  if free > 0 and limit > 0 {
-    turned = with_spare(base, moves[free - 1], limit - 1, matrix.modulus)
-    spare_is_set(matrix, base, moves[free - 1], limit - 1)
-    variant_is_listed(matrix, moves, base, free, limit - 1, presses)
-    variant_is_listed(matrix, moves, turned, free - 1, matrix.modulus, presses)
-    prove matrix.are_alike(presses, base) == matrix.are_alike(presses, turned)
+  if fixed == moves.size {
+    prove if is_variant(matrix, moves, base, fixed, presses) { presses == base }
+  } else if limit > 0 {
+    turned = with_strides(matrix, base, moves[fixed], limit - 1)
+    strides_are_set(matrix, moves, base, fixed, limit - 1)
+    variant_is_listed(matrix, moves, base, fixed, limit - 1, presses)
+    variant_is_listed(
+      matrix,
+      moves,
+      turned,
+      fixed + 1,
+      choices_at(matrix, moves, fixed + 1),
+      presses,
+    )
+    variant_is_narrowed(matrix, moves, base, fixed, turned, presses)
+    strides_are_few(matrix, moves, fixed + 1, presses)
   }
 }
 
-proof fn variants_differ(matrix: Matrix, moves: [Move], base: [Int], free: Int, limit: Int) {
-  require is_basis(matrix, moves), matrix.allows(base)
-  require 0 <= free <= moves.size, 0 <= limit <= matrix.modulus
-  decreases (free, limit)
-  claim variants(matrix.modulus, moves, base, free, limit).all_distinct(presses => presses)
+proof fn strides_are_few(matrix: Matrix, moves: [Move], number: Int, presses: [Int]) {
+  require are_moves(matrix, moves), number >= 0
+  claim if number < moves.size and matrix.allows(presses) {
+    strides_in(presses, moves[number]) < choices(matrix, moves[number])
+  }
 
-  if free > 0 and limit > 0 {
-    turned = with_spare(base, moves[free - 1], limit - 1, matrix.modulus)
-    variants_differ(matrix, moves, base, free, limit - 1)
-    variants_differ(matrix, moves, turned, free - 1, matrix.modulus)
-    prove every presses in variants(matrix.modulus, moves, turned, free - 1, matrix.modulus) {
-      not variants(matrix.modulus, moves, base, free, limit - 1).has(presses)
+  if number < moves.size and matrix.allows(presses) {
+    move = moves[number]
+    modular.quotient_is_exact(matrix.periods[move.spare], move.stride)
+    quotient_bound(presses[move.spare], move.stride, choices(matrix, move))
+  }
+}
+
+proof fn variants_differ(matrix: Matrix, moves: [Move], base: [Int], fixed: Int, limit: Int) {
+  require is_basis(matrix, moves), matrix.allows(base)
+  require 0 <= fixed <= moves.size, 0 <= limit <= choices_at(matrix, moves, fixed)
+  decreases (moves.size - fixed, limit)
+  claim variants(matrix, moves, base, fixed, limit).all_distinct(presses => presses)
+
+  if fixed < moves.size and limit > 0 {
+    turned = with_strides(matrix, base, moves[fixed], limit - 1)
+    next = choices_at(matrix, moves, fixed + 1)
+    strides_are_set(matrix, moves, base, fixed, limit - 1)
+    variants_differ(matrix, moves, base, fixed, limit - 1)
+    variants_differ(matrix, moves, turned, fixed + 1, next)
+    prove every presses in variants(matrix, moves, turned, fixed + 1, next) {
+      not variants(matrix, moves, base, fixed, limit - 1).has(presses)
     } by {
-      variant_is_listed(matrix, moves, base, free, limit - 1, presses)
-      variant_is_listed(matrix, moves, turned, free - 1, matrix.modulus, presses)
+      variant_is_listed(matrix, moves, base, fixed, limit - 1, presses)
+      variant_is_listed(matrix, moves, turned, fixed + 1, next, presses)
     }
   }
 }
 
 pub spec fn all_solutions(matrix: Matrix, moves: [Move], base: [Int]) -> [[Int]] {
-  variants(matrix.modulus, moves, base, moves.size, matrix.modulus)
+  variants(matrix, moves, base, 0, choices_at(matrix, moves, 0))
 }
 
 pub proof fn solutions_are_counted(matrix: Matrix, moves: [Move], base: [Int]) {
   require is_basis(matrix, moves), matrix.allows(base)
 
   spec all = all_solutions(matrix, moves, base)
-  claim all.size == big.power(matrix.modulus, moves.size) and all.all_distinct(presses => presses)
+  spec limit = choices_at(matrix, moves, 0)
+  claim all.size == product_of(moves.map(move => choices(matrix, move)))
+  claim all.all_distinct(presses => presses)
   claim every presses in all { matrix.are_alike(presses, base) } by {
-    variant_is_listed(matrix, moves, base, moves.size, matrix.modulus, presses)
+    variant_is_listed(matrix, moves, base, 0, limit, presses)
   }
 
   claim every presses: List<Int> {
     if matrix.are_alike(presses, base) { all.has(presses) }
   } by {
-    variant_is_listed(matrix, moves, base, moves.size, matrix.modulus, presses)
+    variant_is_listed(matrix, moves, base, 0, limit, presses)
+    strides_are_few(matrix, moves, 0, presses)
   }
 
-  variants_are_counted(matrix.modulus, moves, base, moves.size, matrix.modulus)
-  variants_differ(matrix, moves, base, moves.size, matrix.modulus)
+  variants_are_counted(matrix, moves, base, 0, limit)
+  variants_differ(matrix, moves, base, 0, limit)
 }

@@ -8,20 +8,68 @@ pub proof fn unsettled_is_fixed(plan: Plan, matrix: Matrix, a: [Int], b: [Int]) 
   prove every switch, level in plan.settled_by {
     if level is none { a[switch] == b[switch] }
   } by {
-    basis.spares_decide_switch(matrix, plan.moves(), a, b, switch, 0)
+    basis.spares_decide_switch(matrix, plan.moves(), a, b, [], switch, matrix.periods[switch], 0)
   }
 }
 
-// Some solution does without any other switch.
-pub proof fn settled_is_avoided(plan: Plan, matrix: Matrix, presses: [Int], switch: Int) {
-  require matrix.is_valid(), plan.suits(matrix), matrix.allows(presses), 0 <= switch < presses.size
-  claim plan.settled_by[switch] is none or matrix.can_avoid(switch, presses)
+// If solutions agree on the first spares of a group, only its later moves set them apart there.
+proof fn later_levels_decide(
+  plan: Plan,
+  matrix: Matrix,
+  from: Int,
+  to: Int,
+  switch: Int,
+  spacing: Int,
+  a: [Int],
+  b: [Int],
+) {
+  spec moves = plan.moves()
 
-  if plan.settled_by[switch] is some(level) {
-    move = plan.moves()[level]
-    if move.presses.find_where(term => term.index == switch) is some(at) {
-      basis.switch_is_avoided(matrix, presses, move, at)
+  require plan.suits(matrix), matrix.are_alike(a, b), 0 <= from <= to <= moves.size
+  require are_settled_before(from, moves[..from], plan.settled_by)
+  require 0 <= switch < plan.settled_by.size, plan.settled_by[switch] is some(last) and last >= from
+  require every at in from..to { entry(a, moves[at].spare) == entry(b, moves[at].spare) }
+  require vanishes(matrix.periods[switch], spacing)
+  require every at in to..moves.size { vanishes(amount_at(moves[at].presses, switch), spacing) }
+
+  claim vanishes(entry(a, switch) - entry(b, switch), spacing)
+
+  held = moves[from..to].map(move => move.spare)
+  prove every at in from..to {
+    plan.settled_by[moves[at].spare] is some(own) and own >= from
+  } by {
+    prove touches(moves[at], moves[at].spare)
+  }
+
+  prove every at, move in moves { is_harmless(move, held, switch, spacing) } by {
+    if at < from {
+      prove not touches(move, switch)
+      prove every other in held { not touches(move, other) }
+    } else if at < to {
+      prove held[at - from] == move.spare
     }
+  }
+
+  basis.spares_decide_switch(matrix, moves, a, b, held, switch, spacing, 0)
+}
+
+proof fn group_goes_by_strides(plan: Plan, matrix: Matrix, from: Int, to: Int) {
+  require plan.suits(matrix), 0 <= from <= to <= plan.levels.size
+  require are_settled_before(from, plan.moves()[..from], plan.settled_by)
+  claim go_by_strides(matrix, plan.levels[from..to])
+
+  levels = plan.levels[from..to]
+  prove every a: List<Int> {
+    every b: List<Int> {
+      every depth, level in levels {
+        if matrix.are_alike(a, b) and agree_above(a, b, levels, depth) {
+          vanishes(entry(a, level.move.spare) - entry(b, level.move.spare), level.move.stride)
+        }
+      }
+    }
+  } by {
+    prove touches(plan.moves()[from + depth], level.move.spare)
+    later_levels_decide(plan, matrix, from, from + depth, level.move.spare, level.move.stride, a, b)
   }
 }
 
@@ -44,7 +92,7 @@ proof fn group_decides_switch(
 
   claim entry(a, switch) == entry(b, switch)
 
-  basis.spares_decide_switch(matrix, plan.moves(), a, b, switch, 0)
+  later_levels_decide(plan, matrix, from, level + 1, switch, matrix.periods[switch], a, b)
 }
 
 pub proof fn ends_make_groups(plan: Plan, matrix: Matrix, number: Int, from: Int, to: Int) {
@@ -52,6 +100,7 @@ pub proof fn ends_make_groups(plan: Plan, matrix: Matrix, number: Int, from: Int
   require from == if number == 0 { 0 } else { plan.group_ends[number - 1] }
   claim 0 <= from < to <= plan.levels.size and is_group(matrix, plan.levels[from..to])
 
+  group_goes_by_strides(plan, matrix, from, to)
   levels = plan.levels[from..to]
   prove every a: List<Int> {
     every b: List<Int> {

@@ -127,6 +127,50 @@ proof fn same_costs_above(
   same_level_costs(levels[..depth], costs, a, b)
 }
 
+// No rival parts from the trial by less than a stride.
+proof fn stride_is_skipped(matrix: Matrix, levels: [Level], trial: [Int], depth: Int) {
+  require is_group(matrix, levels), 0 <= depth < levels.size
+
+  spec move = levels[depth].move
+  claim every rival: List<Int> {
+    if matrix.are_alike(rival, trial) and agree_above(rival, trial, levels, depth) {
+      not (0 < entry(rival, move.spare) - entry(trial, move.spare) < move.stride)
+    }
+  } by {
+    prove vanishes(entry(rival, move.spare) - entry(trial, move.spare), move.stride)
+  }
+}
+
+// No rival has a lower count than the one that a level starts from.
+proof fn level_is_begun(
+  matrix: Matrix,
+  costs: [Int],
+  levels: [Level],
+  trial: [Int],
+  depth: Int,
+  count: Int,
+  bound: Int,
+) {
+  require is_group(matrix, levels), matrix.allows(trial), 0 <= depth < levels.size
+
+  spec move = levels[depth].move
+
+  require count == entry(trial, move.spare) % move.stride
+
+  claim is_covered(matrix, costs, levels, trial, depth, count, bound)
+  claim 0 <= count < matrix.modulus and vanishes(count - entry(trial, move.spare), move.stride)
+
+  prove vanishes(count - entry(trial, move.spare), move.stride)
+  prove every rival: List<Int> {
+    if matrix.are_alike(rival, trial) and agree_above(rival, trial, levels, depth) {
+      entry(rival, move.spare) >= count
+    }
+  } by {
+    prove vanishes(entry(rival, move.spare) - entry(trial, move.spare), move.stride)
+    prove vanishes(entry(rival, move.spare) - count, move.stride)
+  }
+}
+
 // If the spare switch alone would reach the bound, so would any higher count of it.
 proof fn level_is_exhausted(
   matrix: Matrix,
@@ -142,7 +186,7 @@ proof fn level_is_exhausted(
 
   spec spare = levels[depth].move.spare
 
-  require count == matrix.modulus
+  require count >= entry(matrix.periods, spare)
     or level_costs(levels[..depth], costs, trial) + count * entry(costs, spare) >= bound
 
   claim if depth == 0 {
@@ -154,7 +198,7 @@ proof fn level_is_exhausted(
       levels,
       trial,
       depth - 1,
-      entry(trial, levels[depth - 1].move.spare) + 1,
+      entry(trial, levels[depth - 1].move.spare) + levels[depth - 1].move.stride,
       bound,
     )
   }
@@ -168,6 +212,8 @@ proof fn level_is_exhausted(
     levels_cost_at_least(levels, costs, rival, depth + 1)
     switches_cost_at_least(levels[depth].settles, costs, rival)
   }
+
+  if depth > 0 { stride_is_skipped(matrix, levels, trial, depth - 1) }
 }
 
 // If what's settled so far reaches the bound, no later move can help.
@@ -187,8 +233,17 @@ proof fn count_is_ruled_out(
   require has_reached(matrix, costs, levels, trial, depth, count, bound)
   require new_bound <= bound, new_bound <= level_costs(levels[..depth + 1], costs, trial)
 
-  claim has_reached(matrix, costs, levels, trial, depth, count + 1, new_bound)
+  claim has_reached(
+    matrix,
+    costs,
+    levels,
+    trial,
+    depth,
+    count + levels[depth].move.stride,
+    new_bound,
+  )
 
+  stride_is_skipped(matrix, levels, trial, depth)
   prove every rival: List<Int> {
     if matrix.are_alike(rival, trial) and agree_above(rival, trial, levels, depth + 1) {
       level_costs(levels, costs, rival) >= new_bound
@@ -251,7 +306,7 @@ proof fn splice_is_alike(
 
   if depth < levels.size {
     move = levels[depth].move
-    closer = basis.with_spare(solution, move, trial[move.spare], matrix.modulus)
+    closer = basis.with_spare(matrix, solution, move, trial[move.spare])
     basis.spare_is_set(matrix, solution, move, trial[move.spare])
     splice_is_alike(matrix, levels, trial, closer, splice, depth + 1)
   } else {
