@@ -173,6 +173,25 @@ pub fn Accumulator.drain(edit self) -> List<Term> {
   }
 }
 
+// Returns one vector plus a multiple of another, with each index once.
+pub fn Accumulator.sum_of(edit self, a: [Term], b: [Term], times: Residue) -> List<Term> {
+  proved require @is_clear(),
+    fits(a, @totals.size, @modulus),
+    fits(b, @totals.size, @modulus),
+    times < @modulus
+  claim @is_clear() and matrix.is_mix(result, a, 1, b, times, @totals.size, @modulus)
+  claim every term in result {
+    any other in a + b { other.index <= term.index }
+  }
+
+  claim never panics
+  claim terminates
+
+  @add(a, 1)
+  @add(b, times)
+  @drain()
+}
+
 inline fn take_total(edit totals: [Total], index: Size, modulus: Modulus) -> Residue {
   total = replace(edit totals[index], 0)
   if total == 0 { 0 } else { total % modulus }

@@ -108,6 +108,12 @@ pub fn Matrix.add_presses(self, edit counts: [Residue], presses: [Term], times: 
 pub fn scaled(terms: [Term], times: Residue, modulus: Modulus) -> List<Term> {
   proved require every term in terms { term.amount < modulus }
   claim is_scaled(result, terms, times, modulus)
+  claim every i: Int {
+    vanishes(times * amount_at(terms, i) - amount_at(result, i), modulus)
+  } by {
+    amount_of_scaled(result, terms, times, i, modulus)
+  }
+
   claim never panics
 
   if times == 1 { return copy terms }
@@ -298,4 +304,22 @@ pub spec fn Matrix.is_decided_by(self, switches: [Size]) -> Bool {
       if @are_alike(a, b) and agree_on(a, b, switches) { a == b }
     }
   }
+}
+
+// Whether `mix` is a multiple of one sparse vector plus a multiple of another.
+pub spec fn is_mix(
+  mix: [Term],
+  a: [Term],
+  a_times: Int,
+  b: [Term],
+  b_times: Int,
+  size: Int,
+  modulus: Int,
+) -> Bool {
+  fits(mix, size, modulus)
+    and fits(a, size, modulus)
+    and fits(b, size, modulus)
+    and every i in 0..size {
+      vanishes(a_times * amount_at(a, i) + b_times * amount_at(b, i) - amount_at(mix, i), modulus)
+    }
 }

@@ -413,3 +413,78 @@ pub proof fn amount_of_scaled(
     amount_of_scaled(multiple[..last], terms[..last], times, index, modulus)
   }
 }
+
+proof fn partial_dot_of_mix(
+  mix: [Term],
+  a: [Term],
+  a_times: Int,
+  b: [Term],
+  b_times: Int,
+  weights: [Int],
+  size: Int,
+  modulus: Modulus,
+) {
+  require is_mix(mix, a, a_times, b, b_times, weights.size, modulus), 0 <= size <= weights.size
+  claim vanishes(
+    a_times * partial_dot(a, weights, size)
+      + b_times * partial_dot(b, weights, size)
+      - partial_dot(mix, weights, size),
+    modulus,
+  )
+
+  if size > 0 {
+    partial_dot_of_mix(mix, a, a_times, b, b_times, weights, size - 1, modulus)
+    partial_dot_grows(a, weights, size - 1)
+    partial_dot_grows(b, weights, size - 1)
+    partial_dot_grows(mix, weights, size - 1)
+    prove vanishes(
+      a_times * amount_at(a, size - 1)
+        + b_times * amount_at(b, size - 1)
+        - amount_at(mix, size - 1),
+      modulus,
+    )
+  }
+}
+
+pub proof fn dot_of_mix(
+  mix: [Term],
+  a: [Term],
+  a_times: Int,
+  b: [Term],
+  b_times: Int,
+  weights: [Int],
+  modulus: Modulus,
+) {
+  require is_mix(mix, a, a_times, b, b_times, weights.size, modulus)
+  claim vanishes(a_times * dot(a, weights) + b_times * dot(b, weights) - dot(mix, weights), modulus)
+
+  partial_dot_of_mix(mix, a, a_times, b, b_times, weights, weights.size, modulus)
+}
+
+pub proof fn same_dot(terms: [Term], a: [Int], b: [Int]) {
+  require every term in terms { entry(a, term.index) == entry(b, term.index) }
+  claim dot(terms, a) == dot(terms, b)
+}
+
+pub proof fn mix_of_scaled(
+  mix: [Term],
+  multiple: [Term],
+  a: [Term],
+  a_times: Int,
+  b: [Term],
+  wrapped: Int,
+  b_times: Int,
+  size: Int,
+  modulus: Modulus,
+) {
+  require is_mix(mix, multiple, 1, b, wrapped, size, modulus), vanishes(b_times - wrapped, modulus)
+  require is_scaled(multiple, a, a_times, modulus), fits(a, size, modulus)
+  claim is_mix(mix, a, a_times, b, b_times, size, modulus)
+
+  prove every i in 0..size {
+    vanishes(a_times * amount_at(a, i) + b_times * amount_at(b, i) - amount_at(mix, i), modulus)
+  } by {
+    amount_of_scaled(multiple, a, a_times, i, modulus)
+    prove vanishes(amount_at(multiple, i) + wrapped * amount_at(b, i) - amount_at(mix, i), modulus)
+  }
+}

@@ -115,3 +115,8 @@ pub proof fn order_of_steps(times: Int, step: Divisor, value: Residue, modulus: 
     prove vanishes(times * value - times / step * (step * value % modulus), modulus)
   }
 }
+
+pub proof fn vanish_together(a: Int, b: Int, modulus: Int) {
+  require vanishes(a - b, modulus)
+  claim vanishes(a, modulus) == vanishes(b, modulus)
+}
