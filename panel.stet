@@ -30,6 +30,8 @@ pub type Panel {
   switches: ProofOnly<List<Switch>>,
 }
   claim @matrix.is_valid() and search.are_costs(@matrix, @costs)
+  claim @costs == @switches.map(switch => switch.cost)
+    and @indicators.scales_panel(@switches, @matrix)
 
 // Why a description isn't a panel.
 pub type PanelError =
@@ -105,15 +107,35 @@ pub fn Panel.mixed(states: [Int], switches: [Switch]) -> Panel fails PanelError 
   claim never panics
   claim terminates
 
-  Panel.wired(Indicators.mixed(states), switches)
+  indicators = Indicators.mixed(states)
+  prove every cycle: Int {
+    if is_cycle(cycle, states) { cycle == indicators.cycle }
+  }
+
+  Panel.wired(indicators, switches)
 }
 
 fn Panel.wired(take indicators: Indicators, switches: [Switch]) -> Panel fails PanelError {
+  claim succeeds == is_description(old indicators.cycle, old indicators.count, switches)
+  claim if succeeds {
+    result.indicators == old indicators and result.switches == switches
+  }
+
+  claim if fails error {
+    is_fault_of_description(error, old indicators.cycle, old indicators.count, switches)
+  }
+
+  claim never panics
+  claim terminates
+
   (cycle, count) = (indicators.cycle, indicators.count)
   var columns = List<List<Term>>(), costs = List<Int>(), dearest = 0
   for number, switch in switches {
     invariant dearest == (cycle - 1) * switches[..number].sum(each => each.cost)
     invariant every each in switches[..number] { each.suits(count) }
+    invariant columns.size == number and every at, column in columns {
+      indicators.scales_effects(switches[at].effects, column) and matrix.fits(column, count, cycle)
+    }
 
     if switch.effects.first_where(effect => not (0 <= effect.indicator < count)) is some(bad) {
       fail :unknown_indicator(UnknownIndicator { switch: number, indicator: bad.indicator })
@@ -142,8 +164,11 @@ pub fn Panel.cycle(self) -> Int { @indicators.cycle }
 // Returns each switch's period. That's the fewest presses, one or more, that leave every reading as
 // it was, except that a switch which changes nothing has the cycle as its period.
 pub fn Panel.periods(self) -> List<Int> {
-  claim result.size == @costs.size
-  claim every switch, period in result { @is_period(switch, period) }
+  claim result.size == @costs.size and result == @matrix.periods
+  claim every switch, period in result { @is_period(switch, period) } by {
+    period_is_unscaled(self, switch)
+  }
+
   claim never panics
 
   copy @matrix.periods
@@ -163,12 +188,34 @@ pub fn Panel.press(self, start: [Int], presses: [Int]) -> List<Int> fails InputE
   claim never panics
   claim terminates
 
-  readings = @indicators.all_scaled(@residues(:start, start))
-  counts = @residues(:presses, presses)
-  @indicators.all_unscaled(@matrix.apply(readings, counts))
+  @readings_after(@residues(:start, start), @residues(:presses, presses))
+}
+
+fn Panel.readings_after(self, start: [Residue], presses: [Residue]) -> List<Int> {
+  proved require start.size == @indicators.count, presses.size == @costs.size
+  claim @accepts(result) and @leads_to(start, presses, result)
+  claim never panics
+
+  from = @indicators.all_scaled(start)
+  to = @matrix.apply(from, presses)
+  readings = @indicators.all_unscaled(to)
+  proof readings_are_unscaled(self, start, from, presses, to, readings)
+  readings
 }
 
 fn Panel.residues(self, input: Input, values: [Int]) -> List<Residue> fails InputError {
+  claim succeeds
+    == if input == :presses {
+      values.size == @costs.size and are_below(values, @cycle())
+    } else {
+      @accepts(values)
+    }
+
+  claim if succeeds { result == values }
+  claim if fails error {
+    @is_fault_of(error, input, values, if input == :presses { @costs.size } else { @matrix.height })
+  }
+
   expected = if input == :presses { @costs.size } else { @indicators.count }
   if values.size != expected {
     fail :wrong_size(WrongSize { input, size: values.size, expected })
@@ -222,14 +269,8 @@ pub spec fn is_mixed_description(states: [Int], switches: [Switch]) -> Bool {
 }
 
 pub spec fn is_fault_of_mixed(error: PanelError, states: [Int], switches: [Switch]) -> Bool {
-  match error {
-    :no_states => states.size == 0
-    :too_few_states(number) => states.has(number) and number < 2
-    :too_many_states(number) => states.has(number) and number > max_states
-    :cycle_too_long => every number in 1..max_states + 1 { not is_common_multiple(number, states) }
-    else => any cycle: Int {
-      is_cycle(cycle, states) and is_fault_of_description(error, cycle, states.size, switches)
-    }
+  is_fault_of_states(error, states) or any cycle: Int {
+    is_cycle(cycle, states) and is_fault_of_description(error, cycle, states.size, switches)
   }
 }
 

@@ -25,3 +25,19 @@ pub fn solve_unchecked(
   _ = panel.press(start, presses)
   panel.solve(start, target, max_steps)
 }
+
+// The same, for a panel whose indicators each have their own number of states.
+pub fn solve_mixed_unchecked(
+  states: [Int],
+  switches: [Switch],
+  start: [Int],
+  presses: [Int],
+  target: [Int],
+  max_steps: Int,
+) -> Outcome {
+  claim never panics except ["deep recursion"]
+
+  panel = Panel.mixed(states, switches)
+  _ = (panel.cycle(), panel.periods(), panel.press(start, presses))
+  panel.solve(start, target, max_steps)
+}

@@ -3,15 +3,16 @@
 
 pub module
 
-part indicators, panel, proofs/solution
+part indicators, panel, proofs/scaling, proofs/solution
 
 import big
 import ./solver/basis
 import ./solver/census
 import ./solver/elimination { Echelon }
-import ./solver/matrix { Matrix, Term, are_below, entry, inner }
+import ./solver/matrix { Matrix, Term, amount_at, are_below, entry, inner }
 import ./solver/modular { Divisor, Modulus, Residue, vanishes }
 import ./solver/numbering { Numbering, moves_carry_over, presses_carry_over, weights_carry_over }
+import ./solver/period
 import ./solver/plan { Plan }
 import ./solver/search
 
@@ -50,7 +51,7 @@ pub fn Panel.solve(self, start: [Int], target: [Int], max_steps: Int = default_m
       or (error == :negative_max_steps(max_steps) and max_steps < 0)
   }
 
-  // The presses give exactly the target, at the cost that's stated.
+  // The presses stay below the periods, and give exactly the target, at the cost that's stated.
   claim if succeeds and result is :cheapest(solution) | :best_found(solution) {
     @reaches(start, solution.presses, target) and solution.cost == @cost_of(solution.presses)
   }
@@ -81,7 +82,7 @@ pub fn Panel.solve(self, start: [Int], target: [Int], max_steps: Int = default_m
       and every presses: List<Int> { not @reaches(start, presses, target) }
   }
 
-  // It always returns or fails. The only recursion is big's, as it multiplies by halves.
+  // It always returns or fails. The only recursion is in multiplying out the count, by halves.
   claim never panics except ["deep recursion"]
   claim terminates
 
@@ -94,20 +95,23 @@ pub fn Panel.solve(self, start: [Int], target: [Int], max_steps: Int = default_m
     search.cheapest returned search.Found { steps_left: 0, .. }
   }
 
-  from = @indicators.all_scaled(@residues(:start, start))
-  to = @indicators.all_scaled(@residues(:target, target))
+  (first, last) = (@residues(:start, start), @residues(:target, target))
   if max_steps < 0 { fail :negative_max_steps(max_steps) }
 
+  (from, to) = (@indicators.all_scaled(first), @indicators.all_scaled(last))
   excess = matrix.excess(from, to, @matrix.modulus)
   numbering = Numbering.new(@matrix)
   (renumbered, change) = (numbering.of_matrix(@matrix), numbering.of_terms(excess))
   echelon = Echelon.new(renumbered, @preferred_order())
   match echelon.undo(change) {
     :weights(found) => {
-      weights = numbering.restore(found)
+      restored = numbering.restore(found)
+      weights = @indicators.all_scaled(restored)
       proof weights_carry_over(numbering, @matrix, renumbered, excess, change, found)
-      proof matrix.sums_differ(from, to, excess, weights, @matrix.modulus)
-      :impossible(@checked_obstacle(from, to, weights))
+      proof matrix.sums_differ(from, to, excess, restored, @matrix.modulus)
+      proof weights_are_scaled(self, first, from, last, to, restored, weights)
+      if not @matrix.conserves(restored) { panic("a switch changes the weighted sum") }
+      :impossible(@checked_obstacle(first, last, weights))
     }
     :presses(terms) => {
       var presses = List.filled(@costs.size, Residue(0))
@@ -115,13 +119,15 @@ pub fn Panel.solve(self, start: [Int], target: [Int], max_steps: Int = default_m
       @matrix.add_presses(edit presses, terms, 1)
       proof presses_carry_over(numbering, @matrix, renumbered, excess, change, terms)
       proof matrix.undoing_reaches(@matrix, from, to, excess, terms, zeros, presses)
-      @check_presses(from, to, presses)
+      proof solution_is_unscaled(self, start, from, target, to, presses)
+      @check_presses(first, last, presses)
       moves = echelon.moves()
       proof moves_carry_over(numbering, @matrix, renumbered, moves)
       plan = Plan.new(@matrix, @costs, moves)
       proof matrix.solutions_are_alike(@matrix, from, presses, to)
       found = search.cheapest(plan, @matrix, @costs, presses, max_steps)
-      solution = @checked_solution(from, to, found.presses, plan)
+      proof solution_is_unscaled(self, start, from, target, to, found.presses)
+      solution = @checked_solution(first, last, found.presses, plan)
       if found.is_finished { :cheapest(solution) } else { :best_found(solution) }
     }
   }
@@ -144,28 +150,14 @@ fn Panel.checked_obstacle(
   weights: [Residue],
 ) -> Obstacle {
   proved require @accepts(start), @accepts(target)
-  proved require weights.size == start.size
-  proved require every column in @matrix.columns {
-    vanishes(matrix.dot(column, weights), @matrix.modulus)
-  }
-
-  proved require inner(start, weights, start.size) % @matrix.modulus
-    != inner(target, weights, target.size) % @matrix.modulus
+  proved require @rules_out(weights, start, target)
   claim never panics
   claim @is_obstacle(result, start, target)
-  claim every presses: List<Int> { not @reaches(start, presses, target) }
 
   start_sum = matrix.weigh_all(start, weights, @matrix.modulus)
   target_sum = matrix.weigh_all(target, weights, @matrix.modulus)
-  if start_sum == target_sum or not @matrix.conserves(weights) {
-    panic("the weights don't rule out the target")
-  }
-
-  prove every presses: List<Int> { not @reaches(start, presses, target) } by {
-    matrix.conserved_sum_is_kept(@matrix, start, presses, target, weights)
-  }
-
-  Obstacle { weights: @indicators.all_scaled(weights), start_sum, target_sum }
+  if start_sum == target_sum { panic("the weights don't rule out the target") }
+  Obstacle { weights: copy weights, start_sum, target_sum }
 }
 
 fn Panel.check_presses(self, start: [Residue], target: [Residue], presses: [Residue]) {
@@ -173,7 +165,7 @@ fn Panel.check_presses(self, start: [Residue], target: [Residue], presses: [Resi
   claim never panics
 
   is_too_often = any switch, count in presses { count >= @matrix.periods[switch] }
-  if is_too_often or @matrix.apply(start, presses) != target {
+  if is_too_often or @readings_after(start, presses) != target {
     panic("the presses don't reach the target")
   }
 }
@@ -186,7 +178,7 @@ fn Panel.checked_solution(
   plan: Plan,
 ) -> Solution {
   proved require @accepts(start), @accepts(target), plan.suits(@matrix)
-  proved require @reaches(start, presses, target)
+  proved require @is_solved_by(presses, start, target)
   claim @needs(result.needed, start, target)
   claim @has_solutions(result.solution_count.value(), start, target)
   claim plan.levels.size == 0 or result.solution_count.value() > 1
@@ -201,6 +193,7 @@ fn Panel.checked_solution(
     cost += count * @costs[switch]
   }
 
+  proof needed_is_exact(self, start, target, presses)
   proof count_is_exact(self, start, target, presses, plan)
   Solution {
     presses: copy presses,
@@ -211,15 +204,21 @@ fn Panel.checked_solution(
 }
 
 pub spec fn Panel.is_obstacle(self, obstacle: Obstacle, start: [Int], target: [Int]) -> Bool {
-  cycle = @indicators.cycle
   weights = obstacle.weights
+  @rules_out(weights, start, target)
+    and obstacle.start_sum == inner(start, weights, start.size) % @indicators.cycle
+    and obstacle.target_sum == inner(target, weights, target.size) % @indicators.cycle
+}
+
+// Whether no press or wrap changes this weighted sum, and it differs between the start and the
+// target.
+spec fn Panel.rules_out(self, weights: [Int], start: [Int], target: [Int]) -> Bool {
+  cycle = @indicators.cycle
   weights.size == @indicators.count
     and are_below(weights, cycle)
     and (every i, weight in weights { vanishes(weight * @states_of(i), cycle) })
     and (every switch in @switches { vanishes(weighted_steps(switch.effects, weights), cycle) })
-    and obstacle.start_sum == inner(start, weights, start.size) % cycle
-    and obstacle.target_sum == inner(target, weights, target.size) % cycle
-    and obstacle.start_sum != obstacle.target_sum
+    and inner(start, weights, start.size) % cycle != inner(target, weights, target.size) % cycle
 }
 
 spec fn weighted_steps(effects: [Effect], weights: [Int]) -> Int {

@@ -8,6 +8,7 @@ import ./basis { is_basis }
 import ./elimination { Move, is_order }
 import ./matrix { Matrix, Term, amount_at, are_below, dot, entry, fits }
 import ./modular { Residue, vanishes }
+import ./period { is_idle }
 
 // This holds each indicator's new number.
 pub type Numbering { pub readonly places: List<Size> }
@@ -88,7 +89,9 @@ pub fn Numbering.of_matrix(self, matrix: Matrix) -> Matrix {
   claim result.is_valid() and @turns_matrix(matrix, result)
   claim never panics
 
-  Matrix { ..matrix, columns: matrix.columns.map(column => @of_terms(column)) }
+  renumbered = Matrix { ..matrix, columns: matrix.columns.map(column => @of_terms(column)) }
+  proof periods_carry_over(self, matrix, renumbered)
+  renumbered
 }
 
 pub fn Numbering.of_terms(self, terms: [Term]) -> List<Term> {
@@ -122,6 +125,7 @@ pub spec fn Numbering.turns(self, terms: [Term], renumbered: [Term]) -> Bool {
 pub spec fn Numbering.turns_matrix(self, matrix: Matrix, renumbered: Matrix) -> Bool {
   renumbered.modulus == matrix.modulus
     and renumbered.height == matrix.height
+    and renumbered.periods == matrix.periods
     and matrix.height == @places.size
     and renumbered.columns.size == matrix.columns.size
     and every switch, column in matrix.columns { @turns(column, renumbered.columns[switch]) }

@@ -278,10 +278,6 @@ pub proof fn term_is_alone(terms: [Term], at: Int) {
   claim amount_at(terms, terms[at].index) == terms[at].amount
 }
 
-proof fn inner_is_natural(values: [Residue], weights: [Residue], size: Int) {
-  claim inner(values, weights, size) >= 0
-}
-
 // A weighted sum that isn't 0 for the excess differs between the start and the target.
 pub proof fn sums_differ(
   start: [Residue],
@@ -292,11 +288,17 @@ pub proof fn sums_differ(
 ) {
   require is_added(target, start, change, 1, modulus), fits(change, start.size, modulus)
   require not vanishes(dot(change, weights), modulus)
-  claim inner(start, weights, start.size) % modulus != inner(target, weights, target.size) % modulus
+  claim not vanishes(
+    inner(start, weights, start.size) - inner(target, weights, start.size),
+    modulus,
+  )
 
   inner_of_added(target, start, change, 1, weights, modulus)
-  inner_is_natural(start, weights, start.size)
-  inner_is_natural(target, weights, start.size)
+  modular.vanish_together(
+    inner(start, weights, start.size) - inner(target, weights, start.size),
+    dot(change, weights),
+    modulus,
+  )
 }
 
 // Presses that undo the excess reach the target.

@@ -8,6 +8,25 @@ proof fn row_is_kept(numbering: Numbering, matrix: Matrix, renumbered: Matrix, i
   claim renumbered.row(numbering.places[index]) == matrix.row(index)
 }
 
+proof fn periods_carry_over(numbering: Numbering, matrix: Matrix, renumbered: Matrix) {
+  require numbering.turns_matrix(matrix, renumbered), matrix.is_valid()
+  claim renumbered.is_valid()
+
+  prove every switch, column in renumbered.columns {
+    every place: Int {
+      vanishes(matrix.periods[switch] * amount_at(column, place), matrix.modulus)
+    }
+  } by {
+    if numbering.places.find_where(each => each == place) is some(i) {
+      prove is_idle(matrix.columns[switch], matrix.periods[switch], matrix.modulus)
+      row_is_kept(numbering, matrix, renumbered, i)
+      prove renumbered.row(place)[switch] == matrix.row(i)[switch]
+    } else {
+      prove amount_at(column, place) == 0
+    }
+  }
+}
+
 proof fn dot_is_kept(numbering: Numbering, terms: [Term], renumbered: [Term], weights: [Int]) {
   require numbering.turns(terms, renumbered)
   claim dot(renumbered, weights) == dot(terms, numbering.places.map(place => entry(weights, place)))
@@ -63,7 +82,7 @@ pub proof fn moves_carry_over(
   renumbered: Matrix,
   moves: [Move],
 ) {
-  require numbering.turns_matrix(matrix, renumbered), is_basis(renumbered, moves)
+  require numbering.turns_matrix(matrix, renumbered), is_basis(renumbered, moves), matrix.is_valid()
   claim is_basis(matrix, moves)
 
   prove every a: List<Int> {

@@ -1,0 +1,331 @@
+// Why the scaled panel, on which everything wraps at the cycle, behaves as the caller's does.
+
+part of toggles
+
+// Whether the states' common multiples are just the multiples of the cycle.
+spec fn spans_common_multiples(cycle: Int, states: [Int]) -> Bool {
+  every number: Int {
+    is_common_multiple(number, states) == vanishes(number, cycle)
+  }
+}
+
+proof fn cycle_grows(states: [Int], done: Size, cycle: Divisor, next: Modulus) {
+  require done < states.size, states[done] == next, spans_common_multiples(cycle, states[..done])
+
+  spec longer = cycle * modular.order(cycle % next, next)
+  claim spans_common_multiples(longer, states[..done + 1])
+  claim every number in 1..longer { not is_common_multiple(number, states) }
+
+  prove every number: Int {
+    is_common_multiple(number, states[..done + 1]) == vanishes(number, longer)
+  } by {
+    modular.order_of_steps(number, cycle, 1, next)
+    prove is_common_multiple(number, states[..done + 1])
+      == (is_common_multiple(number, states[..done]) and vanishes(number, next))
+  }
+
+  prove every number in 1..longer { not is_common_multiple(number, states) } by {
+    prove not is_common_multiple(number, states[..done + 1])
+  }
+}
+
+proof fn cycle_is_least(cycle: Divisor, states: [Int]) {
+  require spans_common_multiples(cycle, states), states.size > 0
+  claim is_cycle(cycle, states) and cycle >= states[0]
+
+  prove vanishes(cycle, cycle) and is_common_multiple(cycle, states)
+
+  modular.quotient_is_exact(cycle, states[0])
+}
+
+spec fn Indicators.scales(self, indicator: Int, number: Int, scaled: Int) -> Bool {
+  0 <= indicator < @count and vanishes(number * @scale_of(indicator) - scaled, @cycle)
+}
+
+spec fn Indicators.scales_all(self, numbers: [Int], scaled: [Int]) -> Bool {
+  numbers.size == @count
+    and scaled.size == @count
+    and are_below(scaled, @cycle)
+    and every i, number in numbers { @scales(i, number, scaled[i]) }
+}
+
+spec fn Indicators.scales_effects(self, effects: [Effect], column: [Term]) -> Bool {
+  column.size == effects.size and every at, effect in effects {
+    column[at].index == effect.indicator
+      and @scales(effect.indicator, effect.steps, column[at].amount)
+  }
+}
+
+spec fn Indicators.scales_panel(self, switches: [Switch], scaled: Matrix) -> Bool {
+  scaled.modulus == @cycle
+    and scaled.height == @count
+    and scaled.columns.size == switches.size
+    and every number, column in scaled.columns {
+      @scales_effects(switches[number].effects, column)
+        and period.is_period(entry(scaled.periods, number), column, @cycle)
+    }
+}
+
+proof fn wrap_together(indicators: Indicators, i: Int, number: Int, scaled: Int) {
+  require indicators.scales(i, number, scaled)
+  claim vanishes(scaled, indicators.cycle) == vanishes(number, indicators.states_of(i))
+
+  modular.vanish_together(number * indicators.scale_of(i), scaled, indicators.cycle)
+  modular.scale_cancels(number, indicators.states_of(i), indicators.scale_of(i))
+}
+
+proof fn steps_are_scaled(indicators: Indicators, effects: [Effect], column: [Term], i: Int) {
+  require indicators.scales_effects(effects, column), 0 <= i < indicators.count
+  claim indicators.scales(i, steps_on(effects, i), amount_at(column, i))
+
+  last = effects.size - 1
+  if last >= 0 {
+    steps_are_scaled(indicators, effects[..last], column[..last], i)
+  }
+}
+
+proof fn effect_is_scaled(panel: Panel, presses: [Int], i: Int, size: Int) {
+  require 0 <= i < panel.indicators.count, 0 <= size <= panel.costs.size
+  claim panel.indicators.scales(
+    i,
+    inner(presses, panel.row(i), size),
+    inner(presses, panel.matrix.row(i), size),
+  )
+
+  if size > 0 {
+    effect_is_scaled(panel, presses, i, size - 1)
+    steps_are_scaled(
+      panel.indicators,
+      panel.switches[size - 1].effects,
+      panel.matrix.columns[size - 1],
+      i,
+    )
+  }
+}
+
+proof fn idle_together(panel: Panel, switch: Size, presses: Int) {
+  require switch < panel.costs.size
+
+  spec column = panel.matrix.columns[switch]
+  claim panel.is_idle(switch, presses) == period.is_idle(column, presses, panel.indicators.cycle)
+
+  prove every i: Int { 0 <= i < panel.indicators.count or amount_at(column, i) == 0 }
+  prove every i in 0..panel.indicators.count {
+    vanishes(presses * entry(panel.row(i), switch), panel.states_of(i))
+      == vanishes(presses * amount_at(column, i), panel.indicators.cycle)
+  } by {
+    steps_are_scaled(panel.indicators, panel.switches[switch].effects, column, i)
+    wrap_together(
+      panel.indicators,
+      i,
+      presses * entry(panel.row(i), switch),
+      presses * amount_at(column, i),
+    )
+  }
+}
+
+proof fn period_is_unscaled(panel: Panel, switch: Size) {
+  require switch < panel.costs.size
+  claim panel.is_period(switch, panel.matrix.periods[switch])
+
+  (column, cycle) = (panel.matrix.columns[switch], panel.indicators.cycle)
+  prove period.is_period(panel.matrix.periods[switch], column, cycle)
+  prove every presses: Int {
+    panel.is_idle(switch, presses) == period.is_idle(column, presses, cycle)
+  } by {
+    idle_together(panel, switch, presses)
+  }
+}
+
+proof fn reading_is_unscaled(indicators: Indicators, i: Int, number: Int, scaled: Residue) {
+  require indicators.scales(i, number, scaled), scaled < indicators.cycle
+
+  spec reading = scaled / indicators.scale_of(i)
+  claim 0 <= reading < indicators.states_of(i)
+    and vanishes(number - reading, indicators.states_of(i))
+
+  scale = indicators.scale_of(i)
+  prove vanishes(indicators.cycle, scale)
+  modular.vanishes_by_divisor(number * scale - scaled, indicators.cycle, scale)
+  modular.quotient_is_exact(scaled, scale)
+  wrap_together(indicators, i, number - reading, 0)
+}
+
+proof fn readings_are_unscaled(
+  panel: Panel,
+  start: [Int],
+  from: [Int],
+  presses: [Int],
+  to: [Residue],
+  readings: [Int],
+) {
+  spec indicators = panel.indicators
+
+  require indicators.scales_all(start, from),
+    to.size == from.size,
+    readings.size == to.size,
+    are_below(to, indicators.cycle)
+  require every i in 0..to.size {
+    vanishes(from[i] + panel.matrix.effect(presses, i) - to[i], indicators.cycle)
+  }
+
+  require every i, reading in readings { reading == to[i] / indicators.scale_of(i) }
+
+  claim panel.accepts(readings) and panel.leads_to(start, presses, readings)
+
+  prove every i, reading in readings {
+    0 <= reading < panel.states_of(i)
+      and vanishes(
+        start[i] + inner(presses, panel.row(i), panel.costs.size) - reading,
+        panel.states_of(i),
+      )
+  } by {
+    effect_is_scaled(panel, presses, i, panel.costs.size)
+    reading_is_unscaled(
+      indicators,
+      i,
+      start[i] + inner(presses, panel.row(i), panel.costs.size),
+      to[i],
+    )
+  }
+}
+
+proof fn reach_together(
+  panel: Panel,
+  start: [Int],
+  from: [Int],
+  target: [Int],
+  to: [Int],
+  presses: [Int],
+) {
+  require panel.indicators.scales_all(start, from), panel.indicators.scales_all(target, to)
+  claim panel.reaches(start, presses, target) == panel.matrix.reaches(from, presses, to)
+
+  prove every i in 0..panel.indicators.count {
+    vanishes(
+      entry(start, i) + inner(presses, panel.row(i), panel.costs.size) - entry(target, i),
+      panel.states_of(i),
+    )
+      == vanishes(
+        entry(from, i) + panel.matrix.effect(presses, i) - entry(to, i),
+        panel.matrix.modulus,
+      )
+  } by {
+    effect_is_scaled(panel, presses, i, panel.costs.size)
+    prove panel.indicators.scales(i, start[i], from[i])
+      and panel.indicators.scales(i, target[i], to[i])
+    prove panel.indicators.scales(
+      i,
+      inner(presses, panel.row(i), panel.costs.size),
+      panel.matrix.effect(presses, i),
+    )
+    wrap_together(
+      panel.indicators,
+      i,
+      start[i] + inner(presses, panel.row(i), panel.costs.size) - target[i],
+      from[i] + panel.matrix.effect(presses, i) - to[i],
+    )
+  }
+}
+
+// A weighted sum is the same whether it's the weights that are scaled, or the steps or readings.
+proof fn steps_weigh_the_same(
+  indicators: Indicators,
+  effects: [Effect],
+  column: [Term],
+  found: [Int],
+  weights: [Int],
+) {
+  require indicators.scales_effects(effects, column), indicators.scales_all(found, weights)
+  claim vanishes(weighted_steps(effects, weights) - matrix.dot(column, found), indicators.cycle)
+
+  last = effects.size - 1
+  if last >= 0 {
+    steps_weigh_the_same(indicators, effects[..last], column[..last], found, weights)
+    i = effects[last].indicator
+    scale_moves_over(indicators, i, effects[last].steps, column[last].amount, found[i], weights[i])
+  }
+}
+
+proof fn readings_weigh_the_same(
+  indicators: Indicators,
+  readings: [Int],
+  scaled: [Int],
+  found: [Int],
+  weights: [Int],
+  size: Int,
+) {
+  require indicators.scales_all(readings, scaled),
+    indicators.scales_all(found, weights),
+    size <= indicators.count
+  claim vanishes(inner(readings, weights, size) - inner(scaled, found, size), indicators.cycle)
+
+  last = size - 1
+  if last >= 0 {
+    readings_weigh_the_same(indicators, readings, scaled, found, weights, last)
+    scale_moves_over(indicators, last, readings[last], scaled[last], found[last], weights[last])
+  }
+}
+
+proof fn scale_moves_over(
+  indicators: Indicators,
+  i: Int,
+  a: Int,
+  scaled_a: Int,
+  b: Int,
+  scaled_b: Int,
+) {
+  require indicators.scales(i, a, scaled_a), indicators.scales(i, b, scaled_b)
+  claim vanishes(a * scaled_b - scaled_a * b, indicators.cycle)
+}
+
+// The solver's weights rule out the caller's target once they're scaled.
+proof fn weights_are_scaled(
+  panel: Panel,
+  start: [Residue],
+  from: [Residue],
+  target: [Residue],
+  to: [Residue],
+  found: [Residue],
+  weights: [Residue],
+) {
+  spec (indicators, cycle, size) =
+    (panel.indicators, panel.indicators.cycle, panel.indicators.count)
+
+  require indicators.scales_all(start, from),
+    indicators.scales_all(target, to),
+    indicators.scales_all(found, weights)
+  require every column in panel.matrix.columns { vanishes(matrix.dot(column, found), cycle) }
+  require not vanishes(inner(from, found, size) - inner(to, found, size), cycle)
+
+  claim panel.rules_out(weights, start, target)
+  claim every presses: List<Int> { not panel.reaches(start, presses, target) } by {
+    reach_together(panel, start, from, target, to, presses)
+    if panel.matrix.reaches(from, presses, to) {
+      matrix.conserved_sum_is_kept(panel.matrix, from, presses, to, found)
+    }
+  }
+
+  readings_weigh_the_same(indicators, start, from, found, weights, size)
+  readings_weigh_the_same(indicators, target, to, found, weights, size)
+  modular.vanish_together(
+    inner(start, weights, size) - inner(target, weights, size),
+    inner(from, found, size) - inner(to, found, size),
+    cycle,
+  )
+  prove inner(start, weights, size) % cycle != inner(target, weights, size) % cycle
+  prove every i, weight in weights { vanishes(weight * panel.states_of(i), cycle) } by {
+    wrap_together(
+      indicators,
+      i,
+      found[i] * indicators.states_of(i),
+      weight * indicators.states_of(i),
+    )
+  }
+
+  prove every number, switch in panel.switches {
+    vanishes(weighted_steps(switch.effects, weights), cycle)
+  } by {
+    steps_weigh_the_same(indicators, switch.effects, panel.matrix.columns[number], found, weights)
+  }
+}
