@@ -24,28 +24,46 @@ fn main() {
 ```
 That prints `press [2, 1, 0, 2], for 5`. demo/main.stet solves two boards of Lights Out, and draws the answers.
 
+The indicators needn't all have the same number of states.
+
+```stet
+// A lamp, a dial of 4 and a dial of 6.
+panel = Panel.mixed(states: [2, 4, 6], switches: [
+  Switch.advancing([0, 1]),
+  Switch.advancing([1, 2]),
+  Switch.advancing([0]),
+])
+
+outcome = panel.solve(start: [0, 0, 0], target: [1, 3, 1])
+```
+That has two solutions, and the cheapest is `[2, 1, 1]`.
+
 ## Describing a panel
-Switches and indicators are numbered from 0. Every indicator has the same number of states, which is a prime of at most 2^31 - 1, and shows a reading from 0 to `states - 1`.
+Switches and indicators are numbered from 0. An indicator has from 2 to 2^31 - 1 states. Its readings start at 0, and it wraps around at its own number.
+
+A panel's *cycle* is its one number of states, or the least common multiple of its list, and can't be more than 2^31 - 1. A switch's *period* is the fewest presses, one or more, that leave every reading as it was, except that a switch which changes nothing has the cycle as its period. The lamp and dials above have a cycle of 12, and their switches have periods of 4, 12 and 2.
 
 | Call | What it does |
 |-|-|
 | `Switch.advancing(indicators, cost = 1)` | Makes a switch that advances each of these indicators by one step. |
 | `Switch { effects: [Effect { indicator: 2, steps: -1 }], cost: 5 }` | Makes one that moves them by any number of steps. The cost is paid for each press, and may be 0. |
-| `Panel.new(states, indicators, switches)` | Checks the description, or fails with a `PanelError`. |
+| `Panel.new(states, indicators, switches)` | Makes a panel with one number of states for all its indicators, or fails with a `PanelError`. |
+| `Panel.mixed(states, switches)` | The same, from a list that has a number for each indicator. It can't be empty. |
+| `panel.cycle()`, `panel.periods()` | Return the cycle, and each switch's period. |
 | `panel.solve(start, target, max_steps = default_max_steps)` | Returns an `Outcome`, or fails with an `InputError` if the readings don't suit the panel or `max_steps` is negative. |
-| `panel.press(start, presses)` | Returns the readings after those presses. |
+| `panel.press(start, presses)` | Returns the readings after those presses. Each count may be from 0 to `cycle - 1`. |
 
 ## What you get
 `:cheapest` and `:best_found` both hold a `Solution`. The second means that the search ran out of steps, so a cheaper answer may exist. Only the first two fields depend on that.
 
 | Field | What it is |
 |-|-|
-| `presses` | How often to press each switch, from 0 to `states - 1` times, in any order. |
+| `presses` | How often to press each switch, in any order. Each count is less than its switch's period. |
 | `cost` | What those presses cost. |
 | `solution_count` | How many such lists of presses reach the target, as a `big.Nat`. |
-| `needed` | The switches that every one of those presses, in ascending order. |
+| `needed` | The switches that every one of those presses, however often, in ascending order. |
 
-`:impossible` holds an `Obstacle`. Multiply each reading by its entry in `weights`, and add them up modulo the number of states. No switch changes that sum, but it's `start_sum` at the start and `target_sum` at the target.
+`:impossible` holds an `Obstacle`. Multiply each reading by its entry in `weights`, and add them up modulo the cycle. No switch changes that sum, but it's `start_sum` at the start and `target_sum` at the target. Each weight is from 0 to `cycle - 1`, and times its indicator's number of states it's a multiple of the cycle, so wrapping around doesn't change the sum either.
 
 ## Speed
 Finding a solution or an obstacle takes polynomial time. Finding the cheapest is NP-hard, so that search stops after about `max_steps`. The default of a billion takes 0.9 to 1.5 seconds on the benchmark's puzzles, and over 3 if a million switches are linked. `Int.max_value()` lets it run to the end. Unrelated parts of a panel each get a share of the steps. A part that runs short starts again with those that the others leave unused, so it may take twice as many as it would alone. The same call always gives the same answer.
@@ -57,22 +75,25 @@ These times are from bench/main.stet, with the default limit.
 | Lights Out, 19 by 19, with 2^16 solutions | 0.03 | cheapest |
 | Lights Out, 30 by 30, with 2^20 solutions | 0.9 | best found |
 | Lights Out, 200 by 200, with one solution | 0.7 | cheapest |
+| Lights Out, 100 by 100, with 4 states or with 6 | 0.1 | cheapest |
 | 200 switches on 24 lights | 0.8 | cheapest |
 | 40 free switches on one light, and two dear ones | 0.00 | cheapest |
 | The same, when the 40 cost 1 each | 1.3 | best found |
 | 1,000 switches that each move most of 1,000 indicators, with 2^31 - 1 states | 0.5 | cheapest |
+| The same, with 2^30 states | 1.1 | cheapest |
 | 100,000 unrelated rooms of three switches | 0.4 | cheapest |
 
-`max_steps` doesn't limit the elimination. You needn't number the indicators to suit it, but at worst it takes cubic time and quadratic memory, even if each switch has few effects. So limit the size of a panel that comes from someone you don't trust.
+`max_steps` doesn't limit the elimination. You needn't number the indicators to suit it, but at worst it takes cubic time and quadratic memory, even if each switch has few effects. If the cycle isn't prime, each switch may be eliminated once for each of its prime factors, counting repeats. That usually takes 2 to 10 times as long, but a 100 by 100 board whose cells have random powers of two up to 2^30 takes over half a minute. So limit the size of a panel that comes from someone you don't trust.
 
 ## What's proved
-These hold for every input.
-- `Panel.new`, `solve` and `press` always end, and never panic or overflow. That leaves out running out of memory, or of stack while `big` multiplies out the count.
-- `Panel.new` accepts exactly the valid descriptions, and the panel's switches cost and do what was described. `solve` and `press` fail exactly when a list has the wrong size or a number that's out of range, or `max_steps` is negative. The reason in a refusal is true of what was passed.
-- The returned presses give exactly the target, and `cost` is what they cost.
+These hold for every input, whether the numbers of states are prime, composite or mixed.
+- `Panel.new`, `Panel.mixed`, `solve` and `press` always end, and never panic or overflow. That leaves out running out of memory, or of stack while the count is multiplied out.
+- `Panel.new` and `Panel.mixed` accept exactly the valid descriptions, and the panel's switches cost and do what was described. `solve` and `press` fail exactly when a list has the wrong size or a number that's out of range, or `max_steps` is negative. The reason in a refusal is true of what was passed.
+- The cycle and the periods are as they're defined above, and `press` wraps each indicator at its own number.
+- The returned presses give exactly the target, no switch is pressed as often as its period, and `cost` is what they cost.
 - No solution costs less than one that's called cheapest. If there's only one solution, it's called cheapest, whatever `max_steps` is.
 - `solution_count` is exact, and `needed` has just the switches that every solution presses, even if the search was cut short.
-- No switch changes an obstacle's sum, it differs between the start and the target, and so no presses reach the target.
+- An obstacle's weights are below the cycle, and neither a press nor a wrap changes its sum. That differs between the start and the target, and so no presses reach the target.
 - An answer is only `:best_found` if the search has no steps left. That it spent them well is only tested.
 - The search tries at most `max_steps` moves, where a move is a combination of presses that cancels out. That doesn't limit finding and ordering the moves, or working out `solution_count`.
 
@@ -82,7 +103,8 @@ These hold for every input.
 - The search finishes if it has enough steps, as it does with `Int.max_value()`, and easy parts of a panel at most double the steps that a hard one needs.
 - How good a `:best_found` answer is.
 - That each move is charged for all its work, and how long a step takes. Tests fix the steps that a puzzle of short moves and one of long moves need, and test/default_limit.stet fails if the default takes 15 seconds. Only the benchmark shows a smaller slowdown.
-- That the numbering of the indicators makes little difference to the time. test/numbering.stet tries four shapes.
+- That the work before the search doesn't try the states one by one. Tests solve panels with cycles of 2^30 and more, and test/large_boards.stet fails if a 100 by 100 board takes 10 seconds.
+- That the numbering of the indicators makes little difference to the time. test/numbering.stet tries four shapes, with two states.
 - The text of each refusal.
 
-The tests also compare the answers with a solver that tries every list of presses, on small puzzles and on ones of 700 switches that are joined from those, and with the published answers for Lights Out.
+The tests also compare the answers with a solver that tries every list of presses, on small puzzles and on ones of 700 switches that are joined from those, with prime, composite and mixed states. They check the published answers for Lights Out.

@@ -69,3 +69,23 @@ test "dials of 4 and 6 each wrap at their own number" {
     value: 12,
   })
 }
+
+test "a cycle near the limit gives exact answers" {
+  panel = Panel.mixed(
+    [46_340, 46_341],
+    [Switch.advancing([0]), Switch.advancing([1]), Switch.advancing([0, 1])],
+  )
+  expect panel.periods() == [46_340, 46_341, 2_147_441_940]
+  expect panel.press([0, 0], [0, 0, 2_147_441_939]) == [46_339, 46_340]
+  outcome = panel.solve([0, 0], [46_339, 46_340])
+  expect_cheapest(outcome, [0, 1, 46_339], cost: 46_340, count: 2_147_441_940, needed: [])
+}
+
+test "README's lamp and two dials" {
+  panel = Panel.mixed(
+    [2, 4, 6],
+    [Switch.advancing([0, 1]), Switch.advancing([1, 2]), Switch.advancing([0])],
+  )
+  expect panel.cycle() == 12 and panel.periods() == [4, 12, 2]
+  expect_cheapest(panel.solve([0, 0, 0], [1, 3, 1]), [2, 1, 1], cost: 4, count: 2, needed: [1, 2])
+}
