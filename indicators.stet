@@ -43,6 +43,7 @@ fn Indicators.mixed(numbers: [Int]) -> Indicators fails PanelError {
   if states.is_empty() { fail :no_states }
   var cycle: Divisor = 1
   for done, each in states {
+    // The cycle is the least common multiple of the states so far.
     invariant spans_common_multiples(cycle, numbers[..done])
 
     longer = cycle * modular.order(cycle % each, each)
@@ -50,7 +51,6 @@ fn Indicators.mixed(numbers: [Int]) -> Indicators fails PanelError {
     cycle = Divisor.of(longer) else fail :cycle_too_long
   }
 
-  proof cycle_is_least(cycle, numbers)
   Indicators { count: states.size, cycle, states }
 }
 
@@ -71,7 +71,6 @@ fn Indicators.scale_of(self, indicator: Size) -> Divisor {
   claim result * @states_of(indicator) == @cycle
   claim never panics
 
-  proof modular.quotient_is_exact(@cycle, @states_of(indicator))
   if @states is some(states) { @cycle / states[indicator] } else { 1 }
 }
 
@@ -82,7 +81,6 @@ fn Indicators.scaled(self, indicator: Size, number: Int) -> Residue {
   claim never panics
 
   wrapped = number.floor_mod(@states_of(indicator))
-  proof modular.scale_cancels(number - wrapped, @states_of(indicator), @scale_of(indicator))
   wrapped * @scale_of(indicator)
 }
 

@@ -20,22 +20,7 @@ proof fn cycle_grows(states: [Int], done: Size, cycle: Divisor, next: Modulus) {
     is_common_multiple(number, states[..done + 1]) == vanishes(number, longer)
   } by {
     modular.order_of_steps(number, cycle, 1, next)
-    prove is_common_multiple(number, states[..done + 1])
-      == (is_common_multiple(number, states[..done]) and vanishes(number, next))
   }
-
-  prove every number in 1..longer { not is_common_multiple(number, states) } by {
-    prove not is_common_multiple(number, states[..done + 1])
-  }
-}
-
-proof fn cycle_is_least(cycle: Divisor, states: [Int]) {
-  require spans_common_multiples(cycle, states), states.size > 0
-  claim is_cycle(cycle, states) and cycle >= states[0]
-
-  prove vanishes(cycle, cycle) and is_common_multiple(cycle, states)
-
-  modular.quotient_is_exact(cycle, states[0])
 }
 
 spec fn Indicators.scales(self, indicator: Int, number: Int, scaled: Int) -> Bool {
@@ -71,7 +56,6 @@ proof fn wrap_together(indicators: Indicators, i: Int, number: Int, scaled: Int)
   claim vanishes(scaled, indicators.cycle) == vanishes(number, indicators.states_of(i))
 
   modular.vanish_together(number * indicators.scale_of(i), scaled, indicators.cycle)
-  modular.scale_cancels(number, indicators.states_of(i), indicators.scale_of(i))
 }
 
 proof fn steps_are_scaled(indicators: Indicators, effects: [Effect], column: [Term], i: Int) {
@@ -109,7 +93,6 @@ proof fn idle_together(panel: Panel, switch: Size, presses: Int) {
   spec column = panel.matrix.columns[switch]
   claim panel.is_idle(switch, presses) == period.is_idle(column, presses, panel.indicators.cycle)
 
-  prove every i: Int { 0 <= i < panel.indicators.count or amount_at(column, i) == 0 }
   prove every i in 0..panel.indicators.count {
     vanishes(presses * entry(panel.row(i), switch), panel.states_of(i))
       == vanishes(presses * amount_at(column, i), panel.indicators.cycle)
@@ -145,9 +128,7 @@ proof fn reading_is_unscaled(indicators: Indicators, i: Int, number: Int, scaled
     and vanishes(number - reading, indicators.states_of(i))
 
   scale = indicators.scale_of(i)
-  prove vanishes(indicators.cycle, scale)
   modular.vanishes_by_divisor(number * scale - scaled, indicators.cycle, scale)
-  modular.quotient_is_exact(scaled, scale)
   wrap_together(indicators, i, number - reading, 0)
 }
 
@@ -214,11 +195,6 @@ proof fn reach_together(
     effect_is_scaled(panel, presses, i, panel.costs.size)
     prove panel.indicators.scales(i, start[i], from[i])
       and panel.indicators.scales(i, target[i], to[i])
-    prove panel.indicators.scales(
-      i,
-      inner(presses, panel.row(i), panel.costs.size),
-      panel.matrix.effect(presses, i),
-    )
     wrap_together(
       panel.indicators,
       i,

@@ -21,8 +21,6 @@ proof fn solution_is_unscaled(
   require panel.matrix.reaches(from, presses, to)
   claim panel.is_solved_by(presses, start, target)
 
-  reach_together(panel, start, from, target, to, presses)
-  matrix.solutions_are_alike(panel.matrix, from, presses, to)
   prove every other: List<Int> {
     panel.reaches(start, other, target) == panel.matrix.are_alike(other, presses)
   } by {

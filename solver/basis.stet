@@ -22,7 +22,6 @@ pub fn are_sound(matrix: Matrix, moves: [Move]) -> Bool {
   var is_spare = List.filled(matrix.columns.size, false)
   var scratch = Accumulator.new(matrix.height, matrix.modulus)
   for number, move in moves {
-    invariant scratch.is_ready(matrix.height, matrix.modulus)
     invariant are_moves(matrix, moves[..number]) and is_spare.size == matrix.columns.size
     invariant every switch, is_marked in is_spare {
       is_marked == any done in 0..number { moves[done].spare == switch }

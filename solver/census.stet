@@ -28,7 +28,6 @@ fn strides_per_period(matrix: Matrix, move: Move) -> Divisor {
   claim result == choices(matrix, move) and result > 1
   claim never panics
 
-  proof modular.quotient_is_exact(matrix.periods[move.spare], move.stride)
   matrix.periods[move.spare] / move.stride
 }
 
@@ -80,10 +79,8 @@ fn spacings_of(matrix: Matrix, plan: Plan) -> List<Divisor> {
   claim never panics
 
   var spacings = matrix.periods.map(period => Divisor(period))
-  proof periods_are_reached(matrix, spacings)
   for done, level in plan.levels {
     invariant are_reached(matrix, spacings)
-    invariant every number in 0..done { are_spaced(plan.levels[number].move.presses, spacings) }
 
     for at, term in level.move.presses {
       invariant are_reached(matrix, spacings) and are_spaced(level.move.presses[..at], spacings)

@@ -81,7 +81,6 @@ pub fn Echelon.new(matrix: Matrix, order: [Size]) -> Echelon {
 
   var scratch = Accumulator.new(matrix.height, matrix.modulus)
   for done, switch in order {
-    invariant echelon.matrix == matrix and scratch.is_ready(matrix.height, matrix.modulus)
     invariant every later in done..order.size { echelon.lacks(order[later]) }
 
     // The columns so far are all sums of pivots.
@@ -208,7 +207,6 @@ fn Echelon.add_pivot(edit self, source: Relation, leftover: Reduced, edit scratc
   @pivot_at[pivot.indicator] = @pivots.size
   @pivots.push(pivot)
   spec after = span_of(@pivots, @pivot_at, @modulus)
-  proof relation_is_kept(@matrix, old @pivots, @pivots, source)
   proof leftover_is_merged(
     before,
     after,
@@ -414,7 +412,6 @@ fn Echelon.presses_for(
     invariant scratch.totals.size == @pivots.size
       and 0 <= left <= end
       and scratch.is_clear_from(left)
-    invariant @are_pivot_presses(presses, end)
     invariant every term in presses {
       every number in 0..left { @pivots[number].source.switch != term.index }
     }
@@ -425,7 +422,6 @@ fn Echelon.presses_for(
       return presses
     }
 
-    prove is_pivot(@matrix, @pivots, last.index, @pivots[last.index])
     pressed = @trade_switch(last, proof_only(whole), edit scratch)
     proof trades_add_up(self, loaded, presses, whole, pressed, scratch.totals)
     if pressed.amount > 0 { presses.push(pressed) }
@@ -453,10 +449,6 @@ fn Echelon.trade_switch(
   var count = @trade_pivot(last, edit scratch)
   proof pivot_is_traded(self, whole, old scratch.totals, scratch.totals, last, count)
   for number in reverse source.first_pivot..last.index {
-    invariant scratch.modulus == @modulus and scratch.totals.size == @pivots.size
-    invariant count < @modulus and scratch.is_clear_from(number)
-    invariant @trades(whole, [Term { index: source.switch, amount: count }], scratch.totals)
-
     spec before = scratch.totals
     term = scratch.remove(number)
     spec others = scratch.totals

@@ -42,7 +42,6 @@ pub fn Matrix.apply(self, start: [Residue], presses: [Residue]) -> List<Residue>
 
   var readings = copy start
   for switch, column in @columns {
-    invariant readings.size == @height and are_below(readings, @modulus)
     invariant every i in 0..@height {
       vanishes(start[i] + inner(presses, @row(i), switch) - readings[i], @modulus)
     }

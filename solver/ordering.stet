@@ -39,17 +39,13 @@ fn pass_ranks_on(edit rank: [Rank], moves: [Move]) {
   claim every move in moves { is_passed_on(rank, move) }
   claim never panics
 
-  for done, move in moves {
-    invariant every earlier in 0..done { is_passed_on(rank, moves[earlier]) }
-
+  for move in moves {
     least = rank[move.spare]
     spec before = rank
-    for at, term in move.presses {
+    for term in move.presses {
       invariant every switch, own in rank {
         own == before[switch] or (before[switch] < own and own == least and touches(move, switch))
       }
-
-      invariant every each in move.presses[..at] { least <= rank[each.index] }
 
       if rank[term.index] < least { rank[term.index] = least }
     }

@@ -28,10 +28,11 @@ fn fewest_idle_presses(terms: [Term], modulus: Modulus) -> Divisor {
   spec var from = 0
   for at, term in terms {
     invariant 0 <= from <= at and (at < terms.size or from == at)
-    invariant every i in from..at { terms[i].index == terms[at].index }
     invariant from == terms.size or every i in 0..from { terms[i].index < terms[from].index }
     invariant total < modulus
       and vanishes(terms[from..at].sum(each => each.amount) - total, modulus)
+
+    // `fewest` is right for the indicators whose terms have all been added up.
     invariant idles_at_multiples(terms[..from], fewest, modulus)
 
     total = (total + term.amount) % modulus

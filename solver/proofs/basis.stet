@@ -17,9 +17,7 @@ pub proof fn order_is_ignored(matrix: Matrix, before: [Move], after: [Move]) {
     stride_is_kept(matrix, before, after, a, b, number)
   }
 
-  prove matrix.is_decided_by(after.map(move => move.spare)) by {
-    unfold matrix.is_decided_by(before.map(move => move.spare))
-  }
+  prove matrix.is_decided_by(after.map(move => move.spare))
 }
 
 proof fn stride_is_kept(
@@ -37,10 +35,6 @@ proof fn stride_is_kept(
   claim vanishes(entry(a, own.spare) - entry(b, own.spare), own.stride)
 
   held = after[..number].map(move => move.spare)
-  prove is_move(matrix, own)
-  prove every at, move in after { is_harmless(move, held, own.spare, own.stride) } by {
-    if at < number { prove held[at] == move.spare }
-  }
 
   spares_decide_switch(matrix, before, a, b, held, own.spare, own.stride, 0)
 }
@@ -115,7 +109,6 @@ pub proof fn spare_is_set(matrix: Matrix, before: [Int], move: Move, count: Int)
   claim matrix.are_alike(before, after) and after[move.spare] == count
   claim every switch in 0..before.size { touches(move, switch) or after[switch] == before[switch] }
 
-  modular.quotient_is_exact(count - entry(before, move.spare), move.stride)
   moved_is_alike(matrix, before, move, (count - entry(before, move.spare)) / move.stride)
 }
 
@@ -158,7 +151,6 @@ pub proof fn spares_decide_switch(
       times = (a[move.spare] - b[move.spare]) / move.stride
       closer = with_spare(matrix, b, move, a[move.spare])
       spare_is_set(matrix, b, move, a[move.spare])
-      alike_is_transitive(matrix, a, b, closer)
       spares_decide_switch(matrix, moves, a, closer, held, switch, spacing, done + 1)
       modular.vanishes_by_divisor(
         b[switch] + times * amount_at(move.presses, switch) - closer[switch],

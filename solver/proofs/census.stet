@@ -43,21 +43,6 @@ spec fn are_spaced(presses: [Term], spacings: [Int]) -> Bool {
   every term in presses { vanishes(term.amount, entry(spacings, term.index)) }
 }
 
-proof fn periods_are_reached(matrix: Matrix, spacings: [Int]) {
-  require spacings == matrix.periods
-  claim are_reached(matrix, spacings)
-
-  prove every switch, spacing in spacings {
-    every presses: List<Int> {
-      if matrix.allows(presses) and vanishes(entry(presses, switch), spacing) {
-        matrix.can_avoid(switch, presses)
-      }
-    }
-  } by {
-    prove matrix.are_alike(presses, presses) and entry(presses, switch) == 0
-  }
-}
-
 // A move takes any multiple of the greatest common divisor to a multiple of the wider spacing.
 proof fn divisor_is_avoided(matrix: Matrix, move: Move, at: Int, wider: Divisor, presses: [Int]) {
   require matrix.is_valid(), is_move(matrix, move), is_tidy(move), 0 <= at < move.presses.size
@@ -79,13 +64,6 @@ proof fn divisor_is_avoided(matrix: Matrix, move: Move, at: Int, wider: Divisor,
   modular.vanishes_by_divisor(
     count + times * term.amount - closer[term.index],
     matrix.periods[term.index],
-    wider,
-  )
-  modular.combination_vanishes(
-    count + times * term.amount,
-    0,
-    -(count / gcd.divisor),
-    term.amount * gcd.factor - gcd.divisor,
     wider,
   )
   prove vanishes(entry(closer, term.index), wider)
@@ -115,12 +93,6 @@ proof fn spacing_is_narrowed(
     if are_spaced(presses, before) { are_spaced(presses, after) }
   }
 
-  prove every number: Int {
-    if vanishes(number, before[switch]) { vanishes(number, spacing) }
-  } by {
-    modular.vanishes_by_divisor(number, before[switch], spacing)
-  }
-
   prove every presses: List<Int> {
     if matrix.allows(presses) and vanishes(entry(presses, switch), spacing) {
       matrix.can_avoid(switch, presses)
@@ -128,8 +100,6 @@ proof fn spacing_is_narrowed(
   } by {
     divisor_is_avoided(matrix, move, at, before[switch], presses)
   }
-
-  prove is_reached(matrix, switch, spacing)
 }
 
 proof fn spacing_decides(

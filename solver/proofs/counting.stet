@@ -66,15 +66,9 @@ proof fn strides_are_set(matrix: Matrix, moves: [Move], base: [Int], fixed: Int,
   claim is_variant(matrix, moves, base, fixed, turned) and strides_in(turned, move) == strides
 
   lowest = entry(base, move.spare) % move.stride
-  modular.quotient_is_exact(matrix.periods[move.spare], move.stride)
   index_splits(strides, lowest, move.stride)
   spare_is_set(matrix, base, move, lowest + strides * move.stride)
   prove turned == with_spare(matrix, base, move, lowest + strides * move.stride)
-}
-
-proof fn strides_decide_count(a: Int, b: Int, stride: Int) {
-  require a >= 0, b >= 0, stride > 0, vanishes(a - b, stride)
-  claim (a / stride == b / stride) == (a == b)
 }
 
 // The variants of a variant are those that have as many strides for the next spare.
@@ -96,10 +90,6 @@ proof fn variant_is_narrowed(
       and strides_in(presses, move) == strides_in(turned, move))
 
   prove matrix.are_alike(presses, base) == matrix.are_alike(presses, turned)
-  if is_variant(matrix, moves, base, fixed, presses) {
-    prove agree_before(presses, turned, moves, fixed)
-    strides_decide_count(entry(presses, move.spare), entry(turned, move.spare), move.stride)
-  }
 }
 
 proof fn variant_is_listed(
@@ -117,9 +107,7 @@ proof fn variant_is_listed(
     == (is_variant(matrix, moves, base, fixed, presses)
       and (fixed == moves.size or strides_in(presses, moves[fixed]) < limit))
 
-  if fixed == moves.size {
-    prove if is_variant(matrix, moves, base, fixed, presses) { presses == base }
-  } else if limit > 0 {
+  if fixed == moves.size {} else if limit > 0 {
     turned = with_strides(matrix, base, moves[fixed], limit - 1)
     strides_are_set(matrix, moves, base, fixed, limit - 1)
     variant_is_listed(matrix, moves, base, fixed, limit - 1, presses)
@@ -140,12 +128,6 @@ proof fn strides_are_few(matrix: Matrix, moves: [Move], number: Int, presses: [I
   require are_moves(matrix, moves), number >= 0
   claim if number < moves.size and matrix.allows(presses) {
     strides_in(presses, moves[number]) < choices(matrix, moves[number])
-  }
-
-  if number < moves.size and matrix.allows(presses) {
-    move = moves[number]
-    modular.quotient_is_exact(matrix.periods[move.spare], move.stride)
-    quotient_bound(presses[move.spare], move.stride, choices(matrix, move))
   }
 }
 

@@ -108,7 +108,6 @@ proof fn rest_is_unloaded(
   claim is_recipe(echelon.matrix, echelon.pivots, column, times, recipe, rest)
 
   column_is_loaded(echelon.span(), rest, 1, zeros, totals)
-  prove every i in 0..totals.size { vanishes(amount_at(rest, i) - totals[i], echelon.modulus) }
 }
 
 // Whether adding a multiple of its row takes an entry to 0, and turns `whole` into `after`.
@@ -151,10 +150,6 @@ proof fn first_is_cleared(
     inner_of_added(others, whole, [first], 1, weights, span.modulus)
     inner_of_added(others, after, row.tail, amount, weights, span.modulus)
     prove vanishes(row.lead * weights[first.index] + dot(row.tail, weights), span.modulus)
-    prove vanishes(
-      first.amount * weights[first.index] - amount * dot(row.tail, weights),
-      span.modulus,
-    )
   }
 }
 
@@ -252,8 +247,6 @@ proof fn sums_are_kept(matrix: Matrix, before: [Pivot], after: [Pivot], recipe: 
   require before.is_prefix_of(after), fits(recipe, before.size, matrix.modulus)
   claim every i in 0..matrix.height {
     dot(recipe, pivot_row(after, i)) == dot(recipe, pivot_row(before, i))
-  } by {
-    same_dot(recipe, pivot_row(after, i), pivot_row(before, i))
   }
 }
 
@@ -353,18 +346,12 @@ proof fn merger_is_made(
       modulus,
     )
     prove vanishes(
-      pivot.times * amount_at(column, i) + dot(scaled, entries) - factor * amount_at(rest, i),
-      modulus,
-    )
-    prove vanishes(
       dot(scaled, entries) + other * replaced - dot(pivot.recipe, entries),
       modulus,
     ) by {
       if echelon.pivot_at[pivot.indicator] is some(index) {
         prove entry(entries, index) == replaced
         prove dot(pivot.recipe, entries) == dot(scaled, entries) + amount * replaced
-      } else {
-        prove vanishes(replaced, modulus)
       }
     }
 

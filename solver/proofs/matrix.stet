@@ -371,14 +371,6 @@ pub proof fn effect_of_added(
   } by {
     (lost, period) = (entry(unwrapped, i) - entry(after, i), matrix.periods[i])
     prove is_idle(matrix.columns[i], period, matrix.modulus)
-    modular.quotient_is_exact(lost, period)
-    modular.combination_vanishes(
-      lost * entry(row, i),
-      0,
-      lost / period,
-      period * entry(row, i),
-      matrix.modulus,
-    )
   }
 
   inners_match(unwrapped, after, row, before.size, matrix.modulus)
@@ -487,6 +479,5 @@ pub proof fn mix_of_scaled(
     vanishes(a_times * amount_at(a, i) + b_times * amount_at(b, i) - amount_at(mix, i), modulus)
   } by {
     amount_of_scaled(multiple, a, a_times, i, modulus)
-    prove vanishes(amount_at(multiple, i) + wrapped * amount_at(b, i) - amount_at(mix, i), modulus)
   }
 }

@@ -28,24 +28,11 @@ pub proof fn quotient_is_exact(number: Int, divisor: Int) {
 
 pub proof fn vanishes_by_divisor(number: Int, modulus: Int, divisor: Int) {
   claim if vanishes(number, modulus) and vanishes(modulus, divisor) { vanishes(number, divisor) }
-
-  if vanishes(number, modulus) and vanishes(modulus, divisor) {
-    quotient_is_exact(number, modulus)
-    combination_vanishes(number, 0, number / modulus, modulus, divisor)
-  }
 }
 
 pub proof fn scale_cancels(number: Int, modulus: Int, scale: Int) {
   require scale > 0, modulus > 0
   claim vanishes(number * scale, modulus * scale) == vanishes(number, modulus)
-
-  if vanishes(number, modulus) {
-    quotient_is_exact(number, modulus)
-    combination_vanishes(number * scale, 0, number / modulus, modulus * scale, modulus * scale)
-  } else if vanishes(number * scale, modulus * scale) {
-    quotient_is_exact(number * scale, modulus * scale)
-    combination_vanishes(number, 0, number * scale / (modulus * scale), modulus, modulus)
-  }
 }
 
 // Whether all that divides both `a` and `b` also divides the value and the modulus.
@@ -60,22 +47,12 @@ spec fn are_common_divisors(a: Int, b: Int, value: Int, modulus: Int) -> Bool {
 proof fn remainder_keeps_divisors(a: Int, b: Int, value: Int, modulus: Int) {
   require a >= 0, b > 0, are_common_divisors(a, b, value, modulus)
   claim are_common_divisors(b, a % b, value, modulus)
-
-  prove every divisor: Int {
-    if vanishes(b, divisor) and vanishes(a % b, divisor) { vanishes(a, divisor) }
-  } by {
-    combination_vanishes(a, a % b, a / b, b, divisor)
-  }
 }
 
 proof fn gcds_agree(value: Residue, modulus: Divisor) {
   claim value.gcd(modulus) == gcd(value, modulus).divisor
 
   (found, other) = (gcd(value, modulus), value.gcd(modulus))
-  prove value % found.divisor == 0 and modulus % found.divisor == 0
-  quotient_is_exact(other, found.divisor)
-  vanishes_by_divisor(value * found.factor - found.divisor, modulus, other)
-  prove vanishes(value, other)
   quotient_is_exact(found.divisor, other)
 }
 
@@ -89,16 +66,7 @@ pub proof fn order_decides(times: Int, value: Residue, modulus: Divisor) {
   scale_cancels(times, modulus / divisor, divisor)
   if vanishes(times * value, modulus) {
     combination_vanishes(times * value * factor, 0, factor, times * value, modulus)
-    combination_vanishes(
-      times * divisor,
-      times * value * factor,
-      -times,
-      value * factor - divisor,
-      modulus,
-    )
-  } else if vanishes(times * divisor, modulus) {
-    combination_vanishes(times * value, 0, value / divisor, times * divisor, modulus)
-  }
+  } else if vanishes(times * divisor, modulus) {}
 }
 
 // The same, if it's added up `step` times at once.
@@ -107,12 +75,10 @@ pub proof fn order_of_steps(times: Int, step: Divisor, value: Residue, modulus: 
   claim vanishes(times, step * steps)
     == (vanishes(times, step) and vanishes(times * value, modulus))
 
-  vanishes_by_divisor(times, step * steps, step)
   if vanishes(times, step) {
     quotient_is_exact(times, step)
     order_decides(times / step, step * value % modulus, modulus)
     scale_cancels(times / step, steps, step)
-    prove vanishes(times * value - times / step * (step * value % modulus), modulus)
   }
 }
 

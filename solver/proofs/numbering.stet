@@ -18,11 +18,7 @@ proof fn periods_carry_over(numbering: Numbering, matrix: Matrix, renumbered: Ma
     }
   } by {
     if numbering.places.find_where(each => each == place) is some(i) {
-      prove is_idle(matrix.columns[switch], matrix.periods[switch], matrix.modulus)
       row_is_kept(numbering, matrix, renumbered, i)
-      prove renumbered.row(place)[switch] == matrix.row(i)[switch]
-    } else {
-      prove amount_at(column, place) == 0
     }
   }
 }

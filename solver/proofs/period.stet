@@ -18,8 +18,6 @@ proof fn fewest_is_small(terms: [Term], fewest: Int, modulus: Modulus) {
   claim fewest <= modulus
 
   prove is_idle(terms, modulus, modulus)
-
-  modular.quotient_is_exact(modulus, fewest)
 }
 
 proof fn idle_splits(low: [Term], high: [Term], index: Int, presses: Int, modulus: Modulus) {
@@ -60,7 +58,6 @@ proof fn run_is_added(
     idle_splits(done, run, index, presses, modulus)
     modular.order_of_steps(presses, fewest, total, modulus)
     prove vanishes(presses * amount_at(run, index), modulus) == vanishes(presses * total, modulus)
-    prove is_idle(run, presses, modulus) == vanishes(presses * total, modulus)
   }
 
   fewest_is_small(done + run, next, modulus)
@@ -82,7 +79,6 @@ proof fn fewest_gives_period(column: [Term], sorted: [Term], fewest: Divisor, mo
   require is_permutation(sorted, column), idles_at_multiples(sorted, fewest, modulus)
   claim is_period(if fewest == 1 { modulus } else { fewest }, column, modulus)
 
-  prove every i: Int { amount_at(column, i) == amount_at(sorted, i) }
   prove every presses: Int {
     is_idle(column, presses, modulus) == is_idle(sorted, presses, modulus)
   }

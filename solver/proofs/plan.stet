@@ -35,20 +35,6 @@ proof fn later_levels_decide(
   claim vanishes(entry(a, switch) - entry(b, switch), spacing)
 
   held = moves[from..to].map(move => move.spare)
-  prove every at in from..to {
-    plan.settled_by[moves[at].spare] is some(own) and own >= from
-  } by {
-    prove touches(moves[at], moves[at].spare)
-  }
-
-  prove every at, move in moves { is_harmless(move, held, switch, spacing) } by {
-    if at < from {
-      prove not touches(move, switch)
-      prove every other in held { not touches(move, other) }
-    } else if at < to {
-      prove held[at - from] == move.spare
-    }
-  }
 
   basis.spares_decide_switch(matrix, moves, a, b, held, switch, spacing, 0)
 }
@@ -124,9 +110,7 @@ pub proof fn ends_make_groups(plan: Plan, matrix: Matrix, number: Int, from: Int
     }
   }
 
-  prove every at in from..to { plan.levels[at].settles.has(plan.levels[at].move.spare) } by {
-    prove touches(plan.moves()[at], plan.moves()[at].spare)
-  }
+  prove every at in from..to { plan.levels[at].settles.has(plan.levels[at].move.spare) }
 }
 
 // The cost of the switches below `limit` that no move presses.

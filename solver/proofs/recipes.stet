@@ -40,8 +40,6 @@ proof fn counts_add_up(
   require echelon.trades(first, [Term { index, amount: a }], middle)
   require echelon.trades(middle, [Term { index, amount: b }], last)
   claim echelon.trades(first, [Term { index, amount: (a + b) % echelon.modulus }], last)
-
-  prove vanishes(a + b - (a + b) % echelon.modulus, echelon.modulus)
 }
 
 // Whether this is a multiple of a pivot, and the rest of the sum comes before it.
@@ -127,13 +125,6 @@ proof fn strides_are_carried(
     prove vanishes(source.stride * own + dot(source.recipe, row), modulus)
     prove vanishes(count * own + inner(before, row, size) - inner(whole, row, size), modulus)
     inner_of_added(before, after, source.recipe, modulus - count / source.stride, row, modulus)
-    modular.combination_vanishes(
-      (count - count % source.stride) * own + count / source.stride * dot(source.recipe, row),
-      0,
-      count / source.stride,
-      source.stride * own + dot(source.recipe, row),
-      modulus,
-    )
   }
 }
 
@@ -231,14 +222,10 @@ proof fn moves_are_basis(echelon: Echelon, moves: [Move]) {
   claim is_basis(echelon.matrix, moves)
 
   (matrix, spares) = (echelon.matrix, echelon.spares)
-  prove every number, spare in spares { spare.switch == moves[moves.size - 1 - number].spare }
-  prove basis.are_in_order(moves)
   prove every a: List<Int> {
     every b: List<Int> {
       if matrix.are_alike(a, b) and agree_on(a, b, moves.map(move => move.spare)) { a == b }
     }
-  } by {
-    prove agree_from(a, b, spares, 0)
   }
 
   prove every a: List<Int> {
@@ -251,6 +238,5 @@ proof fn moves_are_basis(echelon: Echelon, moves: [Move]) {
     }
   } by {
     prove agree_from(a, b, spares, moves.size - number) and part_by_strides(a, b, spares)
-    prove echelon.is_move_of(moves.size - 1 - number, move)
   }
 }

@@ -136,8 +136,6 @@ proof fn stride_is_skipped(matrix: Matrix, levels: [Level], trial: [Int], depth:
     if matrix.are_alike(rival, trial) and agree_above(rival, trial, levels, depth) {
       not (0 < entry(rival, move.spare) - entry(trial, move.spare) < move.stride)
     }
-  } by {
-    prove vanishes(entry(rival, move.spare) - entry(trial, move.spare), move.stride)
   }
 }
 
@@ -167,7 +165,6 @@ proof fn level_is_begun(
     }
   } by {
     prove vanishes(entry(rival, move.spare) - entry(trial, move.spare), move.stride)
-    prove vanishes(entry(rival, move.spare) - count, move.stride)
   }
 }
 

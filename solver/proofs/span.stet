@@ -75,12 +75,6 @@ proof fn row_is_balanced(span: Span, weights: [Residue], i: Int, weight: Residue
 
   spec after = weights.with_item_at(i, weight)
   claim span.ignores(after, i)
-
-  prove every later, row in span.rows {
-    if later >= i { dot(row.tail, after) == dot(row.tail, weights) }
-  } by {
-    same_dot(row.tail, after, weights)
-  }
 }
 
 // The lead can always make up for what a tail's sum lacks.
@@ -93,8 +87,6 @@ proof fn lack_is_made_up(span: Span, weights: [Residue], i: Int, lack: Residue) 
 
   claim span.ignores(weights.with_item_at(i, lack / row.lead), i)
 
-  prove vanishes(dot(row.tail, weights), row.lead)
-  modular.vanishes_by_divisor(dot(row.tail, weights) + lack, span.modulus, row.lead)
   modular.quotient_is_exact(lack, row.lead)
   row_is_balanced(span, weights, i, lack / row.lead)
 }
@@ -136,11 +128,6 @@ spec fn Span.ends_at(self, weights: [Residue], last: Size) -> Bool {
 proof fn end_is_ignored(span: Span, weights: [Residue], last: Size) {
   require span.is_triangular(), span.ends_at(weights, last)
   claim span.ignores(weights, last)
-
-  modular.quotient_is_exact(span.modulus, span.rows[last].lead)
-  prove every i, row in span.rows {
-    if i >= last { dot(row.tail, weights) == 0 }
-  }
 }
 
 // Such weights only ignore the multiples of a stuck vector that its row can get past.
@@ -150,9 +137,6 @@ proof fn end_sees_lead(span: Span, weights: [Residue], rest: [Term], times: Int)
   spec lead = span.rows[rest[0].index].lead
   claim vanishes(times * dot(rest, weights), span.modulus) == vanishes(times * rest[0].amount, lead)
 
-  modular.quotient_is_exact(span.modulus, lead)
-  prove dot(rest[1..], weights) == 0
-  prove dot(rest, weights) == rest[0].amount * (span.modulus / lead)
   modular.scale_cancels(times * rest[0].amount, lead, span.modulus / lead)
 }
 
@@ -224,11 +208,6 @@ proof fn quotients_are_coprime(amount: Residue, lead: Divisor) {
   claim amount == a * gcd.divisor and lead == b * gcd.divisor and b > 0
   claim gcd.factor * amount + cofactor(amount, lead) * lead == gcd.divisor
   claim gcd.factor * a + cofactor(amount, lead) * b == 1
-
-  modular.quotient_is_exact(amount, gcd.divisor)
-  modular.quotient_is_exact(lead, gcd.divisor)
-  modular.quotient_is_exact(gcd.divisor - amount * gcd.factor, lead)
-  prove (gcd.factor * a + cofactor(amount, lead) * b - 1) * gcd.divisor == 0
 }
 
 // What's left when a row gets past a multiple of a stuck vector is a sum of the later rows.
@@ -280,10 +259,6 @@ proof fn mix_gives_back(
   require a_times * a + b_times * b == 1, vanishes(b * x - a * y, modulus)
   require vanishes(unit + a_times * x + b_times * y, modulus)
   claim vanishes(a * unit + x, modulus) and vanishes(b * unit + y, modulus)
-
-  mix = unit + a_times * x + b_times * y
-  modular.combination_vanishes(a * unit + x, a * mix, b_times, b * x - a * y, modulus)
-  modular.combination_vanishes(b * unit + y, b * mix, -a_times, b * x - a * y, modulus)
 }
 
 // The merged row is closed, and weights that ignore it ignore both of its parts.
@@ -307,23 +282,17 @@ proof fn merger_is_enough(span: Span, rest: [Term], merged: Row, weights: [Resid
   tails_cancel(span, rest, weights)
   dot_of_mix(merged.tail, rest[1..], factor, row.tail, other, weights, span.modulus)
 
-  prove vanishes(y, row.lead)
   prove vanishes(x, divisor) by {
     modular.vanishes_by_divisor(b * x - a * y, span.modulus, row.lead)
     modular.combination_vanishes(x * b, b * x - a * y, a, y, row.lead)
     modular.scale_cancels(x, divisor, b)
   }
 
-  prove vanishes(z, divisor) by {
-    modular.vanishes_by_divisor(y, row.lead, divisor)
-    modular.vanishes_by_divisor(span.modulus, row.lead, divisor)
-    modular.vanishes_by_divisor(factor * x + other * y - z, span.modulus, divisor)
-  }
+  prove vanishes(z, divisor)
 
   if vanishes(divisor * weights[i] + z, span.modulus) {
     mix_gives_back(a, b, divisor * weights[i], x, y, factor, other, span.modulus)
     prove dot(rest, weights) == rest[0].amount * weights[i] + x
-    prove vanishes(row.lead * weights[i] + y, span.modulus)
   }
 }
 
@@ -349,26 +318,15 @@ proof fn merging_is_sound(span: Span, rest: [Term], after: Span) {
   require span.merges(rest, after)
   claim after.is_sound() and after.includes(span) and after.has(rest, 1)
 
-  modular.vanishes_by_divisor(
-    span.modulus,
-    span.rows[rest[0].index].lead,
-    after.rows[rest[0].index].lead,
-  )
-  prove after.is_triangular()
   prove every weights: List<Residue> {
     every i, row in after.rows {
       if after.ignores(weights, i + 1) { vanishes(dot(row.tail, weights), row.lead) }
     }
   } by {
     merging_loses_nothing(span, rest, after, weights, i + 1)
-    if i == rest[0].index {
-      merger_is_enough(span, rest, row, weights)
-    } else {
-      prove row == span.rows[i]
-    }
+    if i == rest[0].index { merger_is_enough(span, rest, row, weights) }
   }
 
-  prove after.is_closed()
   prove every weights: List<Residue> {
     if after.ignores(weights, 0) {
       span.ignores(weights, 0) and vanishes(dot(rest, weights), span.modulus)

@@ -43,7 +43,6 @@ proof fn stride_divides_period(span: Span, matrix: Matrix, switch: Size, stride:
   spec period = matrix.periods[switch]
   claim span.has(column, period) and vanishes(period, stride) and stride <= period
 
-  prove is_idle(column, period, span.modulus)
   prove every weights: List<Residue> {
     if span.ignores(weights, 0) { vanishes(period * dot(column, weights), span.modulus) }
   } by {
@@ -51,7 +50,6 @@ proof fn stride_divides_period(span: Span, matrix: Matrix, switch: Size, stride:
   }
 
   prove span.has(column, period)
-  modular.quotient_is_exact(period, stride)
 }
 
 proof fn stride_grows(span: Span, column: [Term], stride: Divisor, rest: [Term]) {
@@ -61,13 +59,11 @@ proof fn stride_grows(span: Span, column: [Term], stride: Divisor, rest: [Term])
     span.leaves(column, stride, rest)
   claim span.needs(column, stride * span.gain(rest)) and span.gain(rest) > 1
 
-  modular.order_decides(1, rest[0].amount, span.rows[rest[0].index].lead)
   prove every times: Int {
     if span.has(column, times) { vanishes(times, stride * span.gain(rest)) }
   } by {
     modular.quotient_is_exact(times, stride)
     gain_is_needed(span, column, stride, rest, times / stride)
-    modular.scale_cancels(times / stride, span.gain(rest), stride)
   }
 }
 
@@ -78,8 +74,6 @@ proof fn gain_is_needed(span: Span, column: [Term], stride: Int, rest: [Term], s
 
   weights = span.separator(rest)
   prove vanishes(strides * stride * dot(column, weights), span.modulus)
-  prove vanishes(stride * dot(column, weights) - dot(rest, weights), span.modulus)
-  prove vanishes(strides * dot(rest, weights), span.modulus)
   end_sees_lead(span, weights, rest, strides)
   modular.order_decides(strides, rest[0].amount, span.rows[rest[0].index].lead)
 }
@@ -135,12 +129,6 @@ proof fn chain_shortens(
   claim after.is_chain(column, leftovers[..last], leftovers[last].times)
 
   chain_advances(before, column, leftovers, stride, last)
-  prove every at in 0..last {
-    after.is_leftover(column, leftovers[at], leftovers[at + 1].times)
-  } by {
-    prove before.is_leftover(column, leftovers[at], leftovers[at + 1].times)
-    prove after.rows[stuck_at(leftovers[at])] == before.rows[stuck_at(leftovers[at])]
-  }
 }
 
 proof fn leftover_is_merged(
@@ -157,14 +145,6 @@ proof fn leftover_is_merged(
   gain = before.gain(leftover.rest)
   prove every weights: List<Residue> {
     if before.ignores(weights, 0) { vanishes(gain * dot(leftover.rest, weights), before.modulus) }
-  } by {
-    modular.combination_vanishes(
-      gain * dot(leftover.rest, weights),
-      next * dot(column, weights),
-      -gain,
-      leftover.times * dot(column, weights) - dot(leftover.rest, weights),
-      before.modulus,
-    )
   }
 
   merging_is_sound(before, leftover.rest, after)
@@ -227,14 +207,8 @@ proof fn next_switch_keeps_stride(
       vanishes((a[switch] - b[switch]) * dot(matrix.columns[switch], weights), span.modulus)
     }
   } by {
-    prove every earlier in done {
-      vanishes(dot(matrix.columns[earlier], weights), span.modulus)
-    }
-
     lone_difference_vanishes(matrix, a, b, weights, switch)
   }
-
-  prove span.has(matrix.columns[switch], a[switch] - b[switch])
 }
 
 // Whether a switch has been put among the spares if its stride is less than its period.
@@ -272,11 +246,5 @@ proof fn switch_is_decided(
     }
   } by {
     next_switch_keeps_stride(matrix, span, done, relation.switch, relation.stride, a, b)
-    if entry(a, relation.switch) == entry(b, relation.switch) {
-      prove agree_outside(a, b, done)
-      prove part_by_strides(a, b, before)
-    } else {
-      prove after == before + [relation] and after[before.size] == relation
-    }
   }
 }
