@@ -66,7 +66,7 @@ A panel's *cycle* is its one number of states, or the least common multiple of i
 `:impossible` holds an `Obstacle`. Multiply each reading by its entry in `weights`, and add them up modulo the cycle. No switch changes that sum, but it's `start_sum` at the start and `target_sum` at the target. Each weight is from 0 to `cycle - 1`, and times its indicator's number of states it's a multiple of the cycle, so wrapping around doesn't change the sum either.
 
 ## Speed
-Finding a solution or an obstacle takes polynomial time. Finding the cheapest is NP-hard, so that search stops after about `max_steps`. The default of a billion takes 0.9 to 1.5 seconds on the benchmark's puzzles, and over 3 if a million switches are linked. `Int.max_value()` lets it run to the end. Unrelated parts of a panel each get a share of the steps. A part that runs short starts again with those that the others leave unused, so it may take twice as many as it would alone. The same call always gives the same answer.
+Finding a solution or an obstacle takes polynomial time. Finding the cheapest is NP-hard, so that search stops after about `max_steps`. The default of a billion takes 0.7 to 1.5 seconds on the benchmark's puzzles, and over 3 if a million switches are linked. `Int.max_value()` lets it run to the end. Unrelated parts of a panel each get a share of the steps. A part that runs short starts again with those that the others leave unused, so it may take twice as many as it would alone. The same call always gives the same answer.
 
 These times are from bench/main.stet, with the default limit.
 
@@ -83,7 +83,7 @@ These times are from bench/main.stet, with the default limit.
 | The same, with 2^30 states | 1.1 | cheapest |
 | 100,000 unrelated rooms of three switches | 0.4 | cheapest |
 
-`max_steps` doesn't limit the elimination. You needn't number the indicators to suit it, but at worst it takes cubic time and quadratic memory, even if each switch has few effects. If the cycle isn't prime, each switch may be eliminated once for each of its prime factors, counting repeats. That usually takes 2 to 10 times as long, but a 100 by 100 board whose cells have random powers of two up to 2^30 takes over half a minute. So limit the size of a panel that comes from someone you don't trust.
+`max_steps` doesn't limit the elimination. You needn't number the indicators to suit it, but at worst it takes cubic time and quadratic memory, even if each switch has few effects. If the cycle isn't prime, each switch may be reduced once for each of the cycle's prime factors, counting repeats. That usually takes 2 to 10 times as long, but a 100 by 100 board whose cells have random powers of two up to 2^30 takes over half a minute. So limit the size of a panel that comes from someone you don't trust.
 
 ## What's proved
 These hold for every input, whether the numbers of states are prime, composite or mixed.
