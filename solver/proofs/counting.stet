@@ -107,7 +107,7 @@ proof fn variant_is_listed(
     == (is_variant(matrix, moves, base, fixed, presses)
       and (fixed == moves.size or strides_in(presses, moves[fixed]) < limit))
 
-  if fixed == moves.size {} else if limit > 0 {
+  if fixed < moves.size and limit > 0 {
     turned = with_strides(matrix, base, moves[fixed], limit - 1)
     strides_are_set(matrix, moves, base, fixed, limit - 1)
     variant_is_listed(matrix, moves, base, fixed, limit - 1, presses)

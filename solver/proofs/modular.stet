@@ -66,7 +66,7 @@ pub proof fn order_decides(times: Int, value: Residue, modulus: Divisor) {
   scale_cancels(times, modulus / divisor, divisor)
   if vanishes(times * value, modulus) {
     combination_vanishes(times * value * factor, 0, factor, times * value, modulus)
-  } else if vanishes(times * divisor, modulus) {}
+  }
 }
 
 // The same, if it's added up `step` times at once.
@@ -79,6 +79,9 @@ pub proof fn order_of_steps(times: Int, step: Divisor, value: Residue, modulus: 
     quotient_is_exact(times, step)
     order_decides(times / step, step * value % modulus, modulus)
     scale_cancels(times / step, steps, step)
+
+    // Wrapping each step around first makes no difference to the total.
+    vanish_together(times * value, times / step * (step * value % modulus), modulus)
   }
 }
 

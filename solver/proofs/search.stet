@@ -303,6 +303,9 @@ proof fn splice_is_alike(
 
   if depth < levels.size {
     move = levels[depth].move
+
+    // The two are whole strides apart here, so the move can close the gap.
+    prove vanishes(entry(solution, move.spare) - entry(trial, move.spare), move.stride)
     closer = basis.with_spare(matrix, solution, move, trial[move.spare])
     basis.spare_is_set(matrix, solution, move, trial[move.spare])
     splice_is_alike(matrix, levels, trial, closer, splice, depth + 1)
