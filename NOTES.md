@@ -1,7 +1,7 @@
 # Notes
 
 ## Open questions about the spec
-None.
+- What should a caller get if the search runs out of steps, and the best that it found is over the budget? The ticket says "over budget" for any answer that costs too much, but also that this holds the cheapest solution and the least that the budget has to rise by. Neither is known then, and the target may even be within the budget. Giving them anyway would break rule 3, searching on would break rule 8, and `:best_found` would break rule 10. So that case has its own outcome, `:best_found_over_budget`, which holds the solution and no shortfall.
 
 ## Rules that must always hold
 1. If I make the presses that I'm given, the panel shows exactly my target, and no switch is pressed as often as its period.
@@ -12,6 +12,9 @@ None.
 6. A description that makes no sense is refused with the reason, and never gets an answer.
 7. Whatever I pass, I get an answer or a refusal, and my program doesn't panic or loop forever.
 8. The search does no more work than about the `max_steps` that I allow, and doesn't give up while any of them are left.
+9. If I give no budget, I'm never told that I'm over one. A budget changes only the kind of outcome, and only if the answer costs more than it.
+10. If the presses that I'm given cost more than my budget, the kind of outcome tells me so, and I needn't compare the numbers myself.
+11. If I'm given a shortfall, no way to reach my target fits my budget, and that's the least that the budget has to rise by.
 
 ## Other rules
 - SPEC.md says that the number of states is prime, but it may be any number from 2 to 2^31 - 1, and each indicator may have its own.
@@ -21,5 +24,6 @@ None.
 - A panel is refused if pressing every switch `cycle - 1` times would cost more than an Int holds, even if their periods are shorter.
 - A list of states is refused for its first number that's below 2 or above 2^31 - 1, before its cycle is looked at.
 - A reading that's out of range is refused and not wrapped, but an effect's steps are wrapped.
+- A negative budget is refused even if the target is impossible, but a bad start, target or `max_steps` is refused first.
 - A puzzle that has just one solution needs no search, so it's called cheapest even if `max_steps` is 0.
 - Identical switches aren't treated as one. The search tries their combinations, so ten of them that have to turn one dial of 101 states by 50 give the right cost, but as `:best_found`.
