@@ -19,6 +19,7 @@ fn main() {
     :cheapest(solution) => Console.print("press {solution.presses}, for {solution.cost}")
     :best_found(solution) => Console.print("press {solution.presses}, though it may not be cheapest")
     :impossible(obstacle) => Console.print("no switch changes the sum with weights {obstacle.weights}")
+    :over_budget(_) | :best_found_over_budget(_) => panic("there's no budget")
   }
 }
 ```

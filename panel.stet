@@ -66,7 +66,11 @@ PanelError is Shown {
 pub type Input = start | target | presses
 
 // Why an argument of `solve` or `press` is refused.
-pub type InputError = wrong_size(WrongSize) | out_of_range(OutOfRange) | negative_max_steps(Int)
+pub type InputError =
+  | wrong_size(WrongSize)
+  | out_of_range(OutOfRange)
+  | negative_max_steps(Int)
+  | negative_budget(Int)
 
 pub data WrongSize { input: Input, size: Size, expected: Size }
 pub data OutOfRange { input: Input, index: Size, value: Int }
@@ -81,6 +85,7 @@ InputError is Shown {
       :out_of_range(bad) =>
         "{bad.input.name}[{bad.index}] is {bad.value}, which isn't one of that indicator's states"
       :negative_max_steps(steps) => "max_steps is {steps}, and can't be negative"
+      :negative_budget(budget) => "budget is {budget}, and can't be negative"
     }
   }
 }
@@ -292,7 +297,7 @@ pub spec fn Panel.is_fault_of(
       and bad.index < values.size
       and bad.value == values[bad.index]
       and not (0 <= bad.value < if input == :presses { @cycle() } else { @states_of(bad.index) })
-    :negative_max_steps(_) => false
+    :negative_max_steps(_) | :negative_budget(_) => false
   }
 }
 

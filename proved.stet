@@ -13,6 +13,7 @@ pub fn solve_unchecked(
   presses: [Int],
   target: [Int],
   max_steps: Int,
+  budget: Int,
 ) -> Outcome {
   claim never panics except ["deep recursion"]
 
@@ -23,7 +24,7 @@ pub fn solve_unchecked(
   ])
 
   _ = panel.press(start, presses)
-  panel.solve(start, target, max_steps)
+  panel.solve(start, target, max_steps, budget)
 }
 
 // The same, for a panel whose indicators each have their own number of states.
@@ -34,10 +35,11 @@ pub fn solve_mixed_unchecked(
   presses: [Int],
   target: [Int],
   max_steps: Int,
+  budget: Int,
 ) -> Outcome {
   claim never panics except ["deep recursion"]
 
   panel = Panel.mixed(states, switches)
   _ = (panel.cycle(), panel.periods(), panel.press(start, presses))
-  panel.solve(start, target, max_steps)
+  panel.solve(start, target, max_steps, budget)
 }

@@ -20,10 +20,13 @@ import ./solver/search
 // many take about a second.
 pub const default_max_steps = 1_000_000_000
 
+// The first two are only for presses that cost no more than the budget.
 pub type Outcome =
   | cheapest(Solution)    // The search finished, so no solution costs less.
   | best_found(Solution)  // The search was cut short, so a cheaper one may exist.
   | impossible(Obstacle)
+  | over_budget(OverBudget)           // The search finished, so no solution fits the budget.
+  | best_found_over_budget(Solution)  // The search was cut short, so one that fits may exist.
 
 // Only the presses and their cost depend on how far the search got.
 pub data Solution {
@@ -32,6 +35,9 @@ pub data Solution {
   solution_count: big.Nat,  // How many such lists of presses reach the target, at any cost.
   needed: List<Int>,        // The switches that all of those press, in ascending order.
 }
+
+// The cheapest solution, and the least that the budget has to rise by for any solution to fit.
+pub data OverBudget { solution: Solution, shortfall: Int }
 
 // Why a target can't be reached. Multiply each reading by its weight, and add them up modulo the
 // cycle. No switch changes that sum, and nor does wrapping around, but it differs between the start
@@ -42,39 +48,66 @@ pub data Obstacle { weights: List<Int>, start_sum: Int, target_sum: Int }
 //
 // Finding the cheapest can take time that's exponential in the number of switches, so that search
 // stops after about `max_steps`. The elimination that comes before it always runs to its end.
-pub fn Panel.solve(self, start: [Int], target: [Int], max_steps: Int = default_max_steps) -> Outcome
-    fails InputError {
-  claim succeeds == (@accepts(start) and @accepts(target) and max_steps >= 0)
+//
+// The budget is the most that the presses may cost, and no presses cost more than its default. It
+// decides the kind of outcome, and has no effect on the search.
+pub fn Panel.solve(
+  self,
+  start: [Int],
+  target: [Int],
+  max_steps: Int = default_max_steps,
+  budget: Int = Int.max_value(),
+) -> Outcome fails InputError {
+  claim succeeds == (@accepts(start) and @accepts(target) and max_steps >= 0 and budget >= 0)
   claim if fails error {
     @is_fault_of(error, :start, start, @matrix.height)
       or @is_fault_of(error, :target, target, @matrix.height)
       or (error == :negative_max_steps(max_steps) and max_steps < 0)
+      or (error == :negative_budget(budget) and budget < 0)
   }
 
+  // Any other refusal comes before the budget's.
+  claim if fails :negative_budget(_) { @accepts(start) and @accepts(target) and max_steps >= 0 }
+
   // The presses stay below the periods, and give exactly the target, at the cost that's stated.
-  claim if succeeds and result is :cheapest(solution) | :best_found(solution) {
+  claim if succeeds and result.solution() is some(solution) {
     @reaches(start, solution.presses, target) and solution.cost == @cost_of(solution.presses)
   }
 
   // No solution costs less than one that's called cheapest.
-  claim if succeeds and result is :cheapest(solution) {
+  claim if succeeds and result is :cheapest(solution) | :over_budget(OverBudget { solution, .. }) {
     every presses: List<Int> {
       if @reaches(start, presses, target) { @cost_of(presses) >= solution.cost }
     }
   }
 
+  // The kind of outcome says whether the presses cost more than the budget.
+  claim if succeeds and result.solution() is some(solution) {
+    (@cost_of(solution.presses) > budget)
+      == (result is :over_budget(_) | :best_found_over_budget(_))
+  }
+
+  // The shortfall is enough to pay for the presses, and with any less no solution fits.
+  claim if succeeds and result is :over_budget(over) {
+    @cost_of(over.solution.presses) == budget + over.shortfall and every presses: List<Int> {
+      if @reaches(start, presses, target) { @cost_of(presses) >= budget + over.shortfall }
+    }
+  }
+
   // A switch is listed as needed exactly when every solution presses it.
-  claim if succeeds and result is :cheapest(solution) | :best_found(solution) {
+  claim if succeeds and result.solution() is some(solution) {
     @needs(solution.needed, start, target)
   }
 
   // The number of solutions is exact.
-  claim if succeeds and result is :cheapest(solution) | :best_found(solution) {
+  claim if succeeds and result.solution() is some(solution) {
     @has_solutions(solution.solution_count.value(), start, target)
   }
 
   // A lone solution is called cheapest, whatever the limit.
-  claim if succeeds and result is :best_found(solution) { solution.solution_count.value() > 1 }
+  claim if succeeds and result is :best_found(solution) | :best_found_over_budget(solution) {
+    solution.solution_count.value() > 1
+  }
 
   // An obstacle is what it says it is, and no presses get past it.
   claim if succeeds and result is :impossible(obstacle) {
@@ -91,12 +124,13 @@ pub fn Panel.solve(self, start: [Int], target: [Int], max_steps: Int = default_m
   claim before search.cheapest(max_steps: limit) { limit == max_steps }
 
   // It never settles for the best so far while there are steps left.
-  claim if succeeds and result is :best_found(_) {
+  claim if succeeds and result is :best_found(_) | :best_found_over_budget(_) {
     search.cheapest returned search.Found { steps_left: 0, .. }
   }
 
   (first, last) = (@residues(:start, start), @residues(:target, target))
   if max_steps < 0 { fail :negative_max_steps(max_steps) }
+  if budget < 0 { fail :negative_budget(budget) }
 
   (from, to) = (@indicators.all_scaled(first), @indicators.all_scaled(last))
   excess = matrix.excess(from, to, @matrix.modulus)
@@ -128,8 +162,21 @@ pub fn Panel.solve(self, start: [Int], target: [Int], max_steps: Int = default_m
       found = search.cheapest(plan, @matrix, @costs, presses, max_steps)
       proof solution_is_unscaled(self, start, from, target, to, found.presses)
       solution = @checked_solution(first, last, found.presses, plan)
-      if found.is_finished { :cheapest(solution) } else { :best_found(solution) }
+      outcome_of(solution, found.is_finished, budget)
     }
+  }
+}
+
+fn outcome_of(take solution: Solution, is_finished: Bool, budget: Int) -> Outcome {
+  proved require budget >= 0
+
+  if solution.cost <= budget {
+    if is_finished { :cheapest(solution) } else { :best_found(solution) }
+  } else if is_finished {
+    shortfall = solution.cost - budget
+    :over_budget(OverBudget { solution, shortfall })
+  } else {
+    :best_found_over_budget(solution)
   }
 }
 
@@ -200,6 +247,14 @@ fn Panel.checked_solution(
     cost,
     solution_count: census.solution_count(@matrix, plan),
     needed: census.needed_switches(@matrix, plan, presses),
+  }
+}
+
+pub spec fn Outcome.solution(self) -> Solution? {
+  match self {
+    :cheapest(solution) | :best_found(solution) | :best_found_over_budget(solution) => solution
+    :over_budget(over) => over.solution
+    :impossible(_) => none
   }
 }
 

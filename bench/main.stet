@@ -16,6 +16,7 @@ fn time(name: Str, states: Int, indicators: Size, switches: [Switch], presses: [
     :cheapest(solution) => "cheapest is {solution.cost}"
     :best_found(solution) => "best found is {solution.cost}"
     :impossible(_) => panic("the target was made by pressing switches")
+    :over_budget(_) | :best_found_over_budget(_) => panic("there's no budget")
   }
 
   seconds = (Clock.monotonic() - began).float_seconds().to_fixed(2)

@@ -42,6 +42,7 @@ fn turn_off(panel: Panel, lit: [Int]) {
       Console.print("is impossible. An odd number of these are on, and no press changes that:")
       draw(obstacle.weights)
     }
+    :over_budget(_) | :best_found_over_budget(_) => panic("there's no budget")
   }
 }
 

@@ -48,6 +48,14 @@ test "Lights Out on 5 by 5 has its known answers with 4 states and with 6" {
   }
 }
 
+test "Lights Out on 5 by 5 needs a budget of 15" {
+  panel = lights_out(5)
+  :over_budget(over) = panel.solve(all_off(25), all_on(25), budget: 10) else panic("it isn't over")
+  expect over.shortfall == 5 and over.solution.cost == 15
+  expect over.solution.solution_count.to_u64() == 4 and over.solution.needed == [6, 8, 12, 16, 18]
+  expect cheapest(panel.solve(all_off(25), all_on(25), budget: 15)).cost == 15
+}
+
 test "a dial beside Lights Out doesn't make the lamps harder" {
   panel = Panel.mixed(List.filled(361, 2) + [3], grid(19) + [Switch.advancing([361])])
   expect panel.cycle() == 6 and panel.periods() == List.filled(361, 2) + [3]

@@ -89,8 +89,14 @@ test "each refusal of a description says what's wrong" {
     == "the costs are so large that an answer's total might not fit in an Int"
 }
 
-fn refusal_of_solve(panel: Panel, start: [Int], target: [Int], max_steps: Int = 0) -> Text {
-  _ = panel.solve(start, target, max_steps) catch e { return "{e}" }
+fn refusal_of_solve(
+  panel: Panel,
+  start: [Int],
+  target: [Int],
+  max_steps: Int = 0,
+  budget: Int = 0,
+) -> Text {
+  _ = panel.solve(start, target, max_steps, budget) catch e { return "{e}" }
   "accepted"
 }
 
@@ -111,6 +117,8 @@ test "each refusal of an argument says which it is, and what's wrong" {
   expect refusal_of_press(panel, [0, 0], [4])
     == "presses[0] is 4, and has to be from 0 to the panel's cycle less one"
   expect refusal_of_solve(panel, [0, 0], [0, 0], -1) == "max_steps is -1, and can't be negative"
+  expect refusal_of_solve(panel, [0, 0], [0, 0], budget: -2)
+    == "budget is -2, and can't be negative"
 }
 
 test "a negative number of indicators or steps is refused" {

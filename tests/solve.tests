@@ -104,6 +104,7 @@ fn expect_agrees(puzzle: Puzzle, all: [List<Int>], outcome: Outcome) {
       switches = List.filled_by(puzzle.switches.size, switch => Int(switch))
       expect solution.needed == switches.filter(switch => all.all(presses => presses[switch] > 0))
     }
+    :over_budget(_) | :best_found_over_budget(_) => panic("there's no budget")
   }
 
   if outcome is :cheapest(solution) {
