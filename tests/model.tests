@@ -53,6 +53,11 @@ pub fn Puzzle.all_solutions(self) -> List<List<Int>> {
   }
 }
 
+// The least that the budget has to rise by for one of these solutions to fit it.
+pub fn Puzzle.shortfall(self, solutions: [List<Int>], budget: Int) -> Int? {
+  solutions.map(presses => max(@cost_of(presses) - budget, 0)).min()
+}
+
 // Whether no press or wrap changes the obstacle's sum, and it has the two values that it says.
 pub fn Puzzle.is_ruled_out_by(self, obstacle: Obstacle) -> Bool {
   weights = obstacle.weights

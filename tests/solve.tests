@@ -136,6 +136,30 @@ test "random puzzles agree with the model" {
   }
 }
 
+test "a budget changes only the kind of outcome, and its shortfall agrees with the model" {
+  kind = each(Kind.all)
+  for seed in 0..500 {
+    puzzle = model.random_puzzle(kind, seed)
+    all = puzzle.all_solutions()
+    least = puzzle.shortfall(all, budget: 0) else 0
+    panel = panel_of(kind, puzzle)
+    for max_steps in [0, 10, 100, toggles.default_max_steps] {
+      plain = panel.solve(puzzle.start, puzzle.target, max_steps)
+      for budget in [0, max(least - 1, 0), least, least + 1, 2 * least, Int.max_value()] {
+        outcome = panel.solve(puzzle.start, puzzle.target, max_steps, budget)
+        match plain {
+          :cheapest(solution) if solution.cost > budget => expect outcome is :over_budget(over)
+            and over.solution == solution
+            and over.shortfall == puzzle.shortfall(all, budget)
+          :best_found(solution) if solution.cost > budget =>
+            expect outcome == :best_found_over_budget(solution)
+          else => expect outcome == plain
+        }
+      }
+    }
+  }
+}
+
 // The costs are as large as a panel may have, so any sum that the search gets wrong overflows.
 test "the largest costs give the same answers as small ones" {
   kind = each(Kind.all)
