@@ -43,3 +43,20 @@ pub fn solve_mixed_unchecked(
   _ = (panel.cycle(), panel.periods(), panel.press(start, presses))
   panel.solve(start, target, max_steps, budget)
 }
+
+// A budget never changes which solution or obstacle is found, and an answer that fits is just the
+// one that's given without a budget.
+pub proof fn budget_only_changes_the_kind(
+  panel: Panel,
+  start: [Int],
+  target: [Int],
+  max_steps: Int,
+  budget: Int,
+) {
+  require panel.accepts(start), panel.accepts(target), max_steps >= 0, budget >= 0
+
+  spec plain = panel.solve(start, target, max_steps)
+  spec outcome = panel.solve(start, target, max_steps, budget)
+  claim outcome.solution() == plain.solution()
+  claim outcome == plain or (plain.solution() is some(solution) and solution.cost > budget)
+}
