@@ -39,6 +39,18 @@ outcome = panel.solve(start: [0, 0, 0], target: [1, 3, 1])
 ```
 That has two solutions, and the cheapest is `[2, 1, 1]`.
 
+You can also give a *budget*, which is the most that the presses may cost.
+
+```stet
+match panel.solve(start: [0, 0, 0], target: [1, 3, 1], budget: 3) {
+  :cheapest(solution) | :best_found(solution) => Console.print("press {solution.presses}")
+  :over_budget(over) => Console.print("raise the budget by {over.shortfall}")
+  :best_found_over_budget(solution) => Console.print("{solution.cost} is enough, and less may be")
+  :impossible(_) => Console.print("no budget is enough")
+}
+```
+For the lamp and dials, that prints `raise the budget by 1`.
+
 ## Describing a panel
 Switches and indicators are numbered from 0. An indicator has from 2 to 2^31 - 1 states. Its readings start at 0, and it wraps around at its own number.
 
@@ -51,11 +63,20 @@ A panel's *cycle* is its one number of states, or the least common multiple of i
 | `Panel.new(states, indicators, switches)` | Makes a panel with one number of states for all its indicators, or fails with a `PanelError`. |
 | `Panel.mixed(states, switches)` | The same, from a list that has a number for each indicator. It can't be empty. |
 | `panel.cycle()`, `panel.periods()` | Return the cycle, and each switch's period. |
-| `panel.solve(start, target, max_steps = default_max_steps)` | Returns an `Outcome`, or fails with an `InputError` if the readings don't suit the panel or `max_steps` is negative. |
+| `panel.solve(start, target, max_steps = default_max_steps, budget = Int.max_value())` | Returns an `Outcome`, or fails with an `InputError` if the readings don't suit the panel, or `max_steps` or `budget` is negative. |
 | `panel.press(start, presses)` | Returns the readings after those presses. Each count may be from 0 to `cycle - 1`. |
 
 ## What you get
-`:cheapest` and `:best_found` both hold a `Solution`. The second means that the search ran out of steps, so a cheaper answer may exist. Only the first two fields depend on that.
+If the target can be reached, the kind of outcome says whether the search finished, and whether the presses fit your budget. A cost that equals the budget fits it, and every cost fits the default. The budget has no effect on the search.
+
+| | The presses fit | They cost more |
+|-|-|-|
+| The search finished | `:cheapest` | `:over_budget` |
+| It ran out of steps, so a cheaper answer may exist | `:best_found` | `:best_found_over_budget` |
+
+Each holds a `Solution`, except that `:over_budget` holds an `OverBudget`, which has the cheapest `solution` and the `shortfall`. That's the least that the budget has to rise by for any solution to fit. `:best_found_over_budget` has no shortfall, since a solution that fits may still exist. To find out, allow more steps.
+
+Only a solution's first two fields depend on how far the search got, and none depends on the budget.
 
 | Field | What it is |
 |-|-|
@@ -89,13 +110,15 @@ These times are from bench/main.stet, with the default limit.
 ## What's proved
 These hold for every input, whether the numbers of states are prime, composite or mixed.
 - `Panel.new`, `Panel.mixed`, `solve` and `press` always end, and never panic or overflow. That leaves out running out of memory, or of stack while the count is multiplied out.
-- `Panel.new` and `Panel.mixed` accept exactly the valid descriptions, and the panel's switches cost and do what was described. `solve` and `press` fail exactly when a list has the wrong size or a number that's out of range, or `max_steps` is negative. The reason in a refusal is true of what was passed.
+- `Panel.new` and `Panel.mixed` accept exactly the valid descriptions, and the panel's switches cost and do what was described. `solve` and `press` fail exactly when a list has the wrong size or a number that's out of range, or `max_steps` or `budget` is negative. The reason in a refusal is true of what was passed, and it's only the budget if nothing else is wrong.
 - The cycle and the periods are as they're defined above, and `press` wraps each indicator at its own number.
 - The returned presses give exactly the target, no switch is pressed as often as its period, and `cost` is what they cost.
-- No solution costs less than one that's called cheapest. If there's only one solution, it's called cheapest, whatever `max_steps` is.
+- No solution costs less than the one in `:cheapest` or `:over_budget`. If there's only one solution, you get one of those two, whatever `max_steps` is.
+- You get `:over_budget` or `:best_found_over_budget` exactly when the returned presses cost more than the budget. Raising it by the shortfall pays for them, and with any less no solution fits.
+- A budget never changes which solution or obstacle you get, and an answer that fits is just the one that you'd get without a budget.
 - `solution_count` is exact, and `needed` has just the switches that every solution presses, even if the search was cut short.
 - An obstacle's weights are below the cycle, and neither a press nor a wrap changes its sum. That differs between the start and the target, and so no presses reach the target.
-- An answer is only `:best_found` if the search has no steps left. That it spent them well is only tested.
+- An answer is only `:best_found` or `:best_found_over_budget` if the search has no steps left. That it spent them well is only tested.
 - The search tries at most `max_steps` moves, where a move is a combination of presses that cancels out. That doesn't limit finding and ordering the moves, or working out `solution_count`.
 
 `solve` also checks its presses, its weights and those combinations on every call. The checks are proved to pass. The proofs assume that `big` and Stet's standard library do what they say.
@@ -108,4 +131,4 @@ These hold for every input, whether the numbers of states are prime, composite o
 - That the numbering of the indicators makes little difference to the time. test/numbering.stet tries four shapes, with two states.
 - The text of each refusal.
 
-The tests also compare the answers with a solver that tries every list of presses, on small puzzles and on ones of 700 switches that are joined from those, with prime, composite and mixed states. They check the published answers for Lights Out.
+The tests compare the answers with a solver that tries every list of presses, on small puzzles and on ones of 700 switches that are joined from those, with prime, composite and mixed states. Budgets are compared on the small ones. The tests also check the published answers for Lights Out.
