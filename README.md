@@ -108,18 +108,21 @@ These times are from bench/main.stet, with the default limit.
 `max_steps` doesn't limit the elimination. You needn't number the indicators to suit it, but at worst it takes cubic time and quadratic memory, even if each switch has few effects. If the cycle isn't prime, each switch may be reduced once for each of the cycle's prime factors, counting repeats. That usually takes 2 to 10 times as long, but a 100 by 100 board whose cells have random powers of two up to 2^30 takes over half a minute. So limit the size of a panel that comes from someone you don't trust.
 
 ## What's proved
-These hold for every input, whether the numbers of states are prime, composite or mixed.
-- `Panel.new`, `Panel.mixed`, `solve` and `press` always end, and never panic or overflow. That leaves out running out of memory, or of stack while the count is multiplied out.
-- `Panel.new` and `Panel.mixed` accept exactly the valid descriptions, and the panel's switches cost and do what was described. `solve` and `press` fail exactly when a list has the wrong size or a number that's out of range, or `max_steps` or `budget` is negative. The reason in a refusal is true of what was passed, and it's only the budget if nothing else is wrong.
+These hold for every input, whether the numbers of states are prime, composite or mixed. They assume that memory and stack don't run out, and none of them limits the time or the memory that a call takes.
+- `Panel.new`, `Panel.mixed`, `solve` and `press` always end, and never panic or overflow.
+- `Panel.new` and `Panel.mixed` accept exactly the valid descriptions, and the panel's switches cost and do what was described.
+- `solve` and `press` fail exactly when a list has the wrong size or a number that's out of range, or `max_steps` or `budget` is negative.
+- The reason in a refusal is true of what was passed. A negative budget is given as the reason only if nothing else is wrong.
 - The cycle and the periods are as they're defined above, and `press` wraps each indicator at its own number.
 - The returned presses give exactly the target, no switch is pressed as often as its period, and `cost` is what they cost.
 - No solution costs less than the one in `:cheapest` or `:over_budget`. If there's only one solution, you get one of those two, whatever `max_steps` is.
-- You get `:over_budget` or `:best_found_over_budget` exactly when the returned presses cost more than the budget. Raising it by the shortfall pays for them, and with any less no solution fits.
+- You get `:over_budget` or `:best_found_over_budget` exactly when the returned presses cost more than the budget.
+- With `:over_budget`, no solution fits the budget, and the shortfall is the least that it has to rise by. With `:best_found_over_budget`, another solution may still fit.
 - A budget never changes which solution or obstacle you get, and an answer that fits is just the one that you'd get without a budget.
 - `solution_count` is exact, and `needed` has just the switches that every solution presses, even if the search was cut short.
-- An obstacle's weights are below the cycle, and neither a press nor a wrap changes its sum. That differs between the start and the target, and so no presses reach the target.
-- An answer is only `:best_found` or `:best_found_over_budget` if the search has no steps left. That it spent them well is only tested.
-- The search tries at most `max_steps` moves, where a move is a combination of presses that cancels out. That doesn't limit finding and ordering the moves, or working out `solution_count`.
+- With `:impossible`, no presses reach the target. The obstacle's sum differs between the start and the target, neither a press nor a wrap changes it, and its weights are below the cycle.
+- You only get `:best_found` or `:best_found_over_budget` if the search has no steps left, by its own count. That it counts them fairly and spends them well is only tested.
+- The search tries at most `max_steps` moves, where a move is a combination of presses that cancels out. That doesn't limit the work before and after the search, such as solving the equations and counting the solutions.
 
 `solve` also checks its presses, its weights and those combinations on every call. The checks are proved to pass. The proofs assume that `big` and Stet's standard library do what they say.
 
@@ -127,7 +130,7 @@ These hold for every input, whether the numbers of states are prime, composite o
 - The search finishes if it has enough steps, as it does with `Int.max_value()`, and easy parts of a panel at most double the steps that a hard one needs.
 - How good a `:best_found` answer is.
 - That each move is charged for all its work, and how long a step takes. Tests fix the steps that a puzzle of short moves and one of long moves need, and test/default_limit.stet fails if the default takes 15 seconds. Only the benchmark shows a smaller slowdown.
-- That the work before the search doesn't try the states one by one. Tests solve panels with cycles of 2^30 and more, and test/large_boards.stet fails if a 100 by 100 board takes 10 seconds.
+- That the work before the search doesn't try the states one by one. Tests solve panels with cycles of 2^30 and more, and test/large_boards.stet fails if a 100 by 100 board with one number of states takes 10 seconds. No test times a large mixed board, and one can take minutes (see REVIEWS.md).
 - That the numbering of the indicators makes little difference to the time. test/numbering.stet tries four shapes, with two states.
 - The text of each refusal.
 
