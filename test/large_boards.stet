@@ -1,6 +1,7 @@
 // Checks that a large board of Lights Out is quick to solve when its states aren't prime.
 
-import toggles { Panel, Switch }
+import toggles { Panel }
+import ./support/puzzle { grid }
 
 const side = 100
 const lights = side * side
@@ -8,22 +9,11 @@ const lights = side * side
 // Each board takes under a second. The rest is room for a slow or busy machine.
 const time_limit = 10s
 
-fn grid() -> List<Switch> {
-  List.filled_by(lights, cell => {
-    (x, y) = (cell % side, cell / side)
-    Switch.advancing(
-      [(x, y), (x - 1, y), (x + 1, y), (x, y - 1), (x, y + 1)]
-        .filter(((column, row)) => 0 <= column < side and 0 <= row < side)
-        .map(((column, row)) => row * side + column)
-    )
-  })
-}
-
 fn main() -> u8 {
   start = List.filled(lights, 0)
   for states in [4, 6, 1 << 30, 2 * 3 * 5 * 7 * 11 * 13 * 17 * 19 * 23] {
     began = Clock.monotonic()
-    panel = Panel.new(states, lights, grid())
+    panel = Panel.new(states, lights, grid(side))
     target = panel.press(start, List.filled_by(lights, switch => switch % 3))
     if panel.solve(start, target, max_steps: 0) is :impossible(_) { panic("there's a solution") }
     took = Clock.monotonic() - began

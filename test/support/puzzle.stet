@@ -1,5 +1,7 @@
 // Large puzzles for the scripts, and limits on what solving them may take.
 
+import big
+import random
 import toggles { Outcome, Panel, Switch }
 import unix { Process }
 
@@ -46,3 +48,62 @@ pub fn line(first: Int, count: Size, spacing: Int, cost: Int) -> Switch {
 pub fn singles(lamps: Size, cost: Int) -> List<Switch> {
   List.filled_by(lamps, lamp => Switch.advancing([lamp], cost))
 }
+
+// Returns the switches of Lights Out, row by row.
+pub fn grid(side: Size, cost: Int = 1) -> List<Switch> {
+  List.filled_by(side * side, cell => {
+    (x, y) = (cell % side, cell / side)
+    cells = [(x, y), (x - 1, y), (x + 1, y), (x, y - 1), (x, y + 1)]
+      .filter(((column, row)) => 0 <= column < side and 0 <= row < side)
+      .map(((column, row)) => row * side + column)
+    Switch.advancing(cells, cost)
+  })
+}
+
+// The target is what one press of the first switch gives.
+pub fn Puzzle.of_one_press(name: Str, states: [Int], switches: [Switch]) -> Puzzle {
+  target = Panel.mixed(states, switches[..1]).press(List.filled(states.size, 0), [1])
+  Puzzle { name, states, switches, target }
+}
+
+pub type Order = forward | reversed | shuffled | evens_first
+
+fn Order.numbers(self, count: Size, edit rng: random.Rng) -> List<Int> {
+  var numbers = List.filled_by(count, number => Int(number))
+  match self {
+    :forward => {}
+    :reversed => numbers.reverse()
+    :shuffled => rng.shuffle(edit numbers)
+    :evens_first => numbers.sort_by(number => number % 2)
+  }
+
+  numbers
+}
+
+// Returns the same puzzle, with its indicators renumbered and its switches listed in another order.
+pub fn Puzzle.arranged(self, numbering: Order, listing: Order) -> Puzzle {
+  var rng = random.new(@switches.size), states = copy @states, target = copy @target
+  numbers = numbering.numbers(@states.size, edit rng)
+  for indicator, number in numbers {
+    (states[number], target[number]) = (@states[indicator], @target[indicator])
+  }
+
+  var switches = listing.numbers(@switches.size, edit rng).map(number => @switches[number])
+  for edit switch in switches {
+    for edit effect in switch.effects { effect.indicator = numbers[effect.indicator] }
+  }
+
+  name = "{@name}, numbered {numbering.name} and listed {listing.name}"
+  Puzzle { name, states, switches, target }
+}
+
+// Solves it with no search, checks the presses and the count, and returns the needed switches.
+pub fn Puzzle.needed_within(self, limit: Limit, solutions: big.Nat) -> List<Switch> {
+  :best_found(solution) = @solve_within(limit, max_steps: 0) else panic("it has many solutions")
+  start = List.filled(@states.size, 0)
+  @check(Panel.mixed(@states, @switches).press(start, solution.presses) == @target)
+  @check(solution.solution_count == solutions)
+  solution.needed.map(number => @switches[number])
+}
+
+pub fn power(base: u64, exponent: Size) -> big.Nat { big.Nat.from_u64(base).pow(exponent) }
