@@ -107,3 +107,5 @@ pub fn Puzzle.needed_within(self, limit: Limit, solutions: big.Nat) -> List<Swit
 }
 
 pub fn power(base: u64, exponent: Size) -> big.Nat { big.Nat.from_u64(base).pow(exponent) }
+
+pub fn pick<T: Copy>(choices: [T], edit rng: random.Rng) -> T { choices[rng.below(choices.size)] }
