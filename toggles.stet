@@ -14,6 +14,7 @@ import ./solver/modular { Divisor, Modulus, Residue, vanishes }
 import ./solver/numbering { Numbering, moves_carry_over, presses_carry_over, weights_carry_over }
 import ./solver/period
 import ./solver/plan { Plan }
+import ./solver/schedule
 import ./solver/search
 
 // A limit on the search. One step is about a look at a switch's count, or a change to it, and this
@@ -136,7 +137,7 @@ pub fn Panel.solve(
   excess = matrix.excess(from, to, @matrix.modulus)
   numbering = Numbering.new(@matrix)
   (renumbered, change) = (numbering.of_matrix(@matrix), numbering.of_terms(excess))
-  echelon = Echelon.new(renumbered, @preferred_order())
+  echelon = Echelon.new(renumbered, schedule.switch_order(renumbered, @costs))
   match echelon.undo(change) {
     :weights(found) => {
       restored = numbering.restore(found)
@@ -178,16 +179,6 @@ fn outcome_of(take solution: Solution, is_finished: Bool, budget: Int) -> Outcom
   } else {
     :best_found_over_budget(solution)
   }
-}
-
-// The first answer and the moves are made from the switches that come early. Cheap ones give a
-// cheaper start, and among equals, those with few effects keep the moves short.
-fn Panel.preferred_order(self) -> List<Size> {
-  claim elimination.is_order(result, @costs.size)
-
-  List
-    .filled_by(@costs.size, switch => Size(switch))
-    .sorted_by(switch => (@costs[switch], @matrix.columns[switch].size))
 }
 
 fn Panel.checked_obstacle(

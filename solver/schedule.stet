@@ -1,0 +1,67 @@
+// Chooses the order in which the elimination takes the switches. Any order gives the right answer,
+// but a bad one takes quadratic memory, and the order that they were listed in can be a bad one.
+//
+// The first answer and the moves are made from the switches that come early. Cheap ones give a
+// cheaper start, and among equals, those with few effects keep the moves short.
+//
+// A switch *starts* at the first indicator that it affects, and the cheapest to start at each one
+// is its *leader*. On a large panel, leaders go before the others of their cost, since they mostly
+// become pivots just as they are. The others go backward, so that what's left of one doesn't become
+// the pivot where the next one starts.
+
+import ./elimination { is_order }
+import ./matrix { Matrix, Term }
+
+// A panel is *small* if its switches times its indicators are no more than this. It's then quick in
+// any order, so ties stay as they were listed.
+const max_small_panel = 1 << 20
+
+pub fn switch_order(matrix: Matrix, costs: [Int]) -> List<Size> {
+  proved require matrix.is_valid(), costs.size == matrix.columns.size
+  claim is_order(result, costs.size)
+  claim never panics
+  claim terminates
+
+  var ranks = List.filled_by(costs.size, switch => Rank {
+    cost: costs[switch],
+    effects: matrix.columns[switch].size,
+  })
+
+  if i128(costs.size) * matrix.height > max_small_panel { rank_by_shape(edit ranks, matrix) }
+  List.filled_by(costs.size, switch => Size(switch)).sorted_by(switch => ranks[switch])
+}
+
+// The fields are compared in this order, and the lowest rank goes first.
+type Rank { cost: Int, is_late: Bool = false, effects: Size, place: Int = 0 }
+
+Rank is Ordered
+
+fn rank_by_shape(edit ranks: [Rank], matrix: Matrix) {
+  proved require matrix.is_valid(), ranks.size == matrix.columns.size
+  claim never panics
+
+  leaders = leaders_of(matrix, ranks)
+  for switch, edit rank in ranks {
+    start = start_of(matrix.columns[switch]) else continue
+    rank.is_late = leaders[start] != switch
+    rank.place = -start
+  }
+}
+
+// Returns the switch with the lowest rank that starts at each indicator.
+fn leaders_of(matrix: Matrix, ranks: [Rank]) -> List<Size?> {
+  proved require matrix.is_valid(), ranks.size == matrix.columns.size
+  claim result.size == matrix.height
+  claim never panics
+
+  var leaders = List<Size?>.filled(matrix.height, none)
+  for switch, column in matrix.columns {
+    start = start_of(column) else continue
+    if leaders[start] is some(leader) and ranks[leader] <= ranks[switch] { continue }
+    leaders[start] = switch
+  }
+
+  leaders
+}
+
+fn start_of(column: [Term]) -> Size? { column.min_by(term => term.index)?.index }

@@ -1,0 +1,13 @@
+fn wired(height: Size, switches: [List<Size>]) -> Matrix {
+  columns = switches.map(lights => lights.map(index => Term { index, amount: 1 }))
+  Matrix.new(2, height, columns)
+}
+
+test "a small panel's switches go by cost, then by effects, and then as they were listed" {
+  expect switch_order(wired(3, [[1, 2], [0], [0], [0, 1, 2]]), [1, 1, 1, 0]) == [3, 1, 2, 0]
+}
+
+test "on a large panel, leaders go before the others of their cost, which go backward" {
+  matrix = wired(max_small_panel, [[0], [1], [2, 3], [0, 1, 2], [1, 2, 3]])
+  expect switch_order(matrix, [2, 2, 2, 0, 1]) == [3, 4, 2, 1, 0]
+}
