@@ -135,7 +135,7 @@ pub fn Panel.solve(
 
   (from, to) = (@indicators.all_scaled(first), @indicators.all_scaled(last))
   excess = matrix.excess(from, to, @matrix.modulus)
-  numbering = Numbering.new(@matrix)
+  numbering = Numbering.new(@matrix, @costs)
   (renumbered, change) = (numbering.of_matrix(@matrix), numbering.of_terms(excess))
   echelon = Echelon.new(renumbered, schedule.switch_order(renumbered, @costs))
   match echelon.undo(change) {

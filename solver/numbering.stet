@@ -14,13 +14,13 @@ import ./period { is_idle }
 pub type Numbering { pub readonly places: List<Size> }
   claim is_order(@places, @places.size)
 
-pub fn Numbering.new(matrix: Matrix) -> Numbering {
-  proved require matrix.is_valid()
+pub fn Numbering.new(matrix: Matrix, costs: [Int]) -> Numbering {
+  proved require matrix.is_valid(), costs.size == matrix.columns.size
   claim result.places.size == matrix.height
   claim never panics
   claim terminates
 
-  order = sparsest_first(matrix)
+  order = sparsest_first(matrix, costs)
   Numbering {
     places: List.filled_by(order.size, place => Size(place)).sorted_by(place => order[place]),
   }
@@ -28,20 +28,22 @@ pub fn Numbering.new(matrix: Matrix) -> Numbering {
 
 // Lists the indicators. Each is the one that the fewest switches affect, leaving out the switches
 // of those before it.
-fn sparsest_first(matrix: Matrix) -> List<Size> {
-  proved require matrix.is_valid()
+fn sparsest_first(matrix: Matrix, costs: [Int]) -> List<Size> {
+  proved require matrix.is_valid(), costs.size == matrix.columns.size
   claim result.size == matrix.height
   claim never panics
   claim terminates
 
   switches = switches_by_indicator(matrix)
+  dearest = switches.map(list => list.map(switch => costs[switch]).max() else 0)
   var is_left_out = List.filled(matrix.columns.size, false)
 
   // An indicator is queued again each time that its count falls. Once it's listed, its count is 0.
   var counts = switches.map(list => Size(list.size))
-  var queue = Heap.of(List.filled_by(counts.size, at => (counts[at], Size(at))), is_sparser)
+  var queue =
+    Heap.of(List.filled_by(counts.size, at => (counts[at], Size(at), dearest[at])), is_sparser)
   var order = List.filled(matrix.height, Size(0)), listed: Size = 0
-  while listed < order.size and queue.pop(is_sparser) is some((count, indicator)) {
+  while listed < order.size and queue.pop(is_sparser) is some((count, indicator, _)) {
     decreases queue.size + counts.sum()
 
     if count != counts[indicator] { continue }
@@ -59,7 +61,7 @@ fn sparsest_first(matrix: Matrix) -> List<Size> {
 
         if counts[term.index] == 0 { continue }
         counts[term.index] -= 1
-        queue.push((counts[term.index], term.index), is_sparser)
+        queue.push((counts[term.index], term.index, dearest[term.index]), is_sparser)
       }
     }
   }
@@ -67,8 +69,12 @@ fn sparsest_first(matrix: Matrix) -> List<Size> {
   order
 }
 
-// Compares two indicators, each with its count first.
-fn is_sparser(a: (Size, Size), b: (Size, Size)) -> Bool { a < b }
+// An indicator's count, its number, and the cost of its dearest switch.
+type Queued = (Size, Size, Int)
+
+// A tie goes to the one with the dearer switch, which the elimination takes later. Otherwise what's
+// left of a wide switch could be passed on through all of them, from the cheapest to the dearest.
+fn is_sparser(a: Queued, b: Queued) -> Bool { (a.0, b.2, a.1) < (b.0, a.2, b.1) }
 
 fn switches_by_indicator(matrix: Matrix) -> List<List<Size>> {
   proved require matrix.is_valid()
