@@ -34,7 +34,7 @@ pub fn Puzzle.check(self, is_right: Bool) {
 
 pub data Fault { report: Text }
 
-fn usage() -> Limit {
+pub fn usage() -> Limit {
   :ok(user, kernel, peak) = Process.resource_usage() else panic("the usage isn't known")
   Limit { time: Duration.from_ms((user + kernel) / 1000), megabytes: peak / 1_000_000 }
 }
