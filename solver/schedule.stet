@@ -9,12 +9,16 @@
 // become pivots just as they are. The others go backward, so that what's left of one doesn't become
 // the pivot where the next one starts.
 
+import random
 import ./elimination { is_order }
 import ./matrix { Matrix, Term }
 
 // A panel is *small* if its switches times its indicators are no more than this. It's then quick in
 // any order, so ties stay as they were listed.
 const max_small_panel = 1 << 20
+
+// This is fixed, so that the same call always gives the same answer.
+const seed = 0x746f_6767_6c65
 
 pub fn switch_order(matrix: Matrix, costs: [Int]) -> List<Size> {
   proved require matrix.is_valid(), costs.size == matrix.columns.size
@@ -40,7 +44,8 @@ fn rank_by_shape(edit ranks: [Rank], matrix: Matrix) {
   proved require matrix.is_valid(), ranks.size == matrix.columns.size
   claim never panics
 
-  leaders = leaders_of(matrix, ranks)
+  var rng = random.new(seed)
+  leaders = leaders_of(matrix, ranks, edit rng)
   for switch, edit rank in ranks {
     start = start_of(matrix.columns[switch]) else continue
     rank.is_late = leaders[start] != switch
@@ -48,17 +53,20 @@ fn rank_by_shape(edit ranks: [Rank], matrix: Matrix) {
   }
 }
 
-// Returns the switch with the lowest rank that starts at each indicator.
-fn leaders_of(matrix: Matrix, ranks: [Rank]) -> List<Size?> {
+// Returns the switch with the lowest rank that starts at each indicator. Ties are broken at random,
+// since the same choice all over a board would join its cells in long lines for the moves to
+// follow.
+fn leaders_of(matrix: Matrix, ranks: [Rank], edit rng: random.Rng) -> List<Size?> {
   proved require matrix.is_valid(), ranks.size == matrix.columns.size
   claim result.size == matrix.height
   claim never panics
 
+  lots = List.filled_by(ranks.size, _ => rng.next())
   var leaders = List<Size?>.filled(matrix.height, none)
   for switch, column in matrix.columns {
     start = start_of(column) else continue
-    if leaders[start] is some(leader) and ranks[leader] <= ranks[switch] { continue }
-    leaders[start] = switch
+    rival = leaders[start] else switch
+    if (ranks[switch], lots[switch]) <= (ranks[rival], lots[rival]) { leaders[start] = switch }
   }
 
   leaders
