@@ -46,10 +46,18 @@ fn rank_by_shape(edit ranks: [Rank], matrix: Matrix) {
 
   var rng = random.new(seed)
   leaders = leaders_of(matrix, ranks, edit rng)
+  lowest_cost = ranks.min_by(rank => rank.cost)?.cost
   for switch, edit rank in ranks {
     start = start_of(matrix.columns[switch]) else continue
-    rank.is_late = leaders[start] != switch
-    rank.place = -start
+
+    // What's left of a cheaper switch may be the pivot where a leader starts. Each leader in a row
+    // would then pass a copy of it on to the next, so a few are held back to cut the rows short.
+    is_held_back = rank.cost != lowest_cost and rng.next() % 16 == 0
+    rank.is_late = leaders[start] != switch or is_held_back
+
+    // The leaders go forward, in two random halves. That keeps a mixed board's moves near their
+    // spares. One pass makes them cross the board, and a full shuffle is slower to eliminate.
+    rank.place = if rank.is_late { -start } else { start + matrix.height * Int(rng.next() % 2) }
   }
 }
 

@@ -44,7 +44,13 @@ fn check_orders(board: Puzzle, edit rng: random.Rng) {
   runs = Order.all.map(listing => {
     puzzle = board.arranged(pick(Order.all, edit rng), listing)
     began = usage().time
-    :best_found(solution) = puzzle.solve_within(limit, max_steps: 0) else panic("there are many")
+    solution = match puzzle.solve_within(limit, max_steps: 0) {
+      :best_found(found) => found
+      // This takes no steps if no move has that press.
+      :cheapest(found) if found.cost == 1 => found
+      else => panic("one press solves it")
+    }
+
     (usage().time - began, solution.solution_count)
   })
 
