@@ -76,6 +76,8 @@ If the target can be reached, the kind of outcome says whether the search finish
 
 Each holds a `Solution`, except that `:over_budget` holds an `OverBudget`, which has the cheapest `solution` and the `shortfall`. That's the least that the budget has to rise by for any solution to fit. `:best_found_over_budget` has no shortfall, since a solution that fits may still exist. To find out, allow more steps.
 
+**More steps can give a worse answer,** because the limit also decides how the search spends them. Lights Out on 9 by 9, with 4 states and the target all 1, costs 93 with 900 steps and 109 with 1,000. On 11 by 11, with 2 states, one press of switch 0 is called cheapest with 390 steps but not with 395. So raise the limit by doubling it or more, which makes this less likely, and keep the best answer that you've had.
+
 Only a solution's first two fields depend on how far the search got, and none depends on the budget.
 
 | Field | What it is |

@@ -107,6 +107,20 @@ test "the largest limit lets a search finish, in one part or in many" {
   expect cheapest(house.solve(all_off(200), all_on(200), no_limit)).cost == 300
 }
 
+// README.md warns of these two.
+test "a few more steps can give a worse answer" {
+  dials = Panel.new(4, 81, grid(9))
+  for (max_steps, cost) in [(900, 93), (1000, 109)] {
+    expect dials.solve(all_off(81), all_on(81), max_steps) is :best_found(solution)
+      and solution.cost == cost
+  }
+
+  lamps = lights_out(11)
+  target = lamps.press(all_off(121), [1] + all_off(120))
+  expect lamps.solve(all_off(121), target, max_steps: 390) is :cheapest(_)
+  expect lamps.solve(all_off(121), target, max_steps: 395) is :best_found(_)
+}
+
 test "a puzzle with one solution is called cheapest without a step" {
   expect cheapest(lights_out(20).solve(all_on(400), all_off(400), max_steps: 0)).cost == 224
 }
