@@ -90,7 +90,7 @@ Only a solution's first two fields depend on how far the search got, and none de
 `:impossible` holds an `Obstacle`. Multiply each reading by its entry in `weights`, and add them up modulo the cycle. No switch changes that sum, but it's `start_sum` at the start and `target_sum` at the target. Each weight is from 0 to `cycle - 1`, and times its indicator's number of states it's a multiple of the cycle, so wrapping around doesn't change the sum either.
 
 ## Speed
-Finding a solution or an obstacle takes polynomial time. Finding the cheapest is NP-hard, so that search stops after about `max_steps`. The default of a billion takes 0.7 to 1.5 seconds on the benchmark's puzzles, and over 3 if a million switches are linked. `Int.max_value()` lets it run to the end. Unrelated parts of a panel each get a share of the steps. A part that runs short starts again with those that the others leave unused, so it may take twice as many as it would alone. The same call always gives the same answer.
+Finding a solution or an obstacle takes polynomial time. Finding the cheapest is NP-hard, so that search stops after about `max_steps`. The default of a billion takes 1 to 2 seconds on the benchmark's puzzles. A step is slower when many switches are linked, so for a million of them, plan on 20 seconds. A million on one lamp, at random costs, take 5 to 9 on most runs, and have taken 17. `Int.max_value()` lets it run to the end. Unrelated parts of a panel each get a share of the steps. A part that runs short starts again with those that the others leave unused, so it may take twice as many as it would alone. The same call always gives the same answer.
 
 These times are from bench/main.stet, with the default limit.
 
@@ -131,7 +131,7 @@ These hold for every input, whether the numbers of states are prime, composite o
 ## What's only tested
 - The search finishes if it has enough steps, as it does with `Int.max_value()`, and easy parts of a panel at most double the steps that a hard one needs.
 - How good a `:best_found` answer is.
-- That each move is charged for all its work, and how long a step takes. Tests fix the steps that a puzzle of short moves and one of long moves need, and test/default_limit.stet fails if the default takes 15 seconds. Only the benchmark shows a smaller slowdown.
+- That each move is charged for all its work, and how long a step takes. Tests fix the steps that a puzzle of short moves and one of long moves need, and test/default_limit.stet fails if the default takes 15 seconds on 40 linked switches, or 45 on a million. Only the benchmark shows a smaller slowdown.
 - That the work before the search doesn't try the states one by one. Tests solve panels with cycles of 2^30 and more, and test/large_boards.stet fails if a 100 by 100 board with one number of states takes 10 seconds. No test times a large mixed board, and one can take minutes (see REVIEWS.md).
 - That the numbering of the indicators makes little difference to the time. test/numbering.stet tries four shapes, with two states.
 - The text of each refusal.

@@ -18,7 +18,7 @@ import ./solver/schedule
 import ./solver/search
 
 // A limit on the search. One step is about a look at a switch's count, or a change to it, and this
-// many take about a second.
+// many take a second or two, or up to 20 if a million switches are linked.
 pub const default_max_steps = 1_000_000_000
 
 // The first two are only for presses that cost no more than the budget.
