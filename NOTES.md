@@ -1,7 +1,7 @@
 # Notes
 
 ## Open questions about the spec
-- What should a caller get if the search runs out of steps, and the best that it found is over the budget? The ticket says "over budget" for any answer that costs too much, but also that this holds the cheapest solution and the least that the budget has to rise by. Neither is known then, and the target may even be within the budget. Giving them anyway would break rule 3, searching on would break rule 8, and `:best_found` would break rule 10. So that case has its own outcome, `:best_found_over_budget`, which holds the solution and no shortfall.
+- Is a dearer cut-short answer a fair price for speed, on a large board whose cells' states have different prime factors? The order that keeps such a board quick gives the search a worse start than taking its switches row by row would. A 100 by 100 checkerboard of 2 and 3 states comes out about a quarter dearer, and boards with 2 to 10 states about four times. Most other boards come out cheaper. The ticket asks for the speed, so that's what they get.
 
 ## Rules that must always hold
 1. If I make the presses that I'm given, the panel shows exactly my target, and no switch is pressed as often as its period.
@@ -15,6 +15,9 @@
 9. If I give no budget, I'm never told that I'm over one. A budget changes only the kind of outcome, and only if the answer costs more than it.
 10. If the presses that I'm given cost more than my budget, the kind of outcome tells me so, and I needn't compare the numbers myself.
 11. If I'm given a shortfall, no way to reach my target fits my budget, and that's the least that the budget has to rise by.
+12. If the search is cut short and its best presses cost more than my budget, I get `:best_found_over_budget`, with those presses and no shortfall.
+13. However I number the cells or list the switches of a large board, with mixed states or with cheaper switches for its rows and columns, I get my answer in about the same time and memory.
+14. The puzzles that README.md's table calls cheapest are called cheapest, and none in that table takes much longer than it says.
 
 ## Other rules
 - SPEC.md says that the number of states is prime, but it may be any number from 2 to 2^31 - 1, and each indicator may have its own.

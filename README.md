@@ -98,16 +98,30 @@ These times are from bench/main.stet, with the default limit.
 |-|-:|-|
 | Lights Out, 19 by 19, with 2^16 solutions | 0.03 | cheapest |
 | Lights Out, 30 by 30, with 2^20 solutions | 0.9 | best found |
-| Lights Out, 200 by 200, with one solution | 0.7 | cheapest |
-| Lights Out, 100 by 100, with 4 states or with 6 | 0.1 | cheapest |
+| Lights Out, 200 by 200, with one solution | 0.2 | cheapest |
+| Lights Out, 100 by 100, with 4 states or with 6 | 0.04 | cheapest |
 | 200 switches on 24 lights | 0.8 | cheapest |
 | 40 free switches on one light, and two dear ones | 0.00 | cheapest |
 | The same, when the 40 cost 1 each | 1.3 | best found |
 | 1,000 switches that each move most of 1,000 indicators, with 2^31 - 1 states | 0.5 | cheapest |
 | The same, with 2^30 states | 1.1 | cheapest |
-| 100,000 unrelated rooms of three switches | 0.4 | cheapest |
+| 100,000 unrelated rooms of three switches | 0.2 | cheapest |
 
-`max_steps` doesn't limit the elimination. You needn't number the indicators to suit it, but at worst it takes cubic time and quadratic memory, even if each switch has few effects. If the cycle isn't prime, each switch may be reduced once for each of the cycle's prime factors, counting repeats. That usually takes 2 to 10 times as long, but a 100 by 100 board whose cells have random powers of two up to 2^30 takes over half a minute. So limit the size of a panel that comes from someone you don't trust.
+`max_steps` doesn't limit the elimination, which comes before the search. You needn't number the indicators or list the switches to suit it, though their order can change which presses you get. These panels take about this much with a limit of 0 steps, whether their indicators and switches are in order, reversed or shuffled.
+
+| Panel | Seconds | GB |
+|-|-:|-:|
+| 100,000 lamps with a switch each, and a free master switch or ten cheap ones for floors | 0.1 | 0.05 |
+| Lights Out, 200 by 200, with cheaper switches for each row and column | 3 | 0.5 |
+| A checkerboard of 2 and 4 states, 200 by 200 | 1 | 0.2 |
+| A checkerboard of 2 and 3 states, 100 by 100 | 0.1 | 0.02 |
+| A board of 2, 4 and 6 states at random, 150 by 150 | 0.8 | 0.1 |
+
+### What can still be slow or large
+At worst the elimination takes cubic time and quadratic memory, even if each switch has few effects. No panel is refused for that, so limit the size of one that comes from someone you don't trust.
+- **Many long combinations of presses that cancel out.** A row of 10,000 lamps, with a switch for every two neighbors and every three, takes 5 seconds and 2.9 GB, and twice the lamps take four times that. So does a row with a switch for every two neighbors and a dearer one for each lamp.
+- **A cycle that isn't prime.** Each switch may be reduced once for each of the cycle's prime factors, counting repeats. With one number of states, the benchmark's puzzles take about twice as long as with a prime. A mixed board also has far more solutions, so those above take 4 to 15 times as long as a board of their size with 2 states, and others take much longer. A 100 by 100 board whose cells have random powers of two up to 2^30 takes a minute and 0.7 GB.
+- **Many different costs on a board with many solutions.** The elimination takes cheap switches first, and only chooses the order of those that cost the same. If the cells' switches have 100 costs at random, the board with rows and columns takes 11 seconds, and the larger checkerboard takes 30, and 0.9 GB.
 
 ## What's proved
 These hold for every input, whether the numbers of states are prime, composite or mixed. They assume that memory and stack don't run out, and none of them limits the time or the memory that a call takes.
@@ -126,14 +140,14 @@ These hold for every input, whether the numbers of states are prime, composite o
 - You only get `:best_found` or `:best_found_over_budget` if the search has no steps left, by its own count. That it counts them fairly and spends them well is only tested.
 - The search tries at most `max_steps` moves, where a move is a combination of presses that cancels out. That doesn't limit the work before and after the search, such as solving the equations and counting the solutions.
 
-`solve` also checks its presses, its weights and those combinations on every call. The checks are proved to pass. The proofs assume that `big` and Stet's standard library do what they say.
+`solve` also checks its presses, its weights and those combinations on every call. The checks are proved to pass. The proofs assume that `big`, `random` and Stet's standard library do what they say.
 
 ## What's only tested
 - The search finishes if it has enough steps, as it does with `Int.max_value()`, and easy parts of a panel at most double the steps that a hard one needs.
 - How good a `:best_found` answer is.
 - That each move is charged for all its work, and how long a step takes. Tests fix the steps that a puzzle of short moves and one of long moves need, and test/default_limit.stet fails if the default takes 15 seconds on 40 linked switches, or 45 on a million. Only the benchmark shows a smaller slowdown.
-- That the work before the search doesn't try the states one by one. Tests solve panels with cycles of 2^30 and more, and test/large_boards.stet fails if a 100 by 100 board with one number of states takes 10 seconds. No test times a large mixed board, and one can take minutes (see REVIEWS.md).
-- That the numbering of the indicators makes little difference to the time. test/numbering.stet tries four shapes, with two states.
+- That the work before the search doesn't try the states one by one. Tests solve panels with cycles of 2^30 and more, and test/large_boards.stet fails if a 100 by 100 board with one number of states takes 10 seconds.
+- That the numbering of the indicators and the order of the switches make little difference to the time and memory, and that a few cheap, wide switches add little. The scripts in test/ limit both for the five panels in the table above, and for panels of those kinds that are drawn at random. test/numbering.stet times four more shapes, with two states.
 - The text of each refusal.
 
 The tests compare the answers with a solver that tries every list of presses, on small puzzles and on ones of 700 switches that are joined from those, with prime, composite and mixed states. Budgets are compared on the small ones. The tests also check the published answers for Lights Out.
