@@ -120,7 +120,7 @@ These times are from bench/main.stet, with the default limit.
 ### What can still be slow or large
 At worst the elimination takes cubic time and quadratic memory, even if each switch has few effects. No panel is refused for that, so limit the size of one that comes from someone you don't trust.
 - **Many long combinations of presses that cancel out.** A row of 10,000 lamps, with a switch for every two neighbors and every three, takes 5 seconds and 2.9 GB, and twice the lamps take four times that. So does a row with a switch for every two neighbors and a dearer one for each lamp.
-- **A cycle that isn't prime.** Each switch may be reduced once for each of the cycle's prime factors, counting repeats. With one number of states, the benchmark's puzzles take about twice as long as with a prime. A mixed board also has far more solutions, so those above take 4 to 15 times as long as a board of their size with 2 states, and others take much longer. A 100 by 100 board whose cells have random powers of two up to 2^30 takes a minute and 0.7 GB.
+- **A cycle that isn't prime.** Each switch may be reduced once for each of the cycle's prime factors, counting repeats. With one number of states, the benchmark's puzzles take about twice as long as with a prime. A mixed board also has far more solutions, so those above take 3 to 12 times as long as a board of their size with 2 states, and others take much longer. A 100 by 100 board whose cells have random powers of two up to 2^30 takes a minute and 0.7 GB.
 - **Many different costs on a board with many solutions.** The elimination takes cheap switches first, and only chooses the order of those that cost the same. If the cells' switches have 100 costs at random, the board with rows and columns takes 11 seconds, and the larger checkerboard takes 30, and 0.9 GB.
 
 ## What's proved
