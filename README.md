@@ -78,6 +78,8 @@ Each holds a `Solution`, except that `:over_budget` holds an `OverBudget`, which
 
 **More steps can give a worse answer,** because the limit also decides how the search spends them. Lights Out on 9 by 9, with 4 states and the target all 1, costs 93 with 900 steps and 109 with 1,000. On 11 by 11, with 2 states, one press of switch 0 is called cheapest with 390 steps but not with 395. So raise the limit by doubling it or more, which makes this less likely, and keep the best answer that you've had.
 
+**A cut-short answer on a large mixed board can be far from the cheapest,** because the order of work that keeps such a board quick gives the search a poor start. On a 60 by 60 board with 2 to 10 states at random, two targets that were each made by 1,800 presses got answers of 34,601 and 39,123 presses with the default limit.
+
 Only a solution's first two fields depend on how far the search got, and none depends on the budget.
 
 | Field | What it is |
