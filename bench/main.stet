@@ -2,6 +2,7 @@
 
 import random
 import toggles { Effect, Panel, Switch }
+import /test/support/wiring { grid, rooms }
 
 // Solves for the readings that these presses give, so their cost is one to match or beat.
 fn time(name: Str, states: Int, indicators: Size, switches: [Switch], presses: [Int]) {
@@ -30,17 +31,6 @@ fn time_scrambled(name: Str, states: Int, indicators: Size, switches: [Switch], 
   for number in 0..pressed { presses[number] = 1 + rng.below(states - 1) }
   rng.shuffle(edit presses)
   time(name, states, indicators, switches, presses)
-}
-
-fn grid(side: Size) -> List<Switch> {
-  List.filled_by(side * side, cell => {
-    (x, y) = (cell % side, cell / side)
-    Switch.advancing(
-      [(x, y), (x - 1, y), (x + 1, y), (x, y - 1), (x, y + 1)]
-        .filter(((column, row)) => 0 <= column < side and 0 <= row < side)
-        .map(((column, row)) => row * side + column)
-    )
-  })
 }
 
 fn wired_at_random(count: Size, indicators: Size, effects: Size, states: Int) -> List<Switch> {
@@ -98,9 +88,8 @@ fn main() {
   time_scrambled("1,000 on 1,000, dense, the largest prime", largest, 1000, dense, 1000)
   time_scrambled("1,000 on 1,000, dense, 2^30 states", 1 << 30, 1000, dense, 1000)
   time_scrambled("a strip of 100,000 lights", 2, 100_000, strip(100_000), 20_000)
-  rooms = List.filled_by(200_000, light => Switch.advancing([light], cost: 2))
-    + List.filled_by(100_000, room => Switch.advancing([room, 100_000 + room], cost: 3))
-  time_scrambled("100,000 rooms, with lights numbered far apart", 2, 200_000, rooms, 150_000)
+  house = rooms(100_000)
+  time_scrambled("100,000 rooms, with lights numbered far apart", 2, 200_000, house, 150_000)
   twins = List.filled_by(200_000, number => Switch.advancing([number / 2]))
   time_scrambled("100,000 pairs of twins", 5, 100_000, priced(twins), 100_000)
   time_crowd(states: 2, cost: 0)

@@ -1,7 +1,7 @@
 // Checks that a large board of Lights Out is quick to solve when its states aren't prime.
 
 import toggles { Panel }
-import ./support/puzzle { grid }
+import ./support/wiring { grid }
 
 const side = 100
 const lights = side * side

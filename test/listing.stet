@@ -3,7 +3,8 @@
 
 import random
 import toggles { Switch }
-import ./support/puzzle { Fault, Limit, Order, Puzzle, grid, line, pick, usage }
+import ./support/puzzle { Fault, Limit, Order, Puzzle, pick, usage }
+import ./support/wiring { grid, line }
 
 // The hardest takes about 0.5 s and 70 MB.
 const limit = Limit { time: 5s, megabytes: 120 }

@@ -2,6 +2,7 @@
 
 import random
 import toggles { Effect, Outcome, Panel, Solution, Switch }
+import /test/support/wiring { grid, rooms }
 import ./model { Puzzle }
 
 fn cheapest(outcome: Outcome) -> Solution {
@@ -11,18 +12,6 @@ fn cheapest(outcome: Outcome) -> Solution {
 
 fn all_on(lights: Size) -> List<Int> { List.filled(lights, 1) }
 fn all_off(lights: Size) -> List<Int> { List.filled(lights, 0) }
-
-// Each switch flips its own light and the four beside it.
-fn grid(side: Size) -> List<Switch> {
-  List.filled_by(side * side, cell => {
-    (x, y) = (cell % side, cell / side)
-    Switch.advancing(
-      [(x, y), (x - 1, y), (x + 1, y), (x, y - 1), (x, y + 1)]
-        .filter(((column, row)) => 0 <= column < side and 0 <= row < side)
-        .map(((column, row)) => row * side + column)
-    )
-  })
-}
 
 fn lights_out(side: Size) -> Panel { Panel.new(2, side * side, grid(side)) }
 
@@ -62,13 +51,6 @@ test "a dial beside Lights Out doesn't make the lamps harder" {
   max_steps = each(40_000_000, toggles.default_max_steps)
   solution = cheapest(panel.solve(all_off(362), all_on(361) + [2], max_steps))
   expect solution.cost == 143 and solution.solution_count.to_u64() == 65_536
-}
-
-// Each room has two lights with a switch each, and a switch for both that costs less than the two.
-// The kinds of switch are listed apart, so nothing in their order shows the rooms.
-fn rooms(count: Size) -> List<Switch> {
-  List.filled_by(2 * count, light => Switch.advancing([light], cost: 2))
-    + List.filled_by(count, room => Switch.advancing([room, count + room], cost: 3))
 }
 
 test "unrelated parts of a panel are searched apart" {

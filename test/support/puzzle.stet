@@ -39,27 +39,6 @@ pub fn usage() -> Limit {
   Limit { time: Duration.from_ms((user + kernel) / 1000), megabytes: peak / 1_000_000 }
 }
 
-// Returns a switch for some indicators that are evenly spaced.
-pub fn line(first: Int, count: Size, spacing: Int, cost: Int) -> Switch {
-  Switch.advancing(List.filled_by(count, at => first + at * spacing), cost)
-}
-
-// Returns a switch for each lamp.
-pub fn singles(lamps: Size, cost: Int) -> List<Switch> {
-  List.filled_by(lamps, lamp => Switch.advancing([lamp], cost))
-}
-
-// Returns the switches of Lights Out, row by row.
-pub fn grid(side: Size, cost: Int = 1) -> List<Switch> {
-  List.filled_by(side * side, cell => {
-    (x, y) = (cell % side, cell / side)
-    cells = [(x, y), (x - 1, y), (x + 1, y), (x, y - 1), (x, y + 1)]
-      .filter(((column, row)) => 0 <= column < side and 0 <= row < side)
-      .map(((column, row)) => row * side + column)
-    Switch.advancing(cells, cost)
-  })
-}
-
 // The target is what one press of the first switch gives.
 pub fn Puzzle.of_one_press(name: Str, states: [Int], switches: [Switch]) -> Puzzle {
   target = Panel.mixed(states, switches[..1]).press(List.filled(states.size, 0), [1])
