@@ -1,7 +1,4 @@
-fn wired(height: Size, switches: [List<Size>]) -> Matrix {
-  columns = switches.map(lights => lights.map(index => Term { index, amount: 1 }))
-  Matrix.new(2, height, columns)
-}
+import ./helpers { Light, wired }
 
 test "a shared indicator comes late, and one that no switch affects comes first" {
   star = wired(5, [[0, 1], [0, 2], [0, 3], [0]])
@@ -19,8 +16,6 @@ test "among equals, the indicator with the dearest switch comes first" {
   lamps = wired(3, [[0], [1], [2], [0, 1, 2]])
   expect sparsest_first(lamps, [1, 3, 2, 0]) == [1, 2, 0]
 }
-
-type Light = Int where 0 <= it < 8
 
 test "each indicator is listed once" (switches: List<(List<Light>, Int)>) {
   matrix = wired(8, switches.map(((lights, _)) => lights.map(light => Size(light))))

@@ -1,7 +1,4 @@
-fn wired(height: Size, switches: [List<Size>]) -> Matrix {
-  columns = switches.map(lights => lights.map(index => Term { index, amount: 1 }))
-  Matrix.new(2, height, columns)
-}
+import ./helpers { Light, wired }
 
 test "a small panel's switches go by cost, then by effects, and then as they were listed" {
   expect switch_order(wired(3, [[1, 2], [0], [0], [0, 1, 2]]), [1, 1, 1, 0]) == [3, 1, 2, 0]
@@ -11,8 +8,6 @@ test "on a large panel, leaders go before the others of their cost, which go bac
   matrix = wired(max_small_panel, [[0], [1], [2, 3], [0, 1, 2], [1, 2, 3]])
   expect switch_order(matrix, [2, 2, 2, 0, 1]) == [3, 4, 2, 1, 0]
 }
-
-type Light = Int where 0 <= it < 8
 
 test "cheaper switches go first on a large panel too" (switches: List<(List<Light>, Bool)>) {
   idle = List.filled(1025, List<Size>())

@@ -1,19 +1,10 @@
 // Small puzzles with a budget, whose answers were worked out by hand.
 
-import big
 import toggles { OutOfRange, Outcome, OverBudget, Panel, Solution, Switch }
-
-fn solution_of(presses: [Int], cost: Int, count: u64, needed: [Int]) -> Solution {
-  Solution { presses, cost, solution_count: big.Nat.from_u64(count), needed }
-}
+import ./helpers { lamp_and_dials, lock, solution_of, with_master }
 
 fn over_by(shortfall: Int, solution: Solution) -> Outcome {
   :over_budget(OverBudget { solution, shortfall })
-}
-
-fn lock() -> Panel {
-  switches = [0, 1, 2, 3].map(dial => Switch.advancing([dial, (dial + 1) % 4], cost: dial + 1))
-  Panel.new(10, 4, switches)
 }
 
 const zeros = [0, 0, 0, 0]
@@ -38,8 +29,7 @@ test "an impossible target is impossible at any budget" {
 }
 
 test "a mixed panel can be over budget" {
-  switches = [Switch.advancing([0, 1]), Switch.advancing([1, 2]), Switch.advancing([0])]
-  expect Panel.mixed([2, 4, 6], switches).solve([0, 0, 0], [1, 3, 1], budget: 3)
+  expect lamp_and_dials().solve([0, 0, 0], [1, 3, 1], budget: 3)
     == over_by(1, solution_of([2, 1, 1], cost: 4, count: 2, needed: [1, 2]))
 }
 
@@ -54,8 +44,7 @@ test "a budget of 0 covers free presses, and a lone solution's shortfall takes n
 
 // The first answer presses the three single switches for 6, and the master switch alone costs 5.
 test "a search that's cut short says that its presses cost too much, but not that all do" {
-  singles = [0, 1, 2].map(light => Switch.advancing([light], cost: 2))
-  panel = Panel.new(2, 3, singles + [Switch.advancing([0, 1, 2], cost: 5)])
+  panel = with_master(cost: 5)
   (off, on) = ([0, 0, 0], [1, 1, 1])
   first = solution_of([1, 1, 1, 0], cost: 6, count: 2, needed: [])
   expect panel.solve(off, on, max_steps: 0, budget: 6) == :best_found(first)

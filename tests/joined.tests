@@ -2,7 +2,8 @@
 
 import big
 import random
-import toggles { Effect, Panel, Switch }
+import toggles { Effect, Switch }
+import ./helpers { cheapest, panel_of }
 import ./model { Puzzle }
 
 // A puzzle, and what the answers to its parts say about it.
@@ -62,14 +63,9 @@ test "a joined puzzle has the count, the needed switches and the cost that its p
     tangle(edit puzzle, from, (from + 1 + rng.below(indicators - 1)) % indicators)
   }
 
-  panel = if kind == :mixed {
-    Panel.mixed(puzzle.states, puzzle.switches)
-  } else {
-    Panel.new(cycle, indicators, puzzle.switches)
-  }
-
+  panel = panel_of(kind, puzzle)
   :best_found(first) = panel.solve(puzzle.start, puzzle.target, 0) else panic("it took no steps")
-  :cheapest(best) = panel.solve(puzzle.start, puzzle.target) else panic("it didn't finish")
+  best = cheapest(panel.solve(puzzle.start, puzzle.target))
   expect best.cost == joined.least_cost and not joined.needed.is_empty()
   for solution in [first, best] {
     expect puzzle.readings_after(solution.presses) == puzzle.target

@@ -1,19 +1,10 @@
 // Puzzles that are too large for the model, but whose answers are known.
 
 import random
-import toggles { Effect, Outcome, Panel, Solution, Switch }
+import toggles { Effect, Panel, Switch }
 import /test/support/wiring { grid, rooms }
+import ./helpers { all_off, all_on, cheapest, lights_out }
 import ./model { Puzzle }
-
-fn cheapest(outcome: Outcome) -> Solution {
-  :cheapest(solution) = outcome else panic("there's no cheapest solution")
-  solution
-}
-
-fn all_on(lights: Size) -> List<Int> { List.filled(lights, 1) }
-fn all_off(lights: Size) -> List<Int> { List.filled(lights, 0) }
-
-fn lights_out(side: Size) -> Panel { Panel.new(2, side * side, grid(side)) }
 
 // The fewest presses are sequence A075464 in the OEIS, and the numbers of solutions are A075462.
 test "Lights Out has its published answers" {

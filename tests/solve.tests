@@ -1,13 +1,9 @@
 // Solving small puzzles, by hand and against the model.
 
 import random
-import toggles { Obstacle, OutOfRange, Outcome, Panel, Solution, Switch, WrongSize }
+import toggles { Obstacle, OutOfRange, Outcome, Panel, Switch, WrongSize }
+import ./helpers { cheapest, panel_of, with_master }
 import ./model { Kind, Puzzle }
-
-fn cheapest(outcome: Outcome) -> Solution {
-  :cheapest(solution) = outcome else panic("there's no cheapest solution")
-  solution
-}
 
 test "a puzzle with one solution needs all the switches that it presses" {
   switches = [Switch.advancing([0, 1], cost: 4), Switch.advancing([1]), Switch.advancing([2])]
@@ -20,12 +16,6 @@ test "switches that flip two lights can't change whether an odd number are on" {
   panel = Panel.new(2, 3, [Switch.advancing([0, 1]), Switch.advancing([1, 2])])
   expect panel.solve([0, 0, 0], [0, 1, 0])
     == :impossible(Obstacle { weights: [1, 1, 1], start_sum: 0, target_sum: 1 })
-}
-
-// Three switches have a light each, and a master switch flips them all.
-fn with_master(cost: Int) -> Panel {
-  singles = [0, 1, 2].map(light => Switch.advancing([light], cost: 2))
-  Panel.new(2, 3, singles + [Switch.advancing([0, 1, 2], cost)])
 }
 
 test "a dear switch is used exactly when it saves money" {
@@ -75,11 +65,6 @@ test "the start and the target have to suit the panel" {
     index: 1,
     value: 3,
   })
-}
-
-fn panel_of(kind: Kind, puzzle: Puzzle) -> Panel {
-  if kind == :mixed { return Panel.mixed(puzzle.states, puzzle.switches) }
-  Panel.new(puzzle.cycle, puzzle.states.size, puzzle.switches)
 }
 
 test "the cycle, the periods and pressing agree with the model" {
