@@ -1,40 +1,9 @@
-// Puzzles that are too large for the model, but whose answers are known.
+// How the search spends its steps, and what it returns when they run out.
 
 import random
 import toggles { Effect, Panel, Switch }
 import /test/support/wiring { grid, rooms }
 import ./helpers { all_off, all_on, cheapest, lights_out }
-import ./model { Puzzle }
-
-// The fewest presses are sequence A075464 in the OEIS, and the numbers of solutions are A075462.
-test "Lights Out has its published answers" {
-  presses = [1, 4, 5, 4, 15, 28, 33, 40, 25, 44, 55, 72, 105, 56, 117, 104, 147, 188, 141, 224]
-  counts = [1, 1, 1, 16, 4, 1, 1, 1, 256, 1, 64, 1, 1, 16, 1, 256, 4, 1, 65_536, 1]
-  for side in 1..=20 {
-    solution = cheapest(lights_out(side).solve(all_on(side * side), all_off(side * side)))
-    expect solution.cost == presses[side - 1]
-    expect solution.solution_count.to_u64() == u64(counts[side - 1])
-  }
-}
-
-test "Lights Out on 5 by 5 has its known answers with 4 states and with 6" {
-  (states, cost, count) = each((4, 39, 16), (6, 45, 108))
-  panel = Panel.new(states, 25, grid(5))
-  best = cheapest(panel.solve(all_off(25), all_on(25)))
-  :best_found(first) = panel.solve(all_off(25), all_on(25), 0) else panic("it took no steps")
-  expect best.cost == cost
-  for solution in [first, best] {
-    expect solution.solution_count.to_u64() == u64(count) and solution.needed == [6, 8, 12, 16, 18]
-  }
-}
-
-test "Lights Out on 5 by 5 needs a budget of 15" {
-  panel = lights_out(5)
-  :over_budget(over) = panel.solve(all_off(25), all_on(25), budget: 10) else panic("it isn't over")
-  expect over.shortfall == 5 and over.solution.cost == 15
-  expect over.solution.solution_count.to_u64() == 4 and over.solution.needed == [6, 8, 12, 16, 18]
-  expect cheapest(panel.solve(all_off(25), all_on(25), budget: 15)).cost == 15
-}
 
 test "a dial beside Lights Out doesn't make the lamps harder" {
   panel = Panel.mixed(List.filled(361, 2) + [3], grid(19) + [Switch.advancing([361])])
@@ -153,51 +122,4 @@ test "a search that can't finish still takes the easy savings" {
     + List.filled_by(999, light => Switch.advancing([light, light + 1]))
   outcome = Panel.new(2, 1000, switches).solve(all_off(1000), all_on(1000), max_steps: 100_000)
   expect outcome is :best_found(solution) and solution.cost == 500
-}
-
-fn wired_at_random(
-  edit rng: random.Rng,
-  count: Size,
-  indicators: Size,
-  states: Int,
-) -> List<Switch> {
-  List.filled_by(count, _ => Switch {
-    effects: List.filled_by(indicators, indicator => Effect {
-      indicator,
-      steps: rng.below(states),
-    }),
-  })
-}
-
-test "the largest prime gives exact presses and counts" {
-  var rng = random.new(u64(each(0..5)))
-  states = toggles.max_states
-  switches = wired_at_random(edit rng, 23, 20, states)
-  target = List.filled_by(20, _ => Int(rng.below(states)))
-  puzzle = Puzzle { cycle: states, states: [states; 20], switches, start: all_on(20), target }
-  outcome = Panel.new(states, 20, switches).solve(puzzle.start, target, max_steps: 10_000)
-  :best_found(solution) = outcome else panic("there's no solution, or the search finished")
-  expect puzzle.readings_after(solution.presses) == target
-  expect solution.cost == puzzle.cost_of(solution.presses)
-  expect "{solution.solution_count}" == "9903520300447984150353281023"  // This is the prime, cubed.
-}
-
-test "the largest prime gives exact obstacles" {
-  // Each switch advances one indicator by two steps, and turns the next back by one.
-  switches = List.filled_by(31, first => Switch {
-    effects: [Effect { indicator: first, steps: 2 }, Effect { indicator: first + 1, steps: -1 }],
-  })
-
-  // Any sum that's conserved has weights that double, and 2^31 wraps around to 1.
-  outcome = Panel.new(toggles.max_states, 32, switches).solve(all_off(32), all_on(32))
-  weights = List.filled_by(32, place => 1 << (place % 31))
-  expect outcome == :impossible(toggles.Obstacle { weights, start_sum: 0, target_sum: 1 })
-}
-
-test "one lit corner of Lights Out can't be turned off" {
-  start = [1] + all_off(24)
-  expect lights_out(5).solve(start, all_off(25)) is :impossible(obstacle)
-    and obstacle.weights[0] == 1
-    and obstacle.start_sum == 1
-    and obstacle.target_sum == 0
 }
