@@ -1,9 +1,10 @@
 // Puzzles that are too large for the model, but whose answers are known.
 
+import big
 import random
-import toggles { Effect, Panel, Switch }
+import toggles { Effect, Obstacle, OverBudget, Panel, Solution, Switch }
 import /test/support/wiring { grid }
-import ./helpers { all_off, all_on, cheapest, lights_out }
+import ./helpers { all_off, all_on, cheapest, lights_out, solution_of }
 import ./model { Puzzle }
 
 // The fewest presses are sequence A075464 in the OEIS, and the numbers of solutions are A075462.
@@ -81,5 +82,44 @@ test "the largest prime gives exact obstacles" {
   // Any sum that's conserved has weights that double, and 2^31 wraps around to 1.
   outcome = Panel.new(toggles.max_states, 32, switches).solve(all_off(32), all_on(32))
   weights = List.filled_by(32, place => 1 << (place % 31))
-  expect outcome == :impossible(toggles.Obstacle { weights, start_sum: 0, target_sum: 1 })
+  expect outcome == :impossible(Obstacle { weights, start_sum: 0, target_sum: 1 })
+}
+
+fn repeated(numbers: [Int], times: Size) -> List<Int> {
+  List.filled_by(numbers.size * times, at => numbers[at % numbers.size])
+}
+
+test "400 copies of README's lamp and two dials each get its answer" {
+  var switches = List<Switch>()
+  for lamp in 0..1200 by 3 {
+    switches.push(Switch.advancing([lamp, lamp + 1]))
+    switches.push(Switch.advancing([lamp + 1, lamp + 2]))
+    switches.push(Switch.advancing([lamp]))
+  }
+
+  panel = Panel.mixed(repeated([2, 4, 6], 400), switches)
+  (start, target) = (all_off(1200), repeated([1, 3, 1], 400))
+  solution = Solution {
+    presses: repeated([2, 1, 1], 400),
+    cost: 1600,
+    solution_count: big.Nat.from_u64(2).pow(400),
+    needed: List.filled_by(1200, switch => Int(switch)).filter(switch => switch % 3 != 0),
+  }
+
+  expect panel.solve(start, target) == :cheapest(solution)
+  expect panel.solve(start, target, budget: 1600) == :cheapest(solution)
+  expect panel.solve(start, target, budget: 1599)
+    == :over_budget(OverBudget { solution, shortfall: 1 })
+}
+
+test "1,000 pairs of dials get their one solution, or an obstacle, without a step" {
+  switches = List.filled_by(1000, pair => Switch.advancing([2 * pair, 2 * pair + 1]))
+  panel = Panel.mixed(repeated([4, 6], 1000), switches)
+  every_switch = List.filled_by(1000, switch => Int(switch))
+  expect cheapest(panel.solve(all_off(2000), repeated([3, 1], 1000), max_steps: 0))
+    == solution_of(List.filled(1000, 7), cost: 7000, count: 1, needed: every_switch)
+
+  weights = List.filled(1998, 0) + [6, 6]
+  expect panel.solve(all_off(2000), repeated([3, 1], 999) + [1, 0], max_steps: 0)
+    == :impossible(Obstacle { weights, start_sum: 0, target_sum: 6 })
 }

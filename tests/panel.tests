@@ -142,6 +142,11 @@ test "a list of states is refused for its own reason" {
     == "the states' least common multiple is more than the limit of 2147483647"
 }
 
+test "a list of states is refused for its first bad number" {
+  expect Panel.mixed([1 << 31, 1], []) fails :too_many_states(2_147_483_648)
+  expect Panel.mixed([1, 1 << 31], []) fails :too_few_states(1)
+}
+
 test "the cycle is the one number of states, or the list's least common multiple" {
   expect Panel.new(10, 0, []).cycle() == 10
   expect Panel.mixed([4, 6, 4, 2], []).cycle() == 12

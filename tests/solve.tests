@@ -2,8 +2,20 @@
 
 import random
 import toggles { Obstacle, OutOfRange, Outcome, Panel, Switch, WrongSize }
-import ./helpers { cheapest, panel_of, with_master }
+import ./helpers { cheapest, panel_of, solution_of, with_master }
 import ./model { Kind, Puzzle }
+
+test "README's three dials" {
+  panel = Panel.new(3, 3, [
+    Switch.advancing([0, 1]),
+    Switch.advancing([1, 2]),
+    Switch.advancing([2], cost: 2),
+    Switch.advancing([0, 2]),
+  ])
+
+  expect cheapest(panel.solve([0, 0, 0], [1, 0, 0]))
+    == solution_of([2, 1, 0, 2], cost: 5, count: 3, needed: [])
+}
 
 test "a puzzle with one solution needs all the switches that it presses" {
   switches = [Switch.advancing([0, 1], cost: 4), Switch.advancing([1]), Switch.advancing([2])]

@@ -1,8 +1,9 @@
 // How the search spends its steps, and what it returns when they run out.
 
+import big
 import random
 import toggles { Effect, Panel, Switch }
-import /test/support/wiring { grid, rooms }
+import /test/support/wiring { grid, renumbered, rooms }
 import ./helpers { all_off, all_on, cheapest, lights_out }
 
 test "a dial beside Lights Out doesn't make the lamps harder" {
@@ -122,4 +123,28 @@ test "a search that can't finish still takes the easy savings" {
     + List.filled_by(999, light => Switch.advancing([light, light + 1]))
   outcome = Panel.new(2, 1000, switches).solve(all_off(1000), all_on(1000), max_steps: 100_000)
   expect outcome is :best_found(solution) and solution.cost == 500
+}
+
+test "a cut-short answer is the same on each call, but can change with the numbering" {
+  states = List.filled_by(1600, cell => 2 + (cell % 40 + cell / 40) % 2)
+  (start, target) = (all_off(1600), all_on(1600))
+  board = Panel.mixed(states, grid(40))
+  :best_found(solution) = board.solve(start, target, max_steps: 0) else panic("it took no steps")
+  expect solution.cost == 1776
+  expect board.solve(start, target, max_steps: 0) == :best_found(solution)
+
+  backward = List.filled_by(1600, cell => 1599 - cell)
+  renamed = Panel.mixed(states.reversed(), renumbered(grid(40), backward))
+  :best_found(other) = renamed.solve(start, target, max_steps: 0) else panic("it took no steps")
+  expect other.cost == 1727
+  expect other.solution_count == solution.solution_count and other.needed == solution.needed
+}
+
+test "identical switches use up the steps, so a budget gets no shortfall" {
+  dial = Panel.new(101, 1, List.filled(10, Switch.advancing([0])))
+  max_steps = 1_000_000
+  :best_found(solution) = dial.solve([0], [50], max_steps) else panic("the search finished")
+  expect solution.cost == 50 and solution.needed == []
+  expect solution.solution_count == big.Nat.from_u64(101).pow(9)
+  expect dial.solve([0], [50], max_steps, budget: 49) == :best_found_over_budget(solution)
 }

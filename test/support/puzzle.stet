@@ -4,6 +4,7 @@ import big
 import random
 import toggles { Outcome, Panel, Switch }
 import unix { Process }
+import ./wiring { renumbered }
 
 // Every reading starts at 0.
 pub data Puzzle { name: Text, states: List<Int>, switches: List<Switch>, target: List<Int> }
@@ -67,11 +68,8 @@ pub fn Puzzle.arranged(self, numbering: Order, listing: Order) -> Puzzle {
     (states[number], target[number]) = (@states[indicator], @target[indicator])
   }
 
-  var switches = listing.numbers(@switches.size, edit rng).map(number => @switches[number])
-  for edit switch in switches {
-    for edit effect in switch.effects { effect.indicator = numbers[effect.indicator] }
-  }
-
+  listed = listing.numbers(@switches.size, edit rng).map(number => @switches[number])
+  switches = renumbered(listed, numbers)
   name = "{@name}, numbered {numbering.name} and listed {listing.name}"
   Puzzle { name, states, switches, target }
 }

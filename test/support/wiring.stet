@@ -29,3 +29,12 @@ pub fn rooms(count: Size) -> List<Switch> {
   singles(2 * count, cost: 2)
     + List.filled_by(count, room => Switch.advancing([room, count + room], cost: 3))
 }
+
+// Returns the same switches, for a panel on which each indicator i is renamed `numbers[i]`.
+pub fn renumbered(take switches: List<Switch>, numbers: [Int]) -> List<Switch> {
+  for edit switch in switches {
+    for edit effect in switch.effects { effect.indicator = numbers[effect.indicator] }
+  }
+
+  switches
+}
