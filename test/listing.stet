@@ -3,7 +3,8 @@
 
 import random
 import toggles { Switch }
-import ./support/puzzle { Fault, Limit, Order, Puzzle, pick, usage }
+import ./support/limits { Limit, check_times_are_close, measure }
+import ./support/puzzle { Order, Puzzle, pick }
 import ./support/wiring { grid, line }
 
 // The hardest takes about 0.5 s and 70 MB.
@@ -44,22 +45,19 @@ fn dominoes(width: Size, height: Size) -> Puzzle {
 fn check_orders(board: Puzzle, edit rng: random.Rng) {
   runs = Order.all.map(listing => {
     puzzle = board.arranged(pick(Order.all, edit rng), listing)
-    began = usage().time
-    solution = match puzzle.solve_within(limit, max_steps: 0) {
+    (outcome, used) = measure(() => puzzle.solve_within(limit, max_steps: 0))
+    solution = match outcome {
       :best_found(found) => found
       // This takes no steps if no move has that press.
       :cheapest(found) if found.cost == 1 => found
       else => panic("one press solves it")
     }
 
-    (usage().time - began, solution.solution_count)
+    (used.time, solution.solution_count)
   })
 
   board.check(runs.all(((_, count)) => count == runs[0].1))
-  times = runs.map(((time, _)) => time).sorted()
-  if times[times.size - 1] > times[0] * 4 + 300ms {
-    fail Fault { report: "{board.name}: the times are {times}" }
-  }
+  check_times_are_close(board.name, runs.map(((time, _)) => time), slack: 300ms)
 }
 
 fn main() {

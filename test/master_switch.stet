@@ -1,7 +1,8 @@
 // Checks that cheap switches for many lamps at once take little time and memory.
 
 import toggles { Obstacle, OverBudget }
-import ./support/puzzle { Limit, Puzzle }
+import ./support/limits { Limit }
+import ./support/puzzle { Puzzle }
 import ./support/wiring { line, singles }
 
 // With equal costs, 100,000 lamps take about 0.1 s and 60 MB.

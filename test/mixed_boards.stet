@@ -1,7 +1,8 @@
 // Checks that a large board of mixed states is quick, however it's numbered and listed.
 
 import big
-import ./support/puzzle { Limit, Order, Puzzle, power }
+import ./support/limits { Limit }
+import ./support/puzzle { Order, Puzzle, power }
 import ./support/wiring { grid }
 
 fn checkerboard(side: Size, odd_states: Int) -> Puzzle {

@@ -2,6 +2,8 @@
 
 import random
 import toggles { Panel, Switch }
+import ./support/limits { check_times_are_close, measure }
+import ./support/puzzle { Order }
 
 const side = 100
 const lights = side * side
@@ -19,11 +21,12 @@ fn shapes() -> List<(Text, Wiring)> {
     [Int(light)] + List.filled_by(3, _ => light + 1 + rng.below(lights - 1 - light))
   })
 
-  grid = Wiring.filled_by(lights, light => {
+  // This is like Lights Out, except that the end of each row is next to the start of the one below.
+  coil = Wiring.filled_by(lights, light => {
     [0, 1, -1, side, -side].map(offset => light + offset).filter(other => 0 <= other < lights)
   })
 
-  [("a star", star), ("a tree", tree), ("a cascade", cascade), ("a grid", grid)]
+  [("a star", star), ("a tree", tree), ("a cascade", cascade), ("a coil", coil)]
 }
 
 // Takes the best of three runs, since the machine may be busy.
@@ -34,27 +37,19 @@ fn time(wiring: Wiring, numbers: [Int]) -> Duration {
   target = panel.press(start, List.filled(switches.size, 1))
   var best = 1h
   for _ in 0..3 {
-    began = Clock.monotonic()
-    if panel.solve(start, target, max_steps: 0) is :impossible(_) { panic("there's a solution") }
-    best = min(best, Clock.monotonic() - began)
+    (outcome, used) = measure(() => panel.solve(start, target, max_steps: 0))
+    if outcome is :impossible(_) { panic("there's a solution") }
+    best = min(best, used.time)
   }
 
   best
 }
 
-fn main() -> u8 {
-  ascending = List.filled_by(lights, light => Int(light))
-  var rng = random.new(2), shuffled = copy ascending
-  rng.shuffle(edit shuffled)
-  numberings = [ascending, ascending.reversed(), shuffled]
-
-  var are_close = true
+fn main() {
+  var rng = random.new(2)
+  numberings = [Order.forward, :reversed, :shuffled].map(order => order.numbers(lights, edit rng))
   for (name, wiring) in shapes() {
     times = numberings.map(numbers => time(wiring, numbers))
-    Console.print("{name} took {times[0]}, {times[1]} in reverse and {times[2]} shuffled")
-    ranked = times.sorted()
-    if ranked[2] > ranked[0] * 4 + 200ms { are_close = false }
+    check_times_are_close("{name}, forward, reversed and shuffled", times, slack: 200ms)
   }
-
-  if are_close { 0 } else { 1 }
 }

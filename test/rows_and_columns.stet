@@ -1,6 +1,7 @@
 // Checks that Lights Out with cheaper switches for whole lines is quick in any numbering.
 
-import ./support/puzzle { Limit, Order, Puzzle, power }
+import ./support/limits { Limit }
+import ./support/puzzle { Order, Puzzle, power }
 import ./support/wiring { grid, line }
 
 fn check_board(side: Size, has_rows: Bool, limit: Limit) {

@@ -3,7 +3,8 @@
 
 import random
 import toggles { Switch }
-import ./support/puzzle { Limit, Order, Puzzle, pick }
+import ./support/limits { Limit }
+import ./support/puzzle { Order, Puzzle, pick }
 import ./support/wiring { grid, line, singles }
 
 const side = 100

@@ -3,15 +3,11 @@
 import big
 import random
 import toggles { Outcome, Panel, Switch }
-import unix { Process }
+import ./limits { Fault, Limit }
 import ./wiring { renumbered }
 
 // Every reading starts at 0.
 pub data Puzzle { name: Text, states: List<Int>, switches: List<Switch>, target: List<Int> }
-
-// The time is the processor's, so a busy machine adds little. The memory is the script's peak so
-// far, so a script's smaller limits have to come first.
-pub data Limit { time: Duration, megabytes: Int }
 
 pub fn Puzzle.solve_within(
   self,
@@ -19,25 +15,15 @@ pub fn Puzzle.solve_within(
   max_steps: Int = toggles.default_max_steps,
   budget: Int = Int.max_value(),
 ) -> Outcome {
-  began = usage().time
   start = List.filled(@states.size, 0)
-  outcome = Panel.mixed(@states, @switches).solve(start, @target, max_steps, budget)
-  (time, megabytes) = (usage().time - began, usage().megabytes)
-  report = "{@name}: {time} of {limit.time}, and {megabytes} MB of {limit.megabytes}"
-  if time > limit.time or megabytes > limit.megabytes { fail Fault { report } }
-  Console.print(report)
-  outcome
+  limit.enforce(
+    @name,
+    () => Panel.mixed(@states, @switches).solve(start, @target, max_steps, budget),
+  )
 }
 
 pub fn Puzzle.check(self, is_right: Bool) {
   if not is_right { fail Fault { report: "{@name}: the answer is wrong" } }
-}
-
-pub data Fault { report: Text }
-
-pub fn usage() -> Limit {
-  :ok(user, kernel, peak) = Process.resource_usage() else panic("the usage isn't known")
-  Limit { time: Duration.from_ms((user + kernel) / 1000), megabytes: peak / 1_000_000 }
 }
 
 // The target is what one press of the first switch gives.
@@ -48,7 +34,8 @@ pub fn Puzzle.of_one_press(name: Str, states: [Int], switches: [Switch]) -> Puzz
 
 pub type Order = forward | reversed | shuffled | evens_first
 
-fn Order.numbers(self, count: Size, edit rng: random.Rng) -> List<Int> {
+// Returns the numbers below `count`, in this order.
+pub fn Order.numbers(self, count: Size, edit rng: random.Rng) -> List<Int> {
   var numbers = List.filled_by(count, number => Int(number))
   match self {
     :forward => {}
