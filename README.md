@@ -148,8 +148,8 @@ These hold for every input, whether the numbers of states are prime, composite o
 - The search finishes if it has enough steps, as it does with `Int.max_value()`, and easy parts of a panel at most double the steps that a hard one needs.
 - How good a `:best_found` answer is.
 - That each move is charged for all its work, and how long a step takes. Tests fix the steps that a puzzle of short moves and one of long moves need, and test/default_limit.stet fails if the default takes 15 seconds on 40 linked switches, or 45 on a million. Only the benchmark shows a smaller slowdown.
-- That the work before the search doesn't try the states one by one. Tests solve panels with cycles of 2^30 and more, and test/large_boards.stet fails if a 100 by 100 board with one number of states takes 10 seconds.
-- That the numbering of the indicators and the order of the switches make little difference to the time and memory, and that a few cheap, wide switches add little. The scripts in test/ limit both for the five panels in the table above, and for panels of those kinds that are drawn at random. test/numbering.stet times four more shapes, with two states.
+- That the work before the search doesn't try the states one by one. Tests solve panels with cycles of 2^30 and more, and test/composite_states_are_quick.stet fails if a 100 by 100 board with one number of states takes 10 seconds.
+- That the numbering of the indicators and the order of the switches make little difference to the time and memory, and that a few cheap, wide switches add little. The scripts in test/ limit both for the five panels in the table above, and for panels of those kinds that are drawn at random. test/same_time_in_any_indicator_order.stet times four more shapes, with two states.
 - The text of each refusal.
 
 The tests compare the answers with a solver that tries every list of presses, on small puzzles and on ones of 700 switches that are joined from those, with prime, composite and mixed states. Budgets are compared on the small ones. The tests also check the published answers for Lights Out.

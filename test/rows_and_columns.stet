@@ -1,7 +1,7 @@
 // Checks that Lights Out with cheaper switches for whole lines is quick in any numbering.
 
 import ./support/limits { Limit }
-import ./support/puzzle { Order, Puzzle, power }
+import ./support/workload { Order, Workload, power }
 import ./support/wiring { grid, line }
 
 fn check_board(side: Size, has_rows: Bool, limit: Limit) {
@@ -9,10 +9,10 @@ fn check_board(side: Size, has_rows: Bool, limit: Limit) {
   columns = List.filled_by(side, x => line(x, side, spacing: side, cost: 1))
   lines = if has_rows { rows + columns } else { columns }
   name = "a board of side {side} with {lines.size} cheap lines"
-  board = Puzzle.of_one_press(name, List.filled(side * side, 2), grid(side, cost: 2) + lines)
+  board = Workload.of_one_press(name, List.filled(side * side, 2), grid(side, cost: 2) + lines)
   for numbering in [Order.forward, :reversed, :shuffled] {
-    puzzle = board.arranged(numbering, listing: :forward)
-    puzzle.check(puzzle.needed_within(limit, solutions: power(2, lines.size)).is_empty())
+    workload = board.arranged(numbering, listing: :forward)
+    workload.check(workload.needed_within(limit, solutions: power(2, lines.size)).is_empty())
   }
 }
 

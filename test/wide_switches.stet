@@ -4,7 +4,7 @@
 import random
 import toggles { Switch }
 import ./support/limits { Limit }
-import ./support/puzzle { Order, Puzzle, pick }
+import ./support/workload { Order, Workload, pick }
 import ./support/wiring { grid, line, singles }
 
 const side = 100
@@ -34,7 +34,7 @@ fn Pricing.cost(self, switch: Size, edit rng: random.Rng) -> Int {
   }
 }
 
-fn draw(shape: Shape, pricing: Pricing, edit rng: random.Rng) -> Puzzle {
+fn draw(shape: Shape, pricing: Pricing, edit rng: random.Rng) -> Workload {
   var switches = shape.switches()
   for number, edit switch in switches { switch.cost = pricing.cost(number, edit rng) }
   for _ in 0..rng.between(1, 8) {
@@ -44,7 +44,7 @@ fn draw(shape: Shape, pricing: Pricing, edit rng: random.Rng) -> Puzzle {
   }
 
   states = List.filled_by(lamps, _ => if shape == :dials { rng.between(2, 4) } else { 2 })
-  Puzzle.of_one_press("{shape.name}, {pricing.name}", states, switches)
+  Workload.of_one_press("{shape.name}, {pricing.name}", states, switches)
 }
 
 fn main() {
@@ -52,8 +52,8 @@ fn main() {
   for shape in Shape.all {
     for pricing in Pricing.all {
       for numbering in Order.all {
-        puzzle = draw(shape, pricing, edit rng).arranged(numbering, pick(Order.all, edit rng))
-        puzzle.check(puzzle.solve_within(limit, max_steps: 0) is not :impossible(_))
+        workload = draw(shape, pricing, edit rng).arranged(numbering, pick(Order.all, edit rng))
+        workload.check(workload.solve_within(limit, max_steps: 0) is not :impossible(_))
       }
     }
   }

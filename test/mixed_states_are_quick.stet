@@ -2,32 +2,33 @@
 
 import big
 import ./support/limits { Limit }
-import ./support/puzzle { Order, Puzzle, power }
+import ./support/workload { Order, Workload, power }
 import ./support/wiring { grid }
 
-fn checkerboard(side: Size, odd_states: Int) -> Puzzle {
+fn checkerboard(side: Size, odd_states: Int) -> Workload {
   states = List.filled_by(side * side, cell => [2, odd_states][(cell % side + cell / side) % 2])
-  Puzzle.of_one_press("side {side}, with 2 and {odd_states} states", states, grid(side))
+  Workload.of_one_press("side {side}, with 2 and {odd_states} states", states, grid(side))
 }
 
-fn speckled(side: Size) -> Puzzle {
+fn speckled(side: Size) -> Workload {
   var number = 1
   states = List.filled_by(side * side, _ => {
     number = number * 48_271 % ((1 << 31) - 1)
     [2, 4, 6][number % 3]
   })
 
-  Puzzle.of_one_press("side {side}, with 2, 4 and 6 states", states, grid(side))
+  Workload.of_one_press("side {side}, with 2, 4 and 6 states", states, grid(side))
 }
 
 // No switch is needed but perhaps the corner's, which is the one that flips just the target.
-fn check_board(board: Puzzle, solutions: big.Nat, needs_corner: Bool, limit: Limit) {
+fn check_board(board: Workload, solutions: big.Nat, needs_corner: Bool, limit: Limit) {
   for numbering in [Order.forward, :shuffled] {
     for listing in [Order.forward, :reversed, :shuffled] {
-      puzzle = board.arranged(numbering, listing)
-      needed = puzzle.needed_within(limit, solutions)
-      readings = needed.map(switch => switch.effects.map(effect => puzzle.target[effect.indicator]))
-      puzzle.check(if needs_corner { readings == [[1, 1, 1]] } else { needed.is_empty() })
+      workload = board.arranged(numbering, listing)
+      needed = workload.needed_within(limit, solutions)
+      readings =
+        needed.map(switch => switch.effects.map(effect => workload.target[effect.indicator]))
+      workload.check(if needs_corner { readings == [[1, 1, 1]] } else { needed.is_empty() })
     }
   }
 }

@@ -4,7 +4,7 @@
 import random
 import toggles { Switch }
 import ./support/limits { Limit, check_times_are_close, measure }
-import ./support/puzzle { Order, Puzzle, pick }
+import ./support/workload { Order, Workload, pick }
 import ./support/wiring { grid, line }
 
 // The hardest takes about 0.5 s and 70 MB.
@@ -21,17 +21,17 @@ fn Pattern.is_marked(self, x: Int, y: Int, edit rng: random.Rng) -> Bool {
   }
 }
 
-fn mixed_board(pattern: Pattern, kinds: [Int], edit rng: random.Rng) -> Puzzle {
+fn mixed_board(pattern: Pattern, kinds: [Int], edit rng: random.Rng) -> Workload {
   side = rng.between(55, 70)
   states = List.filled_by(side * side, cell => {
     kinds[Int(pattern.is_marked(cell % side, cell / side, edit rng))]
   })
 
-  Puzzle.of_one_press("side {side}, {pattern.name} with {kinds} states", states, grid(side))
+  Workload.of_one_press("side {side}, {pattern.name} with {kinds} states", states, grid(side))
 }
 
 // Each switch flips two neighbors.
-fn dominoes(width: Size, height: Size) -> Puzzle {
+fn dominoes(width: Size, height: Size) -> Workload {
   cells = width * height
   var switches = List<Switch>()
   for cell in 0..cells {
@@ -39,13 +39,13 @@ fn dominoes(width: Size, height: Size) -> Puzzle {
     if cell + width < cells { switches.push(line(cell, 2, spacing: width, cost: 1)) }
   }
 
-  Puzzle.of_one_press("dominoes on {width} by {height}", List.filled(cells, 2), switches)
+  Workload.of_one_press("dominoes on {width} by {height}", List.filled(cells, 2), switches)
 }
 
-fn check_orders(board: Puzzle, edit rng: random.Rng) {
+fn check_orders(board: Workload, edit rng: random.Rng) {
   runs = Order.all.map(listing => {
-    puzzle = board.arranged(pick(Order.all, edit rng), listing)
-    (outcome, used) = measure(() => puzzle.solve_within(limit, max_steps: 0))
+    workload = board.arranged(pick(Order.all, edit rng), listing)
+    (outcome, used) = measure(() => workload.solve_within(limit, max_steps: 0))
     solution = match outcome {
       :best_found(found) => found
       // This takes no steps if no move has that press.

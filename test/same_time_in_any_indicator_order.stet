@@ -3,7 +3,7 @@
 import random
 import toggles { Panel, Switch }
 import ./support/limits { check_times_are_close, measure }
-import ./support/puzzle { Order }
+import ./support/workload { Order }
 
 const side = 100
 const lights = side * side

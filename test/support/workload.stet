@@ -1,4 +1,4 @@
-// Large puzzles for the scripts, and limits on what solving them may take.
+// Large puzzles for the scripts to rearrange, and to solve within a limit.
 
 import big
 import random
@@ -6,10 +6,10 @@ import toggles { Outcome, Panel, Switch }
 import ./limits { Fault, Limit }
 import ./wiring { renumbered }
 
-// Every reading starts at 0.
-pub data Puzzle { name: Text, states: List<Int>, switches: List<Switch>, target: List<Int> }
+// A puzzle with a name for its reports. Every reading starts at 0.
+pub data Workload { name: Text, states: List<Int>, switches: List<Switch>, target: List<Int> }
 
-pub fn Puzzle.solve_within(
+pub fn Workload.solve_within(
   self,
   limit: Limit,
   max_steps: Int = toggles.default_max_steps,
@@ -22,14 +22,14 @@ pub fn Puzzle.solve_within(
   )
 }
 
-pub fn Puzzle.check(self, is_right: Bool) {
+pub fn Workload.check(self, is_right: Bool) {
   if not is_right { fail Fault { report: "{@name}: the answer is wrong" } }
 }
 
 // The target is what one press of the first switch gives.
-pub fn Puzzle.of_one_press(name: Str, states: [Int], switches: [Switch]) -> Puzzle {
+pub fn Workload.of_one_press(name: Str, states: [Int], switches: [Switch]) -> Workload {
   target = Panel.mixed(states, switches[..1]).press(List.filled(states.size, 0), [1])
-  Puzzle { name, states, switches, target }
+  Workload { name, states, switches, target }
 }
 
 pub type Order = forward | reversed | shuffled | evens_first
@@ -48,7 +48,7 @@ pub fn Order.numbers(self, count: Size, edit rng: random.Rng) -> List<Int> {
 }
 
 // Returns the same puzzle, with its indicators renumbered and its switches listed in another order.
-pub fn Puzzle.arranged(self, numbering: Order, listing: Order) -> Puzzle {
+pub fn Workload.arranged(self, numbering: Order, listing: Order) -> Workload {
   var rng = random.new(@switches.size), states = copy @states, target = copy @target
   numbers = numbering.numbers(@states.size, edit rng)
   for indicator, number in numbers {
@@ -58,11 +58,11 @@ pub fn Puzzle.arranged(self, numbering: Order, listing: Order) -> Puzzle {
   listed = listing.numbers(@switches.size, edit rng).map(number => @switches[number])
   switches = renumbered(listed, numbers)
   name = "{@name}, numbered {numbering.name} and listed {listing.name}"
-  Puzzle { name, states, switches, target }
+  Workload { name, states, switches, target }
 }
 
 // Solves it with no search, checks the presses and the count, and returns the needed switches.
-pub fn Puzzle.needed_within(self, limit: Limit, solutions: big.Nat) -> List<Switch> {
+pub fn Workload.needed_within(self, limit: Limit, solutions: big.Nat) -> List<Switch> {
   :best_found(solution) = @solve_within(limit, max_steps: 0) else panic("it has many solutions")
   start = List.filled(@states.size, 0)
   @check(Panel.mixed(@states, @switches).press(start, solution.presses) == @target)
