@@ -9,13 +9,15 @@ import big
 import ./solver/basis
 import ./solver/census
 import ./solver/elimination { Echelon }
+import ./solver/indicator_order {
+  Numbering, moves_carry_over, presses_carry_over, weights_carry_over,
+}
 import ./solver/matrix { Matrix, Term, amount_at, are_below, entry, inner }
 import ./solver/modular { Divisor, Modulus, Residue, vanishes }
-import ./solver/numbering { Numbering, moves_carry_over, presses_carry_over, weights_carry_over }
 import ./solver/period
 import ./solver/plan { Plan }
-import ./solver/schedule
 import ./solver/search
+import ./solver/switch_order
 
 // A limit on the search. One step is about a look at a switch's count, or a change to it, and this
 // many take a second or two, or up to 20 if a million switches are linked.
@@ -137,7 +139,7 @@ pub fn Panel.solve(
   excess = matrix.excess(from, to, @matrix.modulus)
   numbering = Numbering.new(@matrix, @costs)
   (renumbered, change) = (numbering.of_matrix(@matrix), numbering.of_terms(excess))
-  echelon = Echelon.new(renumbered, schedule.switch_order(renumbered, @costs))
+  echelon = Echelon.new(renumbered, switch_order.cheapest_first(renumbered, @costs))
   match echelon.undo(change) {
     :weights(found) => {
       restored = numbering.restore(found)

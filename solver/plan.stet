@@ -6,7 +6,7 @@ import ./basis { is_basis, is_harmless, is_move, touches }
 import ./elimination { Move }
 import ./matrix { Matrix, agree_on, amount_at, entry, inner }
 import ./modular { vanishes }
-import ./ordering
+import ./move_order
 
 // Once the search has decided on this move, no later one changes the switches that it `settles`.
 pub data Level { move: Move, settles: List<Size> }
@@ -24,7 +24,7 @@ pub fn Plan.new(matrix: Matrix, costs: [Int], take moves: List<Move>) -> Plan {
   claim never panics
   claim terminates
 
-  ordering.arrange(edit moves, costs)
+  move_order.arrange(edit moves, costs)
   if not basis.are_sound(matrix, moves) { panic("the elimination gave a bad move") }
   proof basis.order_is_ignored(matrix, old moves, moves)
   last_move = last_moves(moves, matrix.columns.size)

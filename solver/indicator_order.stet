@@ -1,8 +1,12 @@
 // Renumbers the indicators, so that the elimination stays sparse. It clears them from first to
 // last, so if one that many switches share came early, each of those would be mixed with all the
-// others. Any numbering gives the same presses and moves.
+// others.
+//
+// This is the first of the solver's three orders, and switch_order.stet works from the new numbers.
+// So although any numbering gives a right answer, it can change which presses or weights are found,
+// and what a cut-short answer costs.
 
-part proofs/numbering
+part proofs/indicator_order
 
 import ./basis { is_basis }
 import ./elimination { Move, is_order }

@@ -1,5 +1,9 @@
 // Puts the moves in an order that makes the search quick. Any order gives the right answer, so long
 // as a move stays ahead of those whose spares it presses.
+//
+// This is the last of the solver's three orders. The moves come from the elimination, in the
+// reverse of the order that switch_order.stet gave their spares, and plan.stet makes a level of
+// each.
 
 import ./basis { are_in_order, is_in_range, touches }
 import ./elimination { Move }

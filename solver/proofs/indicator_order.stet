@@ -1,7 +1,7 @@
 // Why what the elimination finds for a renumbered matrix is true of the original. Both have the
 // same rows, in different places.
 
-part of numbering
+part of indicator_order
 
 proof fn row_is_kept(numbering: Numbering, matrix: Matrix, renumbered: Matrix, index: Int) {
   require numbering.turns_matrix(matrix, renumbered), 0 <= index < matrix.height

@@ -1,6 +1,9 @@
 // Chooses the order in which the elimination takes the switches. Any order gives the right answer,
 // but a bad one takes quadratic memory, and the order that they were listed in can be a bad one.
 //
+// This is the second of the solver's three orders. It takes the matrix that indicator_order.stet
+// renumbered, and decides which switches are spare, and so which moves go to move_order.stet.
+//
 // The first answer and the moves are made from the switches that come early. Cheap ones give a
 // cheaper start, and among equals, those with few effects keep the moves short.
 //
@@ -20,7 +23,7 @@ const max_small_panel = 1 << 20
 // This is fixed, so that the same call always gives the same answer.
 const seed = 0x746f_6767_6c65
 
-pub fn switch_order(matrix: Matrix, costs: [Int]) -> List<Size> {
+pub fn cheapest_first(matrix: Matrix, costs: [Int]) -> List<Size> {
   proved require matrix.is_valid(), costs.size == matrix.columns.size
   claim is_order(result, costs.size)
   claim never panics
