@@ -44,10 +44,15 @@ fn sparsest_first(matrix: Matrix, costs: [Int]) -> List<Size> {
 
   // An indicator is queued again each time that its count falls. Once it's listed, its count is 0.
   var counts = switches.map(list => Size(list.size))
-  var queue =
-    Heap.of(List.filled_by(counts.size, at => (counts[at], Size(at), dearest[at])), is_sparser)
+  candidates = List.filled_by(counts.size, indicator => Candidate {
+    indicator,
+    count: counts[indicator],
+    dearest: dearest[indicator],
+  })
+
+  var queue = Heap.of(candidates, is_sparser)
   var order = List.filled(matrix.height, Size(0)), listed: Size = 0
-  while listed < order.size and queue.pop(is_sparser) is some((count, indicator, _)) {
+  while listed < order.size and queue.pop(is_sparser) is some(Candidate { indicator, count, .. }) {
     decreases queue.size + counts.sum()
 
     if count != counts[indicator] { continue }
@@ -57,15 +62,17 @@ fn sparsest_first(matrix: Matrix, costs: [Int]) -> List<Size> {
     spec work = queue.size + counts.sum()
     for switch in switches[indicator] {
       invariant queue.size + counts.sum() == work
-      invariant every queued in queue.items() { queued.1 < matrix.height }
+      invariant every candidate in queue.items() { candidate.indicator < matrix.height }
 
       if replace(edit is_left_out[switch], true) { continue }
       for term in matrix.columns[switch] {
         invariant queue.size + counts.sum() == work
 
-        if counts[term.index] == 0 { continue }
-        counts[term.index] -= 1
-        queue.push((counts[term.index], term.index, dearest[term.index]), is_sparser)
+        other = term.index
+        if counts[other] == 0 { continue }
+        counts[other] -= 1
+        sparser = Candidate { indicator: other, count: counts[other], dearest: dearest[other] }
+        queue.push(sparser, is_sparser)
       }
     }
   }
@@ -73,12 +80,19 @@ fn sparsest_first(matrix: Matrix, costs: [Int]) -> List<Size> {
   order
 }
 
-// An indicator's count, its number, and the cost of its dearest switch.
-type Queued = (Size, Size, Int)
+type Candidate {
+  indicator: Size,
+  count: Size,   // How many of its switches were left when it was queued.
+  dearest: Int,  // The cost of its dearest switch.
+}
 
 // A tie goes to the one with the dearer switch, which the elimination takes later. Otherwise what's
 // left of a wide switch could be passed on through all of them, from the cheapest to the dearest.
-fn is_sparser(a: Queued, b: Queued) -> Bool { (a.0, b.2, a.1) < (b.0, a.2, b.1) }
+fn is_sparser(a: Candidate, b: Candidate) -> Bool {
+  if a.count != b.count { return a.count < b.count }
+  if a.dearest != b.dearest { return a.dearest > b.dearest }
+  a.indicator < b.indicator
+}
 
 fn switches_by_indicator(matrix: Matrix) -> List<List<Size>> {
   proved require matrix.is_valid()

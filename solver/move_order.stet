@@ -22,11 +22,11 @@ pub fn arrange(edit moves: [Move], costs: [Int]) {
   claim never panics
   claim terminates
 
-  var rank = List.filled(costs.size, (0, false, 0))
+  var rank = List.filled(costs.size, MoveRank {})
   for set_number, set in linked_sets(moves, costs.size).sorted_by(set => set.size) {
-    for place, number in set {
+    for place_in_set, number in set {
       is_free = moves[number].presses.all(term => costs[term.index] == 0)
-      rank[moves[number].spare] = (set_number, is_free, place)
+      rank[moves[number].spare] = MoveRank { set_number, is_free, place_in_set }
     }
   }
 
@@ -34,11 +34,13 @@ pub fn arrange(edit moves: [Move], costs: [Int]) {
   moves.sort_by(move => rank[move.spare])
 }
 
-// A set's number, whether the move is free, and its place in the set.
-type Rank = (Int, Bool, Int)
+// The fields are compared in this order, and the lowest rank goes first.
+type MoveRank { set_number: Int = 0, is_free: Bool = false, place_in_set: Int = 0 }
+
+MoveRank is Ordered
 
 // Ranks each switch no earlier than the moves that press it. The sort keeps ties in order.
-fn pass_ranks_on(edit rank: [Rank], moves: [Move]) {
+fn pass_ranks_on(edit rank: [MoveRank], moves: [Move]) {
   proved require are_in_order(moves), every move in moves { is_in_range(move, rank.size) }
   claim every move in moves { is_passed_on(rank, move) }
   claim never panics
@@ -104,7 +106,7 @@ spec fn are_all_below(lists: [List<Size>], limit: Int) -> Bool {
 
 spec fn unseen(is_seen: [Bool]) -> Int { is_seen.count(seen => not seen) }
 
-spec fn is_passed_on(rank: [Rank], move: Move) -> Bool {
+spec fn is_passed_on(rank: [MoveRank], move: Move) -> Bool {
   is_in_range(move, rank.size)
     and every term in move.presses { rank[move.spare] <= rank[term.index] }
 }

@@ -23,13 +23,18 @@ const max_small_panel = 1 << 20
 // This is fixed, so that the same call always gives the same answer.
 const seed = 0x746f_6767_6c65
 
+// What's left of a cheaper switch may be the pivot where a leader starts. Each leader in a row
+// would then pass a copy of it on to the next, so one in this many is held back to cut the rows
+// short.
+const hold_back_one_in = 16
+
 pub fn cheapest_first(matrix: Matrix, costs: [Int]) -> List<Size> {
   proved require matrix.is_valid(), costs.size == matrix.columns.size
   claim is_order(result, costs.size)
   claim never panics
   claim terminates
 
-  var ranks = List.filled_by(costs.size, switch => Rank {
+  var ranks = List.filled_by(costs.size, switch => SwitchRank {
     cost: costs[switch],
     effects: matrix.columns[switch].size,
   })
@@ -39,11 +44,17 @@ pub fn cheapest_first(matrix: Matrix, costs: [Int]) -> List<Size> {
 }
 
 // The fields are compared in this order, and the lowest rank goes first.
-type Rank { cost: Int, is_late: Bool = false, effects: Size, place: Int = 0 }
+type SwitchRank {
+  cost: Int,
+  is_late: Bool = false,  // It isn't a leader, or it was held back.
+  effects: Size,
+  is_in_second_half: Bool = false,
+  distance: Int = 0,  // How far its start is from the first indicator, or if it's late, the last.
+}
 
-Rank is Ordered
+SwitchRank is Ordered
 
-fn rank_by_shape(edit ranks: [Rank], matrix: Matrix) {
+fn rank_by_shape(edit ranks: [SwitchRank], matrix: Matrix) {
   proved require matrix.is_valid(), ranks.size == matrix.columns.size
   claim never panics
 
@@ -52,22 +63,23 @@ fn rank_by_shape(edit ranks: [Rank], matrix: Matrix) {
   lowest_cost = ranks.min_by(rank => rank.cost)?.cost
   for switch, edit rank in ranks {
     start = start_of(matrix.columns[switch]) else continue
-
-    // What's left of a cheaper switch may be the pivot where a leader starts. Each leader in a row
-    // would then pass a copy of it on to the next, so a few are held back to cut the rows short.
-    is_held_back = rank.cost != lowest_cost and rng.next() % 16 == 0
+    is_held_back = rank.cost != lowest_cost and rng.next() % hold_back_one_in == 0
     rank.is_late = leaders[start] != switch or is_held_back
-
-    // The leaders go forward, in two random halves. That keeps a mixed board's moves near their
-    // spares. One pass makes them cross the board, and a full shuffle is slower to eliminate.
-    rank.place = if rank.is_late { -start } else { start + matrix.height * Int(rng.next() % 2) }
+    if rank.is_late {
+      rank.distance = matrix.height - 1 - start
+    } else {
+      // The leaders go forward, in two random halves. That keeps a mixed board's moves near their
+      // spares. One pass makes them cross the board, and a full shuffle is slower to eliminate.
+      rank.is_in_second_half = rng.next() % 2 == 1
+      rank.distance = start
+    }
   }
 }
 
 // Returns the switch with the lowest rank that starts at each indicator. Ties are broken at random,
 // since the same choice all over a board would join its cells in long lines for the moves to
 // follow.
-fn leaders_of(matrix: Matrix, ranks: [Rank], edit rng: random.Rng) -> List<Size?> {
+fn leaders_of(matrix: Matrix, ranks: [SwitchRank], edit rng: random.Rng) -> List<Size?> {
   proved require matrix.is_valid(), ranks.size == matrix.columns.size
   claim result.size == matrix.height
   claim never panics
