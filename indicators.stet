@@ -85,7 +85,7 @@ fn Indicators.scaled(self, indicator: Size, number: Int) -> Residue {
 }
 
 // This turns the caller's readings into the solver's, and the solver's weights into the caller's.
-fn Indicators.all_scaled(self, numbers: [Residue]) -> List<Residue> {
+fn Indicators.all_scaled(self, numbers: [Int]) -> List<Residue> {
   proved require numbers.size == @count
   claim @scales_all(numbers, result)
   claim never panics

@@ -186,52 +186,56 @@ pub fn Panel.press(self, start: [Int], presses: [Int]) -> List<Int> fails InputE
     == (@accepts(start) and presses.size == @costs.size and are_below(presses, @cycle()))
   claim if succeeds { @accepts(result) and @leads_to(start, presses, result) }
   claim if fails error {
-    @is_fault_of(error, :start, start, @matrix.height)
+    @is_fault_of(error, :start, start, @indicators.count)
       or @is_fault_of(error, :presses, presses, @costs.size)
   }
 
   claim never panics
   claim terminates
 
-  @readings_after(@residues(:start, start), @residues(:presses, presses))
+  @check_readings(:start, start)
+  @readings_after(start, @checked_presses(presses))
 }
 
-fn Panel.readings_after(self, start: [Residue], presses: [Residue]) -> List<Int> {
+fn Panel.readings_after(self, start: [Int], presses: [Residue]) -> List<Int> {
   proved require start.size == @indicators.count, presses.size == @costs.size
   claim @accepts(result) and @leads_to(start, presses, result)
   claim never panics
 
-  from = @indicators.all_scaled(start)
-  to = @matrix.apply(from, presses)
-  readings = @indicators.all_unscaled(to)
-  proof readings_are_unscaled(self, start, from, presses, to, readings)
+  scaled_start = @indicators.all_scaled(start)
+  scaled_readings = @matrix.apply(scaled_start, presses)
+  readings = @indicators.all_unscaled(scaled_readings)
+  proof readings_are_unscaled(self, start, scaled_start, presses, scaled_readings, readings)
   readings
 }
 
-fn Panel.residues(self, input: Input, values: [Int]) -> List<Residue> fails InputError {
-  claim succeeds
-    == if input == :presses {
-      values.size == @costs.size and are_below(values, @cycle())
-    } else {
-      @accepts(values)
-    }
+fn Panel.check_readings(self, input: Input, readings: [Int]) fails InputError {
+  proved require input is :start | :target
+  claim succeeds == @accepts(readings)
+  claim if fails error { @is_fault_of(error, input, readings, @indicators.count) }
 
-  claim if succeeds { result == values }
-  claim if fails error {
-    @is_fault_of(error, input, values, if input == :presses { @costs.size } else { @matrix.height })
+  check_size(input, readings.size, expected: @indicators.count)
+  for index, value in readings {
+    check_range(input, index, value, @indicators.states_of(index))
   }
+}
 
-  expected = if input == :presses { @costs.size } else { @indicators.count }
-  if values.size != expected {
-    fail :wrong_size(WrongSize { input, size: values.size, expected })
-  }
+fn Panel.checked_presses(self, presses: [Int]) -> List<Residue> fails InputError {
+  claim succeeds == (presses.size == @costs.size and are_below(presses, @cycle()))
+  claim if succeeds { result == presses }
+  claim if fails error { @is_fault_of(error, :presses, presses, @costs.size) }
 
-  for index, value in values {
-    limit = if input == :presses { @indicators.cycle } else { @indicators.states_of(index) }
-    if not (0 <= value < limit) { fail :out_of_range(OutOfRange { input, index, value }) }
-  }
+  check_size(:presses, presses.size, expected: @costs.size)
+  for index, value in presses { check_range(:presses, index, value, @cycle()) }
+  presses.map(count => Residue(count))
+}
 
-  values.map(value => Residue(value))
+fn check_size(input: Input, size: Size, expected: Size) fails InputError {
+  if size != expected { fail :wrong_size(WrongSize { input, size, expected }) }
+}
+
+fn check_range(input: Input, index: Size, value: Int, limit: Int) fails InputError {
+  if not (0 <= value < limit) { fail :out_of_range(OutOfRange { input, index, value }) }
 }
 
 // The claims are written in terms of these definitions, which are never compiled.
@@ -321,7 +325,7 @@ pub spec fn Panel.is_described_by_mixed(self, states: [Int], switches: [Switch])
 }
 
 pub spec fn Panel.states_of(self, indicator: Int) -> Int {
-  if @indicators.states is some(states) { entry(states, indicator) } else { @indicators.cycle }
+  if @indicators.states is some(states) { entry(states, indicator) } else { @cycle() }
 }
 
 // Whether there's a reading for each indicator, and each is one of that indicator's states.
@@ -341,7 +345,7 @@ spec fn Panel.is_idle(self, switch: Int, presses: Int) -> Bool {
 }
 
 pub spec fn Panel.is_period(self, switch: Int, period: Int) -> Bool {
-  if @is_idle(switch, 1) { return period == @indicators.cycle }
+  if @is_idle(switch, 1) { return period == @cycle() }
   period > 0
     and @is_idle(switch, period)
     and every fewer in 1..period { not @is_idle(switch, fewer) }

@@ -63,8 +63,8 @@ pub fn Panel.solve(
 ) -> Outcome fails InputError {
   claim succeeds == (@accepts(start) and @accepts(target) and max_steps >= 0 and budget >= 0)
   claim if fails error {
-    @is_fault_of(error, :start, start, @matrix.height)
-      or @is_fault_of(error, :target, target, @matrix.height)
+    @is_fault_of(error, :start, start, @indicators.count)
+      or @is_fault_of(error, :target, target, @indicators.count)
       or (error == :negative_max_steps(max_steps) and max_steps < 0)
       or (error == :negative_budget(budget) and budget < 0)
   }
@@ -131,12 +131,13 @@ pub fn Panel.solve(
     search.cheapest returned search.Found { steps_left: 0, .. }
   }
 
-  (first, last) = (@residues(:start, start), @residues(:target, target))
+  @check_readings(:start, start)
+  @check_readings(:target, target)
   if max_steps < 0 { fail :negative_max_steps(max_steps) }
   if budget < 0 { fail :negative_budget(budget) }
 
-  (from, to) = (@indicators.all_scaled(first), @indicators.all_scaled(last))
-  excess = matrix.excess(from, to, @matrix.modulus)
+  (scaled_start, scaled_target) = (@indicators.all_scaled(start), @indicators.all_scaled(target))
+  excess = matrix.excess(scaled_start, scaled_target, @cycle())
   numbering = Numbering.new(@matrix, @costs)
   (renumbered, change) = (numbering.of_matrix(@matrix), numbering.of_terms(excess))
   echelon = Echelon.new(renumbered, switch_order.cheapest_first(renumbered, @costs))
@@ -145,26 +146,28 @@ pub fn Panel.solve(
       restored = numbering.restore(found)
       weights = @indicators.all_scaled(restored)
       proof weights_carry_over(numbering, @matrix, renumbered, excess, change, found)
-      proof matrix.sums_differ(from, to, excess, restored, @matrix.modulus)
-      proof weights_are_scaled(self, first, from, last, to, restored, weights)
+      proof matrix.sums_differ(scaled_start, scaled_target, excess, restored, @cycle())
+      proof weights_are_scaled(self, start, scaled_start, target, scaled_target, restored, weights)
       if not @matrix.conserves(restored) { panic("a switch changes the weighted sum") }
-      :impossible(@checked_obstacle(first, last, weights))
+      :impossible(@checked_obstacle(start, target, weights))
     }
     :presses(terms) => {
       var presses = List.filled(@costs.size, Residue(0))
       spec zeros = presses
       @matrix.add_presses(edit presses, terms, 1)
       proof presses_carry_over(numbering, @matrix, renumbered, excess, change, terms)
-      proof matrix.undoing_reaches(@matrix, from, to, excess, terms, zeros, presses)
-      proof solution_is_unscaled(self, start, from, target, to, presses)
-      @check_presses(first, last, presses)
+      proof matrix.undoing_reaches(
+        @matrix, scaled_start, scaled_target, excess, terms, zeros, presses,
+      )
+      proof solution_is_unscaled(self, start, scaled_start, target, scaled_target, presses)
+      @check_presses(start, target, presses)
       moves = echelon.moves()
       proof moves_carry_over(numbering, @matrix, renumbered, moves)
       plan = Plan.new(@matrix, @costs, moves)
-      proof matrix.solutions_are_alike(@matrix, from, presses, to)
+      proof matrix.solutions_are_alike(@matrix, scaled_start, presses, scaled_target)
       found = search.cheapest(plan, @matrix, @costs, presses, max_steps)
-      proof solution_is_unscaled(self, start, from, target, to, found.presses)
-      solution = @checked_solution(first, last, found.presses, plan)
+      proof solution_is_unscaled(self, start, scaled_start, target, scaled_target, found.presses)
+      solution = @checked_solution(start, target, found.presses, plan)
       outcome_of(solution, found.is_finished, budget)
     }
   }
@@ -183,24 +186,19 @@ fn outcome_of(take solution: Solution, is_finished: Bool, budget: Int) -> Outcom
   }
 }
 
-fn Panel.checked_obstacle(
-  self,
-  start: [Residue],
-  target: [Residue],
-  weights: [Residue],
-) -> Obstacle {
+fn Panel.checked_obstacle(self, start: [Int], target: [Int], weights: [Residue]) -> Obstacle {
   proved require @accepts(start), @accepts(target)
   proved require @rules_out(weights, start, target)
   claim never panics
   claim @is_obstacle(result, start, target)
 
-  start_sum = matrix.weigh_all(start, weights, @matrix.modulus)
-  target_sum = matrix.weigh_all(target, weights, @matrix.modulus)
+  start_sum = matrix.weigh_all(start, weights, @cycle())
+  target_sum = matrix.weigh_all(target, weights, @cycle())
   if start_sum == target_sum { panic("the weights don't rule out the target") }
   Obstacle { weights: copy weights, start_sum, target_sum }
 }
 
-fn Panel.check_presses(self, start: [Residue], target: [Residue], presses: [Residue]) {
+fn Panel.check_presses(self, start: [Int], target: [Int], presses: [Residue]) {
   proved require @accepts(start), @accepts(target), @reaches(start, presses, target)
   claim never panics
 
@@ -212,8 +210,8 @@ fn Panel.check_presses(self, start: [Residue], target: [Residue], presses: [Resi
 
 fn Panel.checked_solution(
   self,
-  start: [Residue],
-  target: [Residue],
+  start: [Int],
+  target: [Int],
   presses: [Residue],
   plan: Plan,
 ) -> Solution {
@@ -227,7 +225,7 @@ fn Panel.checked_solution(
   @check_presses(start, target, presses)
   var cost = 0
   for switch, count in presses {
-    invariant 0 <= cost <= (@matrix.modulus - 1) * @costs[..switch].sum()
+    invariant 0 <= cost <= (@cycle() - 1) * @costs[..switch].sum()
 
     prove @costs[..switch + 1].sum() <= @costs.sum()
     cost += count * @costs[switch]
@@ -254,14 +252,14 @@ pub spec fn Outcome.solution(self) -> Solution? {
 pub spec fn Panel.is_obstacle(self, obstacle: Obstacle, start: [Int], target: [Int]) -> Bool {
   weights = obstacle.weights
   @rules_out(weights, start, target)
-    and obstacle.start_sum == inner(start, weights, start.size) % @indicators.cycle
-    and obstacle.target_sum == inner(target, weights, target.size) % @indicators.cycle
+    and obstacle.start_sum == inner(start, weights, start.size) % @cycle()
+    and obstacle.target_sum == inner(target, weights, target.size) % @cycle()
 }
 
 // Whether no press or wrap changes this weighted sum, and it differs between the start and the
 // target.
 spec fn Panel.rules_out(self, weights: [Int], start: [Int], target: [Int]) -> Bool {
-  cycle = @indicators.cycle
+  cycle = @cycle()
   weights.size == @indicators.count
     and are_below(weights, cycle)
     and (every i, weight in weights { vanishes(weight * @states_of(i), cycle) })

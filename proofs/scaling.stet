@@ -91,11 +91,11 @@ proof fn idle_together(panel: Panel, switch: Size, presses: Int) {
   require switch < panel.costs.size
 
   spec column = panel.matrix.columns[switch]
-  claim panel.is_idle(switch, presses) == period.is_idle(column, presses, panel.indicators.cycle)
+  claim panel.is_idle(switch, presses) == period.is_idle(column, presses, panel.cycle())
 
   prove every i in 0..panel.indicators.count {
     vanishes(presses * entry(panel.row(i), switch), panel.states_of(i))
-      == vanishes(presses * amount_at(column, i), panel.indicators.cycle)
+      == vanishes(presses * amount_at(column, i), panel.cycle())
   } by {
     steps_are_scaled(panel.indicators, panel.switches[switch].effects, column, i)
     wrap_together(
@@ -111,7 +111,7 @@ proof fn period_is_unscaled(panel: Panel, switch: Size) {
   require switch < panel.costs.size
   claim panel.is_period(switch, panel.matrix.periods[switch])
 
-  (column, cycle) = (panel.matrix.columns[switch], panel.indicators.cycle)
+  (column, cycle) = (panel.matrix.columns[switch], panel.cycle())
   prove period.is_period(panel.matrix.periods[switch], column, cycle)
   prove every presses: Int {
     panel.is_idle(switch, presses) == period.is_idle(column, presses, cycle)
@@ -135,22 +135,25 @@ proof fn reading_is_unscaled(indicators: Indicators, i: Int, number: Int, scaled
 proof fn readings_are_unscaled(
   panel: Panel,
   start: [Int],
-  from: [Int],
+  scaled_start: [Int],
   presses: [Int],
-  to: [Residue],
+  scaled_readings: [Residue],
   readings: [Int],
 ) {
   spec indicators = panel.indicators
 
-  require indicators.scales_all(start, from),
-    to.size == from.size,
-    readings.size == to.size,
-    are_below(to, indicators.cycle)
-  require every i in 0..to.size {
-    vanishes(from[i] + panel.matrix.effect(presses, i) - to[i], indicators.cycle)
+  require indicators.scales_all(start, scaled_start),
+    scaled_readings.size == scaled_start.size,
+    readings.size == scaled_readings.size,
+    are_below(scaled_readings, indicators.cycle)
+  require every i in 0..scaled_readings.size {
+    vanishes(
+      scaled_start[i] + panel.matrix.effect(presses, i) - scaled_readings[i],
+      indicators.cycle,
+    )
   }
 
-  require every i, reading in readings { reading == to[i] / indicators.scale_of(i) }
+  require every i, reading in readings { reading == scaled_readings[i] / indicators.scale_of(i) }
 
   claim panel.accepts(readings) and panel.leads_to(start, presses, readings)
 
@@ -166,7 +169,7 @@ proof fn readings_are_unscaled(
       indicators,
       i,
       start[i] + inner(presses, panel.row(i), panel.costs.size),
-      to[i],
+      scaled_readings[i],
     )
   }
 }
@@ -174,13 +177,15 @@ proof fn readings_are_unscaled(
 proof fn reach_together(
   panel: Panel,
   start: [Int],
-  from: [Int],
+  scaled_start: [Int],
   target: [Int],
-  to: [Int],
+  scaled_target: [Int],
   presses: [Int],
 ) {
-  require panel.indicators.scales_all(start, from), panel.indicators.scales_all(target, to)
-  claim panel.reaches(start, presses, target) == panel.matrix.reaches(from, presses, to)
+  require panel.indicators.scales_all(start, scaled_start),
+    panel.indicators.scales_all(target, scaled_target)
+  claim panel.reaches(start, presses, target)
+    == panel.matrix.reaches(scaled_start, presses, scaled_target)
 
   prove every i in 0..panel.indicators.count {
     vanishes(
@@ -188,18 +193,18 @@ proof fn reach_together(
       panel.states_of(i),
     )
       == vanishes(
-        entry(from, i) + panel.matrix.effect(presses, i) - entry(to, i),
+        entry(scaled_start, i) + panel.matrix.effect(presses, i) - entry(scaled_target, i),
         panel.matrix.modulus,
       )
   } by {
     effect_is_scaled(panel, presses, i, panel.costs.size)
-    prove panel.indicators.scales(i, start[i], from[i])
-      and panel.indicators.scales(i, target[i], to[i])
+    prove panel.indicators.scales(i, start[i], scaled_start[i])
+      and panel.indicators.scales(i, target[i], scaled_target[i])
     wrap_together(
       panel.indicators,
       i,
       start[i] + inner(presses, panel.row(i), panel.costs.size) - target[i],
-      from[i] + panel.matrix.effect(presses, i) - to[i],
+      scaled_start[i] + panel.matrix.effect(presses, i) - scaled_target[i],
     )
   }
 }
@@ -209,17 +214,27 @@ proof fn steps_weigh_the_same(
   indicators: Indicators,
   effects: [Effect],
   column: [Term],
-  found: [Int],
+  solver_weights: [Int],
   weights: [Int],
 ) {
-  require indicators.scales_effects(effects, column), indicators.scales_all(found, weights)
-  claim vanishes(weighted_steps(effects, weights) - matrix.dot(column, found), indicators.cycle)
+  require indicators.scales_effects(effects, column), indicators.scales_all(solver_weights, weights)
+  claim vanishes(
+    weighted_steps(effects, weights) - matrix.dot(column, solver_weights),
+    indicators.cycle,
+  )
 
   last = effects.size - 1
   if last >= 0 {
-    steps_weigh_the_same(indicators, effects[..last], column[..last], found, weights)
+    steps_weigh_the_same(indicators, effects[..last], column[..last], solver_weights, weights)
     i = effects[last].indicator
-    scale_moves_over(indicators, i, effects[last].steps, column[last].amount, found[i], weights[i])
+    scale_moves_over(
+      indicators,
+      i,
+      effects[last].steps,
+      column[last].amount,
+      solver_weights[i],
+      weights[i],
+    )
   }
 }
 
@@ -227,19 +242,29 @@ proof fn readings_weigh_the_same(
   indicators: Indicators,
   readings: [Int],
   scaled: [Int],
-  found: [Int],
+  solver_weights: [Int],
   weights: [Int],
   size: Int,
 ) {
   require indicators.scales_all(readings, scaled),
-    indicators.scales_all(found, weights),
+    indicators.scales_all(solver_weights, weights),
     size <= indicators.count
-  claim vanishes(inner(readings, weights, size) - inner(scaled, found, size), indicators.cycle)
+  claim vanishes(
+    inner(readings, weights, size) - inner(scaled, solver_weights, size),
+    indicators.cycle,
+  )
 
   last = size - 1
   if last >= 0 {
-    readings_weigh_the_same(indicators, readings, scaled, found, weights, last)
-    scale_moves_over(indicators, last, readings[last], scaled[last], found[last], weights[last])
+    readings_weigh_the_same(indicators, readings, scaled, solver_weights, weights, last)
+    scale_moves_over(
+      indicators,
+      last,
+      readings[last],
+      scaled[last],
+      solver_weights[last],
+      weights[last],
+    )
   }
 }
 
@@ -259,34 +284,41 @@ proof fn scale_moves_over(
 proof fn weights_are_scaled(
   panel: Panel,
   start: [Residue],
-  from: [Residue],
+  scaled_start: [Residue],
   target: [Residue],
-  to: [Residue],
-  found: [Residue],
+  scaled_target: [Residue],
+  solver_weights: [Residue],
   weights: [Residue],
 ) {
-  spec (indicators, cycle, size) =
-    (panel.indicators, panel.indicators.cycle, panel.indicators.count)
+  spec (indicators, cycle, size) = (panel.indicators, panel.cycle(), panel.indicators.count)
 
-  require indicators.scales_all(start, from),
-    indicators.scales_all(target, to),
-    indicators.scales_all(found, weights)
-  require every column in panel.matrix.columns { vanishes(matrix.dot(column, found), cycle) }
-  require not vanishes(inner(from, found, size) - inner(to, found, size), cycle)
+  require indicators.scales_all(start, scaled_start),
+    indicators.scales_all(target, scaled_target),
+    indicators.scales_all(solver_weights, weights)
+  require every column in panel.matrix.columns {
+    vanishes(matrix.dot(column, solver_weights), cycle)
+  }
+
+  require not vanishes(
+    inner(scaled_start, solver_weights, size) - inner(scaled_target, solver_weights, size),
+    cycle,
+  )
 
   claim panel.rules_out(weights, start, target)
   claim every presses: List<Int> { not panel.reaches(start, presses, target) } by {
-    reach_together(panel, start, from, target, to, presses)
-    if panel.matrix.reaches(from, presses, to) {
-      matrix.conserved_sum_is_kept(panel.matrix, from, presses, to, found)
+    reach_together(panel, start, scaled_start, target, scaled_target, presses)
+    if panel.matrix.reaches(scaled_start, presses, scaled_target) {
+      matrix.conserved_sum_is_kept(
+        panel.matrix, scaled_start, presses, scaled_target, solver_weights,
+      )
     }
   }
 
-  readings_weigh_the_same(indicators, start, from, found, weights, size)
-  readings_weigh_the_same(indicators, target, to, found, weights, size)
+  readings_weigh_the_same(indicators, start, scaled_start, solver_weights, weights, size)
+  readings_weigh_the_same(indicators, target, scaled_target, solver_weights, weights, size)
   modular.vanish_together(
     inner(start, weights, size) - inner(target, weights, size),
-    inner(from, found, size) - inner(to, found, size),
+    inner(scaled_start, solver_weights, size) - inner(scaled_target, solver_weights, size),
     cycle,
   )
   prove inner(start, weights, size) % cycle != inner(target, weights, size) % cycle
@@ -294,7 +326,7 @@ proof fn weights_are_scaled(
     wrap_together(
       indicators,
       i,
-      found[i] * indicators.states_of(i),
+      solver_weights[i] * indicators.states_of(i),
       weight * indicators.states_of(i),
     )
   }
@@ -302,6 +334,12 @@ proof fn weights_are_scaled(
   prove every number, switch in panel.switches {
     vanishes(weighted_steps(switch.effects, weights), cycle)
   } by {
-    steps_weigh_the_same(indicators, switch.effects, panel.matrix.columns[number], found, weights)
+    steps_weigh_the_same(
+      indicators,
+      switch.effects,
+      panel.matrix.columns[number],
+      solver_weights,
+      weights,
+    )
   }
 }

@@ -12,19 +12,20 @@ spec fn Panel.is_solved_by(self, presses: [Int], start: [Int], target: [Int]) ->
 proof fn solution_is_unscaled(
   panel: Panel,
   start: [Int],
-  from: [Int],
+  scaled_start: [Int],
   target: [Int],
-  to: [Int],
+  scaled_target: [Int],
   presses: [Int],
 ) {
-  require panel.indicators.scales_all(start, from), panel.indicators.scales_all(target, to)
-  require panel.matrix.reaches(from, presses, to)
+  require panel.indicators.scales_all(start, scaled_start),
+    panel.indicators.scales_all(target, scaled_target)
+  require panel.matrix.reaches(scaled_start, presses, scaled_target)
   claim panel.is_solved_by(presses, start, target)
 
   prove every other: List<Int> {
     panel.reaches(start, other, target) == panel.matrix.are_alike(other, presses)
   } by {
-    reach_together(panel, start, from, target, to, other)
+    reach_together(panel, start, scaled_start, target, scaled_target, other)
   }
 }
 

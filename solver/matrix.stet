@@ -134,8 +134,9 @@ pub fn weigh(terms: [Term], weights: [Residue], modulus: Modulus) -> Residue {
 }
 
 // Returns a dense vector's weighted sum.
-pub fn weigh_all(values: [Residue], weights: [Residue], modulus: Modulus) -> Residue {
+pub fn weigh_all(values: [Int], weights: [Residue], modulus: Modulus) -> Residue {
   require weights.size == values.size
+  proved require are_below(values, modulus)
   claim result == inner(values, weights, values.size) % modulus
 
   var sum: Residue = 0
