@@ -8,16 +8,12 @@ part indicators, panel, proofs/scaling, proofs/solution
 import big
 import ./solver/basis
 import ./solver/census
-import ./solver/elimination { Echelon }
-import ./solver/indicator_order {
-  Numbering, moves_carry_over, presses_carry_over, weights_carry_over,
-}
+import ./solver/equations { Solutions }
 import ./solver/matrix { Matrix, Term, amount_at, are_below, entry, inner }
 import ./solver/modular { Divisor, Modulus, Residue, vanishes }
 import ./solver/period
 import ./solver/plan { Plan }
 import ./solver/search
-import ./solver/switch_order
 
 // A limit on the search. One step is about a look at a switch's count, or a change to it, and this
 // many take a second or two, or up to 20 if a million switches are linked.
@@ -137,33 +133,17 @@ pub fn Panel.solve(
   if budget < 0 { fail :negative_budget(budget) }
 
   (scaled_start, scaled_target) = (@indicators.all_scaled(start), @indicators.all_scaled(target))
-  excess = matrix.excess(scaled_start, scaled_target, @cycle())
-  numbering = Numbering.new(@matrix, @costs)
-  (renumbered, change) = (numbering.of_matrix(@matrix), numbering.of_terms(excess))
-  echelon = Echelon.new(renumbered, switch_order.cheapest_first(renumbered, @costs))
-  match echelon.undo(change) {
-    :weights(found) => {
-      restored = numbering.restore(found)
-      weights = @indicators.all_scaled(restored)
-      proof weights_carry_over(numbering, @matrix, renumbered, excess, change, found)
-      proof matrix.sums_differ(scaled_start, scaled_target, excess, restored, @cycle())
-      proof weights_are_scaled(self, start, scaled_start, target, scaled_target, restored, weights)
-      if not @matrix.conserves(restored) { panic("a switch changes the weighted sum") }
+  match take equations.solve(@matrix, @costs, scaled_start, scaled_target) {
+    :weights(solver_weights) => {
+      weights = @indicators.all_scaled(solver_weights)
+      proof weights_are_scaled(
+        self, start, scaled_start, target, scaled_target, solver_weights, weights,
+      )
       :impossible(@checked_obstacle(start, target, weights))
     }
-    :presses(terms) => {
-      var presses = List.filled(@costs.size, Residue(0))
-      spec zeros = presses
-      @matrix.add_presses(edit presses, terms, 1)
-      proof presses_carry_over(numbering, @matrix, renumbered, excess, change, terms)
-      proof matrix.undoing_reaches(
-        @matrix, scaled_start, scaled_target, excess, terms, zeros, presses,
-      )
-      proof solution_is_unscaled(self, start, scaled_start, target, scaled_target, presses)
-      @check_presses(start, target, presses)
-      moves = echelon.moves()
-      proof moves_carry_over(numbering, @matrix, renumbered, moves)
+    :solutions(Solutions { presses, moves }) => {
       plan = Plan.new(@matrix, @costs, moves)
+      proof solution_is_unscaled(self, start, scaled_start, target, scaled_target, presses)
       proof matrix.solutions_are_alike(@matrix, scaled_start, presses, scaled_target)
       found = search.cheapest(plan, @matrix, @costs, presses, max_steps)
       proof solution_is_unscaled(self, start, scaled_start, target, scaled_target, found.presses)
@@ -186,6 +166,9 @@ fn outcome_of(take solution: Solution, is_finished: Bool, budget: Int) -> Outcom
   }
 }
 
+// The checks from here on are proved to pass. They let the tests catch a slip in the solver while
+// it's being changed, before it has been proved again.
+
 fn Panel.checked_obstacle(self, start: [Int], target: [Int], weights: [Residue]) -> Obstacle {
   proved require @accepts(start), @accepts(target)
   proved require @rules_out(weights, start, target)
@@ -198,7 +181,7 @@ fn Panel.checked_obstacle(self, start: [Int], target: [Int], weights: [Residue])
   Obstacle { weights: copy weights, start_sum, target_sum }
 }
 
-fn Panel.check_presses(self, start: [Int], target: [Int], presses: [Residue]) {
+fn Panel.confirm_reaches(self, start: [Int], target: [Int], presses: [Residue]) {
   proved require @accepts(start), @accepts(target), @reaches(start, presses, target)
   claim never panics
 
@@ -222,7 +205,7 @@ fn Panel.checked_solution(
   claim plan.levels.size == 0 or result.solution_count.value() > 1
   claim result.presses == presses and result.cost == @cost_of(presses)
 
-  @check_presses(start, target, presses)
+  @confirm_reaches(start, target, presses)
   var cost = 0
   for switch, count in presses {
     invariant 0 <= cost <= (@cycle() - 1) * @costs[..switch].sum()

@@ -283,9 +283,9 @@ proof fn scale_moves_over(
 // The solver's weights rule out the caller's target once they're scaled.
 proof fn weights_are_scaled(
   panel: Panel,
-  start: [Residue],
+  start: [Int],
   scaled_start: [Residue],
-  target: [Residue],
+  target: [Int],
   scaled_target: [Residue],
   solver_weights: [Residue],
   weights: [Residue],
@@ -295,14 +295,7 @@ proof fn weights_are_scaled(
   require indicators.scales_all(start, scaled_start),
     indicators.scales_all(target, scaled_target),
     indicators.scales_all(solver_weights, weights)
-  require every column in panel.matrix.columns {
-    vanishes(matrix.dot(column, solver_weights), cycle)
-  }
-
-  require not vanishes(
-    inner(scaled_start, solver_weights, size) - inner(scaled_target, solver_weights, size),
-    cycle,
-  )
+  require equations.rules_out(panel.matrix, solver_weights, scaled_start, scaled_target)
 
   claim panel.rules_out(weights, start, target)
   claim every presses: List<Int> { not panel.reaches(start, presses, target) } by {
