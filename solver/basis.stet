@@ -1,5 +1,9 @@
-// Checks the moves that the elimination found. They're proved to pass, so this is for the tests
-// to catch a slip while the elimination is being changed.
+// Defines a *basis*, which is a list of moves such that every solution is any other one plus a sum
+// of them. The elimination is proved to find one, and the plan, the search and the census rely on
+// it.
+//
+// It also checks the moves on every call that finds a solution. They're proved to pass, so the
+// check only fails if the solver has been changed and not yet proved again.
 
 part proofs/basis, proofs/counting
 

@@ -15,7 +15,7 @@ pub data Level { move: Move, settles: List<Size> }
 pub data Plan {
   levels: List<Level>,
   group_ends: List<Size>,
-  settled_by: List<Size?>,  // Each switch's level, or none if no move presses it.
+  settled_by: ProofOnly<List<Size?>>,  // Each switch's level, or none if no move presses it.
 }
 
 pub fn Plan.new(matrix: Matrix, costs: [Int], take moves: List<Move>) -> Plan {
@@ -27,9 +27,9 @@ pub fn Plan.new(matrix: Matrix, costs: [Int], take moves: List<Move>) -> Plan {
   move_order.arrange(edit moves, costs)
   if not basis.are_sound(matrix, moves) { panic("the elimination gave a bad move") }
   proof basis.order_is_ignored(matrix, old moves, moves)
-  last_move = last_moves(moves, matrix.columns.size)
-  group_ends = ends_of_groups(moves, last_move)
-  Plan { levels: levels_of(moves, last_move), group_ends, settled_by: last_move }
+  settled_by = settling_levels(moves, matrix.columns.size)
+  group_ends = ends_of_groups(moves, settled_by)
+  Plan { levels: levels_of(moves, settled_by), group_ends, settled_by: proof_only(settled_by) }
 }
 
 // Returns the number of a group's first level.
@@ -39,19 +39,19 @@ pub fn Plan.group_start(self, number: Size) -> Size {
   if number == 0 { 0 } else { @group_ends[number - 1] }
 }
 
-fn levels_of(take moves: List<Move>, last_move: [Size?]) -> List<Level> {
-  proved require are_last(last_move, moves)
+fn levels_of(take moves: List<Move>, settled_by: [Size?]) -> List<Level> {
+  proved require are_last(settled_by, moves)
   claim never panics
   claim result.map(level => level.move) == old moves
   claim every number, level in result {
-    level.settles == settled_at(last_move, number, last_move.size)
+    level.settles == settled_at(settled_by, number, settled_by.size)
   }
 
   var levels = List<Level>()
   for move in take moves { levels.push(Level { move, settles: [] }) }
-  for switch, last in last_move {
+  for switch, last in settled_by {
     invariant every number, level in levels {
-      level.settles == settled_at(last_move, number, switch)
+      level.settles == settled_at(settled_by, number, switch)
     }
 
     if last is some(number) { levels[number].settles.push(switch) }
@@ -60,32 +60,32 @@ fn levels_of(take moves: List<Move>, last_move: [Size?]) -> List<Level> {
   levels
 }
 
-// Returns the last move that presses each switch.
-fn last_moves(moves: [Move], switch_count: Size) -> List<Size?> {
+// Returns the level that settles each switch, which is that of the last move to press it.
+fn settling_levels(moves: [Move], switch_count: Size) -> List<Size?> {
   proved require every move in moves { basis.is_in_range(move, switch_count) }
   claim never panics
   claim result.size == switch_count and are_last(result, moves)
 
-  var last_move = List<Size?>.filled(switch_count, none)
+  var settled_by = List<Size?>.filled(switch_count, none)
   for number, move in moves {
-    for term in move.presses { last_move[term.index] = number }
+    for term in move.presses { settled_by[term.index] = number }
   }
 
-  last_move
+  settled_by
 }
 
 // A group ends wherever no later move presses a switch that the moves so far do.
-fn ends_of_groups(moves: [Move], last_move: [Size?]) -> List<Size> {
-  proved require are_last(last_move, moves)
-  claim are_ends(result, moves, last_move)
+fn ends_of_groups(moves: [Move], settled_by: [Size?]) -> List<Size> {
+  proved require are_last(settled_by, moves)
+  claim are_ends(result, moves, settled_by)
 
   var ends = List<Size>(), reach: Size = 0
   for number, move in moves {
     invariant (reach == 0 or reach < moves.size)
-      and are_settled_before(reach + 1, moves[..number], last_move)
+      and are_settled_before(reach + 1, moves[..number], settled_by)
 
     for term in move.presses {
-      if last_move[term.index] is some(last) { reach = max(reach, last) }
+      if settled_by[term.index] is some(last) { reach = max(reach, last) }
     }
 
     if reach <= number { ends.push(number + 1) }
@@ -109,47 +109,51 @@ pub spec fn Plan.suits(self, matrix: Matrix) -> Bool {
 }
 
 // Whether these are the last moves that press each switch.
-spec fn are_last(last_move: [Size?], moves: [Move]) -> Bool {
-  (every switch, last in last_move {
+spec fn are_last(settled_by: [Size?], moves: [Move]) -> Bool {
+  (every switch, last in settled_by {
     if last is some(number) { number < moves.size and touches(moves[number], switch) }
   })
     and every number, move in moves {
       every term in move.presses {
-        term.index < last_move.size and last_move[term.index] is some(last) and last >= number
+        term.index < settled_by.size and settled_by[term.index] is some(last) and last >= number
       }
     }
 }
 
 // The switches below `limit` that a level settles.
-spec fn settled_at(last_move: [Size?], level: Int, limit: Int) -> [Int] {
-  require limit <= last_move.size
+spec fn settled_at(settled_by: [Size?], level: Int, limit: Int) -> [Int] {
+  require limit <= settled_by.size
   claim result.all_distinct(switch => switch)
   claim every switch in result {
-    0 <= switch < limit and last_move[switch] is some(last) and last == level
+    0 <= switch < limit and settled_by[switch] is some(last) and last == level
   }
 
   claim every switch in 0..limit {
-    if last_move[switch] is some(last) and last == level { result.has(switch) }
+    if settled_by[switch] is some(last) and last == level { result.has(switch) }
   }
 
   if limit <= 0 { return [] }
-  earlier = settled_at(last_move, level, limit - 1)
-  if last_move[limit - 1] is some(last) and last == level { earlier + [limit - 1] } else { earlier }
+  earlier = settled_at(settled_by, level, limit - 1)
+  if settled_by[limit - 1] is some(last) and last == level {
+    earlier + [limit - 1]
+  } else {
+    earlier
+  }
 }
 
-spec fn are_settled_before(end: Int, moves: [Move], last_move: [Size?]) -> Bool {
+spec fn are_settled_before(end: Int, moves: [Move], settled_by: [Size?]) -> Bool {
   every move in moves {
     every term in move.presses {
-      term.index < last_move.size and last_move[term.index] is some(last) and last < end
+      term.index < settled_by.size and settled_by[term.index] is some(last) and last < end
     }
   }
 }
 
 // Whether these split all the moves into groups that have no switch in common.
-spec fn are_ends(ends: [Size], moves: [Move], last_move: [Size?]) -> Bool {
+spec fn are_ends(ends: [Size], moves: [Move], settled_by: [Size?]) -> Bool {
   (ends.last() else 0) == moves.size and every at, end in ends {
     (if at == 0 { 0 } else { ends[at - 1] }) < end <= moves.size
-      and are_settled_before(end, moves[..end], last_move)
+      and are_settled_before(end, moves[..end], settled_by)
   }
 }
 
