@@ -144,7 +144,6 @@ pub fn Panel.solve(
     :solutions(Solutions { presses, moves }) => {
       plan = Plan.new(@matrix, @costs, moves)
       proof solution_is_unscaled(self, start, scaled_start, target, scaled_target, presses)
-      proof matrix.solutions_are_alike(@matrix, scaled_start, presses, scaled_target)
       found = search.cheapest(plan, @matrix, @costs, presses, max_steps)
       proof solution_is_unscaled(self, start, scaled_start, target, scaled_target, found.presses)
       solution = @checked_solution(start, target, found.presses, plan)

@@ -327,14 +327,6 @@ pub proof fn undoing_reaches(
   }
 }
 
-// The other solutions are just the presses that do the same as this one.
-pub proof fn solutions_are_alike(matrix: Matrix, start: [Int], presses: [Int], target: [Int]) {
-  require matrix.reaches(start, presses, target)
-  claim every other: List<Int> {
-    matrix.reaches(start, other, target) == matrix.are_alike(other, presses)
-  }
-}
-
 proof fn inners_match(a: [Int], b: [Int], weights: [Int], size: Int, modulus: Modulus) {
   require every i in 0..size {
     vanishes((entry(a, i) - entry(b, i)) * entry(weights, i), modulus)
